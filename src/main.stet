@@ -2,14 +2,16 @@
 import cores
 import settings
 import system
-import server/auth
 import server/config
 import server/http
 import server/saved_state
+import ./access
+import ./agents
 import ./state { database }
 import ./tenants
 
-fn add_routes(edit router: http.Router<()>) {
+fn add_routes(edit router: http.Router<Text>) {
+  agents.add_routes(edit router)
   tenants.add_routes(edit router)
   router.health("/healthz", () => true)
 }
@@ -19,7 +21,8 @@ fn main() {
   system.private_file_modes()  // so that this machine's other users can't read what it saves
   host = settings.host("HOST") else "127.0.0.1"
   port = settings.port("PORT") else 8080
-  http_config = http.Config { max_body: 65_536 }
+  http_config = http.Config { max_body: 65_536, staff_role: access.engineer_role }
+  credentials = access.Credentials.from_env()
 
   // Check the settings first, since opening the data may upgrade it, and that can't be undone.
   http_config.validate(host)
@@ -29,7 +32,7 @@ fn main() {
         host,
         port,
         http_config,
-        auth.no_sign_in,
+        request => access.sign_in(credentials, request),
         http.coded_errors,
         add_routes,
         store: database.upkeep(),

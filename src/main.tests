@@ -1,16 +1,79 @@
 // These tests run the real server on a simulated network, disk and clock.
-import server/scenarios { anonymous, kill, start }
+import json
+import server/scenarios { Reply, TestClient, anonymous, as_user, kill, start }
 
 with scenarios
 
-fn with_server(scene: fn()) { scenarios.run(main, scene) }
+fn with_server(scene: fn()) {
+  scenarios.run(
+    main,
+    settings: [
+      "ENGINEER_TOKENS=eve:[REDACTED]eve",
+      "APP_TOKENS=shop:[REDACTED]shop,billing:[REDACTED]billing",
+    ],
+    scene,
+  )
+}
+
+fn listed_user(name: Str) -> TestClient {
+  as_user(name).with_header("authorization", "Bearer [REDACTED]{name}")
+}
+
+fn engineer() -> TestClient { listed_user("eve") }
+fn shop() -> TestClient { listed_user("shop") }
+
+// Plays a database's agent.
+data TestAgent { client: TestClient, tenant: Text }
+
+fn add_tenant(tenant: Str) -> TestAgent {
+  expect engineer().put("/tenants/{tenant}", `{}`).status() == 201
+  new_agent(tenant)
+}
+
+fn new_agent(tenant: Str) -> TestAgent {
+  key = engineer().post("/tenants/{tenant}/agent-key", "").text_at("key")
+  TestAgent { client: as_user(tenant).with_header("authorization", "Bearer {key}"), tenant }
+}
+
+// Turns "id total" into those columns of the table "orders".
+fn of_orders(words: Str) -> List<Text> { words.words().map(word => "orders.{word}") }
+
+fn TestAgent.heartbeat(self, present: Str = "total cents", load: Int = 10) -> Reply {
+  body = json.object().put("columns", of_orders(present)).put("load", load).finish()
+  @client.post("/tenants/{@tenant}/heartbeat", body)
+}
 
 test "a tenant is registered once, and survives a crash" {
   with_server(() => {
-    expect anonymous().put("/tenants/acme", `{}`).status() == 201
+    agent = add_tenant("acme")
     kill()
     start([])
-    expect anonymous().put("/tenants/acme", `{"max_load":50}`).status() == 200
-    expect anonymous().put("/tenants/acme", `{"max_load":101}`).status() == 400
+    expect engineer().put("/tenants/acme", `{"max_load":50}`).status() == 200
+    expect engineer().put("/tenants/acme", `{"max_load":101}`).status() == 400
+    expect agent.heartbeat().status() == 204
+  })
+}
+
+test "only an engineer registers tenants and issues keys" {
+  with_server(() => {
+    agent = add_tenant("acme")
+    for (client, status) in [(anonymous(), 401), (shop(), 403), (agent.client, 403)] {
+      expect client.put("/tenants/acme", `{}`).status() == status
+      expect client.post("/tenants/acme/agent-key", "").status() == status
+    }
+
+    expect engineer().post("/tenants/nobody/agent-key", "").status() == 404
+  })
+}
+
+test "only a tenant's latest key speaks for its database" {
+  with_server(() => {
+    (acme, globex) = (add_tenant("acme"), add_tenant("globex"))
+    for client in [globex.client, shop(), engineer()] {
+      expect TestAgent { client, tenant: "acme" }.heartbeat().status() == 403
+    }
+
+    expect new_agent("acme").heartbeat().status() == 204
+    expect acme.heartbeat().status() == 401
   })
 }

@@ -1,7 +1,9 @@
 // The stored data, and the rules that every change to it has to pass.
+import error
 import json { Json }
 import server/saved_state { Tx }
 import server/store
+import ./columns { ColumnKey }
 
 pub type Percent = Int where 0 <= it <= 100
 pub type RowCount = Int where it >= 1
@@ -9,16 +11,39 @@ pub type RowCount = Int where it >= 1
 // How hard a tenant's database may be worked.
 pub data Pace is Json { max_load: Percent = 80, batch_rows: RowCount = 10_000 }
 
-pub data Tenant { pace: Pace }
+pub data Contact is Json { load: Percent, at: Moment }
 
-pub type State { pub tenants: store.Table<Text, Tenant> = store.Table() }
+pub data Tenant { pace: Pace, agent_key_hash: Text? = none, last_heartbeat: Contact? = none }
+
+pub data TenantIndexes { agent_key_hash: store.Index<Text> }
+
+TenantIndexes is store.Indexes<Text, Tenant> {
+  fn add_keys(edit self, _name: Text, tenant: Tenant) {
+    if tenant.agent_key_hash is some(hash) { @agent_key_hash.add_unique(hash) }
+  }
+}
+
+pub type State {
+  pub tenants: store.Table<Text, Tenant, store.InMemory, TenantIndexes> = store.Table(),
+
+  // The columns that each tenant's agent last found in its database.
+  pub structures: store.Table<Text, Set<ColumnKey>> = store.Table(),
+}
+
 pub State is store.Tables
 
 pub const database = saved_state.Database<State>.new()
 
 pub State is saved_state.Stored {
+  fn check_caller(self, user: saved_state.AppUser, _now: Moment) {
+    hash = user.key_hash else return
+    if @tenants.count_by(it => it.agent_key_hash, hash) == 0 {
+      fail error.new(401, code: "key_revoked")
+    }
+  }
+
   fn rules(_before: State, after: State, edit tx: Tx) {
-    State { tenants } = after
+    State { tenants, structures: _ } = after
 
     tx.guard_rule(
       "tenants are within their quota",

@@ -1,0 +1,71 @@
+// Tracks which rows of a table are not yet in any confirmed batch.
+import json { Json }
+import server/store
+
+// The rows whose primary keys run from `first` to `last`. Both ends count, so that a range can
+// reach the largest key.
+pub data KeyRange is Json { first: Int, last: Int } where first <= last
+
+pub spec fn KeyRange.has(self, key: Int) -> Bool { @first <= key <= @last }
+
+// `whole` is none for an empty table. The gaps are in the order of their keys.
+pub type Coverage { pub readonly whole: KeyRange?, pub readonly gaps: List<KeyRange> }
+pub Coverage is store.Row
+
+spec fn any_has(ranges: [KeyRange], key: Int) -> Bool {
+  any range in ranges { range.has(key) }
+}
+
+pub spec fn Coverage.misses(self, key: Int) -> Bool { any_has(@gaps, key) }
+
+pub fn Coverage.new(whole: KeyRange?) -> Coverage {
+  // At first, every row is missing.
+  claim every key: Int {
+    result.misses(key) == (whole is some(range) and range.has(key))
+  }
+
+  Coverage { whole, gaps: if whole is some(range) { [range] } else { [] } }
+}
+
+// Batches may come in any order, overlap or be repeated.
+pub fn Coverage.confirm(edit self, batch: KeyRange) {
+  // A batch covers its own rows, and no others.
+  claim every key: Int {
+    @misses(key) == ((old self).misses(key) and not batch.has(key))
+  }
+
+  var left = List<KeyRange>()
+  for at, gap in @gaps {
+    invariant every key: Int {
+      any_has(left, key) == (any_has(@gaps[..at], key) and not batch.has(key))
+    }
+
+    if gap.first < batch.first {
+      left.push(KeyRange { first: gap.first, last: min(gap.last, batch.first - 1) })
+    }
+
+    if batch.last < gap.last {
+      left.push(KeyRange { first: max(gap.first, batch.last + 1), last: gap.last })
+    }
+  }
+
+  @gaps = left
+}
+
+pub fn Coverage.is_complete(self) -> Bool {
+  claim if result {
+    every key: Int { not @misses(key) }
+  } else {
+    @misses(@gaps[0].first)
+  }
+
+  @gaps.is_empty()
+}
+
+// The share of keys that are covered. It's rounded down, so 100 means all of them.
+pub fn Coverage.percent(self) -> Int {
+  total = (@whole else return 100).key_count()
+  Int((total - @gaps.sum(gap => gap.key_count())) * 100 / total)
+}
+
+fn KeyRange.key_count(self) -> i128 { i128(@last) - i128(@first) + 1 }

@@ -1,0 +1,33 @@
+fn keys(first: Int, last: Int) -> KeyRange { KeyRange { first, last } }
+
+type SmallKey = Int where -3 <= it <= 12
+
+test "coverage agrees with a set of keys" (batches: List<(SmallKey, SmallKey)>) {
+  var coverage = Coverage(keys(0, 9)), missing = List.filled_by(10, key => key)
+  for (a, b) in batches {
+    coverage.confirm(keys(min(a, b), max(a, b)))
+    missing.retain(key => key < min(a, b) or key > max(a, b))
+
+    var in_gaps = List<Int>()
+    for gap in coverage.gaps {
+      for key in gap.first..=gap.last { in_gaps.push(key) }
+    }
+
+    expect in_gaps == missing
+    expect coverage.is_complete() == missing.is_empty()
+    expect coverage.percent() == 100 - 10 * missing.size
+  }
+}
+
+test "an empty table is covered from the start" {
+  expect Coverage(none).is_complete() and Coverage(none).percent() == 100
+}
+
+test "one missing row among all 64-bit keys is a gap" {
+  var coverage = Coverage(keys(Int.min_value(), Int.max_value()))
+  coverage.confirm(keys(1, Int.max_value()))
+  coverage.confirm(keys(Int.min_value(), -1))
+  expect coverage.gaps == [keys(0, 0)] and coverage.percent() == 99
+  coverage.confirm(keys(0, 0))
+  expect coverage.is_complete()
+}

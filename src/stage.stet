@@ -1,0 +1,81 @@
+// The stages of replacing a column, and what each one asks of the instances.
+import json { Json }
+import ./usage { Sides, Use }
+
+// `reads` and `writes` are what instances are told to do.
+pub table Stage     | reads: Sides | writes: Sides {
+  pending           | :old_only    | :old_only
+  adding            | :old_only    | :old_only
+  awaiting_writers  | :old_only    | :both
+  measuring         | :old_only    | :both
+  copying           | :old_only    | :both
+  verifying         | :old_only    | :both
+  switching_readers | :new_only    | :both
+  releasing_writers | :new_only    | :new_only
+  dropping          | :new_only    | :new_only
+  done              | :new_only    | :new_only
+  canceled          | :old_only    | :old_only
+}
+
+pub Stage is Json
+
+pub fn Stage.is_finished(self) -> Bool { self is :done | :canceled }
+
+// In these stages, a write to just one column spoils what has been measured, copied or verified.
+pub fn Stage.is_mid_copy(self) -> Bool { self is :measuring | :copying | :verifying }
+
+pub type Objection = writes_only_old | writes_only_new | still_reads_old | still_writes_old
+pub Objection is Json
+
+// Returns why an instance with this use blocks the next step, if it does.
+pub fn Stage.objection(self, use: Use) -> Objection? {
+  match self {
+    :pending | :adding | :done | :canceled => none
+    :awaiting_writers | :measuring | :copying | :verifying => one_sided_write(use)
+    :switching_readers => one_sided_write(use) else old_read(use)
+    :releasing_writers | :dropping => old_read(use) else old_write(use)
+  }
+}
+
+fn one_sided_write(use: Use) -> Objection? {
+  match use.writes {
+    :old_only => :writes_only_old
+    :new_only => :writes_only_new
+    :neither | :both => none
+  }
+}
+
+fn old_read(use: Use) -> Objection? {
+  if use.reads.has_old() { :still_reads_old } else { none }
+}
+
+fn old_write(use: Use) -> Objection? {
+  if use.writes.has_old() { :still_writes_old } else { none }
+}
+
+// Whether an instance may go ahead with this use. One that's only behind is admitted, and blocks.
+// One that would see wrong values, or make others see them, is not.
+pub fn Stage.admits(self, use: Use) -> Bool {
+  match self {
+    :pending | :adding | :canceled => true
+    :awaiting_writers | :measuring | :copying | :verifying =>
+      use.reads != :new_only and use.writes != :new_only
+    :switching_readers => use.writes is :neither | :both
+    :releasing_writers => not use.reads.has_old() and use.writes != :old_only
+    :dropping | :done => not use.reads.has_old() and not use.writes.has_old()
+  }
+}
+
+// An instance that does as it's told is always admitted, and never blocks.
+pub proof fn following_instructions_works(stage: Stage) {
+  claim stage.admits(Use { reads: stage.reads, writes: stage.writes })
+  claim stage.objection(Use { reads: stage.reads, writes: stage.writes }) is none
+}
+
+// Once the new column is there, no stage admits both a reader and a writer whose writes it misses.
+pub proof fn readers_see_every_write(stage: Stage, reader: Use, writer: Use) {
+  require stage is not :pending | :adding | :canceled
+  require stage.admits(reader), stage.admits(writer)
+  claim not (reader.reads == :old_only and writer.writes == :new_only)
+  claim not (reader.reads == :new_only and writer.writes == :old_only)
+}

@@ -1,0 +1,123 @@
+// One migration on one tenant's database. Only this module moves it from stage to stage.
+import server/store
+import ./coverage { Coverage, KeyRange }
+import ./stage { Stage }
+import ./usage { ColumnPair, Sides, Use }
+
+// What an agent is told to do.
+pub type Order = add_column | measure | copy_rows(KeyRange) | verify_rows(KeyRange) | drop_column
+
+// What an agent says that it has done. An empty table measures as none.
+pub type Outcome = measured(KeyRange?) | copied(KeyRange) | verified(KeyRange)
+
+// What an agent has just seen of its database.
+pub data Sighting { present: Sides, is_overloaded: Bool }
+
+pub data Progress { copied: Coverage, verified: Coverage }
+
+// Each attempt at the copy is a `round`. Outcomes name theirs, so that a late one from an abandoned
+// attempt can't count toward the next. `progress` is none until this round's rows are measured.
+pub type Rollout {
+  pub readonly pair: ColumnPair,
+  pub readonly stage: Stage = :pending,
+  pub readonly round: Int = 0,
+  pub readonly progress: Progress? = none,
+}
+  // Readers are told to switch only when every row has been both copied and verified.
+  claim if @stage.reads.has_new() {
+    @progress is some(rows) and rows.copied.gaps.is_empty() and rows.verified.gaps.is_empty()
+  }
+  claim if @stage == :verifying { @progress is some(rows) and rows.copied.gaps.is_empty() }
+
+pub Rollout is store.Row
+
+pub fn Rollout.new(take pair: ColumnPair) -> Rollout { Rollout { pair } }
+
+// Moves on by at most one stage, and returns the agent's next order. The check of `uses` and the
+// order are one step, so an order is never based on an earlier look at the instances.
+pub fn Rollout.heartbeat(edit self, seen: Sighting, uses: [Use]) -> Order? {
+  // A column is dropped only if nobody uses it, its replacement is there, and readers have
+  // switched.
+  claim if result is some(:drop_column) {
+    seen.present == :both and @stage.reads == :new_only and every use in uses {
+      use.reads is :neither | :new_only and use.writes is :neither | :new_only
+    }
+  }
+
+  // Rows are measured, copied and verified only while every writer fills both columns.
+  claim if result is some(:measure | :copy_rows(_) | :verify_rows(_)) {
+    every use in uses { use.writes is :neither | :both }
+  }
+
+  claim if seen.is_overloaded { result is none }
+
+  if seen.is_overloaded or uses.any(use => @stage.objection(use) is not none) { return none }
+  if @next_stage(seen.present) is some(next) {
+    if next == :measuring { @round += 1 }
+    @stage = next
+  }
+
+  @order(seen.present)
+}
+
+// Returns the stage that follows, if the agent's part of this one is done.
+fn Rollout.next_stage(self, present: Sides) -> Stage? {
+  match @stage {
+    :pending => :adding
+    :adding if present.has_new() => :awaiting_writers
+    :awaiting_writers => :measuring
+    :copying if @progress is some(rows) and rows.copied.is_complete() => :verifying
+    :verifying if @progress is some(rows) and rows.verified.is_complete() => :switching_readers
+    :switching_readers => :releasing_writers
+    :releasing_writers => :dropping
+    :dropping if not present.has_old() => :done
+    else => none
+  }
+}
+
+fn Rollout.order(self, present: Sides) -> Order? {
+  match (@stage, present) {
+    (:adding, :old_only) => :add_column
+    (:measuring, :both) => :measure
+    (:copying, :both) => :copy_rows(try (try @progress).copied.gaps.first())
+    (:verifying, :both) => :verify_rows(try (try @progress).verified.gaps.first())
+    (:dropping, :both) => :drop_column
+    else => none
+  }
+}
+
+// Returns false if the outcome doesn't answer the current order.
+pub fn Rollout.record(edit self, round: Int, outcome: Outcome) -> Bool {
+  claim if round != old @round { not result }
+  claim if not result { self == old self }
+
+  if round != @round { return false }
+  match (@stage, outcome) {
+    (:measuring, :measured(whole)) => {
+      @progress = Progress { copied: Coverage(whole), verified: Coverage(whole) }
+      @stage = :copying
+    }
+    (:copying, :copied(batch)) => if edit @progress is some(rows) { rows.copied.confirm(batch) }
+    (:verifying, :verified(batch)) => if edit @progress is some(rows) {
+      rows.verified.confirm(batch)
+    }
+    else => return false
+  }
+
+  true
+}
+
+// Takes in a use that an instance has just reported. A writer of one column may change any row, so
+// the copy starts over, even if that writer is gone by the next heartbeat.
+pub fn Rollout.notice(edit self, use: Use) {
+  claim if @stage.is_mid_copy() { use.writes is :neither | :both }
+
+  if @stage.is_mid_copy() and @stage.objection(use) is not none { @go_back(:awaiting_writers) }
+}
+
+type StageBeforeCopy = Stage where it is :adding | :awaiting_writers
+
+fn Rollout.go_back(edit self, to: StageBeforeCopy) {
+  @stage = to
+  @progress = none
+}

@@ -1,0 +1,77 @@
+import ./columns
+
+const legacy = Use { reads: :old_only, writes: :old_only }
+const dual_writer = Use { reads: :old_only, writes: :both }
+const calm = Sighting { present: :both, is_overloaded: false }
+
+fn keys(first: Int, last: Int) -> KeyRange { KeyRange { first, last } }
+fn seeing(present: Sides) -> Sighting { Sighting { ..calm, present } }
+
+// Returns a rollout that has just reached `stage`, on a table whose keys run from 1 to 100.
+fn rollout_at(stage: Stage) -> Rollout {
+  var rollout = Rollout(ColumnPair { old_key: columns.key("t.a"), new_key: columns.key("t.b") })
+  var present = Sides.old_only
+  while rollout.stage != stage {
+    order = rollout.heartbeat(seeing(present), []) else continue
+    if rollout.stage == stage { break }
+    match order {
+      :add_column => present = :both
+      :measure => expect rollout.record(1, :measured(keys(1, 100)))
+      :copy_rows(rows) => expect rollout.record(1, :copied(rows))
+      :verify_rows(rows) => expect rollout.record(1, :verified(rows))
+      :drop_column => present = :new_only
+    }
+  }
+
+  rollout
+}
+
+test "a finished rollout has no more orders" {
+  var rollout = rollout_at(:done)
+  expect rollout.heartbeat(seeing(each(Sides.all)), []) is none
+  expect rollout == rollout_at(:done)
+}
+
+test "an order is repeated until it's carried out, but never to an overloaded database" {
+  (stage, present, order) = each(
+    (Stage.adding, Sides.old_only, Order.add_column),
+    (Stage.measuring, Sides.both, Order.measure),
+    (Stage.copying, Sides.both, Order.copy_rows(keys(1, 100))),
+    (Stage.verifying, Sides.both, Order.verify_rows(keys(1, 100))),
+    (Stage.dropping, Sides.both, Order.drop_column),
+  )
+
+  var rollout = rollout_at(stage)
+  expect rollout.heartbeat(Sighting { present, is_overloaded: true }, []) is none
+  for _ in 0..2 { expect rollout.heartbeat(seeing(present), []) == order }
+}
+
+test "a row that was skipped is ordered again, when copying and when verifying" {
+  var rollout = rollout_at(:copying)
+  for batch in [keys(51, 100), keys(1, 49)] { expect rollout.record(1, :copied(batch)) }
+  expect rollout.heartbeat(calm, []) == Order.copy_rows(keys(50, 50))
+  expect not rollout.record(1, :verified(keys(1, 100)))
+  expect rollout.record(1, :copied(keys(50, 50)))
+  expect rollout.heartbeat(calm, []) == Order.verify_rows(keys(1, 100))
+  expect rollout.record(1, :verified(keys(1, 99)))
+  expect rollout.heartbeat(calm, []) == Order.verify_rows(keys(100, 100))
+}
+
+test "a round's rows can't be measured twice" {
+  var rollout = rollout_at(:copying)
+  expect not rollout.record(1, :measured(none))
+}
+
+test "a late writer of the old column restarts the copy, and earlier batches no longer count" {
+  var rollout = rollout_at(each(Stage.measuring, Stage.copying, Stage.verifying))
+  rollout.notice(dual_writer)
+  expect rollout.stage.is_mid_copy()
+
+  rollout.notice(legacy)
+  expect rollout.heartbeat(calm, [dual_writer, legacy]) is none
+  expect rollout.heartbeat(calm, [dual_writer]) == Order.measure
+  expect not rollout.record(1, :measured(keys(1, 100)))
+  expect rollout.record(2, :measured(keys(1, 120)))
+  expect not rollout.record(1, :copied(keys(1, 100)))
+  expect rollout.heartbeat(calm, [dual_writer]) == Order.copy_rows(keys(1, 120))
+}

@@ -5,6 +5,8 @@
 pub type Column = Text
   where is_column(it), "must be table.column, each 1 to 128 letters, digits, '_' or '$'"
 
+pub type Identifier = Text where is_identifier(it), "must be 1 to 128 letters, digits, '_' or '$'"
+
 fn is_identifier(text: Str) -> Bool {
   1 <= text.size <= 128
     and text.bytes.all(byte => byte.is_letter() or byte.is_digit() or byte is '_' | '$')

@@ -7,11 +7,13 @@ import server/http
 import server/saved_state
 import ./access
 import ./agents
+import ./migrations
 import ./state { database }
 import ./tenants
 
 fn add_routes(edit router: http.Router<Text>) {
   agents.add_routes(edit router)
+  migrations.add_routes(edit router)
   tenants.add_routes(edit router)
   router.health("/healthz", () => true)
 }

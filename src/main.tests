@@ -43,6 +43,18 @@ fn TestAgent.heartbeat(self, present: Str = "total cents", load: Int = 10) -> Re
   @client.post("/tenants/{@tenant}/heartbeat", body)
 }
 
+fn define(migration: Str, old_column: Str, new_column: Str) -> Reply {
+  plan = json.object().put("table", "orders").put("column_type", "bigint")
+  engineer().put(
+    "/migrations/{migration}",
+    plan.put("old_column", old_column).put("new_column", new_column).finish(),
+  )
+}
+
+fn steer(action: Str, selection: Str = `{"all":true}`, migration: Str = "to-cents") -> Reply {
+  engineer().post("/migrations/{migration}/{action}", selection)
+}
+
 test "a tenant is registered once, and survives a crash" {
   with_server(() => {
     agent = add_tenant("acme")
@@ -75,5 +87,39 @@ test "only a tenant's latest key speaks for its database" {
 
     expect new_agent("acme").heartbeat().status() == 204
     expect acme.heartbeat().status() == 401
+  })
+}
+
+test "a migration's plan is fixed, and names two columns" {
+  with_server(() => {
+    expect define("to-cents", "total", "cents").status() == 201
+    expect define("to-cents", "total", "cents").status() == 200
+    expect define("to-cents", "total", "pence").text_at("error") == "name_taken"
+    expect define("other", "total", "TOTAL").text_at("error") == "same_column"
+    expect define("other", "total", "a; drop").status() == 400
+  })
+}
+
+test "a migration starts on chosen tenants, and then on the rest" {
+  with_server(() => {
+    _ = (add_tenant("acme"), add_tenant("globex"))
+    expect steer("start").status() == 404
+    _ = define("to-cents", "total", "cents")
+    expect steer("start", `{}`).text_at("error") == "bad_selection"
+    expect steer("start", `{"tenants":["acme"],"all":true}`).text_at("error") == "bad_selection"
+    expect steer("start", `{"tenants":["acme","nobody"]}`).text_at("error") == "unknown_tenant"
+    expect steer("start", `{"tenants":["acme","acme"]}`).body == `{"changed":["acme"],"skipped":[]}`
+    expect steer("start").body
+      == `{"changed":["globex"],"skipped":[{"tenant":"acme","reason":"already_started"}]}`
+  })
+}
+
+test "two unfinished migrations never share a column" {
+  (old_column, new_column) = each(("Total", "x"), ("cents", "x"), ("x", "total"), ("x", "cents"))
+  with_server(() => {
+    _ = (add_tenant("acme"), define("to-cents", "total", "cents"), steer("start"))
+    _ = define("other", old_column, new_column)
+    expect steer("start", migration: "other").text_at("skipped.0.reason")
+      == "column_in_another_migration"
   })
 }

@@ -4,6 +4,8 @@ import json { Json }
 import server/saved_state { Tx }
 import server/store
 import ./columns { ColumnKey }
+import ./plan { Plan }
+import ./rollout { Rollout }
 
 pub type Percent = Int where 0 <= it <= 100
 pub type RowCount = Int where it >= 1
@@ -23,11 +25,34 @@ TenantIndexes is store.Indexes<Text, Tenant> {
   }
 }
 
+pub data RolloutIndexes {
+  unfinished_on: store.Index<Text>,   // tenant
+  column: store.Index<(Text, Text)>,  // tenant and column
+}
+
+RolloutIndexes is store.Indexes<(Text, Text), Rollout> {
+  fn add_keys(edit self, key: (Text, Text), rollout: Rollout) {
+    (tenant, _) = key
+    if rollout.stage.is_finished() { return }
+    @unfinished_on.add(tenant)
+
+    // If two rollouts shared a column, one could drop what the other is copying.
+    @column.add_unique((tenant, Text(rollout.pair.old_key)))
+    @column.add_unique((tenant, Text(rollout.pair.new_key)))
+  }
+}
+
 pub type State {
   pub tenants: store.Table<Text, Tenant, store.InMemory, TenantIndexes> = store.Table(),
 
   // The columns that each tenant's agent last found in its database.
   pub structures: store.Table<Text, Set<ColumnKey>> = store.Table(),
+
+  // By the migration's name.
+  pub plans: store.Table<Text, Plan> = store.Table(),
+
+  // By tenant and migration.
+  pub rollouts: store.Table<(Text, Text), Rollout, store.InMemory, RolloutIndexes> = store.Table(),
 }
 
 pub State is store.Tables
@@ -43,12 +68,18 @@ pub State is saved_state.Stored {
   }
 
   fn rules(_before: State, after: State, edit tx: Tx) {
-    State { tenants, structures: _ } = after
+    State { tenants, structures: _, plans, rollouts: _ } = after
 
     tx.guard_rule(
       "tenants are within their quota",
       tenants.size() <= 10_000,
       message: "There can be at most 10,000 tenants.",
+    )
+
+    tx.guard_rule(
+      "migrations are within their quota",
+      plans.size() <= 10_000,
+      message: "There can be at most 10,000 migrations.",
     )
   }
 }

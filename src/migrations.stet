@@ -1,0 +1,101 @@
+// The routes by which engineers define migrations and steer them.
+import error
+import json { Json }
+import server/http { Request, Response }
+import server/verbs { Verbs }
+import ./access { Engineer }
+import ./names { Name }
+import ./plan { Plan }
+import ./rollout { Rollout }
+import ./state { database, State }
+import ./usage { ColumnPair }
+
+pub fn add_routes(edit router: http.Router<Text>) {
+  // allow(mass-assignment): A plan is all chosen by the engineer.
+  router.write("PUT /migrations/:migration", define)
+  router.write("POST /migrations/:migration/start", start)
+}
+
+// A plan never changes, since agents and instances may already have acted on it.
+fn define(engineer: Engineer, request: Request, migration: Name, plan: Plan) -> Response {
+  pair = plan.pair()
+  if pair.old_key == pair.new_key {
+    fail error.bad_request("A column can't replace itself.", code: "same_column")
+  }
+
+  database.write(request, engineer, (state, _) => {
+    if state.plans.get(migration) is some(known) {
+      if known != plan {
+        fail error.conflict("Another plan has that name.", code: "name_taken")
+      }
+
+      return http.json_of(200, plan)
+    }
+
+    state.plans.insert(migration, plan)
+    http.json_of(201, plan)
+  })
+}
+
+data Selection is Json { tenants: List<Name>? = none, all: Bool = false }
+
+fn Selection.names(self, state: State) -> List<Text> {
+  match (@tenants, @all) {
+    (none, true) => state.tenants.all().keys()
+    (some(listed), false) => {
+      if not listed.all(tenant => state.tenants.has(tenant)) {
+        fail error.new(404, "One of those tenants isn't registered.", code: "unknown_tenant")
+      }
+
+      Set<Text>.of(listed).keys()
+    }
+    else => fail error.bad_request("Send either tenants, or all as true.", code: "bad_selection")
+  }
+}
+
+type SkipReason = already_started | column_in_another_migration | too_many_migrations
+
+data Skipped { tenant: Text, reason: SkipReason }
+data Steered is Json { changed: List<Text> = [], skipped: List<Skipped> = [] }
+
+// Acts on each selected tenant. One that has to be skipped doesn't hold up the rest.
+fn steer(
+  edit state: State,
+  selection: Selection,
+  act: fn(edit State, Str) -> SkipReason?,
+) -> Response {
+  var steered = Steered {}
+  for tenant in selection.names(state) {
+    match act(edit state, tenant) {
+      some(reason) => steered.skipped.push(Skipped { tenant, reason })
+      none => steered.changed.push(tenant)
+    }
+  }
+
+  http.json_of(200, steered)
+}
+
+fn start(engineer: Engineer, request: Request, migration: Name, selection: Selection) -> Response {
+  database.write(request, engineer, (state, _) => {
+    pair = error.found(state.plans.get(migration)).pair()
+    steer(edit state, selection, (draft, tenant) => start_on(edit draft, tenant, migration, pair))
+  })
+}
+
+// This bounds the work of one heartbeat.
+const max_unfinished_per_tenant = 100
+
+fn start_on(edit state: State, tenant: Str, migration: Str, pair: ColumnPair) -> SkipReason? {
+  rollout = Rollout(pair)
+  if state.rollouts.has((tenant, migration)) { return :already_started }
+  if state.rollouts.has_conflict((tenant, migration), rollout) {
+    return :column_in_another_migration
+  }
+
+  if state.rollouts.count_by(it => it.unfinished_on, tenant) >= max_unfinished_per_tenant {
+    return :too_many_migrations
+  }
+
+  state.rollouts.insert((tenant, migration), rollout)
+  none
+}

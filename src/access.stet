@@ -54,3 +54,15 @@ pub Agent is verbs.Caller<Text> {
     Agent { caller: by, tenant: given.tenant }
   }
 }
+
+pub check Application { pub caller: SignedIn<Text> }
+
+pub Application is verbs.Caller<Text> {
+  checks = ["application"]
+  fn admit(take by: SignedIn<Text>, _given: (), edit _tx: verbs.NoDatabase) -> Application {
+    if by.role != application_role { fail error.forbidden() }
+    Application { caller: by }
+  }
+}
+
+pub type EngineerOrApplication = verbs.HasRole<Text, application_role>

@@ -7,12 +7,14 @@ import server/http
 import server/saved_state
 import ./access
 import ./agents
+import ./instances
 import ./migrations
 import ./state { database }
 import ./tenants
 
 fn add_routes(edit router: http.Router<Text>) {
   agents.add_routes(edit router)
+  instances.add_routes(edit router)
   migrations.add_routes(edit router)
   tenants.add_routes(edit router)
   router.health("/healthz", () => true)

@@ -55,6 +55,30 @@ fn steer(action: Str, selection: Str = `{"all":true}`, migration: Str = "to-cent
   engineer().post("/migrations/{migration}/{action}", selection)
 }
 
+// Registers "acme", and starts to replace its orders.total with orders.cents.
+fn begin_migration() -> TestAgent {
+  agent = add_tenant("acme")
+  expect define("to-cents", "total", "cents").status() == 201
+  expect steer("start").text_at("changed.0") == "acme"
+  agent
+}
+
+fn usage_json(revision: Int, reads: Str, writes: Str) -> Text {
+  json.object()
+    .put("revision", revision)
+    .put("reads", of_orders(reads))
+    .put("writes", of_orders(writes))
+    .finish()
+}
+
+fn report(instance: Str, revision: Int, reads: Str, writes: Str, tenant: Str = "acme") -> Reply {
+  shop().put("/tenants/{tenant}/instances/{instance}", usage_json(revision, reads, writes))
+}
+
+fn retire(instance: Str) {
+  expect shop().post("/instances/{instance}/retire", "").status() == 204
+}
+
 test "a tenant is registered once, and survives a crash" {
   with_server(() => {
     agent = add_tenant("acme")
@@ -117,9 +141,45 @@ test "a migration starts on chosen tenants, and then on the rest" {
 test "two unfinished migrations never share a column" {
   (old_column, new_column) = each(("Total", "x"), ("cents", "x"), ("x", "total"), ("x", "cents"))
   with_server(() => {
-    _ = (add_tenant("acme"), define("to-cents", "total", "cents"), steer("start"))
+    _ = begin_migration()
     _ = define("other", old_column, new_column)
     expect steer("start", migration: "other").text_at("skipped.0.reason")
       == "column_in_another_migration"
+  })
+}
+
+test "a delayed report can't replace a newer one" {
+  with_server(() => {
+    _ = begin_migration()
+    expect report("web-1", 2, "total", "total").text_at("instructions.0.reads.0") == "orders.total"
+    expect report("web-1", 2, "total", "total").status() == 200
+    expect report("web-1", 2, "", "").text_at("error") == "stale_revision"
+    expect report("web-1", 1, "", "").text_at("error") == "stale_revision"
+    expect report("web-1", 3, "", "").status() == 200
+  })
+}
+
+test "a report has to name its tenant and its columns exactly" {
+  with_server(() => {
+    _ = add_tenant("acme")
+    expect report("web-1", 1, "total", "", tenant: "Acme").status() == 404
+    expect shop().get("/tenants/Acme/instructions").status() == 404
+    expect report("web-1", 1, "*", "").status() == 400
+    expect shop().put("/tenants/acme/instances/web-1", `{"revision":1,"reads":[]}`).status() == 400
+  })
+}
+
+test "an instance belongs to its application, and retires for good" {
+  with_server(() => {
+    (agent, billing) = (add_tenant("acme"), listed_user("billing"))
+    _ = report("web-1", 1, "total", "total")
+    for client in [billing, agent.client] {
+      expect client.put("/tenants/acme/instances/web-1", usage_json(2, "", "")).status() == 403
+      expect client.post("/instances/web-1/retire", "").status() == 403
+    }
+
+    expect engineer().post("/instances/web-1/retire", "").status() == 204
+    retire("web-1")
+    expect report("web-1", 2, "total", "total").text_at("error") == "retired"
   })
 }

@@ -6,6 +6,7 @@ import server/store
 import ./columns { ColumnKey }
 import ./plan { Plan }
 import ./rollout { Rollout }
+import ./usage { Report }
 
 pub type Percent = Int where 0 <= it <= 100
 pub type RowCount = Int where it >= 1
@@ -42,6 +43,17 @@ RolloutIndexes is store.Indexes<(Text, Text), Rollout> {
   }
 }
 
+pub data Retirement is Json { by: Text, at: Moment }
+
+// `owner` is the application that first reported the instance.
+pub data Instance { owner: Text, last_seen: Moment, retired: Retirement? = none }
+
+pub data ReportIndexes { instance: store.Index<Text> }
+
+ReportIndexes is store.Indexes<(Text, Text), Report> {
+  fn add_keys(edit self, key: (Text, Text), _report: Report) { @instance.add(key.1) }
+}
+
 pub type State {
   pub tenants: store.Table<Text, Tenant, store.InMemory, TenantIndexes> = store.Table(),
 
@@ -53,11 +65,20 @@ pub type State {
 
   // By tenant and migration.
   pub rollouts: store.Table<(Text, Text), Rollout, store.InMemory, RolloutIndexes> = store.Table(),
+
+  pub instances: store.Table<Text, Instance> = store.Table(),
+
+  // By tenant and instance. Only unretired instances have reports.
+  pub reports: store.Table<(Text, Text), Report, store.InMemory, ReportIndexes> = store.Table(),
 }
 
 pub State is store.Tables
 
 pub const database = saved_state.Database<State>.new()
+
+pub fn State.plan_of(self, migration: Str) -> Plan {
+  @plans.get(migration) else panic("a rollout's plan is never removed")
+}
 
 pub State is saved_state.Stored {
   fn check_caller(self, user: saved_state.AppUser, _now: Moment) {
@@ -67,8 +88,8 @@ pub State is saved_state.Stored {
     }
   }
 
-  fn rules(_before: State, after: State, edit tx: Tx) {
-    State { tenants, structures: _, plans, rollouts: _ } = after
+  fn rules(before: State, after: State, edit tx: Tx) {
+    State { tenants, structures: _, plans, rollouts: _, instances: _, reports } = after
 
     tx.guard_rule(
       "tenants are within their quota",
@@ -80,6 +101,15 @@ pub State is saved_state.Stored {
       "migrations are within their quota",
       plans.size() <= 10_000,
       message: "There can be at most 10,000 migrations.",
+    )
+
+    tx.guard_rule(
+      "instances are within their quota",
+      reports.all_changes(
+        before.reports,
+        ((tenant, _), _, _) => reports.count_under(tenant) <= 5_000,
+      ),
+      message: "A tenant can have at most 5,000 unretired instances.",
     )
   }
 }

@@ -28,8 +28,19 @@ pub fn ColumnPair.sides_in(self, listed: Set<ColumnKey>) -> Sides {
 pub data Use is Json { reads: Sides, writes: Sides }
 
 // Every column that an instance uses in one tenant's database.
-pub data Usage { reads: Set<ColumnKey>, writes: Set<ColumnKey> }
+pub data Usage { reads: Set<ColumnKey> = Set(), writes: Set<ColumnKey> = Set() }
 
 pub fn Usage.of_pair(self, pair: ColumnPair) -> Use {
   Use { reads: pair.sides_in(@reads), writes: pair.sides_in(@writes) }
+}
+
+// If an instance's latest report was refused, it may be acting on either that or the last one that
+// was accepted. So both count, until it sends one that's accepted.
+pub data Report { revision: Int, accepted: Usage, refused: Usage? = none }
+
+pub fn Report.latest(self) -> read Usage { @refused else @accepted }
+
+// Whether a report that has just arrived is out of date. An exact repeat isn't.
+pub fn Report.supersedes(self, revision: Int, usage: Usage) -> Bool {
+  revision < @revision or (revision == @revision and usage != @latest())
 }

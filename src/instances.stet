@@ -1,0 +1,140 @@
+// The routes that application instances call.
+import error
+import json { Json }
+import server/http { Request, Response }
+import server/saved_state { Tx }
+import server/verbs { Verbs }
+import ./access { Application, EngineerOrApplication }
+import ./columns { Column }
+import ./names { Name }
+import ./rollout { Rollout }
+import ./stage { Stage }
+import ./state { database, Instance, Retirement, State }
+import ./usage { Report, Usage }
+
+pub fn add_routes(edit router: http.Router<Text>) {
+  router.read("GET /tenants/:tenant/instructions", show_instructions)
+  router.write("POST /instances/:instance/retire", retire)
+  router.with(http.Options { max_body: 1 << 20 }, group => {
+    group.write("PUT /tenants/:tenant/instances/:instance", report)
+  })
+}
+
+// Which of a migration's two columns to read and to write.
+data Instruction { migration: Text, stage: Stage, reads: List<Text>, writes: List<Text> }
+data Instructions is Json { instructions: List<Instruction> }
+
+fn instructions_for(state: State, tenant: Str) -> List<Instruction> {
+  state.rollouts.all().under(tenant).map(row => {
+    (migration, stage) = (row.key().1, row.read(rollout => rollout.stage))
+    plan = state.plan_of(migration)
+    Instruction {
+      migration,
+      stage,
+      reads: plan.names(stage.reads),
+      writes: plan.names(stage.writes),
+    }
+  })
+}
+
+fn show_instructions(_: Application, request: Request, tenant: Name) -> Instructions {
+  database.read(request, state => {
+    if not state.tenants.has(tenant) { fail error.not_found() }
+    Instructions { instructions: instructions_for(state, tenant) }
+  })
+}
+
+data SentReport is Json { revision: Int, reads: List<Column>, writes: List<Column> }
+
+data Refusal is Json {
+  error: Text = "unsafe_usage",
+  message: Text = "Don't use those columns. Follow the instructions, and report again.",
+  refused_by: List<Text>,
+  instructions: List<Instruction>,
+}
+
+// This isn't a `database.write`, which would discard a refused report. The revision makes a repeat
+// harmless.
+fn report(app: Application, tenant: Name, instance: Name, sent: SentReport) -> Response {
+  usage = Usage { reads: columns.keys(sent.reads), writes: columns.keys(sent.writes) }
+  (refused_by, instructions) = database.change(app.caller, (state, tx) => {
+    if not state.tenants.has(tenant) { fail error.not_found() }
+    mark_seen(edit state, tx, instance)
+    refusers = save_report(edit state, tenant, instance, sent.revision, usage)
+    (refusers, instructions_for(state, tenant))
+  })
+
+  if refused_by.is_empty() { return http.json_of(200, Instructions { instructions }) }
+  http.json(409, json.encode(Refusal { refused_by, instructions }))
+}
+
+fn mark_seen(edit state: State, tx: Tx, instance: Str) {
+  if state.instances.get(instance) is some(known) {
+    if known.owner != tx.user_id { fail error.forbidden() }
+    if known.retired is not none {
+      fail error.conflict("This instance is retired, and has to stop.", code: "retired")
+    }
+  }
+
+  state.instances.put(instance, Instance { owner: tx.user_id, last_seen: tx.now })
+}
+
+// Returns the migrations that refuse this usage.
+fn save_report(
+  edit state: State,
+  tenant: Str,
+  instance: Str,
+  revision: Int,
+  usage: Usage,
+) -> List<Text> {
+  previous = state.reports.get((tenant, instance))
+  if previous is some(saved) and saved.supersedes(revision, usage) {
+    fail error.conflict(
+      "A new report needs a revision above {saved.revision}.",
+      code: "stale_revision",
+    )
+  }
+
+  var refused_by = List<Text>()
+  for key in state.rollouts.all().under(tenant).keys() {
+    var rollout = state.rollouts.get(key) else panic("the key was just listed")
+    if not admits(state, tenant, rollout, usage) { refused_by.push(key.1) }
+
+    stage_before = rollout.stage
+    rollout.notice(usage.of_pair(rollout.pair))
+    if rollout.stage != stage_before { state.rollouts.put(key, rollout) }
+  }
+
+  next = if refused_by.is_empty() {
+    Report { revision, accepted: usage }
+  } else {
+    Report { revision, accepted: previous?.accepted else Usage {}, refused: usage }
+  }
+
+  state.reports.put((tenant, instance), next)
+  refused_by
+}
+
+fn admits(state: State, tenant: Str, rollout: Rollout, usage: Usage) -> Bool {
+  // A dropped column's name is free again once the database has a new column by that name.
+  is_name_reused = rollout.stage == :done
+    and state.structures.read(tenant, present => present.has(rollout.pair.old_key)) == true
+
+  is_name_reused or rollout.stage.admits(usage.of_pair(rollout.pair))
+}
+
+// Retiring is final, so that a delayed report can't bring an instance back.
+fn retire(by: EngineerOrApplication, request: Request, instance: Name) -> Response {
+  database.write(request, by.caller, (state, tx) => {
+    var row = error.found(state.instances.get(instance))
+    if tx.role != access.engineer_role and row.owner != tx.user_id { fail error.forbidden() }
+    if row.retired is none { row.retired = Retirement { by: tx.user_id, at: tx.now } }
+
+    state.instances.put(instance, row)
+    for key in state.reports.all_with_key(it => it.instance, instance).keys() {
+      state.reports.remove(key)
+    }
+
+    http.empty(204)
+  })
+}

@@ -1,12 +1,18 @@
 // The routes that a database's agent calls.
+import error
 import json { Json }
 import server/http { Request, Response }
 import server/verbs { Verbs }
 import ./access { Agent }
-import ./columns { Column }
-import ./state { database, Contact, Percent }
+import ./columns { Column, ColumnKey }
+import ./coverage { KeyRange }
+import ./names { Name }
+import ./plan { Plan }
+import ./rollout { Order, Outcome, Sighting }
+import ./state { database, Contact, Pace, Percent, State }
 
 pub fn add_routes(edit router: http.Router<Text>) {
+  router.write("POST /tenants/:tenant/migrations/:migration/outcomes", record_outcome)
   router.with(http.Options { max_body: 1 << 20 }, group => {
     group.write("POST /tenants/:tenant/heartbeat", heartbeat)
   })
@@ -14,17 +20,102 @@ pub fn add_routes(edit router: http.Router<Text>) {
 
 data Heartbeat is Json { columns: List<Column>, load: Percent }
 
+data OrderView {
+  migration: Text,
+  action: Text,
+  round: Int,
+  range: KeyRange?,
+  max_rows: Int?,
+  plan: Plan,
+}
+
+data Orders is Json { orders: List<OrderView> }
+
 fn heartbeat(agent: Agent, request: Request, sent: Heartbeat) -> Response {
   structure = columns.keys(sent.columns)
   database.write(request, agent.caller, (state, tx) => {
-    contact = Contact { load: sent.load, at: tx.now }
-    _ = state.tenants.update(agent.tenant, row => { row.last_heartbeat = contact })
+    // An order is only good when it's given, so it mustn't be replayed for an idempotency key.
+    tx.mark_response_secret()
+
+    var tenant = error.found(state.tenants.get(agent.tenant))
+    tenant.last_heartbeat = Contact { load: sent.load, at: tx.now }
+    state.tenants.put(agent.tenant, tenant)
 
     // A structure is large and seldom changes, so it isn't written again with each heartbeat.
     if state.structures.read(agent.tenant, known => known == structure) != true {
       state.structures.put(agent.tenant, structure)
     }
 
+    var orders = List<OrderView>()
+    for key in state.rollouts.all_with_key(it => it.unfinished_on, agent.tenant).keys() {
+      (order, round) = next_order(edit state, key, structure, tenant.is_overloaded()) else continue
+      orders.push(view_order(order, round, key.1, state.plan_of(key.1), tenant.pace))
+    }
+
+    http.json_of(200, Orders { orders })
+  })
+}
+
+// Advances the rollout at `key`, and returns its order and that order's round.
+fn next_order(
+  edit state: State,
+  key: (Text, Text),
+  structure: Set<ColumnKey>,
+  is_overloaded: Bool,
+) -> (Order, Int)? {
+  before = try state.rollouts.get(key)
+  seen = Sighting { present: before.pair.sides_in(structure), is_overloaded }
+  var rollout = copy before
+  order = rollout.heartbeat(seen, state.uses_of(key.0, before.pair))
+  if rollout != before { state.rollouts.put(key, rollout) }
+  (try order, rollout.round)
+}
+
+fn view_order(order: Order, round: Int, migration: Str, take plan: Plan, pace: Pace) -> OrderView {
+  (action, range) = match order {
+    :add_column => ("add_column", none)
+    :measure => ("measure", none)
+    :copy_rows(rows) => ("copy", some(rows))
+    :verify_rows(rows) => ("verify", some(rows))
+    :drop_column => ("drop_column", none)
+  }
+
+  OrderView {
+    migration,
+    action,
+    round,
+    range,
+    max_rows: range.map(_ => Int(pace.batch_rows)),
+    plan,
+  }
+}
+
+// An empty table has a word of its own, so that a forgotten range can't skip the whole copy.
+type OutcomeKind = measured | found_empty | copied | verified
+
+data SentOutcome is Json { round: Int, outcome: OutcomeKind, range: KeyRange? = none }
+
+fn SentOutcome.parsed(self) -> Outcome {
+  match (@outcome, @range) {
+    (:found_empty, none) => :measured(none)
+    (:measured, some(range)) => :measured(range)
+    (:copied, some(range)) => :copied(range)
+    (:verified, some(range)) => :verified(range)
+    (:found_empty, some(_)) | (_, none) => {
+      fail error.bad_request("found_empty has no range, and the rest need one.", code: "bad_range")
+    }
+  }
+}
+
+fn record_outcome(agent: Agent, request: Request, migration: Name, sent: SentOutcome) -> Response {
+  outcome = sent.parsed()
+  database.write(request, agent.caller, (state, _) => {
+    var rollout = error.found(state.rollouts.get((agent.tenant, migration)))
+    if not rollout.record(sent.round, outcome) {
+      fail error.conflict("That isn't the current order. Send a heartbeat.", code: "stale_order")
+    }
+
+    state.rollouts.put((agent.tenant, migration), rollout)
     http.empty(204)
   })
 }

@@ -1,6 +1,6 @@
 // These tests run the real server on a simulated network, disk and clock.
 import json
-import server/scenarios { Reply, TestClient, anonymous, as_user, kill, start }
+import server/scenarios { Reply, TestClient, anonymous, as_user, kill, start, wait }
 
 with scenarios
 
@@ -41,6 +41,49 @@ fn of_orders(words: Str) -> List<Text> { words.words().map(word => "orders.{word
 fn TestAgent.heartbeat(self, present: Str = "total cents", load: Int = 10) -> Reply {
   body = json.object().put("columns", of_orders(present)).put("load", load).finish()
   @client.post("/tenants/{@tenant}/heartbeat", body)
+}
+
+// Sends a heartbeat, and returns what the agent is told to do.
+fn TestAgent.next_action(self, present: Str = "total cents", load: Int = 10) -> Text {
+  reply = @heartbeat(present, load)
+  if reply.int_at("orders.size") == 0 { "wait" } else { reply.text_at("orders.0.action") }
+}
+
+fn TestAgent.send_outcome(self, body: Str) -> Reply {
+  @client.post("/tenants/{@tenant}/migrations/to-cents/outcomes", body)
+}
+
+fn TestAgent.confirm(self, outcome: Str, first: Int, last: Int, round: Int = 1) -> Reply {
+  range = json.object().put("first", first).put("last", last)
+  @send_outcome(
+    json.object().put("round", round).put("outcome", outcome).object("range", range).finish()
+  )
+}
+
+fn stage_of(tenant: Str = "acme") -> Text {
+  shop().get("/tenants/{tenant}/instructions").text_at("instructions.0.stage")
+}
+
+// Obeys each order until the stage is reached, on a table whose keys run from 1 to 100.
+fn TestAgent.work_until(self, stage: Str) {
+  for _ in 0..12 {
+    _ = match stage_of(@tenant) {
+      current if current == stage => return
+      "pending" => @heartbeat("total")
+      "measuring" => @confirm("measured", 1, 100)
+      "copying" => @finish_with("copied")
+      "verifying" => @finish_with("verified")
+      "dropping" => @heartbeat("cents")
+      else => @heartbeat()
+    }
+  }
+
+  expect stage_of(@tenant) == stage
+}
+
+fn TestAgent.finish_with(self, outcome: Str) -> Reply {
+  expect @confirm(outcome, 1, 100).status() == 204
+  @heartbeat()
 }
 
 fn define(migration: Str, old_column: Str, new_column: Str) -> Reply {
@@ -86,7 +129,7 @@ test "a tenant is registered once, and survives a crash" {
     start([])
     expect engineer().put("/tenants/acme", `{"max_load":50}`).status() == 200
     expect engineer().put("/tenants/acme", `{"max_load":101}`).status() == 400
-    expect agent.heartbeat().status() == 204
+    expect agent.heartbeat().status() == 200
   })
 }
 
@@ -109,7 +152,7 @@ test "only a tenant's latest key speaks for its database" {
       expect TestAgent { client, tenant: "acme" }.heartbeat().status() == 403
     }
 
-    expect new_agent("acme").heartbeat().status() == 204
+    expect new_agent("acme").heartbeat().status() == 200
     expect acme.heartbeat().status() == 401
   })
 }
@@ -181,5 +224,122 @@ test "an instance belongs to its application, and retires for good" {
     expect engineer().post("/instances/web-1/retire", "").status() == 204
     retire("web-1")
     expect report("web-1", 2, "total", "total").text_at("error") == "retired"
+  })
+}
+
+test "a column is replaced, with each step waiting for the instance" {
+  with_server(() => {
+    agent = begin_migration()
+    _ = report("web-1", 1, "id Total", "TOTAL")
+    expect agent.heartbeat("total").json_at("orders.0.plan")
+      == `{"table":"orders","old_column":"total","new_column":"cents","column_type":"bigint"}`
+
+    for _ in 0..3 { expect agent.next_action() == "wait" }
+    expect shop().get("/tenants/acme/instructions").json_at("instructions.0.writes")
+      == `["orders.total","orders.cents"]`
+
+    _ = report("web-1", 2, "total", "total cents")
+    expect agent.next_action() == "measure"
+    _ = (
+      agent.confirm("measured", 1, 100),
+      agent.confirm("copied", 1, 40),
+      agent.confirm("copied", 42, 100),
+    )
+    order = agent.heartbeat()
+    expect order.text_at("orders.0.action") == "copy"
+      and order.int_at("orders.0.max_rows") == 10_000
+    expect order.json_at("orders.0.range") == `{"first":41,"last":41}`
+
+    _ = agent.confirm("copied", 41, 41)
+    expect agent.next_action() == "verify"
+    expect report("web-1", 2, "total", "total cents").json_at("instructions.0.reads")
+      == `["orders.total"]`
+
+    _ = agent.confirm("verified", 1, 100)
+    for _ in 0..3 { expect agent.next_action() == "wait" }
+    expect report("web-1", 3, "cents", "total cents").json_at("instructions.0")
+      == `{"migration":"to-cents","stage":"switching_readers","reads":["orders.cents"],"writes":["orders.total","orders.cents"]}`
+
+    for _ in 0..3 { expect agent.next_action() == "wait" }
+    expect report("web-1", 4, "cents", "cents").json_at("instructions.0.writes")
+      == `["orders.cents"]`
+    expect agent.next_action() == "drop_column"
+    expect agent.next_action("cents") == "wait" and stage_of() == "done"
+  })
+}
+
+test "a silent instance blocks the drop until it's retired, and only on its own tenants" {
+  with_server(() => {
+    (acme, globex, initech) = (begin_migration(), add_tenant("globex"), add_tenant("initech"))
+    _ = steer("start")
+    for agent in [acme, globex, initech] { agent.work_until("releasing_writers") }
+    for tenant in ["acme", "globex"] { _ = report("cron-1", 1, "", "total cents", tenant) }
+
+    wait(24h * 30)
+    expect [acme, globex, initech].map(agent => agent.next_action())
+      == ["wait", "wait", "drop_column"]
+    retire("cron-1")
+    expect [acme, globex].all(agent => agent.next_action() == "drop_column")
+  })
+}
+
+test "an instance that turns up after the drop was ordered is refused, and the order is withheld" {
+  with_server(() => {
+    agent = begin_migration()
+    agent.work_until("releasing_writers")
+    repeater = TestAgent { ..agent, client: agent.client.with_header("idempotency-key", "k") }
+    expect repeater.next_action() == "drop_column"
+
+    refusal = report("web-1", 1, "total", "")
+    expect refusal.status() == 409 and refusal.json_at("refused_by") == `["to-cents"]`
+    expect agent.next_action() == "wait" and not repeater.heartbeat().contains("drop_column")
+    expect report("web-1", 2, "cents", "").status() == 200
+    expect agent.next_action() == "drop_column"
+  })
+}
+
+test "a dropped column can't be used until the database has one by that name again" {
+  with_server(() => {
+    agent = begin_migration()
+    agent.work_until("done")
+    expect report("web-1", 1, "cents", "total cents").text_at("error") == "unsafe_usage"
+
+    _ = (define("back", "cents", "total"), steer("start", migration: "back"))
+    expect agent.next_action("cents") == "add_column"
+    _ = agent.heartbeat("total cents")
+    expect report("web-1", 1, "cents", "total cents").status() == 200
+  })
+}
+
+test "an old writer that comes and goes between two heartbeats still restarts the copy" {
+  with_server(() => {
+    agent = begin_migration()
+    agent.work_until("verifying")
+    expect report("web-1", 1, "total", "total").status() == 200
+    retire("web-1")
+    expect agent.confirm("verified", 1, 100).text_at("error") == "stale_order"
+    expect agent.next_action() == "measure" and agent.heartbeat().int_at("orders.0.round") == 2
+  })
+}
+
+test "orders wait while the load is over the tenant's limit" {
+  with_server(() => {
+    agent = begin_migration()
+    agent.work_until("copying")
+    expect agent.next_action(load: 81) == "wait" and agent.next_action(load: 80) == "copy"
+    _ = engineer().put("/tenants/acme", `{"max_load":95,"batch_rows":5}`)
+    expect agent.heartbeat(load: 95).int_at("orders.0.max_rows") == 5
+  })
+}
+
+test "a table is empty only if its agent says so" {
+  with_server(() => {
+    agent = begin_migration()
+    agent.work_until("measuring")
+    expect agent.send_outcome(`{"round":1,"outcome":"measured"}`).text_at("error") == "bad_range"
+    expect agent.confirm("measured", 1, 0).status() == 400
+    expect agent.send_outcome(`{"round":1,"outcome":"found_empty"}`).status() == 204
+    for _ in 0..2 { expect agent.next_action() == "wait" }
+    expect stage_of() == "switching_readers"
   })
 }

@@ -33,6 +33,12 @@ pub Rollout is store.Row
 
 pub fn Rollout.new(take pair: ColumnPair) -> Rollout { Rollout { pair } }
 
+// The rows that this stage still has to copy or verify.
+pub fn Rollout.gaps(self) -> [KeyRange] {
+  rows = @progress else return []
+  if @stage == :copying { rows.copied.gaps } else { rows.verified.gaps }
+}
+
 // Moves on by at most one stage, and returns the agent's next order. The check of `uses` and the
 // order are one step, so an order is never based on an earlier look at the instances.
 pub fn Rollout.heartbeat(edit self, seen: Sighting, uses: [Use]) -> Order? {
@@ -79,8 +85,8 @@ fn Rollout.order(self, present: Sides) -> Order? {
   match (@stage, present) {
     (:adding, :old_only) => :add_column
     (:measuring, :both) => :measure
-    (:copying, :both) => :copy_rows(try (try @progress).copied.gaps.first())
-    (:verifying, :both) => :verify_rows(try (try @progress).verified.gaps.first())
+    (:copying, :both) => :copy_rows(try @gaps().first())
+    (:verifying, :both) => :verify_rows(try @gaps().first())
     (:dropping, :both) => :drop_column
     else => none
   }

@@ -6,7 +6,7 @@ import server/store
 import ./columns { ColumnKey }
 import ./plan { Plan }
 import ./rollout { Rollout }
-import ./usage { Report }
+import ./usage { ColumnPair, Report, Use }
 
 pub type Percent = Int where 0 <= it <= 100
 pub type RowCount = Int where it >= 1
@@ -17,6 +17,10 @@ pub data Pace is Json { max_load: Percent = 80, batch_rows: RowCount = 10_000 }
 pub data Contact is Json { load: Percent, at: Moment }
 
 pub data Tenant { pace: Pace, agent_key_hash: Text? = none, last_heartbeat: Contact? = none }
+
+pub fn Tenant.is_overloaded(self) -> Bool {
+  @last_heartbeat is some(contact) and contact.load > @pace.max_load
+}
 
 pub data TenantIndexes { agent_key_hash: store.Index<Text> }
 
@@ -80,6 +84,14 @@ pub fn State.plan_of(self, migration: Str) -> Plan {
   @plans.get(migration) else panic("a rollout's plan is never removed")
 }
 
+// Every way in which this tenant's instances report using the pair.
+pub fn State.uses_of(self, tenant: Str, pair: ColumnPair) -> List<Use> {
+  var found = List<Use>()
+  for row in @reports.all().under(tenant) { found.extend(row.read(report => report.uses_of(pair))) }
+
+  found
+}
+
 pub State is saved_state.Stored {
   fn check_caller(self, user: saved_state.AppUser, _now: Moment) {
     hash = user.key_hash else return
@@ -89,7 +101,7 @@ pub State is saved_state.Stored {
   }
 
   fn rules(before: State, after: State, edit tx: Tx) {
-    State { tenants, structures: _, plans, rollouts: _, instances: _, reports } = after
+    State { tenants, structures: _, plans, rollouts, instances: _, reports } = after
 
     tx.guard_rule(
       "tenants are within their quota",
@@ -110,6 +122,16 @@ pub State is saved_state.Stored {
         ((tenant, _), _, _) => reports.count_under(tenant) <= 5_000,
       ),
       message: "A tenant can have at most 5,000 unretired instances.",
+    )
+
+    tx.guard_rule(
+      "gaps are within their quota",
+      rollouts.all_new_values(
+        before.rollouts,
+        rollout => rollout.gaps().size,
+        count => count <= 1_000,
+      ),
+      message: "Batches can leave at most 1,000 gaps. Fill the first one.",
     )
   }
 }

@@ -40,6 +40,10 @@ pub data Report { revision: Int, accepted: Usage, refused: Usage? = none }
 
 pub fn Report.latest(self) -> read Usage { @refused else @accepted }
 
+pub fn Report.uses_of(self, pair: ColumnPair) -> [Use; 2] {
+  [@latest().of_pair(pair), @accepted.of_pair(pair)]
+}
+
 // Whether a report that has just arrived is out of date. An exact repeat isn't.
 pub fn Report.supersedes(self, revision: Int, usage: Usage) -> Bool {
   revision < @revision or (revision == @revision and usage != @latest())

@@ -91,7 +91,7 @@ fn view_order(order: Order, round: Int, migration: Str, take plan: Plan, pace: P
 }
 
 // An empty table has a word of its own, so that a forgotten range can't skip the whole copy.
-type OutcomeKind = measured | found_empty | copied | verified
+type OutcomeKind = measured | found_empty | copied | verified | mismatch
 
 data SentOutcome is Json { round: Int, outcome: OutcomeKind, range: KeyRange? = none }
 
@@ -101,6 +101,7 @@ fn SentOutcome.parsed(self) -> Outcome {
     (:measured, some(range)) => :measured(range)
     (:copied, some(range)) => :copied(range)
     (:verified, some(range)) => :verified(range)
+    (:mismatch, some(range)) => :mismatch(range)
     (:found_empty, some(_)) | (_, none) => {
       fail error.bad_request("found_empty has no range, and the rest need one.", code: "bad_range")
     }

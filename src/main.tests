@@ -343,3 +343,33 @@ test "a table is empty only if its agent says so" {
     expect stage_of() == "switching_readers"
   })
 }
+
+test "resuming everyone ends a pause, but a mismatch has to be resumed by name" {
+  with_server(() => {
+    (acme, globex) = (begin_migration(), add_tenant("globex"))
+    _ = steer("start")
+    for agent in [acme, globex] { agent.work_until("verifying") }
+    expect acme.confirm("mismatch", 5, 9).status() == 204
+    expect steer("pause").json_at("changed") == `["globex"]`
+    expect globex.next_action() == "wait"
+
+    expect steer("resume").json_at("skipped") == `[{"tenant":"acme","reason":"held_by_fault"}]`
+    expect acme.next_action() == "wait" and globex.next_action() == "verify"
+    _ = steer("resume", `{"tenants":["acme"]}`)
+    expect acme.next_action() == "measure"
+  })
+}
+
+test "a migration can be canceled until readers are told to switch" {
+  with_server(() => {
+    (acme, globex) = (begin_migration(), add_tenant("globex"))
+    _ = steer("start")
+    acme.work_until("verifying")
+    globex.work_until("switching_readers")
+    expect steer("cancel").json_at("skipped") == `[{"tenant":"globex","reason":"readers_switched"}]`
+    expect acme.next_action() == "wait" and stage_of("acme") == "canceled"
+
+    _ = define("again", "total", "cents")
+    expect steer("start", migration: "again").json_at("changed") == `["acme"]`
+  })
+}

@@ -14,6 +14,9 @@ pub fn add_routes(edit router: http.Router<Text>) {
   // allow(mass-assignment): A plan is all chosen by the engineer.
   router.write("PUT /migrations/:migration", define)
   router.write("POST /migrations/:migration/start", start)
+  router.write("POST /migrations/:migration/pause", pause)
+  router.write("POST /migrations/:migration/resume", resume)
+  router.write("POST /migrations/:migration/cancel", cancel)
 }
 
 // A plan never changes, since agents and instances may already have acted on it.
@@ -53,7 +56,16 @@ fn Selection.names(self, state: State) -> List<Text> {
   }
 }
 
-type SkipReason = already_started | column_in_another_migration | too_many_migrations
+type SkipReason =
+  | already_started
+  | column_in_another_migration
+  | too_many_migrations
+  | not_started
+  | finished
+  | already_held
+  | not_held
+  | held_by_fault
+  | readers_switched
 
 data Skipped { tenant: Text, reason: SkipReason }
 data Steered is Json { changed: List<Text> = [], skipped: List<Skipped> = [] }
@@ -97,5 +109,51 @@ fn start_on(edit state: State, tenant: Str, migration: Str, pair: ColumnPair) ->
   }
 
   state.rollouts.insert((tenant, migration), rollout)
+  none
+}
+
+fn pause(engineer: Engineer, request: Request, migration: Name, selection: Selection) -> Response {
+  steer_started(engineer, request, migration, selection, :pause)
+}
+
+fn resume(engineer: Engineer, request: Request, migration: Name, selection: Selection) -> Response {
+  // A fault needs someone to look at it, so it's only cleared for a tenant that's named.
+  command: Command = if selection.all { :resume_if_paused } else { :resume }
+  steer_started(engineer, request, migration, selection, command)
+}
+
+fn cancel(engineer: Engineer, request: Request, migration: Name, selection: Selection) -> Response {
+  steer_started(engineer, request, migration, selection, :cancel)
+}
+
+type Command = pause | resume | resume_if_paused | cancel
+
+fn steer_started(
+  engineer: Engineer,
+  request: Request,
+  migration: Str,
+  selection: Selection,
+  command: Command,
+) -> Response {
+  database.write(request, engineer, (state, _) => {
+    if not state.plans.has(migration) { fail error.not_found() }
+    steer(edit state, selection, (draft, tenant) => {
+      var rollout = draft.rollouts.get((tenant, migration)) else return :not_started
+      skipped = command.apply(edit rollout)
+      if skipped is none { draft.rollouts.put((tenant, migration), rollout) }
+      skipped
+    })
+  })
+}
+
+fn Command.apply(self, edit rollout: Rollout) -> SkipReason? {
+  if rollout.stage.is_finished() { return :finished }
+  match self {
+    :pause => if not rollout.pause() { return :already_held }
+    :resume_if_paused if rollout.hold is some(hold) and hold is not :paused => return :held_by_fault
+    :resume | :resume_if_paused => if not rollout.resume() { return :not_held }
+    :cancel => if not rollout.cancel() { return :readers_switched }
+  }
+
   none
 }

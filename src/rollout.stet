@@ -8,12 +8,20 @@ import ./usage { ColumnPair, Sides, Use }
 pub type Order = add_column | measure | copy_rows(KeyRange) | verify_rows(KeyRange) | drop_column
 
 // What an agent says that it has done. An empty table measures as none.
-pub type Outcome = measured(KeyRange?) | copied(KeyRange) | verified(KeyRange)
+pub type Outcome = measured(KeyRange?) | copied(KeyRange) | verified(KeyRange) | mismatch(KeyRange)
 
 // What an agent has just seen of its database.
 pub data Sighting { present: Sides, is_overloaded: Bool }
 
 pub data Progress { copied: Coverage, verified: Coverage }
+
+// Why a rollout is stopped until an engineer resumes it.
+pub type Hold =
+  | paused
+  | new_column_exists
+  | old_column_missing
+  | new_column_missing
+  | mismatch(KeyRange)
 
 // Each attempt at the copy is a `round`. Outcomes name theirs, so that a late one from an abandoned
 // attempt can't count toward the next. `progress` is none until this round's rows are measured.
@@ -22,6 +30,7 @@ pub type Rollout {
   pub readonly stage: Stage = :pending,
   pub readonly round: Int = 0,
   pub readonly progress: Progress? = none,
+  pub readonly hold: Hold? = none,
 }
   // Readers are told to switch only when every row has been both copied and verified.
   claim if @stage.reads.has_new() {
@@ -55,15 +64,31 @@ pub fn Rollout.heartbeat(edit self, seen: Sighting, uses: [Use]) -> Order? {
     every use in uses { use.writes is :neither | :both }
   }
 
-  claim if seen.is_overloaded { result is none }
+  claim if seen.is_overloaded or old @hold is not none { result is none }
 
-  if seen.is_overloaded or uses.any(use => @stage.objection(use) is not none) { return none }
+  @hold_if_drifted(seen.present)
+  if @hold is not none or seen.is_overloaded { return none }
+  if uses.any(use => @stage.objection(use) is not none) { return none }
   if @next_stage(seen.present) is some(next) {
     if next == :measuring { @round += 1 }
     @stage = next
   }
 
   @order(seen.present)
+}
+
+// Stops if somebody else has added or removed one of the two columns.
+fn Rollout.hold_if_drifted(edit self, present: Sides) {
+  if @stage.is_finished() { return }
+  if not present.has_old() and @stage != :dropping {
+    @hold = :old_column_missing
+    if @stage.is_mid_copy() { @go_back(:awaiting_writers) }
+  } else if present.has_new() and @stage == :pending {
+    @hold = :new_column_exists  // It may have values of its own, which a copy would overwrite.
+  } else if not present.has_new() and @stage is not :pending | :adding {
+    @hold = :new_column_missing
+    if @stage.can_copy_again() { @go_back(:adding) }
+  }
 }
 
 // Returns the stage that follows, if the agent's part of this one is done.
@@ -107,6 +132,11 @@ pub fn Rollout.record(edit self, round: Int, outcome: Outcome) -> Bool {
     (:verifying, :verified(batch)) => if edit @progress is some(rows) {
       rows.verified.confirm(batch)
     }
+    (:verifying | :switching_readers | :releasing_writers | :dropping, :mismatch(batch)) => {
+      // Either the copy is faulty or some writer isn't as it reports, so no row can be trusted.
+      @hold = :mismatch(batch)
+      if @stage.can_copy_again() { @go_back(:awaiting_writers) }
+    }
     else => return false
   }
 
@@ -119,6 +149,28 @@ pub fn Rollout.notice(edit self, use: Use) {
   claim if @stage.is_mid_copy() { use.writes is :neither | :both }
 
   if @stage.is_mid_copy() and @stage.objection(use) is not none { @go_back(:awaiting_writers) }
+}
+
+// Each of these three returns false if it doesn't apply, and then changes nothing.
+pub fn Rollout.pause(edit self) -> Bool {
+  if @stage.is_finished() or @hold is not none { return false }
+  @hold = :paused
+  true
+}
+
+pub fn Rollout.resume(edit self) -> Bool {
+  hold = @hold.take() else return false
+
+  // The engineer has accepted the column that was already there.
+  if hold is :new_column_exists and @stage == :pending { @stage = :adding }
+  true
+}
+
+// Canceling stops the writes to the new column, so it's too late once readers depend on them.
+pub fn Rollout.cancel(edit self) -> Bool {
+  if @stage.is_finished() or @stage.reads.has_new() { return false }
+  self = Rollout { pair: @pair, stage: :canceled, round: @round }
+  true
 }
 
 type StageBeforeCopy = Stage where it is :adding | :awaiting_writers

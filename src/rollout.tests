@@ -75,3 +75,44 @@ test "a late writer of the old column restarts the copy, and earlier batches no 
   expect not rollout.record(1, :copied(keys(1, 100)))
   expect rollout.heartbeat(calm, [dual_writer]) == Order.copy_rows(keys(1, 120))
 }
+
+test "a column that was already there is copied into only once an engineer resumes" {
+  var rollout = rollout_at(:pending)
+  for _ in 0..3 { expect rollout.heartbeat(calm, []) is none }
+  expect rollout.hold == Hold.new_column_exists and rollout.resume()
+  _ = rollout.heartbeat(calm, [])
+  expect rollout.heartbeat(calm, []) == Order.measure
+}
+
+test "a new column that vanishes is added and copied again, while the old one is still written" {
+  var rollout = rollout_at(each(Stage.awaiting_writers, Stage.verifying, Stage.switching_readers))
+  expect rollout.heartbeat(seeing(:old_only), []) is none
+  expect rollout.hold == Hold.new_column_missing and rollout.progress is none and rollout.resume()
+  expect rollout.heartbeat(seeing(:old_only), []) == Order.add_column
+}
+
+test "a new column that vanishes later stops the drop, even if it comes back" {
+  stage = each(Stage.releasing_writers, Stage.dropping)
+  var rollout = rollout_at(stage)
+  for present in [Sides.old_only, :both] { expect rollout.heartbeat(seeing(present), []) is none }
+  expect rollout.stage == stage and rollout.hold == Hold.new_column_missing
+}
+
+test "an old column that vanishes early doesn't count as dropped" {
+  var rollout = rollout_at(each(Stage.pending, Stage.copying, Stage.releasing_writers))
+  for _ in 0..3 { expect rollout.heartbeat(seeing(:new_only), []) is none }
+  expect rollout.hold == Hold.old_column_missing
+  expect rollout.stage is :pending | :awaiting_writers | :releasing_writers
+}
+
+test "a mismatch discards the copy, unless the new column may have the only current values" {
+  (stage, then) = each(
+    (Stage.verifying, Stage.awaiting_writers),
+    (Stage.switching_readers, Stage.awaiting_writers),
+    (Stage.releasing_writers, Stage.releasing_writers),
+  )
+
+  var rollout = rollout_at(stage)
+  expect rollout.record(1, :mismatch(keys(5, 9))) and rollout.heartbeat(calm, []) is none
+  expect rollout.stage == then and rollout.hold == Hold.mismatch(keys(5, 9))
+}

@@ -24,6 +24,9 @@ pub fn Stage.is_finished(self) -> Bool { self is :done | :canceled }
 // In these stages, a write to just one column spoils what has been measured, copied or verified.
 pub fn Stage.is_mid_copy(self) -> Bool { self is :measuring | :copying | :verifying }
 
+// A copy would overwrite newer values once writers have been told to leave the old column.
+pub fn Stage.can_copy_again(self) -> Bool { @writes == :both }
+
 pub type Objection = writes_only_old | writes_only_new | still_reads_old | still_writes_old
 pub Objection is Json
 
@@ -57,8 +60,8 @@ fn old_write(use: Use) -> Objection? {
 // One that would see wrong values, or make others see them, is not.
 pub fn Stage.admits(self, use: Use) -> Bool {
   match self {
-    :pending | :adding | :canceled => true
-    :awaiting_writers | :measuring | :copying | :verifying =>
+    :pending | :canceled => true
+    :adding | :awaiting_writers | :measuring | :copying | :verifying =>
       use.reads != :new_only and use.writes != :new_only
     :switching_readers => use.writes is :neither | :both
     :releasing_writers => not use.reads.has_old() and use.writes != :old_only
@@ -72,9 +75,10 @@ pub proof fn following_instructions_works(stage: Stage) {
   claim stage.objection(Use { reads: stage.reads, writes: stage.writes }) is none
 }
 
-// Once the new column is there, no stage admits both a reader and a writer whose writes it misses.
+// While a migration is under way, no stage admits both a reader and a writer whose writes it
+// misses.
 pub proof fn readers_see_every_write(stage: Stage, reader: Use, writer: Use) {
-  require stage is not :pending | :adding | :canceled
+  require stage is not :pending | :canceled
   require stage.admits(reader), stage.admits(writer)
   claim not (reader.reads == :old_only and writer.writes == :new_only)
   claim not (reader.reads == :new_only and writer.writes == :old_only)

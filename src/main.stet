@@ -10,12 +10,14 @@ import ./agents
 import ./instances
 import ./migrations
 import ./state { database }
+import ./status
 import ./tenants
 
 fn add_routes(edit router: http.Router<Text>) {
   agents.add_routes(edit router)
   instances.add_routes(edit router)
   migrations.add_routes(edit router)
+  status.add_routes(edit router)
   tenants.add_routes(edit router)
   router.health("/healthz", () => true)
 }

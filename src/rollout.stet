@@ -1,4 +1,5 @@
 // One migration on one tenant's database. Only this module moves it from stage to stage.
+import json { Json }
 import server/store
 import ./coverage { Coverage, KeyRange }
 import ./stage { Stage }
@@ -22,6 +23,8 @@ pub type Hold =
   | old_column_missing
   | new_column_missing
   | mismatch(KeyRange)
+
+pub Hold is Json
 
 // Each attempt at the copy is a `round`. Outcomes name theirs, so that a late one from an abandoned
 // attempt can't count toward the next. `progress` is none until this round's rows are measured.

@@ -31,13 +31,17 @@ TenantIndexes is store.Indexes<Text, Tenant> {
 }
 
 pub data RolloutIndexes {
+  migration: store.Index<Text>,
+  stage: store.Index<(Text, Text)>,   // migration and stage
   unfinished_on: store.Index<Text>,   // tenant
   column: store.Index<(Text, Text)>,  // tenant and column
 }
 
 RolloutIndexes is store.Indexes<(Text, Text), Rollout> {
   fn add_keys(edit self, key: (Text, Text), rollout: Rollout) {
-    (tenant, _) = key
+    (tenant, migration) = key
+    @migration.add(migration)
+    @stage.add((migration, rollout.stage.name))
     if rollout.stage.is_finished() { return }
     @unfinished_on.add(tenant)
 

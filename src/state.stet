@@ -1,4 +1,4 @@
-// The stored data, and the rules that every change to it has to pass.
+// The stored data. state_rules.stet has the rules that every change to it has to pass.
 import error
 import json { Json }
 import server/saved_state { Tx }
@@ -6,6 +6,7 @@ import server/store
 import ./columns { ColumnKey }
 import ./plan { Plan }
 import ./rollout { Rollout }
+import ./state_rules
 import ./usage { ColumnPair, Report, Use }
 
 pub type Percent = Int where 0 <= it <= 100
@@ -105,37 +106,7 @@ pub State is saved_state.Stored {
   }
 
   fn rules(before: State, after: State, edit tx: Tx) {
-    State { tenants, structures: _, plans, rollouts, instances: _, reports } = after
-
-    tx.guard_rule(
-      "tenants are within their quota",
-      tenants.size() <= 10_000,
-      message: "There can be at most 10,000 tenants.",
-    )
-
-    tx.guard_rule(
-      "migrations are within their quota",
-      plans.size() <= 10_000,
-      message: "There can be at most 10,000 migrations.",
-    )
-
-    tx.guard_rule(
-      "instances are within their quota",
-      reports.all_changes(
-        before.reports,
-        ((tenant, _), _, _) => reports.count_under(tenant) <= 5_000,
-      ),
-      message: "A tenant can have at most 5,000 unretired instances.",
-    )
-
-    tx.guard_rule(
-      "gaps are within their quota",
-      rollouts.all_new_values(
-        before.rollouts,
-        rollout => rollout.gaps().size,
-        count => count <= 1_000,
-      ),
-      message: "Batches can leave at most 1,000 gaps. Fill the first one.",
-    )
+    state_rules.guard_migrations(before, after, edit tx)
+    state_rules.guard_quotas(before, after, edit tx)
   }
 }

@@ -34,6 +34,14 @@ pub fn Usage.of_pair(self, pair: ColumnPair) -> Use {
   Use { reads: pair.sides_in(@reads), writes: pair.sides_in(@writes) }
 }
 
+// These two, and their forms for a Report, are the words in which the rules and claims are stated.
+// The code that makes decisions doesn't call them, so that one slip can't change both.
+pub fn Usage.mentions(self, column: ColumnKey) -> Bool { @reads.has(column) or @writes.has(column) }
+
+fn Usage.writes_one_of(self, pair: ColumnPair) -> Bool {
+  @writes.has(pair.old_key) != @writes.has(pair.new_key)
+}
+
 // If an instance's latest report was refused, it may be acting on either that or the last one that
 // was accepted. So both count, until it sends one that's accepted.
 pub data Report { revision: Int, accepted: Usage, refused: Usage? = none }
@@ -47,4 +55,12 @@ pub fn Report.uses_of(self, pair: ColumnPair) -> [Use; 2] {
 // Whether a report that has just arrived is out of date. An exact repeat isn't.
 pub fn Report.supersedes(self, revision: Int, usage: Usage) -> Bool {
   revision < @revision or (revision == @revision and usage != @latest())
+}
+
+pub fn Report.mentions(self, column: ColumnKey) -> Bool {
+  @accepted.mentions(column) or (@refused is some(usage) and usage.mentions(column))
+}
+
+pub fn Report.writes_one_of(self, pair: ColumnPair) -> Bool {
+  @accepted.writes_one_of(pair) or (@refused is some(usage) and usage.writes_one_of(pair))
 }

@@ -1,0 +1,86 @@
+// What every change to the stored data has to pass, whichever route makes it.
+import server/saved_state { Tx }
+import ./state { State }
+import ./usage { Report }
+
+// A rule that relates rollouts to reports can be broken from either side, so each is tested on
+// both.
+pub fn guard_migrations(before: State, after: State, edit tx: Tx) {
+  State { tenants: _, structures: _, plans: _, rollouts, instances, reports } = after
+
+  drops_unused = rollouts.all_changes(before.rollouts, ((tenant, _), _, changed) => {
+    rollout = changed else return true
+    rollout.stage != :dropping
+      or not any_report(after, tenant, report => report.accepted.mentions(rollout.pair.old_key))
+  })
+
+  uses_undropped = reports.all_changes(before.reports, ((tenant, _), _, changed) => {
+    report = changed else return true
+    rollouts.all().under(tenant).values().all(rollout => {
+      rollout.stage != :dropping or not report.accepted.mentions(rollout.pair.old_key)
+    })
+  })
+
+  tx.guard_rule("a column in use is never dropped", drops_unused and uses_undropped)
+
+  copies_safely = rollouts.all_changes(before.rollouts, ((tenant, _), was, changed) => {
+    rollout = changed else return true
+    is_beginning =
+      rollout.stage.is_mid_copy() and not (was is some(earlier) and earlier.stage.is_mid_copy())
+    not is_beginning or not any_report(after, tenant, report => report.writes_one_of(rollout.pair))
+  })
+
+  writes_safely = reports.all_changes(before.reports, ((tenant, _), _, changed) => {
+    report = changed else return true
+    rollouts.all().under(tenant).values().all(rollout => {
+      not rollout.stage.is_mid_copy() or not report.writes_one_of(rollout.pair)
+    })
+  })
+
+  tx.guard_rule("every writer fills both columns during a copy", copies_safely and writes_safely)
+
+  kept_until_retired = reports.all_changes(before.reports, ((_, instance), _, changed) => {
+    changed is not none or (instances.get(instance) is some(row) and row.retired is not none)
+  })
+
+  tx.guard_rule("a report is kept until its instance retires", kept_until_retired)
+}
+
+fn any_report(state: State, tenant: Str, matches: fn(Report) -> Bool) -> Bool {
+  state.reports.all().under(tenant).any(row => row.read(report => matches(report)))
+}
+
+pub fn guard_quotas(before: State, after: State, edit tx: Tx) {
+  State { tenants, structures: _, plans, rollouts, instances: _, reports } = after
+
+  tx.guard_rule(
+    "tenants are within their quota",
+    tenants.size() <= 10_000,
+    message: "There can be at most 10,000 tenants.",
+  )
+
+  tx.guard_rule(
+    "migrations are within their quota",
+    plans.size() <= 10_000,
+    message: "There can be at most 10,000 migrations.",
+  )
+
+  tx.guard_rule(
+    "instances are within their quota",
+    reports.all_changes(
+      before.reports,
+      ((tenant, _), _, _) => reports.count_under(tenant) <= 5_000,
+    ),
+    message: "A tenant can have at most 5,000 unretired instances.",
+  )
+
+  tx.guard_rule(
+    "gaps are within their quota",
+    rollouts.all_new_values(
+      before.rollouts,
+      rollout => rollout.gaps().size,
+      count => count <= 1_000,
+    ),
+    message: "Batches can leave at most 1,000 gaps. Fill the first one.",
+  )
+}

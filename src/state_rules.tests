@@ -1,0 +1,59 @@
+// Each test breaks a rule on purpose, so that it's noticed if the rule is weakened or removed.
+import ./columns
+import ./coverage { KeyRange }
+import ./rollout { Rollout, Sighting }
+import ./stage { Stage }
+import ./usage { ColumnPair, Usage }
+
+fn rollout_at(stage: Stage) -> Rollout {
+  var rollout = Rollout(ColumnPair { old_key: columns.key("t.a"), new_key: columns.key("t.b") })
+  _ = rollout.heartbeat(Sighting { present: :old_only, is_overloaded: false }, [])
+  while rollout.stage != stage {
+    _ = rollout.record(1, :measured(none))
+    _ = rollout.heartbeat(Sighting { present: :both, is_overloaded: false }, [])
+  }
+
+  rollout
+}
+
+fn with_rollout(before: State, take rollout: Rollout) -> State {
+  var stored = copy before
+  stored.rollouts.put(("acme", "a-to-b"), rollout)
+  stored
+}
+
+fn with_old_writer(before: State, tenant: Str = "acme") -> State {
+  var stored = copy before
+  accepted = Usage { writes: columns.keys(["t.a"]) }
+  stored.reports.put((tenant, "web-1"), Report { revision: 1, accepted })
+  stored
+}
+
+fn is_allowed(before: State, after: State) -> Bool {
+  var tx = saved_state.fake_tx("", Moment.epoch())
+  saved_state.run_rules(before, after, edit tx)
+  tx.broken_rule is none
+}
+
+test "a writer of the old column can't meet a copy or a drop, whichever comes first" {
+  rollout = rollout_at(each(Stage.measuring, Stage.dropping))
+  (under_way, in_use) = (with_rollout(State {}, rollout), with_old_writer(State {}))
+  expect not is_allowed(under_way, with_old_writer(under_way))
+  expect not is_allowed(in_use, with_rollout(in_use, rollout))
+  expect is_allowed(State {}, with_old_writer(under_way, "globex"))
+}
+
+test "an unretired instance's report can't be removed" {
+  expect not is_allowed(with_old_writer(State {}), State {})
+}
+
+test "batches can leave 1,000 gaps, and no more" {
+  var rollout = rollout_at(:measuring)
+  _ = rollout.record(1, :measured(KeyRange { first: 0, last: 9_999 }))
+  gaps = each(1_000, 1_001)
+  for i in 1..gaps {
+    _ = rollout.record(1, :copied(KeyRange { first: 2 * i, last: 2 * i }))
+  }
+
+  expect is_allowed(State {}, with_rollout(State {}, rollout)) == (gaps == 1_000)
+}

@@ -63,6 +63,24 @@ fn next_order(
   structure: Set<ColumnKey>,
   is_overloaded: Bool,
 ) -> (Order, Int)? {
+  // A column is never dropped while any instance reports using it.
+  claim if result is some((:drop_column, _)) {
+    (old state).rollouts.row(key) is some(stored) and every instance: Text {
+      if state.reports.row((key.0, instance)) is some(report) {
+        not report.mentions(stored.pair.old_key)
+      }
+    }
+  }
+
+  // No rows are measured, copied or verified while any instance writes just one of the columns.
+  claim if result is some((:measure | :copy_rows(_) | :verify_rows(_), _)) {
+    (old state).rollouts.row(key) is some(stored) and every instance: Text {
+      if state.reports.row((key.0, instance)) is some(report) {
+        not report.writes_one_of(stored.pair)
+      }
+    }
+  }
+
   before = try state.rollouts.get(key)
   seen = Sighting { present: before.pair.sides_in(structure), is_overloaded }
   var rollout = copy before

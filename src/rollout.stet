@@ -68,6 +68,7 @@ pub fn Rollout.heartbeat(edit self, seen: Sighting, uses: [Use]) -> Order? {
   }
 
   claim if seen.is_overloaded or old @hold is not none { result is none }
+  claim @progress is none or @progress == old @progress
 
   @hold_if_drifted(seen.present)
   if @hold is not none or seen.is_overloaded { return none }
@@ -124,6 +125,22 @@ fn Rollout.order(self, present: Sides) -> Order? {
 pub fn Rollout.record(edit self, round: Int, outcome: Outcome) -> Bool {
   claim if round != old @round { not result }
   claim if not result { self == old self }
+
+  // A measured row is missing at first, and stays so until a batch that has it is confirmed.
+  claim if result and outcome is :measured(some(whole)) {
+    @progress is some(rows) and every key in whole.first..=whole.last {
+      rows.copied.misses(key) and rows.verified.misses(key)
+    }
+  }
+
+  claim if old @stage != :measuring and old @progress is some(was) and @progress is some(rows) {
+    every key: Int {
+      (rows.copied.misses(key) == was.copied.misses(key)
+          or (outcome is :copied(batch) and batch.has(key)))
+        and (rows.verified.misses(key) == was.verified.misses(key)
+          or (outcome is :verified(checked) and checked.has(key)))
+    }
+  }
 
   if round != @round { return false }
   match (@stage, outcome) {

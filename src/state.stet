@@ -91,10 +91,24 @@ pub fn State.plan_of(self, migration: Str) -> Plan {
 
 // Every way in which this tenant's instances report using the pair.
 pub fn State.uses_of(self, tenant: Str, pair: ColumnPair) -> List<Use> {
+  claim every instance: Text { has_uses(result, @reports.row((tenant, instance)), pair) }
+
   var found = List<Use>()
-  for row in @reports.all().under(tenant) { found.extend(row.read(report => report.uses_of(pair))) }
+  for row in @reports.all().under(tenant) {
+    invariant every instance: Text {
+      _rest.rows_left().has((tenant, instance))
+        or has_uses(found, @reports.row((tenant, instance)), pair)
+    }
+
+    found.extend(row.read(report => report.uses_of(pair)))
+  }
 
   found
+}
+
+spec fn has_uses(found: [Use], saved: Report?, pair: ColumnPair) -> Bool {
+  report = saved else return true
+  found.has(report.uses_of(pair)[0]) and found.has(report.uses_of(pair)[1])
 }
 
 pub State is saved_state.Stored {

@@ -1,6 +1,9 @@
 // These tests run the real server on a simulated network, disk and clock.
 import json
-import server/scenarios { Reply, TestClient, anonymous, as_user, kill, start, wait }
+import tasks
+import server/access_test { Customer }
+import server/request_search
+import server/scenarios { Reply, TestClient, anonymous, as_user, kill, power_loss, start, wait }
 
 with scenarios
 
@@ -464,4 +467,97 @@ test "tenants are counted and listed by stage, a page at a time" {
     expect engineer().get("{path}&from={first.text_at("next")}").text_at("items.0.tenant")
       == "initech"
   })
+}
+
+test "when a report races a drop, exactly one of them goes ahead" {
+  with_server(() => {
+    agent = begin_migration()
+    agent.work_until("releasing_writers")
+    went_ahead = simulate(only: [], () => tasks.map_index(2, i => {
+      if i == 0 { return agent.next_action() == "drop_column" }
+      report("web-1", 1, "cents", "total cents").status() == 200
+    }))
+
+    expect went_ahead[0] != went_ahead[1]
+  })
+}
+
+test "whatever fails, an accepted report blocks the drop, and an ordered drop refuses the report" {
+  with_server(() => {
+    agent = begin_migration()
+    agent.work_until("releasing_writers")
+    replies = simulate(() => tasks.map_index(2, i => {
+      if i == 0 { agent.heartbeat() } else { report("web-1", 1, "cents", "total cents") }
+    }))
+
+    power_loss()
+    start([])
+    if replies[0].end is :status(200) and replies[0].contains("drop_column") {
+      expect report("web-2", 1, "cents", "total cents").status() == 409
+    }
+
+    if replies[1].end is :status(200) { expect agent.next_action() == "wait" }
+  })
+}
+
+test "whatever fails, batches that were acknowledged side by side are all kept" {
+  with_server(() => {
+    agent = begin_migration()
+    agent.work_until("copying")
+    replies =
+      simulate(() => tasks.map_index(3, i => agent.confirm("copied", 30 * i + 1, 30 * i + 30)))
+    power_loss()
+    start([])
+    for i, reply in replies {
+      if reply.end is :status(204) { continue }
+      expect agent.confirm("copied", 30 * i + 1, 30 * i + 30).status() == 204
+    }
+
+    expect status_of_acme().json_at("progress.gaps") == `[{"first":91,"last":100}]`
+  })
+}
+
+// A customer's only caller is its agent. Engineers and applications serve every customer.
+fn set_up_customer(name: Str) -> Customer {
+  agent = add_tenant(name)
+  _ = (define("to-cents", "total", "cents"), define("unwanted", "a", "b"))
+  only_this = json.object().put("tenants", [name]).finish()
+  for action in ["start", "pause", "resume"] { _ = steer(action, only_this) }
+  for action in ["start", "pause", "resume", "cancel"] { _ = steer(action, migration: "unwanted") }
+  _ = report("web-{name}", 1, "id total", "total cents", tenant: name)
+  agent.work_until("verifying")
+  _ = agent.confirm("verified", 1, 50)
+  Customer {
+    people: [agent.client],
+    staff: [engineer(), shop()],
+    staff_only: [
+      "/migrations/*",
+      "/instances/*",
+      "/tenants",
+      "/tenants/:tenant",
+      "/tenants/:tenant/agent-key",
+      "/tenants/:tenant/instances/*",
+      "GET /tenants/:tenant/*",
+    ],
+  }
+}
+
+test "each route keeps customers apart" {
+  set_time_limit(5m)
+  access_test.run(with_server, set_up_customer)
+}
+
+// Leaves one tenant in the middle of its copy, and any other just short of its drop.
+fn set_up_search(name: Str) -> Customer {
+  agent = add_tenant(name)
+  _ = (define("to-cents", "total", "cents"), steer("start"), steer("pause"), steer("resume"))
+  _ = report("web-{name}", 1, "total", "total", tenant: name)
+  _ = report("web-{name}", 2, "", "total cents", tenant: name)
+  agent.work_until(if name == access_test.names[0] { "copying" } else { "releasing_writers" })
+  Customer { people: [engineer(), shop(), agent.client] }
+}
+
+test "no sequence of requests breaks a rule" (seed: request_search.Seed) {
+  set_time_limit(5m)
+  request_search.run(with_server, seed, set_up_search)
 }

@@ -561,3 +561,132 @@ test "no sequence of requests breaks a rule" (seed: request_search.Seed) {
   set_time_limit(5m)
   request_search.run(with_server, seed, set_up_search)
 }
+
+// The rest of this file plays a whole database, with values in its rows. It knows nothing of the
+// stages, and only watches for harm: an admitted instance that gets a stale value or a lost column.
+
+type Key = Int where 0 <= it <= 3
+type Slot = Int where 0 <= it <= 2
+
+data Pick { has_total: Bool = false, has_cents: Bool = false }
+
+fn Pick.words(self) -> Text {
+  "{if @has_total { "total" } else { "" }} {if @has_cents { "cents" } else { "" }}"
+}
+
+fn pick_in(text: Str) -> Pick {
+  Pick { has_total: text.contains("total"), has_cents: text.contains("cents") }
+}
+
+data PlayedRow { latest: Int = 0, total: Int = 0, cents: Int? = none }
+data PlayedInstance { generation: Int = 0, reads: Pick = Pick {}, writes: Pick = Pick {} }
+
+data World {
+  agent: TestAgent,
+  present: Pick = Pick { has_total: true, has_cents: true },
+  rows: List<PlayedRow> = List.filled(4, PlayedRow {}),
+  running: List<PlayedInstance> = List.filled(3, PlayedInstance {}),
+  ticks: Int = 0,
+}
+
+fn World.name_of(self, slot: Slot) -> Text { "web-{slot}-{@running[slot].generation}" }
+
+// The instance takes up this usage if it's admitted. Either way, it then writes a row.
+fn World.ask(edit self, slot: Slot, reads: Pick, writes: Pick, key: Key) -> Bool {
+  @ticks += 1
+  reply = report(@name_of(slot), @ticks, reads.words(), writes.words())
+  if reply.status() == 200 {
+    @running[slot] = PlayedInstance { ..@running[slot], reads, writes }
+  } else {
+    expect reply.text_at("error") == "unsafe_usage"
+  }
+
+  filled = @running[slot].writes
+  if filled.has_total { @rows[key].total = @ticks }
+  if filled.has_cents { @rows[key].cents = @ticks }
+  if filled.has_total or filled.has_cents { @rows[key].latest = @ticks }
+  reply.status() == 200
+}
+
+fn World.obey(edit self, slot: Slot, key: Key) {
+  told = shop().get("/tenants/acme/instructions")
+  reads = pick_in(told.json_at("instructions.0.reads"))
+  expect @ask(slot, reads, pick_in(told.json_at("instructions.0.writes")), key)
+}
+
+// Carries out one order. A batch is one row, which is `chosen` or else the first that was ordered.
+fn World.work(edit self, chosen: Key?) {
+  reply = @agent.heartbeat(@present.words())
+  if reply.int_at("orders.size") == 0 { return }
+  (action, round) = (reply.text_at("orders.0.action"), reply.int_at("orders.0.round"))
+  if action == "drop_column" {
+    @present.has_total = false
+  } else if action == "measure" {
+    expect @agent.confirm("measured", 0, 3, round).status() == 204
+  } else {
+    key = if chosen is some(row) { Int(row) } else { reply.int_at("orders.0.range.first") }
+    if action == "copy" { @rows[key].cents = @rows[key].total }
+
+    // It verifies without looking, so that a wrong copy shows up as harm.
+    outcome = if action == "copy" { "copied" } else { "verified" }
+    expect @agent.confirm(outcome, key, key, round).status() == 204
+  }
+}
+
+fn World.expect_no_harm(self) {
+  for instance in @running {
+    expect @present.has_total or not (instance.reads.has_total or instance.writes.has_total)
+    for row in @rows {
+      if instance.reads.has_total {
+        expect row.total == row.latest
+      } else if instance.reads.has_cents {
+        expect row.cents == row.latest
+      }
+    }
+  }
+}
+
+type Event = ask(Slot, Pick, Pick, Key) | obey(Slot, Key) | replace(Slot) | work(Key?)
+
+fn World.play(edit self, event: Event) {
+  match event {
+    :ask(slot, reads, writes, key) => _ = @ask(slot, reads, writes, key)
+    :obey(slot, key) => @obey(slot, key)
+    :work(chosen) => @work(chosen)
+    :replace(slot) => {
+      retire(@name_of(slot))
+      @running[slot] = PlayedInstance { generation: @running[slot].generation + 1 }
+      expect @ask(slot, Pick {}, Pick {}, 0)
+    }
+  }
+
+  @expect_no_harm()
+}
+
+fn World.cooperate(edit self, turns: Int) {
+  for _ in 0..turns {
+    for slot in 0..3 { @play(:obey(slot, slot)) }
+    @play(:work(none))
+  }
+}
+
+// One turn to measure, four each to copy and verify, and one for each of the four stages after.
+const turns_to_finish = 13
+
+type HeadStart = Int where 1 <= it <= turns_to_finish
+type Events = List<Event> where it.size <= 30
+
+test "whatever instances ask for, none comes to harm, and the migration can still finish" (
+  head_start: HeadStart,
+  events: Events,
+) {
+  set_time_limit(5m)
+  with_server(() => {
+    var world = World { agent: begin_migration() }
+    world.agent.work_until("awaiting_writers")
+    world.cooperate(head_start)
+    for event in events { world.play(event) }
+    world.cooperate(turns_to_finish)
+    expect stage_of() == "done" and not world.present.has_total
+  })
+}

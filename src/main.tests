@@ -663,9 +663,10 @@ fn World.play(edit self, event: Event) {
   @expect_no_harm()
 }
 
+// The instances only write the last row here, so that they don't mend a stale value in another.
 fn World.cooperate(edit self, turns: Int) {
   for _ in 0..turns {
-    for slot in 0..3 { @play(:obey(slot, slot)) }
+    for slot in 0..3 { @play(:obey(slot, 3)) }
     @play(:work(none))
   }
 }
@@ -676,17 +677,23 @@ const turns_to_finish = 13
 type HeadStart = Int where 1 <= it <= turns_to_finish
 type Events = List<Event> where it.size <= 30
 
-test "whatever instances ask for, none comes to harm, and the migration can still finish" (
-  head_start: HeadStart,
-  events: Events,
-) {
+fn migrate_despite(events: [Event], head_start: Int) {
+  var world = World { agent: begin_migration() }
+  world.agent.work_until("awaiting_writers")
+  world.cooperate(head_start)
+  for event in events { world.play(event) }
+  world.cooperate(turns_to_finish)
+  expect stage_of() == "done" and not world.present.has_total
+}
+
+test "whatever happens, nobody comes to harm" (head_start: HeadStart, events: Events) {
   set_time_limit(5m)
-  with_server(() => {
-    var world = World { agent: begin_migration() }
-    world.agent.work_until("awaiting_writers")
-    world.cooperate(head_start)
-    for event in events { world.play(event) }
-    world.cooperate(turns_to_finish)
-    expect stage_of() == "done" and not world.present.has_total
-  })
+  with_server(() => migrate_despite(events, head_start))
+}
+
+test "whatever one instance asks for, at any point, nobody comes to harm" {
+  set_time_limit(5m)
+  picks = ["", "total", "cents", "total cents"].map(words => pick_in(words))
+  (event, head_start) = (Event.ask(0, each(picks), each(picks), 0), each(1..=turns_to_finish))
+  with_server(() => migrate_despite([event], head_start))
 }

@@ -94,8 +94,8 @@ fn start(engineer: Engineer, request: Request, migration: Name, selection: Selec
   })
 }
 
-// This bounds the work of one heartbeat.
-const max_unfinished_per_tenant = 100
+// A heartbeat looks at every instance for each of these, while all other changes wait.
+const max_unfinished_per_tenant = 20
 
 fn start_on(edit state: State, tenant: Str, migration: Str, pair: ColumnPair) -> SkipReason? {
   rollout = Rollout(pair)

@@ -2,14 +2,35 @@
 
 ## Open questions
 - **Is an instance a "writer" if it writes the table, but neither column?** Taken as no. If its inserts give the old column a default, the new column needs the same one.
-- **What if an instance starts to use a column after its drop was ordered?** An order can't be called back, so the report is refused. That protects only an instance that reports before it touches the database.
+- **What if an instance starts to use a column after its drop was ordered?** An order can't be called back, so the report is refused, and the order isn't repeated until that instance reports again or retires. That protects only an instance that reports before it touches the database.
 - **Should a silent instance ever retire by itself?** Taken as no, since it may only be cut off from this service.
+- **Should a tenant that no instance has reported on wait?** Taken as no, so have every application reporting before the first migration starts.
+- **What is a row range?** Taken as a range of 64-bit integer primary keys. A table with another kind of key needs its agent to map keys to those. A table's name has no schema.
+- **What about a customer whose database is created with the new column already in place of the old?** It has nothing to migrate, and gets no instruction, so its applications have to know its structure. Starting the migration on it only holds it as `old_column_missing`.
 
 ## Rules that must always hold
 1. A column is never dropped while any unretired instance reports using it.
 2. Copying begins only after every writer fills both the old and new columns.
 3. Confirmed batches cover every row range, without gaps, before readers are told to switch.
-4. An instance is never let in to use a column that's being dropped, or whose values are incomplete or stale.
+4. Once a migration is under way, no instance is let in to rely on a column that's being dropped, or whose values are incomplete or stale.
 5. Engineers see exactly the instances that block a customer's next step.
 6. One customer's agent can't see or change another customer's migration.
 7. Nothing that the service has acknowledged is lost in a crash.
+
+## Other rules
+- Columns' names are compared without regard to case. Each part is ASCII letters, digits, `_` or `$`. Other columns can't be migrated, and have to be left out of reports and heartbeats.
+- A report that writes just one column during measuring, copying or verifying discards the progress. The copy starts again in a new round, and outcomes of earlier rounds get 409 `stale_order`.
+- A report that's refused as unsafe still blocks, along with the instance's last accepted one, until another is accepted.
+- An instance may read both columns before the switch, and is then taken to rely on the old one.
+- A `pending` or `canceled` migration refuses no report.
+- Retiring is final, and a retired name's reports get 409 `retired`.
+- While the load is over `max_load`, a heartbeat gets no orders and moves nothing forward.
+- A mismatch, a column that vanishes, or a new column that was already there holds that tenant's migration until an engineer resumes it by name. `{"all":true}` only resumes pauses.
+- A mismatch or a vanished new column also discards the copy, unless writers were already told to leave the old column. In that case the engineer has to repair the data before resuming.
+- A migration can be canceled until readers are told to switch. The new column is left in place, and trying again takes a migration with a new name.
+- `{"all":true}` means the tenants that are registered now. Start again to include later ones.
+- Two unfinished migrations on one tenant never share a column.
+- Finished migrations stay in the instructions. If a later one replaces the same column again, applications follow the later one.
+- A dropped column's name is refused in reports until a heartbeat lists it again.
+- The quotas are 10,000 tenants and 10,000 migrations; 5,000 unretired instances and 20 unfinished migrations for a tenant; and 1,000 gaps in a copy. A report or a heartbeat can be 1 MiB, and any other body 64 KiB.
+- Tenants, migrations and retired instances' names are never deleted.

@@ -1,3 +1,95 @@
 # Tenant Database Migration Shepherd
 
-An HTTP service that walks many customer databases through replacing a column, without downtime.
+An HTTP service that walks many customer databases (*tenants*) through replacing a column, without downtime. Application instances report the columns that they read and write. Each database's agent reports its structure, load and progress, and is told when to add, copy, verify and drop. Engineers see each tenant's stage, and which instances block the next step. The service never connects to a database itself.
+
+## Run it
+
+    stet build
+    export ENGINEER=$(openssl rand -hex 16) APP=$(openssl rand -hex 16)
+    ENGINEER_TOKENS=eve:$ENGINEER APP_TOKENS=shop:$APP tmp/main &
+
+Both settings are lists of `name:token`, separated by commas. It listens on `HOST` (127.0.0.1) and `PORT` (8080), and keeps its data in `DATA` (data/). This starts a migration, and shows that `web-1` blocks it:
+
+    call() { curl -s -H "authorization: Bearer $1" -X "$2" "127.0.0.1:8080$3" ${4:+--json "$4"}; echo; }
+    call $ENGINEER PUT /tenants/acme '{}'
+    AGENT=$(call $ENGINEER POST /tenants/acme/agent-key | jq -r .key)
+    call $APP PUT /tenants/acme/instances/web-1 '{"revision":1,"reads":["orders.total"],"writes":["orders.total"]}'
+    call $ENGINEER PUT /migrations/to-cents '{"table":"orders","old_column":"total","new_column":"cents","column_type":"bigint"}'
+    call $ENGINEER POST /migrations/to-cents/start '{"all":true}'
+    call $AGENT POST /tenants/acme/heartbeat '{"columns":["orders.total"],"load":20}'
+    call $AGENT POST /tenants/acme/heartbeat '{"columns":["orders.total","orders.cents"],"load":20}'
+    call $ENGINEER GET /migrations/to-cents/tenants
+
+All the data is also held in memory. 1,000 tenants, each with 20 instances that read 200 columns and write 100, took about 550 MB.
+
+## Stages
+
+| Stage | Agent's order | Instances read | Instances write | It ends when |
+|-|-|-|-|-|
+| `pending` | | old | old | the agent sends a heartbeat |
+| `adding` | `add_column` | old | old | a heartbeat lists the new column |
+| `awaiting_writers` | | old | both | every writer fills both columns |
+| `measuring` | `measure` | old | both | the agent sends the lowest and highest key |
+| `copying` | `copy` | old | both | copied batches cover those keys |
+| `verifying` | `verify` | old | both | verified batches cover those keys |
+| `switching_readers` | | new | both | nobody reads the old column |
+| `releasing_writers` | | new | new | nobody uses the old column |
+| `dropping` | `drop_column` | new | new | a heartbeat no longer lists the old column |
+| `done` | | new | new | |
+| `canceled` | | old | old | |
+
+## Routes
+Send a bearer token and JSON. An error is `{"error": code, "message": text}`. A column is written `table.column`.
+
+### Engineers
+| Route | What it does |
+|-|-|
+| `PUT /tenants/:tenant` | Registers a tenant, or replaces its pace. The defaults are `{"max_load":80,"batch_rows":10000}` |
+| `POST /tenants/:tenant/agent-key` | Returns a new `key` for its agent, and revokes the last |
+| `PUT /migrations/:migration` | Defines a migration, as above |
+| `POST /migrations/:migration/start`, `/pause`, `/resume`, `/cancel` | Acts on `{"tenants":["acme"]}` or `{"all":true}`. The reply lists who was `changed`, and who was `skipped` and why |
+| `GET /migrations/:migration/tenants`, optionally with `?stage=copying` | Each tenant's `stage`, `waiting_for`, `blockers`, `hold` and `progress` |
+| `GET /tenants/:tenant/migrations`, and `/:migration` | The same, for one tenant |
+| `GET /migrations`, and `/:migration` | The plan, and the number of tenants in each stage |
+| `GET /tenants`, and `/:tenant` | The pace and the last heartbeat |
+| `GET /instances/:instance` | Its application, its tenants and when it last reported |
+| `POST /instances/:instance/retire` | Retires an instance that's known to have stopped |
+
+A list has `items`, and `next` if there are more. Pass that as `?from=`, with a `limit` of up to 200.
+
+### Application instances
+| Route | What it does |
+|-|-|
+| `GET /tenants/:tenant/instructions` | Says which of each migration's columns to read and write |
+| `PUT /tenants/:tenant/instances/:instance` | Reports every column that it uses there, as above, and returns the instructions. Raise `revision` whenever the lists change |
+| `POST /instances/:instance/retire` | Retires one of this application's instances, on every tenant |
+
+The guarantees depend on instances doing three things:
+- Take a new name each time the process starts.
+- **Report, and wait for a 200, before touching a tenant's database,** and before going back to an earlier usage. A 409 `unsafe_usage` means that the usage isn't safe at this stage.
+- To follow an instruction forward, switch first, let the earlier queries finish, and then report.
+
+### Agents
+| Route | What it does |
+|-|-|
+| `POST /tenants/:tenant/heartbeat` | Reports the database's columns and its load, from 0 to 100, and returns `orders` |
+| `POST /tenants/:tenant/migrations/:migration/outcomes` | Reports work, as in `{"round":1,"outcome":"copied","range":{"first":1,"last":500}}` |
+
+An order has an `action`, the migration's `plan`, and a `round` to send back. Finish or abandon it before the next heartbeat, which repeats it if it's still wanted. A range is of integer primary keys, and includes both ends.
+- `add_column` and `drop_column` need no outcome, since the next heartbeat shows them.
+- Answer `measure` with `measured` and a range that's read after the order came, or with `found_empty`.
+- `copy` and `verify` give a `range` and `max_rows`. Do that many rows at most, and answer `copied`, `verified` or `mismatch` with the keys that you covered, including those that have no row. Batches may overlap, repeat or come in any order.
+
+## What's proved, and what's tested
+Proved, for every input, taking the store's tables on trust:
+- No drop is ordered while a stored report of any instance on that tenant names the column.
+- No measuring, copying or verifying is ordered while such a report writes just one of the two columns.
+- A migration reaches a stage in which readers use the new column only when no gap is left to copy or to verify. Every measured key starts in a gap, and leaves it only by a confirmed batch of the same round that includes it.
+- No stage from `adding` to `done` admits both a reader of just one column and a writer of just the other. Doing as a stage says is always admitted by it, and never blocks it.
+- The blockers found for the start of the copy are exactly the instances that write just one column. Those for the drop are exactly the instances that use the old one.
+
+Checked at run time, on every change: no accepted report names a column that's being dropped, no report writes just one column during a copy, and a report is removed only when its instance has retired.
+
+Only tested: reading requests and writing replies, ignoring a column's case, saving and refusing reports, the blockers of the other stages, holds, access, surviving crashes and races, and that a migration finishes. The scripts in test/ migrate a real SQLite table, and fill the quotas.
+
+Nothing can check that instances and agents tell the truth.

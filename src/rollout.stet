@@ -72,6 +72,10 @@ pub fn Rollout.heartbeat(edit self, seen: Sighting, uses: [Use]) -> Order? {
 
   @hold_if_drifted(seen.present)
   if @hold is not none or seen.is_overloaded { return none }
+
+  // No instance can block a drop that has already happened.
+  if @stage == :dropping and not seen.present.has_old() { @stage = :done }
+
   if uses.any(use => @stage.objection(use) is not none) { return none }
   if @next_stage(seen.present) is some(next) {
     if next == :measuring { @round += 1 }
@@ -105,7 +109,6 @@ fn Rollout.next_stage(self, present: Sides) -> Stage? {
     :verifying if @progress is some(rows) and rows.verified.is_complete() => :switching_readers
     :switching_readers => :releasing_writers
     :releasing_writers => :dropping
-    :dropping if not present.has_old() => :done
     else => none
   }
 }

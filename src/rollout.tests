@@ -32,6 +32,11 @@ test "a finished rollout has no more orders" {
   expect rollout == rollout_at(:done)
 }
 
+test "a drop that has happened is done, even if an instance has since been refused" {
+  var rollout = rollout_at(:dropping)
+  expect rollout.heartbeat(seeing(:new_only), [legacy]) is none and rollout.stage == :done
+}
+
 test "an order is repeated until it's carried out, but never to an overloaded database" {
   (stage, present, order) = each(
     (Stage.adding, Sides.old_only, Order.add_column),

@@ -41,6 +41,9 @@ pub type Rollout {
   }
   claim if @stage == :verifying { @progress is some(rows) and rows.copied.gaps.is_empty() }
 
+  // Only an agent's outcome can add to the progress.
+  claim every method except [record] { @progress is none or @progress == old @progress }
+
 pub Rollout is store.Row
 
 pub fn Rollout.new(take pair: ColumnPair) -> Rollout { Rollout { pair } }
@@ -68,7 +71,6 @@ pub fn Rollout.heartbeat(edit self, seen: Sighting, uses: [Use]) -> Order? {
   }
 
   claim if seen.is_overloaded or old @hold is not none { result is none }
-  claim @progress is none or @progress == old @progress
 
   @hold_if_drifted(seen.present)
   if @hold is not none or seen.is_overloaded { return none }

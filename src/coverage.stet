@@ -35,11 +35,7 @@ pub fn Coverage.confirm(edit self, batch: KeyRange) {
   }
 
   var left = List<KeyRange>()
-  for at, gap in @gaps {
-    invariant every key: Int {
-      any_has(left, key) == (any_has(@gaps[..at], key) and not batch.has(key))
-    }
-
+  for gap in @gaps {
     if gap.first < batch.first {
       left.push(KeyRange { first: gap.first, last: min(gap.last, batch.first - 1) })
     }

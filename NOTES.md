@@ -7,6 +7,7 @@
 - **Should a tenant that no instance has reported on wait?** Taken as no, so have every application reporting before the first migration starts.
 - **What is a row range?** Taken as a range of 64-bit integer primary keys. A table with another kind of key needs its agent to map keys to those. A table's name has no schema.
 - **What about a customer whose database is created with the new column already in place of the old?** It has nothing to migrate, and gets no instruction, so its applications have to know its structure. Starting the migration on it only holds it as `old_column_missing`.
+- **Should a migration be cancelable again once its readers have been called back?** Taken as no, since an instance switches before it reports, so the reports can't show that nobody reads the new column. A copy that keeps failing after the switch has to be mended.
 
 ## Rules that must always hold
 1. A column is never dropped while any unretired instance reports using it.
@@ -27,7 +28,8 @@
 - While the load is over `max_load`, a heartbeat gets no orders and moves nothing forward.
 - A mismatch, a column that vanishes, or a new column that was already there holds that tenant's migration until an engineer resumes it by name. `{"all":true}` only resumes pauses.
 - A mismatch or a vanished new column also discards the copy, unless writers were already told to leave the old column. In that case the engineer has to repair the data before resuming.
-- A migration can be canceled until readers are told to switch. The new column is left in place, and trying again takes a migration with a new name.
+- If the copy is discarded after readers were told to switch, they're told to go back, and a writer of just the old column is still refused. If the new column vanished, the migration returns to `adding` only once nobody reads just that column. Such readers are shown as blockers, with `reads_only_new`.
+- A migration can be canceled until readers are first told to switch, even if they're later told to go back. The new column is left in place, and trying again takes a migration with a new name.
 - `{"all":true}` means the tenants that are registered now. Start again to include later ones.
 - Two unfinished migrations on one tenant never share a column.
 - Finished migrations stay in the instructions. If a later one replaces the same column again, applications follow the later one.

@@ -10,11 +10,13 @@ pub fn objection_to(report: Report, rollout: Rollout) -> Objection? {
   }
 
   claim if rollout.stage is :awaiting_writers {
-    (result is not none) == report.writes_one_of(rollout.pair)
+    (result is not none)
+      == (report.writes_one_of(rollout.pair)
+        or (rollout.hold is some(:new_column_missing) and report.reads_only_new(rollout.pair)))
   }
 
   [latest, accepted] = report.uses_of(rollout.pair)
-  rollout.stage.objection(latest) else rollout.stage.objection(accepted)
+  rollout.objection(latest) else rollout.objection(accepted)
 }
 
 pub data Blocker { instance: Text, objection: Objection, was_refused: Bool }

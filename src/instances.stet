@@ -120,7 +120,7 @@ fn admits(state: State, tenant: Str, rollout: Rollout, usage: Usage) -> Bool {
   is_name_reused = rollout.stage == :done
     and state.structures.read(tenant, present => present.has(rollout.pair.old_key)) == true
 
-  is_name_reused or rollout.stage.admits(usage.of_pair(rollout.pair))
+  is_name_reused or rollout.admits(usage.of_pair(rollout.pair))
 }
 
 // Retiring is final, so that a delayed report can't bring an instance back.

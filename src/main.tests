@@ -70,12 +70,13 @@ fn stage_of(tenant: Str = "acme") -> Text {
 // Obeys each order until the stage is reached, on a table whose keys run from 1 to 100.
 fn TestAgent.work_until(self, stage: Str) {
   for _ in 0..12 {
+    round = engineer().get("/tenants/{@tenant}/migrations/to-cents").int_at("round")
     _ = match stage_of(@tenant) {
       current if current == stage => return
       "pending" => @heartbeat("total")
-      "measuring" => @confirm("measured", 1, 100)
-      "copying" => @finish_with("copied")
-      "verifying" => @finish_with("verified")
+      "measuring" => @confirm("measured", 1, 100, round)
+      "copying" => @finish_with("copied", round)
+      "verifying" => @finish_with("verified", round)
       "dropping" => @heartbeat("cents")
       else => @heartbeat()
     }
@@ -84,8 +85,8 @@ fn TestAgent.work_until(self, stage: Str) {
   expect stage_of(@tenant) == stage
 }
 
-fn TestAgent.finish_with(self, outcome: Str) -> Reply {
-  expect @confirm(outcome, 1, 100).status() == 204
+fn TestAgent.finish_with(self, outcome: Str, round: Int) -> Reply {
+  expect @confirm(outcome, 1, 100, round).status() == 204
   @heartbeat()
 }
 
@@ -384,6 +385,47 @@ test "a migration can be canceled until readers are told to switch" {
 
     _ = define("again", "total", "cents")
     expect steer("start", migration: "again").json_at("changed") == `["acme"]`
+  })
+}
+
+test "a mismatch doesn't strand a reader that has already switched" {
+  stage = each("awaiting_writers", "measuring", "copying", "verifying")
+  with_server(() => {
+    agent = begin_migration()
+    agent.work_until("switching_readers")
+    expect report("reader", 1, "cents", "total cents").status() == 200
+    expect agent.confirm("mismatch", 5, 9).status() == 204
+    kill()
+    start([])
+    _ = steer("resume", `{"tenants":["acme"]}`)
+    agent.work_until(stage)
+
+    expect steer("cancel").text_at("skipped.0.reason") == "readers_switched"
+    expect report("writer", 1, "total", "total").text_at("error") == "unsafe_usage"
+    expect report("writer", 2, "total", "total cents").status() == 200
+    agent.work_until("switching_readers")
+  })
+}
+
+test "a new column that vanishes isn't added again, empty, under a reader that has switched" {
+  with_server(() => {
+    agent = begin_migration()
+    agent.work_until("switching_readers")
+    expect report("reader", 1, "cents", "total cents").status() == 200
+    for _ in 0..2 {
+      _ = steer("resume", `{"tenants":["acme"]}`)
+      expect agent.next_action("total") == "wait"
+    }
+
+    expect blockers_of_acme() == ["reader reads_only_new"]
+    expect report("writer", 1, "total", "total").text_at("error") == "unsafe_usage"
+
+    expect report("reader", 2, "total", "total cents").status() == 200
+    expect agent.next_action("total") == "wait" and stage_of() == "adding"
+    expect report("writer", 1, "total", "total").status() == 200
+    expect steer("cancel").text_at("skipped.0.reason") == "readers_switched"
+    _ = steer("resume", `{"tenants":["acme"]}`)
+    expect agent.next_action("total") == "add_column"
   })
 }
 

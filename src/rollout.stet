@@ -2,7 +2,7 @@
 import json { Json }
 import server/store
 import ./coverage { Coverage, KeyRange }
-import ./stage { Stage }
+import ./stage { Objection, Stage }
 import ./usage { ColumnPair, Sides, Use }
 
 // What an agent is told to do.
@@ -26,6 +26,10 @@ pub type Hold =
 
 pub Hold is Json
 
+// Readers are called back to the old column if the copy is discarded after they were told to
+// switch. Until the recall is complete, some may still be reading the new one.
+pub type Recall = under_way | complete
+
 // Each attempt at the copy is a `round`. Outcomes name theirs, so that a late one from an abandoned
 // attempt can't count toward the next. `progress` is none until this round's rows are measured.
 pub type Rollout {
@@ -34,6 +38,7 @@ pub type Rollout {
   pub readonly round: Int = 0,
   pub readonly progress: Progress? = none,
   pub readonly hold: Hold? = none,
+  pub readonly recall: Recall? = none,
 }
   // Readers are told to switch only when every row has been both copied and verified.
   claim if @stage.reads.has_new() {
@@ -44,6 +49,13 @@ pub type Rollout {
   // Only an agent's outcome can add to the progress.
   claim every method except [record] { @progress is none or @progress == old @progress }
 
+  // Once readers have been told to switch, that's never forgotten, and there's no canceling.
+  claim every method {
+    if (old self).has_switched() { @has_switched() and @stage != :canceled }
+  }
+  claim if @recall is not none { @stage is not :pending | :canceled }
+  claim if @stage == :adding { @recall is not some(:under_way) }
+
 pub Rollout is store.Row
 
 pub fn Rollout.new(take pair: ColumnPair) -> Rollout { Rollout { pair } }
@@ -52,6 +64,21 @@ pub fn Rollout.new(take pair: ColumnPair) -> Rollout { Rollout { pair } }
 pub fn Rollout.gaps(self) -> [KeyRange] {
   rows = @progress else return []
   if @stage == :copying { rows.copied.gaps } else { rows.verified.gaps }
+}
+
+// Whether readers have ever been told to switch.
+pub fn Rollout.has_switched(self) -> Bool { @stage.reads.has_new() or @recall is not none }
+
+// Whether an instance may go ahead with this use.
+pub fn Rollout.admits(self, use: Use) -> Bool {
+  @stage.admits(use) and not (@recall is some(:under_way) and use.writes == :old_only)
+}
+
+// Returns why an instance with this use blocks the next step, if it does.
+pub fn Rollout.objection(self, use: Use) -> Objection? {
+  is_waiting_to_add_again = @stage == :awaiting_writers and @hold is some(:new_column_missing)
+  if is_waiting_to_add_again and use.reads == :new_only { return :reads_only_new }
+  @stage.objection(use)
 }
 
 // Moves on by at most one stage, and returns the agent's next order. The check of `uses` and the
@@ -72,13 +99,13 @@ pub fn Rollout.heartbeat(edit self, seen: Sighting, uses: [Use]) -> Order? {
 
   claim if seen.is_overloaded or old @hold is not none { result is none }
 
-  @hold_if_drifted(seen.present)
+  @hold_if_drifted(seen.present, uses)
   if @hold is not none or seen.is_overloaded { return none }
 
   // No instance can block a drop that has already happened.
   if @stage == :dropping and not seen.present.has_old() { @stage = :done }
 
-  if uses.any(use => @stage.objection(use) is not none) { return none }
+  if uses.any(use => @objection(use) is not none) { return none }
   if @next_stage(seen.present) is some(next) {
     if next == :measuring { @round += 1 }
     @stage = next
@@ -88,7 +115,7 @@ pub fn Rollout.heartbeat(edit self, seen: Sighting, uses: [Use]) -> Order? {
 }
 
 // Stops if somebody else has added or removed one of the two columns.
-fn Rollout.hold_if_drifted(edit self, present: Sides) {
+fn Rollout.hold_if_drifted(edit self, present: Sides, uses: [Use]) {
   if @stage.is_finished() { return }
   if not present.has_old() and @stage != :dropping {
     @hold = :old_column_missing
@@ -97,7 +124,11 @@ fn Rollout.hold_if_drifted(edit self, present: Sides) {
     @hold = :new_column_exists  // It may have values of its own, which a copy would overwrite.
   } else if not present.has_new() and @stage is not :pending | :adding {
     @hold = :new_column_missing
-    if @stage.can_copy_again() { @go_back(:adding) }
+    if not @stage.can_copy_again() { return }
+
+    // `adding` stops the writes to the new column, and then makes an empty one. A reader of that
+    // column would get wrong values from either, so it has to go back first.
+    @go_back(if uses.any(use => use.reads == :new_only) { :awaiting_writers } else { :adding })
   }
 }
 
@@ -193,14 +224,16 @@ pub fn Rollout.resume(edit self) -> Bool {
 
 // Canceling stops the writes to the new column, so it's too late once readers depend on them.
 pub fn Rollout.cancel(edit self) -> Bool {
-  if @stage.is_finished() or @stage.reads.has_new() { return false }
-  self = Rollout { pair: @pair, stage: :canceled, round: @round }
+  if @stage.is_finished() or @has_switched() { return false }
+  self = Rollout { ..self, stage: :canceled, progress: none, hold: none }
   true
 }
 
 type StageBeforeCopy = Stage where it is :adding | :awaiting_writers
 
 fn Rollout.go_back(edit self, to: StageBeforeCopy) {
+  if @stage.reads.has_new() { @recall = :under_way }
+  if to == :adding and @recall is not none { @recall = :complete }
   @stage = to
   @progress = none
 }

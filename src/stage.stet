@@ -27,7 +27,13 @@ pub fn Stage.is_mid_copy(self) -> Bool { self is :measuring | :copying | :verify
 // A copy would overwrite newer values once writers have been told to leave the old column.
 pub fn Stage.can_copy_again(self) -> Bool { @writes == :both }
 
-pub type Objection = writes_only_old | writes_only_new | still_reads_old | still_writes_old
+pub type Objection =
+  | writes_only_old
+  | writes_only_new
+  | reads_only_new
+  | still_reads_old
+  | still_writes_old
+
 pub Objection is Json
 
 // Returns why an instance with this use blocks the next step, if it does.

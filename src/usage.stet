@@ -34,12 +34,16 @@ pub fn Usage.of_pair(self, pair: ColumnPair) -> Use {
   Use { reads: pair.sides_in(@reads), writes: pair.sides_in(@writes) }
 }
 
-// These two, and their forms for a Report, are the words in which the rules and claims are stated.
+// These, and their forms for a Report, are the words in which the rules and claims are stated.
 // The code that makes decisions doesn't call them, so that one slip can't change both.
 pub fn Usage.mentions(self, column: ColumnKey) -> Bool { @reads.has(column) or @writes.has(column) }
 
 fn Usage.writes_one_of(self, pair: ColumnPair) -> Bool {
   @writes.has(pair.old_key) != @writes.has(pair.new_key)
+}
+
+fn Usage.reads_only_new(self, pair: ColumnPair) -> Bool {
+  @reads.has(pair.new_key) and not @reads.has(pair.old_key)
 }
 
 // If an instance's latest report was refused, it may be acting on either that or the last one that
@@ -63,4 +67,8 @@ pub fn Report.mentions(self, column: ColumnKey) -> Bool {
 
 pub fn Report.writes_one_of(self, pair: ColumnPair) -> Bool {
   @accepted.writes_one_of(pair) or (@refused is some(usage) and usage.writes_one_of(pair))
+}
+
+pub fn Report.reads_only_new(self, pair: ColumnPair) -> Bool {
+  @accepted.reads_only_new(pair) or (@refused is some(usage) and usage.reads_only_new(pair))
 }

@@ -23,7 +23,8 @@
 - A report that writes just one column during measuring, copying or verifying discards the progress. The copy starts again in a new round, and outcomes of earlier rounds get 409 `stale_order`.
 - A report that's refused as unsafe still blocks, along with the instance's last accepted one, until another is accepted.
 - An instance may read both columns before the switch, and is then taken to rely on the old one.
-- A `pending` or `canceled` migration refuses no report.
+- A `pending` or `canceled` migration refuses no report. It stays `pending` while an instance reads or writes just the new column.
+- If an engineer resumes a migration whose new column was already there, the next heartbeat skips `adding`.
 - Retiring is final, and a retired name's reports get 409 `retired`.
 - While the load is over `max_load`, a heartbeat gets no orders and moves nothing forward.
 - A mismatch, a column that vanishes, or a new column that was already there holds that tenant's migration until an engineer resumes it by name. `{"all":true}` only resumes pauses.

@@ -26,7 +26,7 @@ All the data is also held in memory. 1,000 tenants, each with 20 instances that 
 
 | Stage | Agent's order | Instances read | Instances write | It ends when |
 |-|-|-|-|-|
-| `pending` | | old | old | the agent sends a heartbeat |
+| `pending` | | old | old | the agent sends a heartbeat, and nobody reads or writes just the new column |
 | `adding` | `add_column` | old | old | a heartbeat lists the new column |
 | `awaiting_writers` | | old | both | every writer fills both columns |
 | `measuring` | `measure` | old | both | the agent sends the lowest and highest key |

@@ -429,6 +429,24 @@ test "a new column that vanishes isn't added again, empty, under a reader that h
   })
 }
 
+test "a migration doesn't get under way beside an instance that already relies on the new column" {
+  (reads, writes, reason) =
+    each(("cents", "total cents", "reads_only_new"), ("", "cents", "writes_only_new"))
+  (present, first_order) = each(("total", "add_column"), ("total cents", "wait"))
+  with_server(() => {
+    agent = begin_migration()
+    expect report("early", 1, reads, writes).status() == 200
+    for _ in 0..2 {
+      expect agent.next_action(present) == "wait"
+      _ = steer("resume", `{"tenants":["acme"]}`)
+    }
+
+    expect stage_of() == "pending" and blockers_of_acme() == ["early {reason}"]
+    retire("early")
+    expect agent.next_action(present) == first_order and stage_of() != "pending"
+  })
+}
+
 test "engineers see exactly who blocks each step" {
   with_server(() => {
     (agent, _) = (begin_migration(), add_tenant("globex"))

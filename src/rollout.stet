@@ -39,6 +39,7 @@ pub type Rollout {
   pub readonly progress: Progress? = none,
   pub readonly hold: Hold? = none,
   pub readonly recall: Recall? = none,
+  adopts_new_column: Bool = false,
 }
   // Readers are told to switch only when every row has been both copied and verified.
   claim if @stage.reads.has_new() {
@@ -120,7 +121,7 @@ fn Rollout.hold_if_drifted(edit self, present: Sides, uses: [Use]) {
   if not present.has_old() and @stage != :dropping {
     @hold = :old_column_missing
     if @stage.is_mid_copy() { @go_back(:awaiting_writers) }
-  } else if present.has_new() and @stage == :pending {
+  } else if present.has_new() and @stage == :pending and not @adopts_new_column {
     @hold = :new_column_exists  // It may have values of its own, which a copy would overwrite.
   } else if not present.has_new() and @stage is not :pending | :adding {
     @hold = :new_column_missing
@@ -135,8 +136,8 @@ fn Rollout.hold_if_drifted(edit self, present: Sides, uses: [Use]) {
 // Returns the stage that follows, if the agent's part of this one is done.
 fn Rollout.next_stage(self, present: Sides) -> Stage? {
   match @stage {
+    :pending | :adding if present.has_new() => :awaiting_writers
     :pending => :adding
-    :adding if present.has_new() => :awaiting_writers
     :awaiting_writers => :measuring
     :copying if @progress is some(rows) and rows.copied.is_complete() => :verifying
     :verifying if @progress is some(rows) and rows.verified.is_complete() => :switching_readers
@@ -217,8 +218,9 @@ pub fn Rollout.pause(edit self) -> Bool {
 pub fn Rollout.resume(edit self) -> Bool {
   hold = @hold.take() else return false
 
-  // The engineer has accepted the column that was already there.
-  if hold is :new_column_exists and @stage == :pending { @stage = :adding }
+  // The engineer has accepted the column that was already there. Moving on is left to a heartbeat,
+  // which looks at the instances.
+  if hold is :new_column_exists { @adopts_new_column = true }
   true
 }
 

@@ -39,7 +39,8 @@ pub Objection is Json
 // Returns why an instance with this use blocks the next step, if it does.
 pub fn Stage.objection(self, use: Use) -> Objection? {
   match self {
-    :pending | :adding | :done | :canceled => none
+    :pending => only_new_read(use) else only_new_write(use)
+    :adding | :done | :canceled => none
     :awaiting_writers | :measuring | :copying | :verifying => one_sided_write(use)
     :switching_readers => one_sided_write(use) else old_read(use)
     :releasing_writers | :dropping => old_read(use) else old_write(use)
@@ -52,6 +53,15 @@ fn one_sided_write(use: Use) -> Objection? {
     :new_only => :writes_only_new
     :neither | :both => none
   }
+}
+
+// `pending` admits these uses and the next stage doesn't, so it waits until they've stopped.
+fn only_new_read(use: Use) -> Objection? {
+  if use.reads == :new_only { :reads_only_new } else { none }
+}
+
+fn only_new_write(use: Use) -> Objection? {
+  if use.writes == :new_only { :writes_only_new } else { none }
 }
 
 fn old_read(use: Use) -> Objection? {

@@ -8,6 +8,7 @@
 - **What is a row range?** Taken as a range of 64-bit integer primary keys. A table with another kind of key needs its agent to map keys to those. A table's name has no schema.
 - **What about a customer whose database is created with the new column already in place of the old?** It has nothing to migrate, and gets no instruction, so its applications have to know its structure. Starting the migration on it only holds it as `old_column_missing`.
 - **Should a migration be cancelable again once its readers have been called back?** Taken as no, since an instance switches before it reports, so the reports can't show that nobody reads the new column. A copy that keeps failing after the switch has to be mended.
+- **How is a column that was made again by hand told from a delayed heartbeat?** Heartbeats have no order, so it's taken that an engineer has to say so, by `free-name`.
 
 ## Rules that must always hold
 1. A column is never dropped while any unretired instance reports using it.
@@ -23,7 +24,7 @@
 - A report that writes just one column during measuring, copying or verifying discards the progress. The copy starts again in a new round, and outcomes of earlier rounds get 409 `stale_order`.
 - A report that's refused as unsafe still blocks, along with the instance's last accepted one, until another is accepted.
 - An instance may read both columns before the switch, and is then taken to rely on the old one.
-- A `pending` or `canceled` migration refuses no report. It stays `pending` while an instance reads or writes just the new column.
+- A `pending` or `canceled` migration refuses no report. A `pending` one stays so while an instance reads or writes just the new column.
 - If an engineer resumes a migration whose new column was already there, the next heartbeat skips `adding`.
 - Retiring is final, and a retired name's reports get 409 `retired`.
 - While the load is over `max_load`, a heartbeat gets no orders and moves nothing forward.
@@ -34,6 +35,6 @@
 - `{"all":true}` means the tenants that are registered now. Start again to include later ones.
 - Two unfinished migrations on one tenant never share a column.
 - Finished migrations stay in the instructions. If a later one replaces the same column again, applications follow the later one.
-- A dropped column's name is refused in reports until a heartbeat lists it again.
+- A dropped column's name is refused in reports, and no migration from it is started (`old_column_dropped`). That ends when a later migration to that name reaches `awaiting_writers`, or an engineer frees the name. A heartbeat that lists it isn't enough.
 - The quotas are 10,000 tenants and 10,000 migrations; 5,000 unretired instances and 20 unfinished migrations for a tenant; and 1,000 gaps in a copy. A report or a heartbeat can be 1 MiB, and any other body 64 KiB.
 - Tenants, migrations and retired instances' names are never deleted.

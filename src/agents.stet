@@ -10,6 +10,7 @@ import ./names { Name }
 import ./plan { Plan }
 import ./rollout { Order, Outcome, Sighting }
 import ./state { database, Contact, Pace, Percent, State }
+import ./succession
 
 pub fn add_routes(edit router: http.Router<Text>) {
   router.write("POST /tenants/:tenant/migrations/:migration/outcomes", record_outcome)
@@ -86,6 +87,10 @@ fn next_order(
   var rollout = copy before
   order = rollout.heartbeat(seen, state.uses_of(key.0, before.pair))
   if rollout != before { state.rollouts.put(key, rollout) }
+  if rollout.stage.has_both_columns() and not before.stage.has_both_columns() {
+    succession.take_over(edit state, key, rollout)
+  }
+
   (try order, rollout.round)
 }
 

@@ -7,7 +7,6 @@ import server/verbs { Verbs }
 import ./access { Application, EngineerOrApplication }
 import ./columns { Column }
 import ./names { Name }
-import ./rollout { Rollout }
 import ./stage { Stage }
 import ./state { database, Instance, Retirement, State }
 import ./usage { Report, Usage }
@@ -98,7 +97,7 @@ fn save_report(
   var refused_by = List<Text>()
   for key in state.rollouts.all().under(tenant).keys() {
     var rollout = state.rollouts.get(key) else panic("the key was just listed")
-    if not admits(state, tenant, rollout, usage) { refused_by.push(key.1) }
+    if not rollout.admits(usage.of_pair(rollout.pair)) { refused_by.push(key.1) }
 
     stage_before = rollout.stage
     rollout.notice(usage.of_pair(rollout.pair))
@@ -113,14 +112,6 @@ fn save_report(
 
   state.reports.put((tenant, instance), next)
   refused_by
-}
-
-fn admits(state: State, tenant: Str, rollout: Rollout, usage: Usage) -> Bool {
-  // A dropped column's name is free again once the database has a new column by that name.
-  is_name_reused = rollout.stage == :done
-    and state.structures.read(tenant, present => present.has(rollout.pair.old_key)) == true
-
-  is_name_reused or rollout.admits(usage.of_pair(rollout.pair))
 }
 
 // Retiring is final, so that a delayed report can't bring an instance back.

@@ -325,6 +325,43 @@ test "a dropped column can't be used until the database has one by that name aga
   })
 }
 
+test "a delayed heartbeat doesn't bring a dropped column back into use" {
+  has_way_back = each(false, true)
+  with_server(() => {
+    agent = begin_migration()
+    agent.work_until("done")
+    if has_way_back {
+      _ = (define("back", "cents", "total"), steer("start", migration: "back"))
+    }
+
+    for revision in 1..=3 {
+      expect agent.next_action("total cents") == "wait"
+      expect report("web-1", revision, "total", "total").json_at("refused_by") == `["to-cents"]`
+    }
+
+    _ = (steer("cancel", migration: "back"), define("again", "total", "pence"))
+    expect steer("start", migration: "again").text_at("skipped.0.reason") == "old_column_dropped"
+  })
+}
+
+test "an engineer frees a dropped name, on a tenant whose database lists it again" {
+  with_server(() => {
+    (acme, globex) = (begin_migration(), add_tenant("globex"))
+    _ = steer("start")
+    expect steer("free-name").text_at("skipped.0.reason") == "name_not_barred"
+    for agent in [acme, globex] { agent.work_until("done") }
+
+    _ = acme.heartbeat("total cents")
+    expect steer("free-name").body
+      == `{"changed":["acme"],"skipped":[{"tenant":"globex","reason":"column_not_listed"}]}`
+    expect report("web-1", 1, "total", "total").status() == 200
+    expect report("web-1", 1, "total", "total", tenant: "globex").status() == 409
+
+    _ = define("again", "total", "pence")
+    expect steer("start", migration: "again").json_at("changed") == `["acme"]`
+  })
+}
+
 test "an old writer that comes and goes between two heartbeats still restarts the copy" {
   with_server(() => {
     agent = begin_migration()
@@ -582,7 +619,7 @@ fn set_up_customer(name: Str) -> Customer {
   agent = add_tenant(name)
   _ = (define("to-cents", "total", "cents"), define("unwanted", "a", "b"))
   only_this = json.object().put("tenants", [name]).finish()
-  for action in ["start", "pause", "resume"] { _ = steer(action, only_this) }
+  for action in ["start", "pause", "resume", "free-name"] { _ = steer(action, only_this) }
   for action in ["start", "pause", "resume", "cancel"] { _ = steer(action, migration: "unwanted") }
   _ = report("web-{name}", 1, "id total", "total cents", tenant: name)
   agent.work_until("verifying")

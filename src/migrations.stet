@@ -17,6 +17,7 @@ pub fn add_routes(edit router: http.Router<Text>) {
   router.write("POST /migrations/:migration/pause", pause)
   router.write("POST /migrations/:migration/resume", resume)
   router.write("POST /migrations/:migration/cancel", cancel)
+  router.write("POST /migrations/:migration/free-name", free_name)
 }
 
 // A plan never changes, since agents and instances may already have acted on it.
@@ -59,6 +60,7 @@ fn Selection.names(self, state: State) -> List<Text> {
 type SkipReason =
   | already_started
   | column_in_another_migration
+  | old_column_dropped
   | too_many_migrations
   | not_started
   | finished
@@ -66,6 +68,8 @@ type SkipReason =
   | not_held
   | held_by_fault
   | readers_switched
+  | name_not_barred
+  | column_not_listed
 
 data Skipped { tenant: Text, reason: SkipReason }
 data Steered is Json { changed: List<Text> = [], skipped: List<Skipped> = [] }
@@ -102,6 +106,10 @@ fn start_on(edit state: State, tenant: Str, migration: Str, pair: ColumnPair) ->
   if state.rollouts.has((tenant, migration)) { return :already_started }
   if state.rollouts.has_conflict((tenant, migration), rollout) {
     return :column_in_another_migration
+  }
+
+  if state.rollouts.count_by(it => it.barred, (tenant, Text(pair.old_key))) > 0 {
+    return :old_column_dropped
   }
 
   if state.rollouts.count_by(it => it.unfinished_on, tenant) >= max_unfinished_per_tenant {
@@ -155,5 +163,29 @@ fn Command.apply(self, edit rollout: Rollout) -> SkipReason? {
     :cancel => if not rollout.cancel() { return :readers_switched }
   }
 
+  none
+}
+
+// The engineer vouches that the database has a new column with the dropped one's name.
+fn free_name(
+  engineer: Engineer,
+  request: Request,
+  migration: Name,
+  selection: Selection,
+) -> Response {
+  database.write(request, engineer, (state, _) => {
+    if not state.plans.has(migration) { fail error.not_found() }
+    steer(edit state, selection, (draft, tenant) => free_name_on(edit draft, tenant, migration))
+  })
+}
+
+fn free_name_on(edit state: State, tenant: Str, migration: Str) -> SkipReason? {
+  var rollout = state.rollouts.get((tenant, migration)) else return :not_started
+  if not rollout.free_old_name() { return :name_not_barred }
+  if state.structures.read(tenant, present => present.has(rollout.pair.old_key)) != true {
+    return :column_not_listed
+  }
+
+  state.rollouts.put((tenant, migration), rollout)
   none
 }

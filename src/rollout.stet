@@ -40,6 +40,7 @@ pub type Rollout {
   pub readonly hold: Hold? = none,
   pub readonly recall: Recall? = none,
   adopts_new_column: Bool = false,
+  is_old_name_free: Bool = false,
 }
   // Readers are told to switch only when every row has been both copied and verified.
   claim if @stage.reads.has_new() {
@@ -55,6 +56,7 @@ pub type Rollout {
     if (old self).has_switched() { @has_switched() and @stage != :canceled }
   }
   claim if @recall is not none { @stage is not :pending | :canceled }
+  claim if @is_old_name_free { @stage == :done }
   claim if @stage == :adding { @recall is not some(:under_way) }
 
 pub Rollout is store.Row
@@ -70,8 +72,13 @@ pub fn Rollout.gaps(self) -> [KeyRange] {
 // Whether readers have ever been told to switch.
 pub fn Rollout.has_switched(self) -> Bool { @stage.reads.has_new() or @recall is not none }
 
+// A dropped column's name stays barred until it's known to mean a new column. A heartbeat that
+// lists it doesn't show that, since it may have been sent before the drop.
+pub fn Rollout.bars_old_name(self) -> Bool { @stage == :done and not @is_old_name_free }
+
 // Whether an instance may go ahead with this use.
 pub fn Rollout.admits(self, use: Use) -> Bool {
+  if @is_old_name_free { return true }
   @stage.admits(use) and not (@recall is some(:under_way) and use.writes == :old_only)
 }
 
@@ -208,7 +215,7 @@ pub fn Rollout.notice(edit self, use: Use) {
   if @stage.is_mid_copy() and @stage.objection(use) is not none { @go_back(:awaiting_writers) }
 }
 
-// Each of these three returns false if it doesn't apply, and then changes nothing.
+// Each of these four returns false if it doesn't apply, and then changes nothing.
 pub fn Rollout.pause(edit self) -> Bool {
   if @stage.is_finished() or @hold is not none { return false }
   @hold = :paused
@@ -229,6 +236,17 @@ pub fn Rollout.cancel(edit self) -> Bool {
   if @stage.is_finished() or @has_switched() { return false }
   self = Rollout { ..self, stage: :canceled, progress: none, hold: none }
   true
+}
+
+pub fn Rollout.free_old_name(edit self) -> Bool {
+  if not @bars_old_name() { return false }
+  @is_old_name_free = true
+  true
+}
+
+// A later migration that brings the dropped name back has its own rules for using it.
+pub fn Rollout.give_way_to(edit self, later: Rollout) {
+  if later.stage.has_both_columns() and later.pair.has(@pair.old_key) { _ = @free_old_name() }
 }
 
 type StageBeforeCopy = Stage where it is :adding | :awaiting_writers

@@ -21,6 +21,9 @@ pub Stage is Json
 
 pub fn Stage.is_finished(self) -> Bool { self is :done | :canceled }
 
+// In these stages, the database has both columns, and the migration alone says how they're used.
+pub fn Stage.has_both_columns(self) -> Bool { self is not :pending | :adding | :done | :canceled }
+
 // In these stages, a write to just one column spoils what has been measured, copied or verified.
 pub fn Stage.is_mid_copy(self) -> Bool { self is :measuring | :copying | :verifying }
 

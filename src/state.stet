@@ -36,6 +36,7 @@ pub data RolloutIndexes {
   stage: store.Index<(Text, Text)>,   // migration and stage
   unfinished_on: store.Index<Text>,   // tenant
   column: store.Index<(Text, Text)>,  // tenant and column
+  barred: store.Index<(Text, Text)>,  // tenant and dropped column
 }
 
 RolloutIndexes is store.Indexes<(Text, Text), Rollout> {
@@ -43,6 +44,7 @@ RolloutIndexes is store.Indexes<(Text, Text), Rollout> {
     (tenant, migration) = key
     @migration.add(migration)
     @stage.add((migration, rollout.stage.name))
+    if rollout.bars_old_name() { @barred.add((tenant, Text(rollout.pair.old_key))) }
     if rollout.stage.is_finished() { return }
     @unfinished_on.add(tenant)
 

@@ -5,6 +5,8 @@ import ./columns { ColumnKey }
 // A column, and the one that replaces it.
 pub data ColumnPair { old_key: ColumnKey, new_key: ColumnKey }
 
+pub fn ColumnPair.has(self, column: ColumnKey) -> Bool { column == @old_key or column == @new_key }
+
 // Which columns of a pair.
 pub type Sides = neither | old_only | new_only | both
 pub Sides is Json

@@ -18,6 +18,7 @@
 5. Engineers see exactly the instances that block a customer's next step.
 6. One customer's agent can't see or change another customer's migration.
 7. Nothing that the service has acknowledged is lost in a crash.
+8. A report that follows all of a tenant's current instructions is accepted, and blocks nothing.
 
 ## Other rules
 - Columns' names are compared without regard to case. Each part is ASCII letters, digits, `_` or `$`. Other columns can't be migrated, and have to be left out of reports and heartbeats.
@@ -34,7 +35,7 @@
 - A migration can be canceled until readers are first told to switch, even if they're later told to go back. The new column is left in place, and trying again takes a migration with a new name.
 - `{"all":true}` means the tenants that are registered now. Start again to include later ones.
 - Two unfinished migrations on one tenant never share a column.
-- Finished migrations stay in the instructions. If a later one replaces the same column again, applications follow the later one.
+- Finished migrations stay in the instructions. When a later migration of the column that one names reaches `awaiting_writers`, the finished one's lists become empty for good, and its `superseded_by` names the later one.
 - A dropped column's name is refused in reports, and no migration from it is started (`old_column_dropped`). That ends when a later migration to that name reaches `awaiting_writers`, or an engineer frees the name. A heartbeat that lists it isn't enough.
 - The quotas are 10,000 tenants and 10,000 migrations; 5,000 unretired instances and 20 unfinished migrations for a tenant; and 1,000 gaps in a copy. A report or a heartbeat can be 1 MiB, and any other body 64 KiB.
 - Tenants, migrations and retired instances' names are never deleted.

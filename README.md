@@ -61,7 +61,7 @@ A list has `items`, and `next` if there are more. Pass that as `?from=`, with a 
 ### Application instances
 | Route | What it does |
 |-|-|
-| `GET /tenants/:tenant/instructions` | Says which of each migration's columns to read and write |
+| `GET /tenants/:tenant/instructions` | Says which of each migration's columns to read and write. An entry with `superseded_by` names none, so follow the migration that it gives |
 | `PUT /tenants/:tenant/instances/:instance` | Reports every column that it uses there, as above, and returns the instructions. Raise `revision` whenever the lists change |
 | `POST /instances/:instance/retire` | Retires one of this application's instances, on every tenant |
 

@@ -6,8 +6,8 @@ import server/saved_state { Tx }
 import server/verbs { Verbs }
 import ./access { Application, EngineerOrApplication }
 import ./columns { Column }
+import ./instructions { Instruction }
 import ./names { Name }
-import ./stage { Stage }
 import ./state { database, Instance, Retirement, State }
 import ./usage { Report, Usage }
 
@@ -19,27 +19,12 @@ pub fn add_routes(edit router: http.Router<Text>) {
   })
 }
 
-// Which of a migration's two columns to read and to write.
-data Instruction { migration: Text, stage: Stage, reads: List<Text>, writes: List<Text> }
 data Instructions is Json { instructions: List<Instruction> }
-
-fn instructions_for(state: State, tenant: Str) -> List<Instruction> {
-  state.rollouts.all().under(tenant).map(row => {
-    (migration, stage) = (row.key().1, row.read(rollout => rollout.stage))
-    plan = state.plan_of(migration)
-    Instruction {
-      migration,
-      stage,
-      reads: plan.names(stage.reads),
-      writes: plan.names(stage.writes),
-    }
-  })
-}
 
 fn show_instructions(_: Application, request: Request, tenant: Name) -> Instructions {
   database.read(request, state => {
     if not state.tenants.has(tenant) { fail error.not_found() }
-    Instructions { instructions: instructions_for(state, tenant) }
+    Instructions { instructions: instructions.for_tenant(state, tenant) }
   })
 }
 
@@ -56,15 +41,18 @@ data Refusal is Json {
 // harmless.
 fn report(app: Application, tenant: Name, instance: Name, sent: SentReport) -> Response {
   usage = Usage { reads: columns.keys(sent.reads), writes: columns.keys(sent.writes) }
-  (refused_by, instructions) = database.change(app.caller, (state, tx) => {
+  (refused_by, told) = database.change(app.caller, (state, tx) => {
     if not state.tenants.has(tenant) { fail error.not_found() }
     mark_seen(edit state, tx, instance)
     refusers = save_report(edit state, tenant, instance, sent.revision, usage)
-    (refusers, instructions_for(state, tenant))
+    (refusers, instructions.for_tenant(state, tenant))
   })
 
-  if refused_by.is_empty() { return http.json_of(200, Instructions { instructions }) }
-  http.json(409, json.encode(Refusal { refused_by, instructions }))
+  if refused_by.is_empty() {
+    return http.json_of(200, Instructions { instructions: told })
+  }
+
+  http.json(409, json.encode(Refusal { refused_by, instructions: told }))
 }
 
 fn mark_seen(edit state: State, tx: Tx, instance: Str) {

@@ -26,7 +26,7 @@ fn engineer() -> TestClient { listed_user("eve") }
 fn shop() -> TestClient { listed_user("shop") }
 
 // Plays a database's agent.
-data TestAgent { client: TestClient, tenant: Text }
+data TestAgent { client: TestClient, tenant: Text, migration: Text = "to-cents" }
 
 fn add_tenant(tenant: Str) -> TestAgent {
   expect engineer().put("/tenants/{tenant}", `{}`).status() == 201
@@ -53,7 +53,7 @@ fn TestAgent.next_action(self, present: Str = "total cents", load: Int = 10) -> 
 }
 
 fn TestAgent.send_outcome(self, body: Str) -> Reply {
-  @client.post("/tenants/{@tenant}/migrations/to-cents/outcomes", body)
+  @client.post("/tenants/{@tenant}/migrations/{@migration}/outcomes", body)
 }
 
 fn TestAgent.confirm(self, outcome: Str, first: Int, last: Int, round: Int = 1) -> Reply {
@@ -67,27 +67,31 @@ fn stage_of(tenant: Str = "acme") -> Text {
   shop().get("/tenants/{tenant}/instructions").text_at("instructions.0.stage")
 }
 
+fn TestAgent.status(self) -> Reply { engineer().get("/tenants/{@tenant}/migrations/{@migration}") }
+
 // Obeys each order until the stage is reached, on a table whose keys run from 1 to 100.
-fn TestAgent.work_until(self, stage: Str) {
+fn TestAgent.work_until(self, stage: Str, from: Str = "total", to: Str = "cents") {
+  both = "{from} {to}"
   for _ in 0..12 {
-    round = engineer().get("/tenants/{@tenant}/migrations/to-cents").int_at("round")
-    _ = match stage_of(@tenant) {
+    shown = @status()
+    round = shown.int_at("round")
+    _ = match shown.text_at("stage") {
       current if current == stage => return
-      "pending" => @heartbeat("total")
+      "pending" => @heartbeat(from)
       "measuring" => @confirm("measured", 1, 100, round)
-      "copying" => @finish_with("copied", round)
-      "verifying" => @finish_with("verified", round)
-      "dropping" => @heartbeat("cents")
-      else => @heartbeat()
+      "copying" => @finish_with("copied", round, both)
+      "verifying" => @finish_with("verified", round, both)
+      "dropping" => @heartbeat(to)
+      else => @heartbeat(both)
     }
   }
 
-  expect stage_of(@tenant) == stage
+  expect @status().text_at("stage") == stage
 }
 
-fn TestAgent.finish_with(self, outcome: Str, round: Int) -> Reply {
+fn TestAgent.finish_with(self, outcome: Str, round: Int, present: Str) -> Reply {
   expect @confirm(outcome, 1, 100, round).status() == 204
-  @heartbeat()
+  @heartbeat(present)
 }
 
 fn define(migration: Str, old_column: Str, new_column: Str) -> Reply {
@@ -359,6 +363,52 @@ test "an engineer frees a dropped name, on a tenant whose database lists it agai
 
     _ = define("again", "total", "pence")
     expect steer("start", migration: "again").json_at("changed") == `["acme"]`
+  })
+}
+
+// The columns that all of the instructions name in `list`, which is "reads" or "writes".
+fn instructed(list: Str) -> Text {
+  told = shop().get("/tenants/acme/instructions")
+  var named = List<Text>()
+  for i in 0..told.int_at("instructions.size") {
+    for column in json.decode<List<Text>>(told.json_at("instructions.{i}.{list}")) {
+      named.push_unique(column.trim_prefix("orders."))
+    }
+  }
+
+  named.sorted().join(" ")
+}
+
+test "a later migration supersedes the instruction of a finished one" {
+  (ending, from, to) =
+    each(("canceled", "total", "cents"), ("done", "cents", "total"), ("done", "cents", "pence"))
+  name = each("a-sorts-first", "z-sorts-last")
+  with_server(() => {
+    first = begin_migration()
+    if ending == "done" { first.work_until("done") } else { _ = steer("cancel") }
+    _ = (define(name, from, to), steer("start", migration: name))
+    second = TestAgent { ..first, migration: name }
+    for step, stage in ["pending", "adding", "copying", "switching_readers", "dropping", "done"] {
+      second.work_until(stage, from, to)
+      expect instructed("reads") == if step < 3 { from } else { to }
+      expect report("web-{stage}", 1, instructed("reads"), instructed("writes")).status() == 200
+      retire("web-{stage}")
+    }
+
+    expect shop()
+      .get("/tenants/acme/instructions")
+      .contains("\"stage\":\"{ending}\",\"reads\":[],\"writes\":[],\"superseded_by\":\"{name}\"")
+  })
+}
+
+test "a finished migration's instruction stands if a later one only reuses the name that it dropped" {
+  with_server(() => {
+    first = begin_migration()
+    first.work_until("done")
+    _ = (define("rename", "sum", "total"), steer("start", migration: "rename"))
+    TestAgent { ..first, migration: "rename" }.work_until("done", "sum", "total")
+    expect instructed("reads") == "cents total" and instructed("writes") == "cents total"
+    expect report("web-1", 1, "cents total", "cents total").status() == 200
   })
 }
 

@@ -39,6 +39,7 @@ pub type Rollout {
   pub readonly progress: Progress? = none,
   pub readonly hold: Hold? = none,
   pub readonly recall: Recall? = none,
+  pub readonly superseded_by: Text? = none,
   adopts_new_column: Bool = false,
   is_old_name_free: Bool = false,
 }
@@ -56,6 +57,7 @@ pub type Rollout {
     if (old self).has_switched() { @has_switched() and @stage != :canceled }
   }
   claim if @recall is not none { @stage is not :pending | :canceled }
+  claim if @superseded_by is not none { @stage.is_finished() }
   claim if @is_old_name_free { @stage == :done }
   claim if @stage == :adding { @recall is not some(:under_way) }
 
@@ -75,6 +77,11 @@ pub fn Rollout.has_switched(self) -> Bool { @stage.reads.has_new() or @recall is
 // A dropped column's name stays barred until it's known to mean a new column. A heartbeat that
 // lists it doesn't show that, since it may have been sent before the drop.
 pub fn Rollout.bars_old_name(self) -> Bool { @stage == :done and not @is_old_name_free }
+
+pub fn Rollout.instructed_use(self) -> Use {
+  if @superseded_by is not none { return Use { reads: :neither, writes: :neither } }
+  Use { reads: @stage.reads, writes: @stage.writes }
+}
 
 // Whether an instance may go ahead with this use.
 pub fn Rollout.admits(self, use: Use) -> Bool {
@@ -244,9 +251,13 @@ pub fn Rollout.free_old_name(edit self) -> Bool {
   true
 }
 
-// A later migration that brings the dropped name back has its own rules for using it.
-pub fn Rollout.give_way_to(edit self, later: Rollout) {
-  if later.stage.has_both_columns() and later.pair.has(@pair.old_key) { _ = @free_old_name() }
+// A finished rollout stops barring or instructing a column that a later migration has rules for.
+pub fn Rollout.give_way_to(edit self, migration: Str, later: Rollout) {
+  if not @stage.is_finished() or not later.stage.has_both_columns() { return }
+  if later.pair.has(@pair.old_key) { _ = @free_old_name() }
+
+  kept = if @stage == :done { @pair.new_key } else { @pair.old_key }
+  if @superseded_by is none and later.pair.has(kept) { @superseded_by = Text(migration) }
 }
 
 type StageBeforeCopy = Stage where it is :adding | :awaiting_writers

@@ -8,7 +8,7 @@ pub fn take_over(edit state: State, key: (Text, Text), later: Rollout) {
     if other == key { continue }
     before = state.rollouts.get(other) else panic("the key was just listed")
     var earlier = copy before
-    earlier.give_way_to(later)
+    earlier.give_way_to(key.1, later)
     if earlier != before { state.rollouts.put(other, earlier) }
   }
 }

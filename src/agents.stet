@@ -88,7 +88,7 @@ fn next_order(
   order = rollout.heartbeat(seen, state.uses_of(key.0, before.pair))
   if rollout != before { state.rollouts.put(key, rollout) }
   if rollout.stage.has_both_columns() and not before.stage.has_both_columns() {
-    succession.take_over(edit state, key, rollout)
+    succession.take_over(edit state, key)
   }
 
   (try order, rollout.round)

@@ -12,6 +12,7 @@ import ./migrations
 import ./state { database }
 import ./status
 import ./tenants
+import ./upgrade
 
 fn add_routes(edit router: http.Router<Text>) {
   agents.add_routes(edit router)
@@ -33,6 +34,7 @@ fn main() {
   // Check the settings first, since opening the data may upgrade it, and that can't be undone.
   http_config.validate(host)
   with saved_state.Store = database.open() {
+    upgrade.run_once()
     cores.each(config.core_count(port), _ => {
       http.serve(
         host,

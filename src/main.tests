@@ -340,6 +340,8 @@ test "a delayed heartbeat doesn't bring a dropped column back into use" {
 
     for revision in 1..=3 {
       expect agent.next_action("total cents") == "wait"
+      kill()
+      start([])
       expect report("web-1", revision, "total", "total").json_at("refused_by") == `["to-cents"]`
     }
 

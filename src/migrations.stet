@@ -108,9 +108,7 @@ fn start_on(edit state: State, tenant: Str, migration: Str, pair: ColumnPair) ->
     return :column_in_another_migration
   }
 
-  if state.rollouts.count_by(it => it.barred, (tenant, Text(pair.old_key))) > 0 {
-    return :old_column_dropped
-  }
+  if state.bars(tenant, pair.old_key) { return :old_column_dropped }
 
   if state.rollouts.count_by(it => it.unfinished_on, tenant) >= max_unfinished_per_tenant {
     return :too_many_migrations
@@ -182,9 +180,7 @@ fn free_name(
 fn free_name_on(edit state: State, tenant: Str, migration: Str) -> SkipReason? {
   var rollout = state.rollouts.get((tenant, migration)) else return :not_started
   if not rollout.free_old_name() { return :name_not_barred }
-  if state.structures.read(tenant, present => present.has(rollout.pair.old_key)) != true {
-    return :column_not_listed
-  }
+  if not state.lists(tenant, rollout.pair.old_key) { return :column_not_listed }
 
   state.rollouts.put((tenant, migration), rollout)
   none

@@ -1,6 +1,7 @@
 // One migration on one tenant's database. Only this module moves it from stage to stage.
 import json { Json }
 import server/store
+import ./columns { ColumnKey }
 import ./coverage { Coverage, KeyRange }
 import ./stage { Objection, Stage }
 import ./usage { ColumnPair, Sides, Use }
@@ -77,6 +78,12 @@ pub fn Rollout.has_switched(self) -> Bool { @stage.reads.has_new() or @recall is
 // A dropped column's name stays barred until it's known to mean a new column. A heartbeat that
 // lists it doesn't show that, since it may have been sent before the drop.
 pub fn Rollout.bars_old_name(self) -> Bool { @stage == :done and not @is_old_name_free }
+
+// Whether this rollout's rules for a column leave no room for another's instruction about it.
+pub fn Rollout.governs(self, column: ColumnKey) -> Bool {
+  (@stage.has_both_columns() and @pair.has(column))
+    or (@bars_old_name() and column == @pair.old_key)
+}
 
 pub fn Rollout.instructed_use(self) -> Use {
   if @superseded_by is not none { return Use { reads: :neither, writes: :neither } }
@@ -253,11 +260,11 @@ pub fn Rollout.free_old_name(edit self) -> Bool {
 
 // A finished rollout stops barring or instructing a column that a later migration has rules for.
 pub fn Rollout.give_way_to(edit self, migration: Str, later: Rollout) {
-  if not @stage.is_finished() or not later.stage.has_both_columns() { return }
-  if later.pair.has(@pair.old_key) { _ = @free_old_name() }
+  if not @stage.is_finished() { return }
+  if later.stage.has_both_columns() and later.pair.has(@pair.old_key) { _ = @free_old_name() }
 
   kept = if @stage == :done { @pair.new_key } else { @pair.old_key }
-  if @superseded_by is none and later.pair.has(kept) { @superseded_by = Text(migration) }
+  if @superseded_by is none and later.governs(kept) { @superseded_by = Text(migration) }
 }
 
 type StageBeforeCopy = Stage where it is :adding | :awaiting_writers

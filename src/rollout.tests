@@ -1,5 +1,3 @@
-import ./columns
-
 const legacy = Use { reads: :old_only, writes: :old_only }
 const dual_writer = Use { reads: :old_only, writes: :both }
 const calm = Sighting { present: :both, is_overloaded: false }

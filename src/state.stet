@@ -81,6 +81,9 @@ pub type State {
 
   // By tenant and instance. Only unretired instances have reports.
   pub reports: store.Table<(Text, Text), Report, store.InMemory, ReportIndexes> = store.Table(),
+
+  // Whether upgrade.stet has been through the rollouts.
+  pub records_succession: Bool = false,
 }
 
 pub State is store.Tables
@@ -89,6 +92,16 @@ pub const database = saved_state.Database<State>.new()
 
 pub fn State.plan_of(self, migration: Str) -> Plan {
   @plans.get(migration) else panic("a rollout's plan is never removed")
+}
+
+// Whether the tenant's latest heartbeat had this column.
+pub fn State.lists(self, tenant: Str, column: ColumnKey) -> Bool {
+  @structures.read(tenant, present => present.has(column)) == true
+}
+
+// Whether a migration has dropped this column, and its name hasn't been freed.
+pub fn State.bars(self, tenant: Str, column: ColumnKey) -> Bool {
+  @rollouts.count_by(it => it.barred, (tenant, Text(column))) > 0
 }
 
 // Every way in which this tenant's instances report using the pair.

@@ -6,7 +6,15 @@ import ./usage { Report }
 // A rule that relates rollouts to reports can be broken from either side, so each is tested on
 // both.
 pub fn guard_migrations(before: State, after: State, edit tx: Tx) {
-  State { tenants: _, structures: _, plans: _, rollouts, instances, reports } = after
+  State {
+    tenants: _,
+    structures: _,
+    plans: _,
+    rollouts,
+    instances,
+    reports,
+    records_succession: _,
+  } = after
 
   drops_unused = rollouts.all_changes(before.rollouts, ((tenant, _), _, changed) => {
     rollout = changed else return true
@@ -51,7 +59,8 @@ fn any_report(state: State, tenant: Str, matches: fn(Report) -> Bool) -> Bool {
 }
 
 pub fn guard_quotas(before: State, after: State, edit tx: Tx) {
-  State { tenants, structures: _, plans, rollouts, instances: _, reports } = after
+  State { tenants, structures: _, plans, rollouts, instances: _, reports, records_succession: _ } =
+    after
 
   tx.guard_rule(
     "tenants are within their quota",

@@ -1,20 +1,10 @@
 // Each test breaks a rule on purpose, so that it's noticed if the rule is weakened or removed.
 import ./columns
 import ./coverage { KeyRange }
-import ./rollout { Rollout, Sighting }
+import ./fixtures { rollout_at }
+import ./rollout { Rollout }
 import ./stage { Stage }
-import ./usage { ColumnPair, Usage }
-
-fn rollout_at(stage: Stage) -> Rollout {
-  var rollout = Rollout(ColumnPair { old_key: columns.key("t.a"), new_key: columns.key("t.b") })
-  _ = rollout.heartbeat(Sighting { present: :old_only, is_overloaded: false }, [])
-  while rollout.stage != stage {
-    _ = rollout.record(1, :measured(none))
-    _ = rollout.heartbeat(Sighting { present: :both, is_overloaded: false }, [])
-  }
-
-  rollout
-}
+import ./usage { Usage }
 
 fn with_rollout(before: State, take rollout: Rollout) -> State {
   var stored = copy before

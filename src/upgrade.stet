@@ -1,0 +1,36 @@
+// Brings up to date the rollouts that were saved before they recorded freed names and successors.
+import server/rules
+import ./state { database, State }
+import ./succession
+
+// This runs before any request is served, so it's safe to start again after a crash.
+pub fn run_once() {
+  if database.state().records_succession { return }
+  for tenant in database.state().tenants.all().keys() {
+    database.change(rules.no_caller(), (state, _) => upgrade_tenant(edit state, tenant))
+  }
+
+  database.change(rules.no_caller(), (state, _) => { state.records_succession = true })
+}
+
+fn upgrade_tenant(edit state: State, tenant: Str) {
+  keys = state.rollouts.all().under(tenant).keys()
+
+  // A name that the latest heartbeat lists was free under the earlier rule, and may be in use.
+  for key in keys {
+    var rollout = state.rollouts.get(key) else panic("the key was just listed")
+    if state.lists(tenant, rollout.pair.old_key) and rollout.free_old_name() {
+      state.rollouts.put(key, rollout)
+    }
+  }
+
+  // A migration from a dropped column would no longer be started.
+  for key in keys {
+    var rollout = state.rollouts.get(key) else panic("the key was just listed")
+    if state.bars(tenant, rollout.pair.old_key) and rollout.cancel() {
+      state.rollouts.put(key, rollout)
+    }
+  }
+
+  for key in keys { succession.take_over(edit state, key) }
+}

@@ -1,0 +1,35 @@
+import ./columns
+import ./fixtures { rollout_at }
+import ./rollout { Rollout }
+import ./stage { Stage }
+import ./usage { Use }
+
+// Saves the rollouts as the earlier release did, with none giving way to another, and upgrades
+// them.
+fn upgraded(listed: Str, first: Rollout, second: Rollout) -> State {
+  var state = State {}
+  state.structures.put("acme", Set.of(listed.words().map(name => columns.key("t.{name}"))))
+  state.rollouts.put(("acme", "first"), first)
+  state.rollouts.put(("acme", "second"), second)
+  upgrade_tenant(edit state, "acme")
+  state
+}
+
+fn saved(state: State, migration: Str) -> Rollout {
+  state.rollouts.get(("acme", migration)) else panic("it was just saved")
+}
+
+test "a column that was replaced and brought back is still usable, and has one instruction" {
+  (stage, listed) = each((Stage.copying, "a b"), (Stage.done, "a"))
+  state = upgraded(listed, rollout_at(:done), rollout_at(stage, "b", "a"))
+  expect saved(state, "first").admits(Use { reads: :old_only, writes: :old_only })
+  expect saved(state, "first").superseded_by == "second"
+  expect saved(state, "second") == rollout_at(stage, "b", "a")
+}
+
+test "a migration from a column that another has dropped no longer instructs it" {
+  state = upgraded("b", rollout_at(each(Stage.canceled, Stage.pending)), rollout_at(:done))
+  expect saved(state, "first").stage == :canceled
+  expect saved(state, "first").superseded_by == "second"
+  expect saved(state, "second") == rollout_at(:done)
+}

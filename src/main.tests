@@ -4,6 +4,7 @@ import tasks
 import server/access_test { Customer }
 import server/request_search
 import server/scenarios { Reply, TestClient, anonymous, as_user, kill, power_loss, start, wait }
+import ./instructions { Instruction }
 
 with scenarios
 
@@ -368,17 +369,15 @@ test "an engineer frees a dropped name, on a tenant whose database lists it agai
   })
 }
 
-// The columns that all of the instructions name in `list`, which is "reads" or "writes".
-fn instructed(list: Str) -> Text {
-  told = shop().get("/tenants/acme/instructions")
-  var named = List<Text>()
-  for i in 0..told.int_at("instructions.size") {
-    for column in json.decode<List<Text>>(told.json_at("instructions.{i}.{list}")) {
-      named.push_unique(column.trim_prefix("orders."))
-    }
-  }
+// The columns that all of the instructions together say to read, and to write.
+fn instructed() -> (Text, Text) {
+  reply = shop().get("/tenants/acme/instructions")
+  told = json.decode<List<Instruction>>(reply.json_at("instructions"))
+  (words_of(told.flat_map(entry => entry.reads)), words_of(told.flat_map(entry => entry.writes)))
+}
 
-  named.sorted().join(" ")
+fn words_of(named: [Text]) -> Text {
+  Set.of(named).keys().sorted().join(" ").replace("orders.", "")
 }
 
 test "a later migration supersedes the instruction of a finished one" {
@@ -392,8 +391,9 @@ test "a later migration supersedes the instruction of a finished one" {
     second = TestAgent { ..first, migration: name }
     for step, stage in ["pending", "adding", "copying", "switching_readers", "dropping", "done"] {
       second.work_until(stage, from, to)
-      expect instructed("reads") == if step < 3 { from } else { to }
-      expect report("web-{stage}", 1, instructed("reads"), instructed("writes")).status() == 200
+      (reads, writes) = instructed()
+      expect reads == if step < 3 { from } else { to }
+      expect report("web-{stage}", 1, reads, writes).status() == 200
       retire("web-{stage}")
     }
 
@@ -409,7 +409,7 @@ test "a finished migration's instruction stands if a later one only reuses the n
     first.work_until("done")
     _ = (define("rename", "sum", "total"), steer("start", migration: "rename"))
     TestAgent { ..first, migration: "rename" }.work_until("done", "sum", "total")
-    expect instructed("reads") == "cents total" and instructed("writes") == "cents total"
+    expect instructed() == ("cents total", "cents total")
     expect report("web-1", 1, "cents total", "cents total").status() == 200
   })
 }
@@ -711,34 +711,59 @@ test "no sequence of requests breaks a rule" (seed: request_search.Seed) {
   request_search.run(with_server, seed, set_up_search)
 }
 
-// The rest of this file plays a whole database, with values in its rows. It knows nothing of the
-// stages, and only watches for harm: an admitted instance that gets a stale value or a lost column.
+// The rest of this file plays a whole database, with values in its rows. It doesn't know what each
+// stage allows, and only watches for harm: an admitted instance that gets a stale value or a lost
+// column.
 
 type Key = Int where 0 <= it <= 3
 type Slot = Int where 0 <= it <= 2
+type PlayedColumn = total | cents
+
+fn PlayedColumn.other(self) -> PlayedColumn {
+  if self == :total { :cents } else { :total }
+}
 
 data Pick { has_total: Bool = false, has_cents: Bool = false }
 
-fn Pick.words(self) -> Text {
-  "{if @has_total { "total" } else { "" }} {if @has_cents { "cents" } else { "" }}"
+fn Pick.has(self, column: PlayedColumn) -> Bool {
+  if column == :total { @has_total } else { @has_cents }
 }
+
+fn Pick.columns(self) -> List<PlayedColumn> { PlayedColumn.all.filter(column => @has(column)) }
+fn Pick.words(self) -> Text { @columns().map(column => column.name).join(" ") }
 
 fn pick_in(text: Str) -> Pick {
   Pick { has_total: text.contains("total"), has_cents: text.contains("cents") }
 }
 
-data PlayedRow { latest: Int = 0, total: Int = 0, cents: Int? = none }
+fn all_picks() -> List<Pick> {
+  ["", "total", "cents", "total cents"].map(words => pick_in(words))
+}
+
+// `values` has one for each PlayedColumn.
+data PlayedRow { latest: Int = 0, values: [Int?; 2] = [0, none] }
 data PlayedInstance { generation: Int = 0, reads: Pick = Pick {}, writes: Pick = Pick {} }
+data Batch { outcome: Text, key: Int, round: Int }
 
 data World {
   agent: TestAgent,
-  present: Pick = Pick { has_total: true, has_cents: true },
+  from: PlayedColumn = :total,  // The latest migration replaces this with the other.
+  stage: Text = "awaiting_writers",
+  is_held: Bool = false,
+  has_switched: Bool = false,
+  present: Pick = pick_in("total cents"),
+  present_before: Pick = pick_in("total"),
+  dropped: PlayedColumn? = none,
+  last_batch: Batch? = none,
   rows: List<PlayedRow> = List.filled(4, PlayedRow {}),
   running: List<PlayedInstance> = List.filled(3, PlayedInstance {}),
   ticks: Int = 0,
 }
 
 fn World.name_of(self, slot: Slot) -> Text { "web-{slot}-{@running[slot].generation}" }
+
+// Otherwise, the service promises nothing about the new column, and writes to it don't count.
+fn World.is_under_way(self) -> Bool { @stage is not "pending" | "canceled" }
 
 // The instance takes up this usage if it's admitted. Either way, it then writes a row.
 fn World.ask(edit self, slot: Slot, reads: Pick, writes: Pick, key: Key) -> Bool {
@@ -750,17 +775,24 @@ fn World.ask(edit self, slot: Slot, reads: Pick, writes: Pick, key: Key) -> Bool
     expect reply.text_at("error") == "unsafe_usage"
   }
 
-  filled = @running[slot].writes
-  if filled.has_total { @rows[key].total = @ticks }
-  if filled.has_cents { @rows[key].cents = @ticks }
-  if filled.has_total or filled.has_cents { @rows[key].latest = @ticks }
+  for column in @running[slot].writes.columns() {
+    if @present.has(column) { @rows[key].values[Int(column)] = @ticks }
+    if column == @from or @is_under_way() { @rows[key].latest = @ticks }
+  }
+
   reply.status() == 200
 }
 
 fn World.obey(edit self, slot: Slot, key: Key) {
-  told = shop().get("/tenants/acme/instructions")
-  reads = pick_in(told.json_at("instructions.0.reads"))
-  expect @ask(slot, reads, pick_in(told.json_at("instructions.0.writes")), key)
+  (reads, writes) = instructed()
+  expect @ask(slot, pick_in(reads), pick_in(writes), key)
+}
+
+// Adds, drops or loses the column that isn't `kept`.
+fn World.alter(edit self, kept: PlayedColumn, has_other: Bool) {
+  @present_before = @present
+  @present = pick_in(if has_other { "total cents" } else { kept.name })
+  for edit row in @rows { row.values[Int(kept.other())] = none }
 }
 
 // Carries out one order. A batch is one row, which is `chosen` or else the first that was ordered.
@@ -768,45 +800,115 @@ fn World.work(edit self, chosen: Key?) {
   reply = @agent.heartbeat(@present.words())
   if reply.int_at("orders.size") == 0 { return }
   (action, round) = (reply.text_at("orders.0.action"), reply.int_at("orders.0.round"))
-  if action == "drop_column" {
-    @present.has_total = false
+  if action == "add_column" {
+    @alter(@from, has_other: true)
+    @dropped = none
+  } else if action == "drop_column" {
+    @alter(@from.other(), has_other: false)
+    @dropped = @from
   } else if action == "measure" {
     expect @agent.confirm("measured", 0, 3, round).status() == 204
   } else {
     key = if chosen is some(row) { Int(row) } else { reply.int_at("orders.0.range.first") }
-    if action == "copy" { @rows[key].cents = @rows[key].total }
+    edit values = @rows[key].values
+    if action == "copy" { values[Int(@from.other())] = values[Int(@from)] }
 
     // It verifies without looking, so that a wrong copy shows up as harm.
     outcome = if action == "copy" { "copied" } else { "verified" }
     expect @agent.confirm(outcome, key, key, round).status() == 204
+    @last_batch = Batch { outcome, key, round }
   }
+}
+
+fn World.steer(self, action: Str) -> Bool {
+  steer(action, `{"tenants":["acme"]}`, @agent.migration).int_at("changed.size") == 1
+}
+
+// Tries a canceled migration again, or reverses one that's done.
+fn World.start_next(edit self) {
+  if @stage is not "canceled" | "done" { return }
+  if @stage == "done" { @from = @from.other() }
+  @ticks += 1
+  @agent.migration = "next-{@ticks}"
+  (@has_switched, @last_batch) = (false, none)
+  _ = define(@agent.migration, @from.name, @from.other().name)
+  expect @steer("start")
+}
+
+// The heartbeat leaves out a column. If the data can be copied again, the new one is really gone.
+fn World.lose(edit self, column: PlayedColumn) {
+  if @stage is "dropping" | "done" or @present != pick_in("total cents") { return }
+  if column != @from and @stage != "releasing_writers" { @alter(@from, has_other: false) }
+  expect @agent.next_action(column.other().name) is "wait" | "add_column"
 }
 
 fn World.expect_no_harm(self) {
   for instance in @running {
-    expect @present.has_total or not (instance.reads.has_total or instance.writes.has_total)
-    for row in @rows {
-      if instance.reads.has_total {
-        expect row.total == row.latest
-      } else if instance.reads.has_cents {
-        expect row.cents == row.latest
-      }
+    if @dropped is some(column) {
+      expect not instance.reads.has(column) and not instance.writes.has(column)
+    }
+
+    // A read of a column that was lost fails, which nothing can prevent. It mustn't be wrong.
+    relied_on = if instance.reads.has(@from) { @from } else { @from.other() }
+    if @is_under_way() and instance.reads.has(relied_on) and @present.has(relied_on) {
+      for row in @rows { expect row.values[Int(relied_on)] == row.latest }
     }
   }
 }
 
-type Event = ask(Slot, Pick, Pick, Key) | obey(Slot, Key) | replace(Slot) | work(Key?)
+type Event =
+  | ask(Slot, Pick, Pick, Key)
+  | obey(Slot, Key)
+  | replace(Slot)
+  | work(Key?)
+  | mishap(Mishap)
+
+type Mishap =
+  | mismatch
+  | lose(PlayedColumn)
+  | delayed_heartbeat
+  | repeated_batch
+  | resume
+  | cancel
+  | start_next
+  | crash
+
+fn World.suffer(edit self, mishap: Mishap) {
+  match mishap {
+    :mismatch => _ = @agent.confirm("mismatch", 0, 0, @agent.status().int_at("round"))
+    :lose(column) => @lose(column)
+    :delayed_heartbeat => _ = @agent.heartbeat(@present_before.words())
+    :repeated_batch => if @last_batch is some(batch) {
+      _ = @agent.confirm(batch.outcome, batch.key, batch.key, batch.round)
+    }
+    :resume => expect @steer("resume") == @is_held
+    :cancel => expect @steer("cancel") == (not @has_switched and @stage != "canceled")
+    :start_next => @start_next()
+    :crash => {
+      power_loss()
+      start([])
+    }
+  }
+}
 
 fn World.play(edit self, event: Event) {
   match event {
     :ask(slot, reads, writes, key) => _ = @ask(slot, reads, writes, key)
     :obey(slot, key) => @obey(slot, key)
     :work(chosen) => @work(chosen)
+    :mishap(mishap) => @suffer(mishap)
     :replace(slot) => {
       retire(@name_of(slot))
       @running[slot] = PlayedInstance { generation: @running[slot].generation + 1 }
       expect @ask(slot, Pick {}, Pick {}, 0)
     }
+  }
+
+  if event is :work(_) | :mishap(_) {
+    shown = @agent.status()
+    (@stage, @is_held) = (shown.text_at("stage"), shown.contains(`"hold"`))
+    if @stage == "switching_readers" { @has_switched = true }
+    if @stage == "awaiting_writers" { @dropped = none }
   }
 
   @expect_no_harm()
@@ -815,6 +917,8 @@ fn World.play(edit self, event: Event) {
 // The instances only write the last row here, so that they don't mend a stale value in another.
 fn World.cooperate(edit self, turns: Int) {
   for _ in 0..turns {
+    if @stage == "canceled" { @play(:mishap(:start_next)) }
+    if @is_held { @play(:mishap(:resume)) }
     for slot in 0..3 { @play(:obey(slot, 3)) }
     @play(:work(none))
   }
@@ -822,6 +926,9 @@ fn World.cooperate(edit self, turns: Int) {
 
 // One turn to measure, four each to copy and verify, and one for each of the four stages after.
 const turns_to_finish = 13
+
+// One turn to find that the new column is missing, one to add it, and one to see that it's there.
+const turns_to_add = 3
 
 type HeadStart = Int where 1 <= it <= turns_to_finish
 type Events = List<Event> where it.size <= 30
@@ -831,8 +938,9 @@ fn migrate_despite(events: [Event], head_start: Int) {
   world.agent.work_until("awaiting_writers")
   world.cooperate(head_start)
   for event in events { world.play(event) }
+  if events.any(event => event is :mishap(_)) { world.cooperate(turns_to_add) }
   world.cooperate(turns_to_finish)
-  expect stage_of() == "done" and not world.present.has_total
+  expect world.stage == "done" and not world.present.has(world.from)
 }
 
 test "whatever happens, nobody comes to harm" (head_start: HeadStart, events: Events) {
@@ -842,7 +950,34 @@ test "whatever happens, nobody comes to harm" (head_start: HeadStart, events: Ev
 
 test "whatever one instance asks for, at any point, nobody comes to harm" {
   set_time_limit(5m)
-  picks = ["", "total", "cents", "total cents"].map(words => pick_in(words))
+  picks = all_picks()
   (event, head_start) = (Event.ask(0, each(picks), each(picks), 0), each(1..=turns_to_finish))
   with_server(() => migrate_despite([event], head_start))
+}
+
+// Instance 1 follows the instructions once, and then runs on while instance 0 tries every usage.
+test "whatever goes wrong, at any point, nobody who is still running comes to harm" {
+  set_time_limit(5m)
+  trouble: List<Mishap> = each(
+    [:mismatch, :cancel, :crash],
+    [:lose(:cents), :cancel],
+    [:lose(:cents), :resume],
+    [:lose(:total), :resume],
+    [:cancel, :start_next],
+    [:delayed_heartbeat],
+    [:start_next, :delayed_heartbeat],
+  )
+
+  var events: List<Event> = [:obey(1, 3)]
+  events.append(trouble.map(mishap => Event.mishap(mishap)))
+  for reads in all_picks() {
+    for writes in all_picks() { events.push(:ask(0, reads, writes, 0)) }
+  }
+
+  // It ends as a reader of just the new column, if it may, as the agent goes on.
+  events.append([:ask(0, pick_in("cents"), Pick {}, 0), :work(none), :mishap(:resume), :work(none)])
+
+  // These are a turn in each stage, from copying to done.
+  head_start = each(2, 6, 10, 11, 12, 13)
+  with_server(() => migrate_despite(events, head_start))
 }

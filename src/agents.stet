@@ -82,6 +82,9 @@ fn next_order(
     }
   }
 
+  // An order carries the round that's saved, which is the only one whose outcomes count.
+  claim if result is some((_, round)) { state.rollouts.row(key)?.round == round }
+
   before = try state.rollouts.get(key)
   seen = Sighting { present: before.pair.sides_in(structure), is_overloaded }
   var rollout = copy before

@@ -53,6 +53,28 @@ pub type Rollout {
   // Only an agent's outcome can add to the progress.
   claim every method except [record] { @progress is none or @progress == old @progress }
 
+  // Each attempt at the copy has a higher round than any before it, and starts with no progress.
+  claim if @stage is :pending | :adding | :awaiting_writers | :measuring { @progress is none }
+  claim every method { @round >= old @round }
+  claim every method {
+    if @round != old @round { @progress is none }
+  }
+  claim every method {
+    if @stage == :measuring and old @stage != :measuring { @round > old @round }
+  }
+
+  // Copying only follows measuring, and verifying only follows copying.
+  claim every method {
+    if @stage is :copying | :verifying and @stage != old @stage {
+      old @stage == if @stage == :copying { :measuring } else { :copying }
+    }
+  }
+
+  claim every method { @pair == old @pair }
+  claim every method {
+    if (old @stage).is_finished() { @stage == old @stage }
+  }
+
   // Once readers have been told to switch, that's never forgotten, and there's no canceling.
   claim every method {
     if (old self).has_switched() { @has_switched() and @stage != :canceled }
@@ -181,8 +203,11 @@ fn Rollout.order(self, present: Sides) -> Order? {
 
 // Returns false if the outcome doesn't answer the current order.
 pub fn Rollout.record(edit self, round: Int, outcome: Outcome) -> Bool {
-  claim if round != old @round { not result }
+  claim result == (round == old @round and answers(old @stage, outcome))
   claim if not result { self == old self }
+
+  // Only a measurement makes progress where there was none.
+  claim if old @progress is none and @progress is not none { outcome is :measured(_) }
 
   // A measured row is missing at first, and stays so until a batch that has it is confirmed.
   claim if result and outcome is :measured(some(whole)) {
@@ -198,6 +223,20 @@ pub fn Rollout.record(edit self, round: Int, outcome: Outcome) -> Bool {
         and (rows.verified.misses(key) == was.verified.misses(key)
           or (outcome is :verified(checked) and checked.has(key)))
     }
+  }
+
+  // A batch that's accepted isn't asked for again.
+  claim if result and @progress is some(rows) {
+    every key: Int {
+      not (outcome is :copied(batch) and batch.has(key) and rows.copied.misses(key))
+        and not (outcome is :verified(checked) and checked.has(key) and rows.verified.misses(key))
+    }
+  }
+
+  // A mismatch stops the rollout, and discards a copy that can be made again.
+  claim if result and outcome is :mismatch(_) {
+    @hold is some(:mismatch(_))
+      and (@progress is none or old @stage is :releasing_writers | :dropping)
   }
 
   if round != @round { return false }
@@ -221,10 +260,24 @@ pub fn Rollout.record(edit self, round: Int, outcome: Outcome) -> Bool {
   true
 }
 
+spec fn answers(stage: Stage, outcome: Outcome) -> Bool {
+  match outcome {
+    :measured(_) => stage == :measuring
+    :copied(_) => stage == :copying
+    :verified(_) => stage == :verifying
+    :mismatch(_) => stage is :verifying | :switching_readers | :releasing_writers | :dropping
+  }
+}
+
 // Takes in a use that an instance has just reported. A writer of one column may change any row, so
 // the copy starts over, even if that writer is gone by the next heartbeat.
 pub fn Rollout.notice(edit self, use: Use) {
   claim if @stage.is_mid_copy() { use.writes is :neither | :both }
+  claim if (old @stage).is_mid_copy() and use.writes is :old_only | :new_only {
+    @progress is none
+  } else {
+    self == old self
+  }
 
   if @stage.is_mid_copy() and @stage.objection(use) is not none { @go_back(:awaiting_writers) }
 }
@@ -270,6 +323,8 @@ pub fn Rollout.give_way_to(edit self, migration: Str, later: Rollout) {
 type StageBeforeCopy = Stage where it is :adding | :awaiting_writers
 
 fn Rollout.go_back(edit self, to: StageBeforeCopy) {
+  proved require @stage.can_copy_again()
+
   if @stage.reads.has_new() { @recall = :under_way }
   if to == :adding and @recall is not none { @recall = :complete }
   @stage = to

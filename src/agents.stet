@@ -9,6 +9,7 @@ import ./coverage { KeyRange }
 import ./names { Name }
 import ./plan { Plan }
 import ./rollout { Order, Outcome, Sighting }
+import ./safety
 import ./state { database, Contact, Pace, Percent, State }
 import ./succession
 
@@ -84,6 +85,8 @@ fn next_order(
 
   // An order carries the round that's saved, which is the only one whose outcomes count.
   claim if result is some((_, round)) { state.rollouts.row(key)?.round == round }
+
+  claim if safety.reports_are_safe(old state) { safety.reports_are_safe(state) }
 
   before = try state.rollouts.get(key)
   seen = Sighting { present: before.pair.sides_in(structure), is_overloaded }

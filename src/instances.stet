@@ -8,8 +8,9 @@ import ./access { Application, EngineerOrApplication }
 import ./columns { Column }
 import ./instructions { Instruction }
 import ./names { Name }
+import ./reports
 import ./state { database, Instance, Retirement, State }
-import ./usage { Report, Usage }
+import ./usage { Usage }
 
 pub fn add_routes(edit router: http.Router<Text>) {
   router.read("GET /tenants/:tenant/instructions", show_instructions)
@@ -44,7 +45,7 @@ fn report(app: Application, tenant: Name, instance: Name, sent: SentReport) -> R
   (refused_by, told) = database.change(app.caller, (state, tx) => {
     if not state.tenants.has(tenant) { fail error.not_found() }
     mark_seen(edit state, tx, instance)
-    refusers = save_report(edit state, tenant, instance, sent.revision, usage)
+    refusers = reports.save(edit state, tenant, instance, sent.revision, usage)
     (refusers, instructions.for_tenant(state, tenant))
   })
 
@@ -64,42 +65,6 @@ fn mark_seen(edit state: State, tx: Tx, instance: Str) {
   }
 
   state.instances.put(instance, Instance { owner: tx.user_id, last_seen: tx.now })
-}
-
-// Returns the migrations that refuse this usage.
-fn save_report(
-  edit state: State,
-  tenant: Str,
-  instance: Str,
-  revision: Int,
-  usage: Usage,
-) -> List<Text> {
-  previous = state.reports.get((tenant, instance))
-  if previous is some(saved) and saved.supersedes(revision, usage) {
-    fail error.conflict(
-      "A new report needs a revision above {saved.revision}.",
-      code: "stale_revision",
-    )
-  }
-
-  var refused_by = List<Text>()
-  for key in state.rollouts.all().under(tenant).keys() {
-    var rollout = state.rollouts.get(key) else panic("the key was just listed")
-    if not rollout.admits(usage.of_pair(rollout.pair)) { refused_by.push(key.1) }
-
-    stage_before = rollout.stage
-    rollout.notice(usage.of_pair(rollout.pair))
-    if rollout.stage != stage_before { state.rollouts.put(key, rollout) }
-  }
-
-  next = if refused_by.is_empty() {
-    Report { revision, accepted: usage }
-  } else {
-    Report { revision, accepted: previous?.accepted else Usage {}, refused: usage }
-  }
-
-  state.reports.put((tenant, instance), next)
-  refused_by
 }
 
 // Retiring is final, so that a delayed report can't bring an instance back.

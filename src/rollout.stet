@@ -70,6 +70,13 @@ pub type Rollout {
     }
   }
 
+  // Only a heartbeat, which looks at the instances, can rule out a use.
+  claim every method except [heartbeat, hold_if_drifted, go_back] {
+    every use: Use {
+      if (old self).tolerates(use) { @tolerates(use) }
+    }
+  }
+
   claim every method { @pair == old @pair }
   claim every method {
     if (old @stage).is_finished() { @stage == old @stage }
@@ -78,6 +85,9 @@ pub type Rollout {
   // Once readers have been told to switch, that's never forgotten, and there's no canceling.
   claim every method {
     if (old self).has_switched() { @has_switched() and @stage != :canceled }
+  }
+  claim every method {
+    if @recall is not none { (old self).has_switched() }
   }
   claim if @recall is not none { @stage is not :pending | :canceled }
   claim if @superseded_by is not none { @stage.is_finished() }
@@ -92,6 +102,12 @@ pub fn Rollout.new(take pair: ColumnPair) -> Rollout { Rollout { pair } }
 pub fn Rollout.gaps(self) -> [KeyRange] {
   rows = @progress else return []
   if @stage == :copying { rows.copied.gaps } else { rows.verified.gaps }
+}
+
+pub spec fn Rollout.is_fully_verified(self) -> Bool {
+  @progress is some(rows) and every key: Int {
+    not rows.copied.misses(key) and not rows.verified.misses(key)
+  }
 }
 
 // Whether readers have ever been told to switch.
@@ -118,6 +134,13 @@ pub fn Rollout.admits(self, use: Use) -> Bool {
   @stage.admits(use) and not (@recall is some(:under_way) and use.writes == :old_only)
 }
 
+// Whether an instance that was admitted earlier may still be running with this use.
+pub spec fn Rollout.tolerates(self, use: Use) -> Bool {
+  is_being_recalled =
+    @recall is some(:under_way) and use.reads == :new_only and use.writes is :neither | :both
+  @admits(use) or is_being_recalled and not @stage.reads.has_new()
+}
+
 // Returns why an instance with this use blocks the next step, if it does.
 pub fn Rollout.objection(self, use: Use) -> Objection? {
   is_waiting_to_add_again = @stage == :awaiting_writers and @hold is some(:new_column_missing)
@@ -139,6 +162,11 @@ pub fn Rollout.heartbeat(edit self, seen: Sighting, uses: [Use]) -> Order? {
   // Rows are measured, copied and verified only while every writer fills both columns.
   claim if result is some(:measure | :copy_rows(_) | :verify_rows(_)) {
     every use in uses { use.writes is :neither | :both }
+  }
+
+  // It never moves to where an instance that's running would be unsafe.
+  claim every use in uses {
+    if (old self).tolerates(use) { @tolerates(use) }
   }
 
   claim if seen.is_overloaded or old @hold is not none { result is none }
@@ -312,12 +340,16 @@ pub fn Rollout.free_old_name(edit self) -> Bool {
 }
 
 // A finished rollout stops barring or instructing a column that a later migration has rules for.
-pub fn Rollout.give_way_to(edit self, migration: Str, later: Rollout) {
-  if not @stage.is_finished() { return }
-  if later.stage.has_both_columns() and later.pair.has(@pair.old_key) { _ = @free_old_name() }
+pub fn Rollout.giving_way_to(self, migration: Str, later: Rollout) -> Rollout {
+  var earlier = copy self
+  if not @stage.is_finished() { return earlier }
+  if later.stage.has_both_columns() and later.pair.has(@pair.old_key) {
+    _ = earlier.free_old_name()
+  }
 
   kept = if @stage == :done { @pair.new_key } else { @pair.old_key }
-  if @superseded_by is none and later.governs(kept) { @superseded_by = Text(migration) }
+  if @superseded_by is none and later.governs(kept) { earlier.superseded_by = Text(migration) }
+  earlier
 }
 
 type StageBeforeCopy = Stage where it is :adding | :awaiting_writers

@@ -6,6 +6,7 @@ import server/store
 import ./columns { ColumnKey }
 import ./plan { Plan }
 import ./rollout { Rollout }
+import ./safety
 import ./state_rules
 import ./usage { ColumnPair, Report, Use }
 
@@ -137,5 +138,8 @@ pub State is saved_state.Stored {
   fn rules(before: State, after: State, edit tx: Tx) {
     state_rules.guard_migrations(before, after, edit tx)
     state_rules.guard_quotas(before, after, edit tx)
+    if not tx.skips_proof {
+      proved require if safety.reports_are_safe(before) { safety.reports_are_safe(after) }
+    }
   }
 }

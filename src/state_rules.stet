@@ -51,7 +51,8 @@ pub fn guard_migrations(before: State, after: State, edit tx: Tx) {
     changed is not none or (instances.get(instance) is some(row) and row.retired is not none)
   })
 
-  tx.guard_rule("a report is kept until its instance retires", kept_until_retired)
+  kept_reports = tx.keeps_rule("a report is kept until its instance retires", kept_until_retired)
+  proved require kept_reports
 }
 
 fn any_report(state: State, tenant: Str, matches: fn(Report) -> Bool) -> Bool {

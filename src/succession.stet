@@ -1,14 +1,50 @@
 // How a column passes from a tenant's finished migrations to a later one.
+import ./rollout { Rollout }
 import ./state { State }
 
 // Makes the tenant's other rollouts give way to the one at `key`.
 pub fn take_over(edit state: State, key: (Text, Text)) {
+  claim identical(state, State { ..old state, rollouts: state.rollouts })
+  claim (old state).rollouts.row(key) is some(taker) and every id: (Text, Text) {
+    gave_way_if(
+      id.0 == key.0 and id != key,
+      (old state).rollouts.row(id),
+      state.rollouts.row(id),
+      key.1,
+      taker,
+    )
+  }
+
   later = state.rollouts.get(key) else panic("a rollout is never removed")
-  for other in state.rollouts.all().under(key.0).keys() {
+  others = state.rollouts.all().under(key.0).keys()
+  for done, other in others {
+    invariant every id: (Text, Text) {
+      gave_way_if(
+        others[..done].has(id) and id != key,
+        (old state).rollouts.row(id),
+        state.rollouts.row(id),
+        key.1,
+        later,
+      )
+    }
+
     if other == key { continue }
     before = state.rollouts.get(other) else panic("the key was just listed")
-    var earlier = copy before
-    earlier.give_way_to(key.1, later)
-    if earlier != before { state.rollouts.put(other, earlier) }
+    after = before.giving_way_to(key.1, later)
+    if after != before { state.rollouts.put(other, after) }
+  }
+}
+
+spec fn gave_way_if(
+  should: Bool,
+  was: Rollout?,
+  now: Rollout?,
+  migration: Str,
+  later: Rollout,
+) -> Bool {
+  if should and was is some(earlier) {
+    now == earlier.giving_way_to(migration, later)
+  } else {
+    now == was
   }
 }

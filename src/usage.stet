@@ -44,7 +44,7 @@ fn Usage.writes_one_of(self, pair: ColumnPair) -> Bool {
   @writes.has(pair.old_key) != @writes.has(pair.new_key)
 }
 
-fn Usage.reads_only_new(self, pair: ColumnPair) -> Bool {
+pub fn Usage.reads_only_new(self, pair: ColumnPair) -> Bool {
   @reads.has(pair.new_key) and not @reads.has(pair.old_key)
 }
 

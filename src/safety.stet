@@ -1,0 +1,58 @@
+// What's proved of the stored data after every change, and what that rules out. None of it runs.
+import ./rollout { Rollout }
+import ./state { State }
+import ./usage { Usage }
+
+// Every rollout can live with each usage that was accepted on its tenant, however long ago. During
+// a copy, no report writes just one column, not even a refused one.
+pub spec fn reports_are_safe(state: State) -> Bool {
+  every tenant: Text {
+    every migration: Text {
+      every instance: Text {
+        if state.rollouts.row((tenant, migration)) is some(rollout)
+            and state.reports.row((tenant, instance)) is some(report) {
+          rollout.tolerates(report.accepted.of_pair(rollout.pair))
+            and not (rollout.stage.is_mid_copy() and report.writes_one_of(rollout.pair))
+        }
+      }
+    }
+  }
+}
+
+pub proof fn a_new_store_is_safe() { claim reports_are_safe(State {}) }
+
+// The harms that this rules out, for two instances that may have been admitted in different stages.
+pub proof fn running_instances_are_unharmed(
+  state: State,
+  tenant: Text,
+  migration: Text,
+  a: Text,
+  b: Text,
+) {
+  require reports_are_safe(state)
+  claim if state.rollouts.row((tenant, migration)) is some(rollout)
+      and state.reports.row((tenant, a)) is some(first)
+      and state.reports.row((tenant, b)) is some(second) {
+    if rollout.stage is not :pending | :canceled | :done or rollout.bars_old_name() {
+      sees_every_write(rollout, first.accepted, second.accepted)
+        and relies_on_whole_column(rollout, first.accepted)
+    }
+  }
+}
+
+// An instance that reads both columns is taken to rely on the old one.
+spec fn sees_every_write(rollout: Rollout, reader: Usage, writer: Usage) -> Bool {
+  pair = rollout.pair
+  relied_on = if reader.reads.has(pair.old_key) { pair.old_key } else { pair.new_key }
+  is_writing = writer.writes.has(pair.old_key) or writer.writes.has(pair.new_key)
+  if reader.reads.has(relied_on) and is_writing { writer.writes.has(relied_on) }
+}
+
+// The exception is a reader that had already switched when the copy was discarded.
+spec fn relies_on_whole_column(rollout: Rollout, usage: Usage) -> Bool {
+  (if rollout.stage is :dropping | :done { not usage.mentions(rollout.pair.old_key) })
+    and if usage.reads_only_new(rollout.pair) {
+      rollout.is_fully_verified()
+        or (rollout.recall is some(:under_way) and rollout.stage != :adding)
+    }
+}

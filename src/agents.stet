@@ -87,6 +87,7 @@ fn next_order(
   claim if result is some((_, round)) { state.rollouts.row(key)?.round == round }
 
   claim if safety.reports_are_safe(old state) { safety.reports_are_safe(state) }
+  claim if safety.rollouts_agree(old state) { safety.rollouts_agree(state) }
 
   before = try state.rollouts.get(key)
   seen = Sighting { present: before.pair.sides_in(structure), is_overloaded }

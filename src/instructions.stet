@@ -1,9 +1,12 @@
 // What a tenant's instances are told to do.
 import json { Json }
+import ./columns { ColumnKey }
 import ./plan { Plan }
 import ./rollout { Rollout }
+import ./safety
 import ./stage { Stage }
 import ./state { State }
+import ./usage { Usage }
 
 // Which of a migration's two columns to read and to write. One that's superseded names neither.
 pub data Instruction is Json {
@@ -15,13 +18,55 @@ pub data Instruction is Json {
 }
 
 pub fn for_tenant(state: State, tenant: Str) -> List<Instruction> {
-  state.rollouts.all().under(tenant).map(row => {
-    migration = row.key().1
-    row.read(rollout => instruction(migration, state.plan_of(migration), rollout))
-  })
+  // There's an entry for each of the tenant's rollouts, and for nothing else.
+  claim every entry in result { is_entry_of(state, tenant, entry) }
+  claim every migration: Text {
+    if state.rollouts.row((tenant, migration)) is not none {
+      any entry in result { entry.migration == migration }
+    }
+  }
+
+  var entries = List<Instruction>()
+  for row in state.rollouts.all().under(tenant) {
+    invariant every entry in entries { is_entry_of(state, tenant, entry) }
+    invariant every migration: Text {
+      _rest.rows_left().has((tenant, migration))
+        or state.rollouts.row((tenant, migration)) is none
+        or any entry in entries { entry.migration == migration }
+    }
+
+    name = row.key().1
+    entries.push(row.read(rollout => instruction(name, state.plan_of(name), rollout)))
+  }
+
+  entries
+}
+
+spec fn is_entry_of(state: State, tenant: Str, entry: Instruction) -> Bool {
+  state.rollouts.row((tenant, entry.migration)) is some(rollout)
+    and state.plans.row(entry.migration) is some(plan)
+    and describes(entry, plan, rollout)
+}
+
+// The new column is named for reading only once every row has been copied and verified.
+spec fn describes(entry: Instruction, plan: Plan, rollout: Rollout) -> Bool {
+  (entry.reads.is_empty()
+      or entry.reads == [plan.old_name()]
+      or (entry.reads == [plan.new_name()] and rollout.is_fully_verified()))
+    and every column: ColumnKey {
+      lists(entry.reads, column) == plan.pair().includes(rollout.instructed_use().reads, column)
+        and lists(entry.writes, column)
+          == plan.pair().includes(rollout.instructed_use().writes, column)
+    }
+}
+
+spec fn lists(names: [Text], column: ColumnKey) -> Bool {
+  any name in names { columns.key(name) == column }
 }
 
 fn instruction(migration: Str, plan: Plan, rollout: Rollout) -> Instruction {
+  claim result.migration == migration and describes(result, plan, rollout)
+
   told = rollout.instructed_use()
   Instruction {
     migration,
@@ -29,5 +74,24 @@ fn instruction(migration: Str, plan: Plan, rollout: Rollout) -> Instruction {
     reads: plan.names(told.reads),
     writes: plan.names(told.writes),
     superseded_by: rollout.superseded_by,
+  }
+}
+
+// An instance that uses just the columns that a tenant's instructions name is admitted by each of
+// its rollouts, and blocks none of them.
+pub proof fn following_them_works(state: State, tenant: Text, usage: Usage, migration: Text) {
+  require safety.rollouts_agree(state)
+  require every column: ColumnKey {
+    usage.reads.has(column) == any entry in for_tenant(state, tenant) { lists(entry.reads, column) }
+  }
+
+  require every column: ColumnKey {
+    usage.writes.has(column)
+      == any entry in for_tenant(state, tenant) { lists(entry.writes, column) }
+  }
+
+  claim if state.rollouts.row((tenant, migration)) is some(rollout) {
+    rollout.admits(usage.of_pair(rollout.pair))
+      and rollout.objection(usage.of_pair(rollout.pair)) is none
   }
 }

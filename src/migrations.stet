@@ -22,12 +22,12 @@ pub fn add_routes(edit router: http.Router<Text>) {
 
 // A plan never changes, since agents and instances may already have acted on it.
 fn define(engineer: Engineer, request: Request, migration: Name, plan: Plan) -> Response {
-  pair = plan.pair()
-  if pair.old_key == pair.new_key {
-    fail error.bad_request("A column can't replace itself.", code: "same_column")
-  }
-
   database.write(request, engineer, (state, _) => {
+    pair = plan.pair()
+    if pair.old_key == pair.new_key {
+      fail error.bad_request("A column can't replace itself.", code: "same_column")
+    }
+
     if state.plans.get(migration) is some(known) {
       if known != plan {
         fail error.conflict("Another plan has that name.", code: "name_taken")
@@ -102,9 +102,8 @@ fn start(engineer: Engineer, request: Request, migration: Name, selection: Selec
 const max_unfinished_per_tenant = 20
 
 fn start_on(edit state: State, tenant: Str, migration: Str, pair: ColumnPair) -> SkipReason? {
-  rollout = Rollout(pair)
   if state.rollouts.has((tenant, migration)) { return :already_started }
-  if state.rollouts.has_conflict((tenant, migration), rollout) {
+  if state.is_migrating(tenant, pair.old_key) or state.is_migrating(tenant, pair.new_key) {
     return :column_in_another_migration
   }
 
@@ -114,7 +113,7 @@ fn start_on(edit state: State, tenant: Str, migration: Str, pair: ColumnPair) ->
     return :too_many_migrations
   }
 
-  state.rollouts.insert((tenant, migration), rollout)
+  state.rollouts.insert((tenant, migration), Rollout(pair))
   none
 }
 

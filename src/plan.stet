@@ -15,8 +15,8 @@ pub data Plan {
 
 pub Plan is Json { table_name as "table" }
 
-fn Plan.old_name(self) -> Text { "{@table_name}.{@old_column}" }
-fn Plan.new_name(self) -> Text { "{@table_name}.{@new_column}" }
+pub fn Plan.old_name(self) -> Text { "{@table_name}.{@old_column}" }
+pub fn Plan.new_name(self) -> Text { "{@table_name}.{@new_column}" }
 
 pub fn Plan.pair(self) -> ColumnPair {
   ColumnPair { old_key: columns.key(@old_name()), new_key: columns.key(@new_name()) }

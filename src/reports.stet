@@ -27,6 +27,7 @@ pub fn save(
   }
 
   claim if safety.reports_are_safe(old state) { safety.reports_are_safe(state) }
+  claim if safety.rollouts_agree(old state) { safety.rollouts_agree(state) }
 
   previous = state.reports.get((tenant, instance))
   if previous is some(saved) and saved.supersedes(revision, usage) {

@@ -1,4 +1,5 @@
 // What's proved of the stored data after every change, and what that rules out. None of it runs.
+import ./columns { ColumnKey }
 import ./rollout { Rollout }
 import ./state { State }
 import ./usage { Usage }
@@ -19,7 +20,41 @@ pub spec fn reports_are_safe(state: State) -> Bool {
   }
 }
 
-pub proof fn a_new_store_is_safe() { claim reports_are_safe(State {}) }
+// Each rollout has its plan's two columns, and doesn't contradict another on its tenant.
+pub spec fn rollouts_agree(state: State) -> Bool {
+  (every migration: Text {
+    if state.plans.row(migration) is some(plan) { plan.pair().old_key != plan.pair().new_key }
+  })
+    and (every id: (Text, Text) {
+      if state.rollouts.row(id) is some(rollout) {
+        state.plans.row(id.1) is some(plan) and plan.pair() == rollout.pair
+      }
+    })
+    and every id: (Text, Text) {
+      every other: (Text, Text) {
+        if id.0 == other.0
+            and id != other
+            and state.rollouts.row(id) is some(first)
+            and state.rollouts.row(other) is some(second) {
+          leaves_alone(first, second, first.pair.old_key)
+            and leaves_alone(first, second, first.pair.new_key)
+        }
+      }
+    }
+}
+
+spec fn leaves_alone(first: Rollout, second: Rollout, column: ColumnKey) -> Bool {
+  are_unfinished = not first.stage.is_finished() and not second.stage.is_finished()
+  told = first.instructed_use()
+  is_instructed =
+    first.pair.includes(told.reads, column) or first.pair.includes(told.writes, column)
+  not (are_unfinished and second.pair.has(column))
+    and not (is_instructed and second.governs(column))
+}
+
+pub proof fn a_new_store_is_safe() {
+  claim reports_are_safe(State {}) and rollouts_agree(State {})
+}
 
 // The harms that this rules out, for two instances that may have been admitted in different stages.
 pub proof fn running_instances_are_unharmed(

@@ -102,7 +102,24 @@ pub fn State.lists(self, tenant: Str, column: ColumnKey) -> Bool {
 
 // Whether a migration has dropped this column, and its name hasn't been freed.
 pub fn State.bars(self, tenant: Str, column: ColumnKey) -> Bool {
+  claim result == any migration: Text {
+    @rollouts.row((tenant, migration)) is some(rollout)
+      and rollout.bars_old_name()
+      and rollout.pair.old_key == column
+  }
+
   @rollouts.count_by(it => it.barred, (tenant, Text(column))) > 0
+}
+
+// Whether this is either column of an unfinished migration.
+pub fn State.is_migrating(self, tenant: Str, column: ColumnKey) -> Bool {
+  claim result == any migration: Text {
+    @rollouts.row((tenant, migration)) is some(rollout)
+      and not rollout.stage.is_finished()
+      and rollout.pair.has(column)
+  }
+
+  @rollouts.count_by(it => it.column, (tenant, Text(column))) > 0
 }
 
 // Every way in which this tenant's instances report using the pair.
@@ -140,6 +157,7 @@ pub State is saved_state.Stored {
     state_rules.guard_quotas(before, after, edit tx)
     if not tx.skips_proof {
       proved require if safety.reports_are_safe(before) { safety.reports_are_safe(after) }
+      proved require if safety.rollouts_agree(before) { safety.rollouts_agree(after) }
     }
   }
 }

@@ -26,6 +26,11 @@ pub fn ColumnPair.sides_in(self, listed: Set<ColumnKey>) -> Sides {
   }
 }
 
+pub spec fn ColumnPair.includes(self, sides: Sides, column: ColumnKey) -> Bool {
+  (sides is :old_only | :both and column == @old_key)
+    or (sides is :new_only | :both and column == @new_key)
+}
+
 // How an instance uses one pair.
 pub data Use is Json { reads: Sides, writes: Sides }
 

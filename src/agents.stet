@@ -4,11 +4,12 @@ import json { Json }
 import server/http { Request, Response }
 import server/verbs { Verbs }
 import ./access { Agent }
+import ./blockers
 import ./columns { Column, ColumnKey }
 import ./coverage { KeyRange }
 import ./names { Name }
 import ./plan { Plan }
-import ./rollout { Order, Outcome, Sighting }
+import ./rollout { Order, Outcome, Rollout, Sighting }
 import ./safety
 import ./state { database, Contact, Pace, Percent, State }
 import ./succession
@@ -83,6 +84,15 @@ fn next_order(
     }
   }
 
+  // Where only instances can hold up the next step, it's taken just when engineers see no blocker.
+  claim if (old state).rollouts.row(key) is some(stored)
+      and awaits_only_instances(stored, structure)
+      and not is_overloaded {
+    (state.rollouts.row(key)?.stage == stored.stage) == any instance: Text {
+      blockers.blocks(state.reports.row((key.0, instance)), stored)
+    }
+  }
+
   // An order carries the round that's saved, which is the only one whose outcomes count.
   claim if result is some((_, round)) { state.rollouts.row(key)?.round == round }
 
@@ -99,6 +109,16 @@ fn next_order(
   }
 
   (try order, rollout.round)
+}
+
+spec fn awaits_only_instances(rollout: Rollout, structure: Set<ColumnKey>) -> Bool {
+  rollout.hold is none
+    and structure.has(rollout.pair.old_key)
+    and if structure.has(rollout.pair.new_key) {
+      rollout.stage is :awaiting_writers | :switching_readers | :releasing_writers
+    } else {
+      rollout.stage is :pending
+    }
 }
 
 fn view_order(order: Order, round: Int, migration: Str, take plan: Plan, pace: Pace) -> OrderView {

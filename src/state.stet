@@ -126,6 +126,8 @@ pub fn State.is_migrating(self, tenant: Str, column: ColumnKey) -> Bool {
 pub fn State.uses_of(self, tenant: Str, pair: ColumnPair) -> List<Use> {
   claim every instance: Text { has_uses(result, @reports.row((tenant, instance)), pair) }
 
+  claim every use in result { is_reported(use, self, tenant, pair) }
+
   var found = List<Use>()
   for row in @reports.all().under(tenant) {
     invariant every instance: Text {
@@ -133,10 +135,25 @@ pub fn State.uses_of(self, tenant: Str, pair: ColumnPair) -> List<Use> {
         or has_uses(found, @reports.row((tenant, instance)), pair)
     }
 
-    found.extend(row.read(report => report.uses_of(pair)))
+    invariant every use in found { is_reported(use, self, tenant, pair) }
+
+    [latest, accepted] = row.read(report => report.uses_of(pair))
+    prove @reports.row((tenant, row.key().1)) is some(saved)
+      and latest == saved.uses_of(pair)[0]
+      and accepted == saved.uses_of(pair)[1]
+    prove is_reported(latest, self, tenant, pair) and is_reported(accepted, self, tenant, pair)
+    found.push(latest)
+    found.push(accepted)
   }
 
   found
+}
+
+spec fn is_reported(use: Use, state: State, tenant: Str, pair: ColumnPair) -> Bool {
+  any instance: Text {
+    state.reports.row((tenant, instance)) is some(report)
+      and (use == report.uses_of(pair)[0] or use == report.uses_of(pair)[1])
+  }
 }
 
 spec fn has_uses(found: [Use], saved: Report?, pair: ColumnPair) -> Bool {

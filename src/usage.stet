@@ -79,3 +79,16 @@ pub fn Report.writes_one_of(self, pair: ColumnPair) -> Bool {
 pub fn Report.reads_only_new(self, pair: ColumnPair) -> Bool {
   @accepted.reads_only_new(pair) or (@refused is some(usage) and usage.reads_only_new(pair))
 }
+
+pub spec fn Report.reads(self, column: ColumnKey) -> Bool {
+  @accepted.reads.has(column) or (@refused is some(usage) and usage.reads.has(column))
+}
+
+pub spec fn Report.writes(self, column: ColumnKey) -> Bool {
+  @accepted.writes.has(column) or (@refused is some(usage) and usage.writes.has(column))
+}
+
+pub spec fn Report.writes_only(self, column: ColumnKey, other: ColumnKey) -> Bool {
+  (@accepted.writes.has(column) and not @accepted.writes.has(other))
+    or (@refused is some(usage) and usage.writes.has(column) and not usage.writes.has(other))
+}

@@ -12,6 +12,7 @@ import ./plan { Plan }
 import ./rollout { Order, Outcome, Rollout, Sighting }
 import ./safety
 import ./state { database, Contact, Pace, Percent, State }
+import ./state_rules
 import ./succession
 
 pub fn add_routes(edit router: http.Router<Text>) {
@@ -98,6 +99,9 @@ fn next_order(
 
   claim if safety.reports_are_safe(old state) { safety.reports_are_safe(state) }
   claim if safety.rollouts_agree(old state) { safety.rollouts_agree(state) }
+  claim every id: (Text, Text) {
+    state_rules.keeps_history((old state).rollouts.row(id), state.rollouts.row(id))
+  }
 
   before = try state.rollouts.get(key)
   seen = Sighting { present: before.pair.sides_in(structure), is_overloaded }

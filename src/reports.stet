@@ -3,6 +3,7 @@ import error
 import ./rollout { Rollout }
 import ./safety
 import ./state { State }
+import ./state_rules
 import ./usage { Report, Usage }
 
 // Returns the migrations that refuse this usage.
@@ -28,6 +29,9 @@ pub fn save(
 
   claim if safety.reports_are_safe(old state) { safety.reports_are_safe(state) }
   claim if safety.rollouts_agree(old state) { safety.rollouts_agree(state) }
+  claim every id: (Text, Text) {
+    state_rules.keeps_history((old state).rollouts.row(id), state.rollouts.row(id))
+  }
 
   previous = state.reports.get((tenant, instance))
   if previous is some(saved) and saved.supersedes(revision, usage) {

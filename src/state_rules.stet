@@ -1,5 +1,6 @@
 // What every change to the stored data has to pass, whichever route makes it.
 import server/saved_state { Tx }
+import ./rollout { Rollout }
 import ./state { State }
 import ./usage { Report }
 
@@ -53,6 +54,18 @@ pub fn guard_migrations(before: State, after: State, edit tx: Tx) {
 
   kept_reports = tx.keeps_rule("a report is kept until its instance retires", kept_until_retired)
   proved require kept_reports
+
+  // Otherwise a route could get round Rollout's own claims by saving a new one in its place.
+  remembers =
+    rollouts.all_changes(before.rollouts, (_, was, changed) => keeps_history(was, changed))
+  kept_history = tx.keeps_rule("a rollout never forgets its rounds or its switch", remembers)
+  proved require kept_history
+}
+
+pub fn keeps_history(was: Rollout?, now: Rollout?) -> Bool {
+  earlier = was else return true
+  later = now else return false
+  later.round >= earlier.round and (later.has_switched() or not earlier.has_switched())
 }
 
 fn any_report(state: State, tenant: Str, matches: fn(Report) -> Bool) -> Bool {

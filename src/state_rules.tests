@@ -37,6 +37,17 @@ test "an unretired instance's report can't be removed" {
   expect not is_allowed(with_old_writer(State {}), State {})
 }
 
+test "a rollout can't be removed, or replaced by one that's younger" {
+  (saved, younger) =
+    each((Stage.measuring, Stage.adding), (Stage.switching_readers, Stage.verifying))
+  before = with_rollout(State {}, rollout_at(saved))
+  var emptied = copy before
+  emptied.rollouts.remove(("acme", "a-to-b"))
+  expect not is_allowed(before, emptied)
+  expect not is_allowed(before, with_rollout(before, rollout_at(younger)))
+  expect is_allowed(before, with_rollout(before, rollout_at(:done)))
+}
+
 test "batches can leave 1,000 gaps, and no more" {
   var rollout = rollout_at(:measuring)
   _ = rollout.record(1, :measured(KeyRange { first: 0, last: 9_999 }))

@@ -40,6 +40,9 @@ pub fn sign_in(credentials: Credentials, request: http.SignInRequest) -> auth.Si
 
 fn agent_id(tenant: Str) -> Text { "agent:{tenant}" }
 
+// Returns none if the caller isn't an agent.
+pub fn tenant_served_by(user_id: Str) -> Str? { user_id.strip_prefix("agent:") }
+
 pub type Engineer = http.Staff<Text>
 
 // The agent of the tenant in the path.

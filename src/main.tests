@@ -4,6 +4,7 @@ import tasks
 import server/access_test { Customer }
 import server/request_search
 import server/scenarios { Reply, TestClient, anonymous, as_user, kill, power_loss, start, wait }
+import server/two_worlds
 import ./instructions { Instruction }
 
 with scenarios
@@ -666,12 +667,20 @@ test "whatever fails, batches that were acknowledged side by side are all kept" 
   })
 }
 
+// Takes a migration of other columns to its end, so that freeing a name is among the requests.
+fn TestAgent.finish_earlier_migration(self) {
+  _ = (define("earlier", "x", "y"), steer("start", migration: "earlier"))
+  TestAgent { ..self, migration: "earlier" }.work_until("done", "x", "y")
+}
+
 // A customer's only caller is its agent. Engineers and applications serve every customer.
 fn set_up_customer(name: Str) -> Customer {
   agent = add_tenant(name)
+  agent.finish_earlier_migration()
   _ = (define("to-cents", "total", "cents"), define("unwanted", "a", "b"))
   only_this = json.object().put("tenants", [name]).finish()
-  for action in ["start", "pause", "resume", "free-name"] { _ = steer(action, only_this) }
+  _ = (agent.heartbeat("x y"), steer("free-name", only_this, "earlier"))
+  for action in ["start", "pause", "resume"] { _ = steer(action, only_this) }
   for action in ["start", "pause", "resume", "cancel"] { _ = steer(action, migration: "unwanted") }
   _ = report("web-{name}", 1, "id total", "total cents", tenant: name)
   agent.work_until("verifying")
@@ -696,13 +705,46 @@ test "each route keeps customers apart" {
   access_test.run(with_server, set_up_customer)
 }
 
+test "an agent can't tell how another customer's migration stands" {
+  set_time_limit(5m)
+  secret = each("is_started", "has_blocker", "has_mismatch", "is_dropped")
+  two_worlds.run(with_server, worlds => {
+    (acme, globex) = (add_tenant("acme"), add_tenant("globex"))
+    (only_acme, only_globex) = (`{"tenants":["acme"]}`, `{"tenants":["globex"]}`)
+    _ = (define("to-cents", "total", "cents"), steer("start", only_globex))
+    if secret != "is_started" {
+      _ = steer("start", only_acme)
+      acme.work_until(if secret == "is_dropped" { "dropping" } else { "verifying" })
+    }
+
+    _ = worlds.secretly(
+      owner: engineer(),
+      outsiders: [globex.client, anonymous()],
+      () => match secret {
+        "is_started" => steer("start", only_acme)
+        "has_blocker" => report("web-1", 1, "total", "total")
+        "has_mismatch" => acme.confirm("mismatch", 5, 9)
+        else => acme.heartbeat("cents")
+      },
+    )
+
+    // The outsider tries the other's routes, and then goes through its own migration.
+    intruder = TestAgent { client: globex.client, tenant: "acme" }
+    _ = (intruder.heartbeat(), intruder.confirm("verified", 1, 100), globex.confirm("copied", 1, 9))
+    globex.work_until("done")
+  })
+}
+
 // Leaves one tenant in the middle of its copy, and any other just short of its drop.
 fn set_up_search(name: Str) -> Customer {
   agent = add_tenant(name)
+  agent.finish_earlier_migration()
   _ = (define("to-cents", "total", "cents"), steer("start"), steer("pause"), steer("resume"))
   _ = report("web-{name}", 1, "total", "total", tenant: name)
   _ = report("web-{name}", 2, "", "total cents", tenant: name)
   agent.work_until(if name == access_test.names[0] { "copying" } else { "releasing_writers" })
+  _ = agent.heartbeat("total cents x y")
+  if name == access_test.names[0] { _ = steer("free-name", migration: "earlier") }
   Customer { people: [engineer(), shop(), agent.client] }
 }
 

@@ -171,6 +171,7 @@ pub State is saved_state.Stored {
 
   fn rules(before: State, after: State, edit tx: Tx) {
     state_rules.guard_migrations(before, after, edit tx)
+    state_rules.guard_tenancy(before, after, edit tx)
     state_rules.guard_quotas(before, after, edit tx)
     if not tx.skips_proof {
       proved require if safety.reports_are_safe(before) { safety.reports_are_safe(after) }

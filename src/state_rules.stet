@@ -1,5 +1,6 @@
 // What every change to the stored data has to pass, whichever route makes it.
 import server/saved_state { Tx }
+import ./access
 import ./rollout { Rollout }
 import ./state { State }
 import ./usage { Report }
@@ -70,6 +71,20 @@ pub fn keeps_history(was: Rollout?, now: Rollout?) -> Bool {
 
 fn any_report(state: State, tenant: Str, matches: fn(Report) -> Bool) -> Bool {
   state.reports.all().under(tenant).any(row => row.read(report => matches(report)))
+}
+
+pub fn guard_tenancy(before: State, after: State, edit tx: Tx) {
+  State { tenants, structures, plans, rollouts, instances, reports, records_succession: _ } = after
+
+  own = copy (access.tenant_served_by(tx.user_id) else return)
+  stays_home = tenants.all_changes(before.tenants, (tenant, _, _) => tenant == own)
+    and structures.all_changes(before.structures, (tenant, _, _) => tenant == own)
+    and rollouts.all_changes(before.rollouts, ((tenant, _), _, _) => tenant == own)
+    and plans.all_changes(before.plans, (_, _, _) => false)
+    and instances.all_changes(before.instances, (_, _, _) => false)
+    and reports.all_changes(before.reports, (_, _, _) => false)
+
+  tx.guard_rule("an agent changes only its own tenant, and no plan or report", stays_home)
 }
 
 pub fn guard_quotas(before: State, after: State, edit tx: Tx) {

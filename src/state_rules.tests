@@ -19,8 +19,8 @@ fn with_old_writer(before: State, tenant: Str = "acme") -> State {
   stored
 }
 
-fn is_allowed(before: State, after: State) -> Bool {
-  var tx = saved_state.fake_tx("", Moment.epoch())
+fn is_allowed(before: State, after: State, user_id: Str = "") -> Bool {
+  var tx = saved_state.fake_tx(user_id, Moment.epoch())
   saved_state.run_rules(before, after, edit tx)
   tx.broken_rule is none
 }
@@ -46,6 +46,13 @@ test "a rollout can't be removed, or replaced by one that's younger" {
   expect not is_allowed(before, emptied)
   expect not is_allowed(before, with_rollout(before, rollout_at(younger)))
   expect is_allowed(before, with_rollout(before, rollout_at(:done)))
+}
+
+test "an agent can change its own tenant's rollouts, but not another's, and no report" {
+  started = with_rollout(State {}, rollout_at(:adding))
+  expect is_allowed(State {}, started, "agent:acme")
+  expect not is_allowed(State {}, started, "agent:globex")
+  expect not is_allowed(State {}, with_old_writer(State {}), "agent:acme")
 }
 
 test "batches can leave 1,000 gaps, and no more" {

@@ -94,9 +94,23 @@ fn next_order(
     }
   }
 
+  // Whatever the heartbeat lists, it frees a dropped name only for a migration that has that name.
+  claim every id: (Text, Text) {
+    if (old state).rollouts.row(id) is some(was)
+        and was.bars_old_name()
+        and state.rollouts.row(id) is some(now)
+        and not now.bars_old_name() {
+      id.0 == key.0
+        and state.rollouts.row(key) is some(later)
+        and later.stage.has_both_columns()
+        and later.pair.has(was.pair.old_key)
+    }
+  }
+
   // An order carries the round that's saved, which is the only one whose outcomes count.
   claim if result is some((_, round)) { state.rollouts.row(key)?.round == round }
 
+  // These are what State.rules needs.
   claim if safety.reports_are_safe(old state) { safety.reports_are_safe(state) }
   claim if safety.rollouts_agree(old state) { safety.rollouts_agree(state) }
   claim every id: (Text, Text) {

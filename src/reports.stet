@@ -27,6 +27,7 @@ pub fn save(
       }
   }
 
+  // These are what State.rules needs.
   claim if safety.reports_are_safe(old state) { safety.reports_are_safe(state) }
   claim if safety.rollouts_agree(old state) { safety.rollouts_agree(state) }
   claim every id: (Text, Text) {

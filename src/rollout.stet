@@ -77,6 +77,7 @@ pub type Rollout {
     }
   }
 
+  // Its columns never change, and nor does its stage once it's finished.
   claim every method { @pair == old @pair }
   claim every method {
     if (old @stage).is_finished() { @stage == old @stage }
@@ -90,9 +91,12 @@ pub type Rollout {
     if @recall is not none { (old self).has_switched() }
   }
   claim if @recall is not none { @stage is not :pending | :canceled }
+  claim if @stage == :adding { @recall is not some(:under_way) }
+
+  // Only a finished rollout gives up its columns, and nothing frees a name as a side effect.
   claim if @superseded_by is not none { @stage.is_finished() }
   claim if @is_old_name_free { @stage == :done }
-  claim if @stage == :adding { @recall is not some(:under_way) }
+  claim every method except [free_old_name] { @is_old_name_free == old @is_old_name_free }
 
 pub Rollout is store.Row
 
@@ -148,7 +152,7 @@ pub fn Rollout.objection(self, use: Use) -> Objection? {
   @stage.objection(use)
 }
 
-// Moves on by at most one stage, and returns the agent's next order. The check of `uses` and the
+// Moves on by at most one step, and returns the agent's next order. The check of `uses` and the
 // order are one step, so an order is never based on an earlier look at the instances.
 pub fn Rollout.heartbeat(edit self, seen: Sighting, uses: [Use]) -> Order? {
   // A column is dropped only if nobody uses it, its replacement is there, and readers have

@@ -9,6 +9,7 @@
 - **What about a customer whose database is created with the new column already in place of the old?** It has nothing to migrate, and gets no instruction, so its applications have to know its structure. Starting the migration on it only holds it as `old_column_missing`.
 - **Should a migration be cancelable again once its readers have been called back?** Taken as no, since an instance switches before it reports, so the reports can't show that nobody reads the new column. A copy that keeps failing after the switch has to be mended.
 - **How is a column that was made again by hand told from a delayed heartbeat?** Heartbeats have no order, so it's taken that an engineer has to say so, by `free-name`.
+- **Should the column that a canceled migration leaves behind be refused?** Taken as no, so an instance can still be let in to read its stale values, even if its name is one that was once dropped. Such an instance keeps a second attempt `pending`.
 
 ## Rules that must always hold
 1. A column is never dropped while any unretired instance reports using it.
@@ -31,7 +32,8 @@
 - While the load is over `max_load`, a heartbeat gets no orders and moves nothing forward.
 - A mismatch, a column that vanishes, or a new column that was already there holds that tenant's migration until an engineer resumes it by name. `{"all":true}` only resumes pauses.
 - A mismatch or a vanished new column also discards the copy, unless writers were already told to leave the old column. In that case the engineer has to repair the data before resuming.
-- If the copy is discarded after readers were told to switch, they're told to go back, and a writer of just the old column is still refused. If the new column vanished, the migration returns to `adding` only once nobody reads just that column. Such readers are shown as blockers, with `reads_only_new`.
+- If the copy is discarded after readers were told to switch, they're told to go back, and a writer of just the old column is still refused, unless the migration has returned to `adding`.
+- If the new column vanishes, the migration returns to `adding` only once nobody reads just that column. Until then it's in `awaiting_writers`, and such readers are blockers, with `reads_only_new`.
 - A migration can be canceled until readers are first told to switch, even if they're later told to go back. The new column is left in place, and trying again takes a migration with a new name.
 - `{"all":true}` means the tenants that are registered now. Start again to include later ones.
 - Two unfinished migrations on one tenant never share a column.

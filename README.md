@@ -82,15 +82,30 @@ An order has an `action`, the migration's `plan`, and a `round` to send back. Fi
 - `copy` and `verify` give a `range` and `max_rows`. Do that many rows at most, and answer `copied`, `verified` or `mismatch` with the keys that you covered, including those that have no row. Batches may overlap, repeat or come in any order.
 
 ## What's proved, and what's tested
-Proved, for every input, taking the store's tables on trust:
-- No drop is ordered while a stored report of any instance on that tenant names the column.
-- No measuring, copying or verifying is ordered while such a report writes just one of the two columns.
-- A migration reaches a stage in which readers use the new column only when no gap is left to copy or to verify. Every measured key starts in a gap, and leaves it only by a confirmed batch of the same round that includes it.
-- No stage from `adding` to `done` admits both a reader of just one column and a writer of just the other. Doing as a stage says is always admitted by it, and never blocks it.
-- The blockers found for the start of the copy are exactly the instances that write just one column. Those for the drop are exactly the instances that use the old one.
+The proofs take the store's tables on trust, and speak of what has been reported. Nothing can check that instances and agents tell the truth.
 
-Checked at run time, on every change: no accepted report names a column that's being dropped, no report writes just one column during a copy, and a report is removed only when its instance has retired.
+**Proved of the stored data, for every route** (src/safety.stet). The first three start from an empty store, so they may not hold of rows that an earlier release saved.
+- From `adding` until a dropped name is freed, no accepted report reads a column that another, which writes the pair, leaves out. That holds whichever stages the two were accepted in. None names a column that's being dropped, or has been. None reads just the new column before it's fully copied and verified, except a reader that had switched before the copy was discarded.
+- During measuring, copying and verifying, no report writes just one of the two columns.
+- A usage of just the columns that a tenant's instructions name is admitted by all of its migrations, and blocks none. Two unfinished migrations never share a column.
+- A report is removed only when its instance has retired. A tenant's migration is never removed, its round never goes down, and it never forgets that readers were told to switch.
 
-Only tested: reading requests and writing replies, ignoring a column's case, saving and refusing reports, the blockers of the other stages, holds, access, surviving crashes and races, and that a migration finishes. The scripts in test/ migrate a real SQLite table, and fill the quotas.
+**Proved of the functions that the routes call,** for every input:
+- No drop is ordered while a stored report of any instance on that tenant names the column. No measuring, copying or verifying is ordered while such a report writes just one of the two columns.
+- The instructions name the new column for reading only when no gap is left to copy or to verify. Only a measurement starts any progress. Every measured key starts in a gap, and leaves it only by a confirmed batch of the same round that includes it.
+- A restarted copy has a higher round than any before it, and an order carries the saved round. An outcome is accepted just when it has that round and fits the stage.
+- A migration isn't canceled once its readers have been told to switch.
+- A report that isn't out of date is accepted just when every migration on the tenant admits it, and is saved either way.
+- Advancing a migration frees a dropped name only if that's one of its own two columns.
+- In every stage, the blockers found are exactly the instances whose reports are in the way, each with a true reason. `pending`, `awaiting_writers`, `switching_readers` and `releasing_writers` end at a heartbeat just when there's none, given no hold, no overload and the expected columns.
 
-Nothing can check that instances and agents tell the truth.
+**Checked at run time, on every change:** an agent changes only its own tenant, and no plan or report. No accepted report names a column that's being dropped, and no report writes just one column when a copy begins or while it runs. The last rule in the first list is checked too, and so are the quotas, apart from that on unfinished migrations.
+
+**Only tested:**
+- Reading requests, passing them to those functions, and writing replies. That includes ignoring a column's case, and ignoring an out-of-date report.
+- That each stage's instruction is the one in the table above, and which finished entries keep theirs.
+- Holds, `free-name`, the upgrade of earlier data, and that a migration finishes.
+- Access, and that an agent's replies don't depend on another tenant.
+- Surviving crashes and races.
+
+A played database with real values watches for stale reads through mismatches, lost columns, cancels, delayed heartbeats, power failures and later migrations. The scripts in test/ migrate a real SQLite table, and fill the quotas.

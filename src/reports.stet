@@ -14,6 +14,11 @@ pub fn save(
   revision: Int,
   usage: Usage,
 ) -> List<Text> {
+  // Only a report that's out of date is turned away unread.
+  claim fails
+    == ((old state).reports.row((tenant, instance)) is some(last)
+      and last.supersedes(revision, usage))
+
   // A usage is accepted just when every rollout admits it, and either way it's saved.
   claim if succeeds { result.is_empty() == all_admit(old state, tenant, usage) }
   claim if succeeds {

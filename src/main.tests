@@ -464,6 +464,42 @@ test "resuming everyone ends a pause, but a mismatch has to be resumed by name" 
   })
 }
 
+test "a later fault doesn't hide a mismatch that still has to be repaired" {
+  is_another_mismatch = each(false, true)
+  with_server(() => {
+    agent = begin_migration()
+    agent.work_until("releasing_writers")
+    _ = agent.confirm("mismatch", 5, 9)
+    _ = if is_another_mismatch {
+      agent.confirm("mismatch", 50, 59)
+    } else {
+      agent.heartbeat("cents")
+    }
+
+    kill()
+    start([])
+    expect status_of_acme().json_at("hold") == `{"mismatch":{"first":5,"last":9}}`
+    for then in ["wait", "drop_column"] {
+      _ = steer("resume", `{"tenants":["acme"]}`)
+      expect agent.next_action() == then
+    }
+  })
+}
+
+test "ending a pause doesn't clear a fault that came during it" {
+  stage = each("pending", "releasing_writers")
+  selection = each(`{"tenants":["acme"]}`, `{"all":true}`)
+  with_server(() => {
+    agent = begin_migration()
+    agent.work_until(stage)
+    _ = steer("pause")
+    _ = if stage == "pending" { agent.heartbeat() } else { agent.confirm("mismatch", 5, 9) }
+    _ = steer("resume", selection)
+    for _ in 0..3 { expect agent.next_action() == "wait" }
+    expect stage_of() == stage and status_of_acme().text_at("waiting_for") == "engineer"
+  })
+}
+
 test "a migration can be canceled until readers are told to switch" {
   with_server(() => {
     (acme, globex) = (begin_migration(), add_tenant("globex"))

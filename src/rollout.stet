@@ -77,6 +77,11 @@ pub type Rollout {
     }
   }
 
+  // The hold that an engineer was shown stays until an engineer ends it.
+  claim every method except [resume, cancel] {
+    if old @hold is not none { @hold == old @hold }
+  }
+
   // Its columns never change, and nor does its stage once it's finished.
   claim every method { @pair == old @pair }
   claim every method {

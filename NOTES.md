@@ -31,6 +31,7 @@
 - Retiring is final, and a retired name's reports get 409 `retired`.
 - While the load is over `max_load`, a heartbeat gets no orders and moves nothing forward.
 - A mismatch, a column that vanishes, or a new column that was already there holds that tenant's migration until an engineer resumes it by name. `{"all":true}` only resumes pauses.
+- A resume ends only the oldest hold, which is shown as `hold`. Faults that came since, even during a pause, wait in `later_holds`, and each takes a resume of its own. Later mismatches are joined in one range.
 - A mismatch or a vanished new column also discards the copy, unless writers were already told to leave the old column. In that case the engineer has to repair the data before resuming.
 - If the copy is discarded after readers were told to switch, they're told to go back, and a writer of just the old column is still refused, unless the migration has returned to `adding`.
 - If the new column vanishes, the migration returns to `adding` only once nobody reads just that column. Until then it's in `awaiting_writers`, and such readers are blockers, with `reads_only_new`.

@@ -18,7 +18,7 @@ spec fn is_in_the_way(report: Report, rollout: Rollout) -> Bool {
     :pending => report.reads_only_new(pair) or report.writes_only(pair.new_key, pair.old_key)
     :adding | :done | :canceled => false
     :awaiting_writers => report.writes_one_of(pair)
-      or (rollout.hold is some(:new_column_missing) and report.reads_only_new(pair))
+      or (rollout.is_held_for(:new_column_missing) and report.reads_only_new(pair))
     :measuring | :copying | :verifying => report.writes_one_of(pair)
     :switching_readers => report.writes_one_of(pair) or report.reads(pair.old_key)
     :releasing_writers | :dropping => report.mentions(pair.old_key)

@@ -8,6 +8,11 @@ pub data KeyRange is Json { first: Int, last: Int } where first <= last
 
 pub spec fn KeyRange.has(self, key: Int) -> Bool { @first <= key <= @last }
 
+// The smallest range that has both.
+pub fn KeyRange.joined_with(self, other: KeyRange) -> KeyRange {
+  KeyRange { first: min(@first, other.first), last: max(@last, other.last) }
+}
+
 // `whole` is none for an empty table. The gaps are in the order of their keys.
 pub type Coverage { pub readonly whole: KeyRange?, pub readonly gaps: List<KeyRange> }
 pub Coverage is store.Row

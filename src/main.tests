@@ -494,6 +494,7 @@ test "ending a pause doesn't clear a fault that came during it" {
     agent.work_until(stage)
     _ = steer("pause")
     _ = if stage == "pending" { agent.heartbeat() } else { agent.confirm("mismatch", 5, 9) }
+    expect status_of_acme().int_at("later_holds.size") == 1
     _ = steer("resume", selection)
     for _ in 0..3 { expect agent.next_action() == "wait" }
     expect stage_of() == stage and status_of_acme().text_at("waiting_for") == "engineer"
@@ -996,7 +997,7 @@ fn World.play(edit self, event: Event) {
 fn World.cooperate(edit self, turns: Int) {
   for _ in 0..turns {
     if @stage == "canceled" { @play(:mishap(:start_next)) }
-    if @is_held { @play(:mishap(:resume)) }
+    while @is_held { @play(:mishap(:resume)) }
     for slot in 0..3 { @play(:obey(slot, 3)) }
     @play(:work(none))
   }

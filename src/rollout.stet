@@ -27,18 +27,28 @@ pub type Hold =
 
 pub Hold is Json
 
+// Whether an engineer who has dealt with this hold has dealt with the other too.
+fn Hold.covers(self, other: Hold) -> Bool {
+  match (self, other) {
+    (:mismatch(wide), :mismatch(rows)) => wide.first <= rows.first and rows.last <= wide.last
+    else => self == other
+  }
+}
+
 // Readers are called back to the old column if the copy is discarded after they were told to
 // switch. Until the recall is complete, some may still be reading the new one.
 pub type Recall = under_way | complete
 
 // Each attempt at the copy is a `round`. Outcomes name theirs, so that a late one from an abandoned
 // attempt can't count toward the next. `progress` is none until this round's rows are measured.
+// Reasons to stop that come while it has a `hold` wait in `later_holds`, oldest first.
 pub type Rollout {
   pub readonly pair: ColumnPair,
   pub readonly stage: Stage = :pending,
   pub readonly round: Int = 0,
   pub readonly progress: Progress? = none,
   pub readonly hold: Hold? = none,
+  pub readonly later_holds: List<Hold> = [],
   pub readonly recall: Recall? = none,
   pub readonly superseded_by: Text? = none,
   adopts_new_column: Bool = false,
@@ -77,10 +87,16 @@ pub type Rollout {
     }
   }
 
-  // The hold that an engineer was shown stays until an engineer ends it.
+  // The hold that an engineer was shown stays until an engineer ends it, and so do the later ones.
   claim every method except [resume, cancel] {
     if old @hold is not none { @hold == old @hold }
   }
+  claim every method except [resume, cancel] {
+    every reason: Hold {
+      if (old self).is_held_for(reason) { @is_held_for(reason) }
+    }
+  }
+  claim if @hold is none { @later_holds.is_empty() }
 
   // Its columns never change, and nor does its stage once it's finished.
   claim every method { @pair == old @pair }
@@ -119,6 +135,10 @@ pub spec fn Rollout.is_fully_verified(self) -> Bool {
   }
 }
 
+pub fn Rollout.is_held_for(self, reason: Hold) -> Bool {
+  (@hold is some(first) and first.covers(reason)) or @later_holds.any(later => later.covers(reason))
+}
+
 // Whether readers have ever been told to switch.
 pub fn Rollout.has_switched(self) -> Bool { @stage.reads.has_new() or @recall is not none }
 
@@ -152,7 +172,7 @@ pub spec fn Rollout.tolerates(self, use: Use) -> Bool {
 
 // Returns why an instance with this use blocks the next step, if it does.
 pub fn Rollout.objection(self, use: Use) -> Objection? {
-  is_waiting_to_add_again = @stage == :awaiting_writers and @hold is some(:new_column_missing)
+  is_waiting_to_add_again = @stage == :awaiting_writers and @is_held_for(:new_column_missing)
   if is_waiting_to_add_again and use.reads == :new_only { return :reads_only_new }
   @stage.objection(use)
 }
@@ -199,17 +219,33 @@ pub fn Rollout.heartbeat(edit self, seen: Sighting, uses: [Use]) -> Order? {
 fn Rollout.hold_if_drifted(edit self, present: Sides, uses: [Use]) {
   if @stage.is_finished() { return }
   if not present.has_old() and @stage != :dropping {
-    @hold = :old_column_missing
+    @hold_for(:old_column_missing)
     if @stage.is_mid_copy() { @go_back(:awaiting_writers) }
   } else if present.has_new() and @stage == :pending and not @adopts_new_column {
-    @hold = :new_column_exists  // It may have values of its own, which a copy would overwrite.
+    @hold_for(:new_column_exists)  // It may have values of its own, which a copy would overwrite.
   } else if not present.has_new() and @stage is not :pending | :adding {
-    @hold = :new_column_missing
+    @hold_for(:new_column_missing)
     if not @stage.can_copy_again() { return }
 
     // `adding` stops the writes to the new column, and then makes an empty one. A reader of that
     // column would get wrong values from either, so it has to go back first.
     @go_back(if uses.any(use => use.reads == :new_only) { :awaiting_writers } else { :adding })
+  }
+}
+
+// Later mismatches are joined in one range, so that an agent can't make the list grow.
+fn Rollout.hold_for(edit self, reason: Hold) {
+  claim @is_held_for(reason)
+
+  if @is_held_for(reason) { return }
+  if @hold is none {
+    @hold = reason
+  } else if reason is :mismatch(batch)
+      and @later_holds.find_where(later => later is :mismatch(_)) is some(at)
+      and @later_holds[at] is :mismatch(rows) {
+    @later_holds[at] = :mismatch(rows.joined_with(batch))
+  } else {
+    @later_holds.push(reason)
   }
 }
 
@@ -271,8 +307,8 @@ pub fn Rollout.record(edit self, round: Int, outcome: Outcome) -> Bool {
   }
 
   // A mismatch stops the rollout, and discards a copy that can be made again.
-  claim if result and outcome is :mismatch(_) {
-    @hold is some(:mismatch(_))
+  claim if result and outcome is :mismatch(batch) {
+    @is_held_for(:mismatch(batch))
       and (@progress is none or old @stage is :releasing_writers | :dropping)
   }
 
@@ -288,7 +324,7 @@ pub fn Rollout.record(edit self, round: Int, outcome: Outcome) -> Bool {
     }
     (:verifying | :switching_readers | :releasing_writers | :dropping, :mismatch(batch)) => {
       // Either the copy is faulty or some writer isn't as it reports, so no row can be trusted.
-      @hold = :mismatch(batch)
+      @hold_for(:mismatch(batch))
       if @stage.can_copy_again() { @go_back(:awaiting_writers) }
     }
     else => return false
@@ -327,7 +363,11 @@ pub fn Rollout.pause(edit self) -> Bool {
 }
 
 pub fn Rollout.resume(edit self) -> Bool {
+  // It ends just the hold that was shown.
+  claim every reason in old @later_holds { @is_held_for(reason) }
+
   hold = @hold.take() else return false
+  if not @later_holds.is_empty() { @hold = @later_holds.remove(0) }
 
   // The engineer has accepted the column that was already there. Moving on is left to a heartbeat,
   // which looks at the instances.
@@ -338,7 +378,7 @@ pub fn Rollout.resume(edit self) -> Bool {
 // Canceling stops the writes to the new column, so it's too late once readers depend on them.
 pub fn Rollout.cancel(edit self) -> Bool {
   if @stage.is_finished() or @has_switched() { return false }
-  self = Rollout { ..self, stage: :canceled, progress: none, hold: none }
+  self = Rollout { ..self, stage: :canceled, progress: none, hold: none, later_holds: [] }
   true
 }
 

@@ -119,3 +119,14 @@ test "a mismatch discards the copy, unless the new column may have the only curr
   expect rollout.record(1, :mismatch(keys(5, 9))) and rollout.heartbeat(calm, []) is none
   expect rollout.stage == then and rollout.hold == Hold.mismatch(keys(5, 9))
 }
+
+test "repeated faults don't pile up, and later mismatches are joined" {
+  var rollout = rollout_at(:releasing_writers)
+  for batch in [keys(5, 9), keys(70, 79), keys(6, 7), keys(50, 59)] {
+    expect rollout.record(1, :mismatch(batch))
+    _ = rollout.heartbeat(seeing(:new_only), [])
+  }
+
+  expect rollout.hold == Hold.mismatch(keys(5, 9))
+  expect rollout.later_holds == [Hold.old_column_missing, Hold.mismatch(keys(50, 79))]
+}

@@ -98,6 +98,7 @@ data RolloutView is Json {
   waiting_for: Party?,
   blockers: List<BlockerView>,
   hold: Hold?,
+  later_holds: List<Hold>,
   round: Int,
   progress: ProgressView?,
   last_heartbeat: Contact?,
@@ -142,6 +143,7 @@ fn view_rollout(state: State, key: (Text, Text), rollout: Rollout) -> RolloutVie
     waiting_for: waiting_for(rollout, tenant, blocking),
     blockers: blocking.map(blocker => view_blocker(state, blocker)),
     hold: rollout.hold,
+    later_holds: rollout.later_holds,
     round: rollout.round,
     progress: view_progress(rollout),
     last_heartbeat: tenant.last_heartbeat,

@@ -556,6 +556,19 @@ test "a new column that vanishes isn't added again, empty, under a reader that h
   })
 }
 
+test "a new column that vanishes along with the old one is copied again before any drop" {
+  with_server(() => {
+    agent = begin_migration()
+    agent.work_until("switching_readers")
+    expect agent.next_action("") == "wait"
+
+    // The table comes back from a backup, whose new column was still empty.
+    for _ in 0..2 { _ = steer("resume", `{"tenants":["acme"]}`) }
+    expect instructed().0 == "total"
+    for then in ["wait", "measure"] { expect agent.next_action() == then }
+  })
+}
+
 test "a migration doesn't get under way beside an instance that already relies on the new column" {
   (reads, writes, reason) =
     each(("cents", "total cents", "reads_only_new"), ("", "cents", "writes_only_new"))

@@ -198,6 +198,14 @@ pub fn Rollout.heartbeat(edit self, seen: Sighting, uses: [Use]) -> Order? {
     if (old self).tolerates(use) { @tolerates(use) }
   }
 
+  // Whatever else is wrong, the loss of the new column is shown, and its rows no longer count as
+  // copied. If they can't be copied again, that's left to the engineer.
+  claim if seen.present is :neither | :old_only
+      and old @stage is not :pending | :adding | :done | :canceled {
+    @is_held_for(:new_column_missing)
+      and (@progress is none or old @stage is :releasing_writers | :dropping)
+  }
+
   claim if seen.is_overloaded or old @hold is not none { result is none }
 
   @hold_if_drifted(seen.present, uses)

@@ -231,7 +231,9 @@ fn Rollout.hold_if_drifted(edit self, present: Sides, uses: [Use]) {
     if @stage.is_mid_copy() { @go_back(:awaiting_writers) }
   } else if present.has_new() and @stage == :pending and not @adopts_new_column {
     @hold_for(:new_column_exists)  // It may have values of its own, which a copy would overwrite.
-  } else if not present.has_new() and @stage is not :pending | :adding {
+  }
+
+  if not present.has_new() and @stage is not :pending | :adding {
     @hold_for(:new_column_missing)
     if not @stage.can_copy_again() { return }
 

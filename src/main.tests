@@ -587,6 +587,17 @@ test "a migration doesn't get under way beside an instance that already relies o
   })
 }
 
+test "resuming after a clashing column was moved away doesn't approve the next one by that name" {
+  with_server(() => {
+    agent = begin_migration()
+    _ = (agent.heartbeat(), steer("resume", `{"tenants":["acme"]}`))
+    expect agent.next_action("total", load: 99) == "wait"
+
+    for _ in 0..3 { expect agent.next_action() == "wait" }
+    expect status_of_acme().text_at("hold") == "new_column_exists"
+  })
+}
+
 test "engineers see exactly who blocks each step" {
   with_server(() => {
     (agent, _) = (begin_migration(), add_tenant("globex"))

@@ -98,6 +98,11 @@ pub type Rollout {
   }
   claim if @hold is none { @later_holds.is_empty() }
 
+  // Only an engineer accepts a column that was already there.
+  claim every method except [resume] {
+    if @adopts_new_column { old @adopts_new_column }
+  }
+
   // Its columns never change, and nor does its stage once it's finished.
   claim every method { @pair == old @pair }
   claim every method {
@@ -205,6 +210,14 @@ pub fn Rollout.heartbeat(edit self, seen: Sighting, uses: [Use]) -> Order? {
     @is_held_for(:new_column_missing)
       and (@progress is none or old @stage is :releasing_writers | :dropping)
   }
+
+  // A column that it didn't ask for is taken over only if an engineer has accepted it, and no
+  // heartbeat has been without it since.
+  claim if old @stage == :pending and seen.present is :new_only | :both {
+    @stage == :pending or old @adopts_new_column
+  }
+
+  claim if @stage == :pending and seen.present is :neither | :old_only { not @adopts_new_column }
 
   claim if seen.is_overloaded or old @hold is not none { result is none }
 
@@ -375,6 +388,7 @@ pub fn Rollout.pause(edit self) -> Bool {
 pub fn Rollout.resume(edit self) -> Bool {
   // It ends just the hold that was shown.
   claim every reason in old @later_holds { @is_held_for(reason) }
+  claim @adopts_new_column == (old @adopts_new_column or old @hold is some(:new_column_exists))
 
   hold = @hold.take() else return false
   if not @later_holds.is_empty() { @hold = @later_holds.remove(0) }

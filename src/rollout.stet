@@ -239,6 +239,7 @@ pub fn Rollout.heartbeat(edit self, seen: Sighting, uses: [Use]) -> Order? {
 // Stops if somebody else has added or removed one of the two columns.
 fn Rollout.hold_if_drifted(edit self, present: Sides, uses: [Use]) {
   if @stage.is_finished() { return }
+  if @stage == :pending and not present.has_new() { @adopts_new_column = false }
   if not present.has_old() and @stage != :dropping {
     @hold_for(:old_column_missing)
     if @stage.is_mid_copy() { @go_back(:awaiting_writers) }

@@ -415,6 +415,22 @@ test "a finished migration's instruction stands if a later one only reuses the n
   })
 }
 
+test "a customer whose database never had the old column isn't told to use it" {
+  present = each("cents", "pence")
+  with_server(() => {
+    agent = add_tenant("acme")
+    _ = (agent.heartbeat(present), define("to-cents", "total", "cents"), steer("start"))
+    expect instructed() == ("", "")
+    _ = agent.heartbeat(present)
+    expect instructed() == ("", "") and status_of_acme().text_at("hold") == "old_column_missing"
+    _ = steer("cancel")
+    expect report("web-1", 1, present, present).body == `{"instructions":[]}`
+
+    _ = agent.heartbeat("total")
+    expect instructed() == ("total", "total")
+  })
+}
+
 test "an old writer that comes and goes between two heartbeats still restarts the copy" {
   with_server(() => {
     agent = begin_migration()

@@ -26,6 +26,11 @@ pub fn for_tenant(state: State, tenant: Str) -> List<Instruction> {
     }
   }
 
+  // A migration that isn't under way sends nobody to a column that the database is known to lack.
+  claim every entry in result {
+    if entry.stage is :pending | :canceled { names_nothing_missing(state, tenant, entry) }
+  }
+
   var entries = List<Instruction>()
   for row in state.rollouts.all().under(tenant) {
     invariant every entry in entries { is_entry_of(state, tenant, entry) }
@@ -46,6 +51,14 @@ spec fn is_entry_of(state: State, tenant: Str, entry: Instruction) -> Bool {
   state.rollouts.row((tenant, entry.migration)) is some(rollout)
     and state.plans.row(entry.migration) is some(plan)
     and describes(entry, plan, rollout)
+}
+
+spec fn names_nothing_missing(state: State, tenant: Str, entry: Instruction) -> Bool {
+  if state.structures.row(tenant) is some(present) {
+    every column: ColumnKey {
+      if lists(entry.reads, column) or lists(entry.writes, column) { present.has(column) }
+    }
+  }
 }
 
 // The new column is named for reading only once every row has been copied and verified.

@@ -6,7 +6,7 @@
 - **Should a silent instance ever retire by itself?** Taken as no, since it may only be cut off from this service.
 - **Should a tenant that no instance has reported on wait?** Taken as no, so have every application reporting before the first migration starts.
 - **What is a row range?** Taken as a range of 64-bit integer primary keys. A table with another kind of key needs its agent to map keys to those. A table's name has no schema.
-- **What about a customer whose database is created with the new column already in place of the old?** It has nothing to migrate, and gets no instruction, so its applications have to know its structure. Starting the migration on it only holds it as `old_column_missing`.
+- **What about a customer whose database is created with the new column already in place of the old?** It has nothing to migrate, and gets no instruction, so its applications have to know its structure. Starting the migration on it holds it as `old_column_missing` until it's canceled. That can't be known before its agent's first heartbeat, and until then its applications are told to use the old column.
 - **Should a migration be cancelable again once its readers have been called back?** Taken as no, since an instance switches before it reports, so the reports can't show that nobody reads the new column. A copy that keeps failing after the switch has to be mended.
 - **How is a column that was made again by hand told from a delayed heartbeat?** Heartbeats have no order, so it's taken that an engineer has to say so, by `free-name`.
 - **Should the column that a canceled migration leaves behind be refused?** Taken as no, so an instance can still be let in to read its stale values, even if its name is one that was once dropped. Such an instance keeps a second attempt `pending`.
@@ -19,7 +19,7 @@
 5. Engineers see exactly the instances that block a customer's next step.
 6. One customer's agent can't see or change another customer's migration.
 7. Nothing that the service has acknowledged is lost in a crash.
-8. A report that follows all of a tenant's current instructions is accepted, and blocks nothing.
+8. A report that follows all of a tenant's current instructions is accepted, and blocks no migration that has a column to replace.
 
 ## Other rules
 - Columns' names are compared without regard to case. Each part is ASCII letters, digits, `_` or `$`. Other columns can't be migrated, and have to be left out of reports and heartbeats.
@@ -38,7 +38,8 @@
 - A migration can be canceled until readers are first told to switch, even if they're later told to go back. The new column is left in place, and trying again takes a migration with a new name.
 - `{"all":true}` means the tenants that are registered now. Start again to include later ones.
 - Two unfinished migrations on one tenant never share a column.
-- Finished migrations stay in the instructions. When a later migration of the column that one names reaches `awaiting_writers`, the finished one's lists become empty for good, and its `superseded_by` names the later one.
+- A `pending` or `canceled` migration that hasn't been superseded is left out of the instructions while the latest heartbeat lacks its old column.
+- Other finished migrations stay in the instructions. When a later migration of the column that one names reaches `awaiting_writers`, the finished one's lists become empty for good, and its `superseded_by` names the later one.
 - A dropped column's name is refused in reports, and no migration from it is started (`old_column_dropped`). That ends when a later migration to that name reaches `awaiting_writers`, or an engineer frees the name. A heartbeat that lists it isn't enough.
 - Data from a release without `free-name` is upgraded at the first start. Dropped names that the latest heartbeat lists stay free, and a migration from any other dropped column is canceled. A rollout whose copy was discarded before then doesn't know whether its readers had switched.
 - The quotas are 10,000 tenants and 10,000 migrations; 5,000 unretired instances and 20 unfinished migrations for a tenant; and 1,000 gaps in a copy. A report or a heartbeat can be 1 MiB, and any other body 64 KiB.

@@ -87,7 +87,7 @@ The proofs take the store's tables on trust, and speak of what has been reported
 **Proved of the stored data, for every route** (src/safety.stet). The first three start from an empty store, so they may not hold of rows that an earlier release saved.
 - From `adding` until a dropped name is freed, no accepted report reads a column that another, which writes the pair, leaves out. That holds whichever stages the two were accepted in. None names a column that's being dropped, or has been. None reads just the new column before it's fully copied and verified, except a reader that had switched before the copy was discarded.
 - During measuring, copying and verifying, no report writes just one of the two columns.
-- A usage of just the columns that a tenant's instructions name is admitted by all of its migrations, and blocks none. Two unfinished migrations never share a column.
+- A usage of just the columns that a tenant's instructions name is admitted by all of its migrations, and blocks none, apart from a `pending` one whose old column is missing. Two unfinished migrations never share a column.
 - A report is removed only when its instance has retired. A tenant's migration is never removed, its round never goes down, and it never forgets that readers were told to switch.
 
 **Proved of the functions that the routes call,** for every input:

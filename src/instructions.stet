@@ -18,10 +18,10 @@ pub data Instruction is Json {
 }
 
 pub fn for_tenant(state: State, tenant: Str) -> List<Instruction> {
-  // There's an entry for each of the tenant's rollouts, and for nothing else.
+  // There's an entry for each rollout that applies to the tenant, and for nothing else.
   claim every entry in result { is_entry_of(state, tenant, entry) }
   claim every migration: Text {
-    if state.rollouts.row((tenant, migration)) is not none {
+    if applies(state, tenant, migration) {
       any entry in result { entry.migration == migration }
     }
   }
@@ -36,15 +36,29 @@ pub fn for_tenant(state: State, tenant: Str) -> List<Instruction> {
     invariant every entry in entries { is_entry_of(state, tenant, entry) }
     invariant every migration: Text {
       _rest.rows_left().has((tenant, migration))
-        or state.rollouts.row((tenant, migration)) is none
+        or not applies(state, tenant, migration)
         or any entry in entries { entry.migration == migration }
     }
 
     name = row.key().1
-    entries.push(row.read(rollout => instruction(name, state.plan_of(name), rollout)))
+    plan = state.plan_of(name)
+    entry = row.read(rollout => instruction(name, plan, rollout))
+    assumes_old_column = entry.stage is :pending | :canceled and entry.superseded_by is none
+    if assumes_old_column and state.lacks(tenant, plan.pair().old_key) { continue }
+    entries.push(entry)
   }
 
   entries
+}
+
+spec fn applies(state: State, tenant: Str, migration: Str) -> Bool {
+  rollout = state.rollouts.row((tenant, migration)) else return false
+  if rollout.stage is :pending | :canceled
+      and rollout.superseded_by is none
+      and state.structures.row(tenant) is some(present)
+      and state.plans.row(migration) is some(plan) {
+    present.has(plan.pair().old_key)
+  }
 }
 
 spec fn is_entry_of(state: State, tenant: Str, entry: Instruction) -> Bool {
@@ -91,7 +105,7 @@ fn instruction(migration: Str, plan: Plan, rollout: Rollout) -> Instruction {
 }
 
 // An instance that uses just the columns that a tenant's instructions name is admitted by each of
-// its rollouts, and blocks none of them.
+// its rollouts, and blocks none that has a column to replace.
 pub proof fn following_them_works(state: State, tenant: Text, usage: Usage, migration: Text) {
   require safety.rollouts_agree(state)
   require every column: ColumnKey {
@@ -105,6 +119,8 @@ pub proof fn following_them_works(state: State, tenant: Text, usage: Usage, migr
 
   claim if state.rollouts.row((tenant, migration)) is some(rollout) {
     rollout.admits(usage.of_pair(rollout.pair))
-      and rollout.objection(usage.of_pair(rollout.pair)) is none
+      and if applies(state, tenant, migration) {
+        rollout.objection(usage.of_pair(rollout.pair)) is none
+      }
   }
 }

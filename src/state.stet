@@ -100,6 +100,11 @@ pub fn State.lists(self, tenant: Str, column: ColumnKey) -> Bool {
   @structures.read(tenant, present => present.has(column)) == true
 }
 
+// Whether the tenant has sent a heartbeat, and its latest didn't have this column.
+pub fn State.lacks(self, tenant: Str, column: ColumnKey) -> Bool {
+  @structures.read(tenant, present => present.has(column)) == false
+}
+
 // Whether a migration has dropped this column, and its name hasn't been freed.
 pub fn State.bars(self, tenant: Str, column: ColumnKey) -> Bool {
   claim result == any migration: Text {

@@ -87,6 +87,10 @@ pub fn guard_tenancy(before: State, after: State, edit tx: Tx) {
   tx.guard_rule("an agent changes only its own tenant, and no plan or report", stays_home)
 }
 
+// The rules read each report that's removed. This many of the largest fit well within the second
+// that a change may take.
+pub const max_removals_per_change = 25
+
 pub fn guard_quotas(before: State, after: State, edit tx: Tx) {
   State { tenants, structures: _, plans, rollouts, instances: _, reports, records_succession: _ } =
     after
@@ -110,6 +114,11 @@ pub fn guard_quotas(before: State, after: State, edit tx: Tx) {
       ((tenant, _), _, _) => reports.count_under(tenant) <= 5_000,
     ),
     message: "A tenant can have at most 5,000 unretired instances.",
+  )
+
+  tx.guard_rule(
+    "reports are removed a few at a time",
+    before.reports.size() - reports.size() <= max_removals_per_change,
   )
 
   tx.guard_rule(

@@ -4,6 +4,7 @@ import ./coverage { KeyRange }
 import ./fixtures { rollout_at }
 import ./rollout { Rollout }
 import ./stage { Stage }
+import ./state { Instance, Retirement }
 import ./usage { Usage }
 
 fn with_rollout(before: State, take rollout: Rollout) -> State {
@@ -64,4 +65,15 @@ test "batches can leave 1,000 gaps, and no more" {
   }
 
   expect is_allowed(State {}, with_rollout(State {}, rollout)) == (gaps == 1_000)
+}
+
+test "one change can remove 25 reports, and no more" {
+  count = each(25, 26)
+  retired = Retirement { by: "app:shop", at: Moment.epoch() }
+  var before = State {}
+  before.instances.put("web-1", Instance { owner: "app:shop", last_seen: retired.at, retired })
+  for i in 0..count { before = with_old_writer(before, "t{i}") }
+  var after = copy before
+  for key in before.reports.all().keys() { after.reports.remove(key) }
+  expect is_allowed(before, after) == (count == 25)
 }

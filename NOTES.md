@@ -28,7 +28,7 @@
 - An instance may read both columns before the switch, and is then taken to rely on the old one.
 - A `pending` or `canceled` migration refuses no report. A `pending` one stays so while an instance reads or writes just the new column.
 - If an engineer resumes a migration whose new column was already there, the next heartbeat skips `adding`.
-- Retiring is final, and a retired name's reports get 409 `retired`.
+- Retiring is final, and a retired name's reports get 409 `retired`. A retirement that doesn't get its 204 may have reached only some tenants, and the instance blocks the rest until it's repeated.
 - While the load is over `max_load`, a heartbeat gets no orders and moves nothing forward.
 - A mismatch, a column that vanishes, or a new column that was already there holds that tenant's migration until an engineer resumes it by name. `{"all":true}` only resumes pauses.
 - A resume ends only the oldest hold, which is shown as `hold`. Faults that came since, even during a pause, wait in `later_holds`, and each takes a resume of its own. Later mismatches are joined in one range.

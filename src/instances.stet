@@ -10,6 +10,7 @@ import ./instructions { Instruction }
 import ./names { Name }
 import ./reports
 import ./state { database, Instance, Retirement, State }
+import ./state_rules
 import ./usage { Usage }
 
 pub fn add_routes(edit router: http.Router<Text>) {
@@ -69,16 +70,29 @@ fn mark_seen(edit state: State, tx: Tx, instance: Str) {
 
 // Retiring is final, so that a delayed report can't bring an instance back.
 fn retire(by: EngineerOrApplication, request: Request, instance: Name) -> Response {
-  database.write(request, by.caller, (state, tx) => {
+  reply = database.write(request, by.caller, (state, tx) => {
     var row = error.found(state.instances.get(instance))
     if tx.role != access.engineer_role and row.owner != tx.user_id { fail error.forbidden() }
     if row.retired is none { row.retired = Retirement { by: tx.user_id, at: tx.now } }
 
     state.instances.put(instance, row)
-    for key in state.reports.all_with_key(it => it.instance, instance).keys() {
-      state.reports.remove(key)
-    }
-
+    remove_some_reports(edit state, instance)
     http.empty(204)
   })
+
+  // If this is cut short, the reports that are left go on blocking until it's asked for again.
+  while database.state().reports.count_by(it => it.instance, instance) > 0 {
+    database.change(by.caller, (state, _) => remove_some_reports(edit state, instance))
+  }
+
+  reply
+}
+
+fn remove_some_reports(edit state: State, instance: Str) {
+  require state.instances.get(instance)?.retired is not none
+
+  of_instance = state.reports.all_with_key(it => it.instance, instance)
+  for key in of_instance.limit(state_rules.max_removals_per_change).keys() {
+    state.reports.remove(key)
+  }
 }

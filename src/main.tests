@@ -744,6 +744,28 @@ test "whatever fails, batches that were acknowledged side by side are all kept" 
   })
 }
 
+test "whatever fails, a retirement is acknowledged only when it's complete, and a repeat completes it" {
+  set_time_limit(5m)
+  with_server(() => {
+    for i in 0..51 {
+      _ = engineer().put("/tenants/t{i}", `{}`)
+      _ = report("web-1", 1, "total", "total", tenant: "t{i}")
+    }
+
+    callers = [shop().with_header("idempotency-key", "k"), engineer()]
+    replies =
+      simulate(() => tasks.map_index(2, i => callers[i].post("/instances/web-1/retire", "")))
+    power_loss()
+    start([])
+    if not replies.any(reply => reply.end is :status(204)) {
+      expect callers[0].post("/instances/web-1/retire", "").status() == 204
+    }
+
+    expect engineer().get("/instances/web-1").json_at("tenants") == "[]"
+    expect report("web-1", 2, "total", "total", tenant: "t0").text_at("error") == "retired"
+  })
+}
+
 // Takes a migration of other columns to its end, so that freeing a name is among the requests.
 fn TestAgent.finish_earlier_migration(self) {
   _ = (define("earlier", "x", "y"), steer("start", migration: "earlier"))

@@ -33,3 +33,21 @@ test "a migration from a column that another has dropped no longer instructs it"
   expect saved(state, "first").superseded_by == "second"
   expect saved(state, "second") == rollout_at(:done)
 }
+
+// Replaces column "a" with each of these in turn, by the migration that's named, and upgrades.
+fn upgraded_after(steps: [(Text, Text)]) -> State {
+  var state = State {}, current = "a"
+  for (migration, column) in steps {
+    state.rollouts.put(("acme", migration), rollout_at(:done, current, column))
+    current = column
+  }
+
+  state.structures.put("acme", Set.of([columns.key("t.{current}")]))
+  upgrade_tenant(edit state, "acme")
+  state
+}
+
+test "a column that was brought back and replaced again leads to its last migration" {
+  state = upgraded_after([("m1", "b"), ("m2", "a"), ("m3", "c")])
+  expect saved(state, "m1").superseded_by == "m2" and saved(state, "m2").superseded_by == "m3"
+}

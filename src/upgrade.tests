@@ -51,3 +51,19 @@ test "a column that was brought back and replaced again leads to its last migrat
   state = upgraded_after([("m1", "b"), ("m2", "a"), ("m3", "c")])
   expect saved(state, "m1").superseded_by == "m2" and saved(state, "m2").superseded_by == "m3"
 }
+
+test "after any four replacements, with names in any order, every successor leads to the live column" {
+  var steps = List<(Text, Text)>(), current = "a"
+  var names: List<Text> = ["m1", "m2", "m3", "m4"]
+  while not names.is_empty() {
+    current = each(["a", "b", "c", "d"].filter(column => column != current))
+    steps.push((names.remove(each(0..names.size)), current))
+  }
+
+  state = upgraded_after(steps)
+  for (migration, _) in steps {
+    var reached = saved(state, migration)
+    for _ in steps { reached = saved(state, reached.superseded_by else break) }
+    expect reached.superseded_by is none and reached.pair.new_key == columns.key("t.{current}")
+  }
+}

@@ -32,5 +32,16 @@ fn upgrade_tenant(edit state: State, tenant: Str) {
     }
   }
 
-  for key in keys { succession.take_over(edit state, key) }
+  // Their order wasn't saved. Working back from the live columns keeps two from naming each other.
+  var waiting = keys
+  while not waiting.is_empty() {
+    // None is found if those left lead only to a name that a migration has yet to bring back.
+    next = waiting.find_where(key => leads_to_live_column(state, key)) else 0
+    succession.take_over(edit state, waiting.remove(next))
+  }
+}
+
+fn leads_to_live_column(state: State, key: (Text, Text)) -> Bool {
+  rollout = state.rollouts.get(key) else panic("the key was just listed")
+  rollout.superseded_by is not none or not state.bars(key.0, rollout.pair.new_key)
 }

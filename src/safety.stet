@@ -13,7 +13,8 @@ pub spec fn reports_are_safe(state: State) -> Bool {
         if state.rollouts.row((tenant, migration)) is some(rollout)
             and state.reports.row((tenant, instance)) is some(report) {
           rollout.tolerates(report.accepted.of_pair(rollout.pair))
-            and not (rollout.stage.is_mid_copy() and report.writes_one_of(rollout.pair))
+            and not (rollout.stage is :measuring | :copying | :verifying
+              and report.writes_one_of(rollout.pair))
         }
       }
     }

@@ -772,12 +772,27 @@ fn TestAgent.finish_earlier_migration(self) {
   TestAgent { ..self, migration: "earlier" }.work_until("done", "x", "y")
 }
 
+fn TestAgent.send_other_forms_of_request(self) {
+  _ = engineer().put("/tenants/{@tenant}-spare", `{}`)
+  not_all = json.object().put("tenants", [@tenant, "{@tenant}-spare"]).put("all", false).finish()
+  _ = (define("spare", "c", "d"), define("empty", "e", "f"))
+  for action in ["start", "pause", "resume", "cancel"] { _ = steer(action, not_all, "spare") }
+
+  on_empty_table = TestAgent { ..self, migration: "empty" }
+  _ = steer("start", not_all, "empty")
+  on_empty_table.work_until("measuring", "e", "f")
+  _ = on_empty_table.send_outcome(`{"round":1,"outcome":"found_empty"}`)
+  on_empty_table.work_until("done", "e", "f")
+  _ = (@heartbeat("e f"), steer("free-name", migration: "empty"))
+}
+
 // A customer's only caller is its agent. Engineers and applications serve every customer.
 fn set_up_customer(name: Str) -> Customer {
   agent = add_tenant(name)
   agent.finish_earlier_migration()
+  agent.send_other_forms_of_request()
   _ = (define("to-cents", "total", "cents"), define("unwanted", "a", "b"))
-  only_this = json.object().put("tenants", [name]).finish()
+  only_this = json.object().put("tenants", [name]).put("all", false).finish()
   _ = (agent.heartbeat("x y"), steer("free-name", only_this, "earlier"))
   for action in ["start", "pause", "resume"] { _ = steer(action, only_this) }
   for action in ["start", "pause", "resume", "cancel"] { _ = steer(action, migration: "unwanted") }

@@ -10,6 +10,10 @@
 - **Should a migration be cancelable again once its readers have been called back?** Taken as no, since an instance switches before it reports, so the reports can't show that nobody reads the new column. A copy that keeps failing after the switch has to be mended.
 - **How is a column that was made again by hand told from a delayed heartbeat?** Heartbeats have no order, so it's taken that an engineer has to say so, by `free-name`.
 - **Should the column that a canceled migration leaves behind be refused?** Taken as no, so an instance can still be let in to read its stale values, even if its name is one that was once dropped. Such an instance keeps a second attempt `pending`.
+- **Should a repeated report always get its first answer?** Taken as no: it's judged again at the current stage. So a delayed copy of a refused report can be accepted, and the usage before it then stops blocking. That harms only an instance that left out a column which it still uses.
+- **Should a refused writer of one column discard the copy during `switching_readers`?** Taken as no, though it does earlier. It was told not to write, and discarding would call every reader back. If it wrote anyway, nothing verifies those rows again.
+- **Should a repair be verified?** Taken as no. Once writers have been told to leave the old column, resuming after a mismatch or a lost new column goes on to the drop on the engineer's word.
+- **What if a database is restored from an older backup?** It's noticed only if a heartbeat lacks a column of an unfinished migration. One that's `done` goes on naming the new column.
 
 ## Rules that must always hold
 1. A column is never dropped while any unretired instance reports using it.
@@ -24,10 +28,10 @@
 ## Other rules
 - Columns' names are compared without regard to case. Each part is ASCII letters, digits, `_` or `$`. Other columns can't be migrated, and have to be left out of reports and heartbeats.
 - A report that writes just one column during measuring, copying or verifying discards the progress. The copy starts again in a new round, and outcomes of earlier rounds get 409 `stale_order`.
-- A report that's refused as unsafe still blocks, along with the instance's last accepted one, until another is accepted.
+- A report that's refused as unsafe still blocks until the instance's next, and its last accepted one blocks until another is accepted.
 - An instance may read both columns before the switch, and is then taken to rely on the old one.
 - A `pending` or `canceled` migration refuses no report. A `pending` one stays so while an instance reads or writes just the new column.
-- If an engineer resumes a migration whose new column was already there, the next heartbeat skips `adding`.
+- If an engineer resumes a migration whose new column was already there, the next heartbeat skips `adding`. That approval ends if a heartbeat lacks the column.
 - Retiring is final, and a retired name's reports get 409 `retired`. A retirement that doesn't get its 204 may have reached only some tenants, and the instance blocks the rest until it's repeated.
 - While the load is over `max_load`, a heartbeat gets no orders and moves nothing forward.
 - A mismatch, a column that vanishes, or a new column that was already there holds that tenant's migration until an engineer resumes it by name. `{"all":true}` only resumes pauses.

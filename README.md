@@ -68,7 +68,7 @@ A list has `items`, and `next` if there are more. Pass that as `?from=`, with a 
 The guarantees depend on instances doing three things:
 - Take a new name each time the process starts.
 - **Report, and wait for a 200, before touching a tenant's database,** and before going back to an earlier usage. A 409 `unsafe_usage` means that the usage isn't safe at this stage.
-- To follow an instruction forward, switch first, let the earlier queries finish, and then report.
+- To follow an instruction forward, switch first, let the earlier queries finish, and then report. After `unsafe_usage` or no reply, report what's really in use with a higher `revision`, since a delayed copy of that report may still be accepted.
 
 ### Agents
 | Route | What it does |
@@ -95,17 +95,21 @@ The proofs take the store's tables on trust, and speak of what has been reported
 - The instructions name the new column for reading only when no gap is left to copy or to verify. Only a measurement starts any progress. Every measured key starts in a gap, and leaves it only by a confirmed batch of the same round that includes it.
 - A restarted copy has a higher round than any before it, and an order carries the saved round. An outcome is accepted just when it has that round and fits the stage.
 - A migration isn't canceled once its readers have been told to switch.
+- From `awaiting_writers` to `dropping`, a heartbeat without the new column holds the migration, whatever else is missing, and discards the copy unless writers were already told to leave the old column.
+- Only a resume or a cancel ends a hold, and a resume leaves the later ones in place.
+- A heartbeat that lists a `pending` migration's new column doesn't move it on, unless an engineer has resumed from `new_column_exists` and no heartbeat has lacked that column since.
+- The instruction of a `pending` or `canceled` migration names no column that the stored heartbeat lacks.
 - A report that isn't out of date is accepted just when every migration on the tenant admits it, and is saved either way.
 - Advancing a migration frees a dropped name only if that's one of its own two columns.
 - In every stage, the blockers found are exactly the instances whose reports are in the way, each with a true reason. `pending`, `awaiting_writers`, `switching_readers` and `releasing_writers` end at a heartbeat just when there's none, given no hold, no overload and the expected columns.
 
-**Checked at run time, on every change:** an agent changes only its own tenant, and no plan or report. No accepted report names a column that's being dropped, and no report writes just one column when a copy begins or while it runs. The last rule in the first list is checked too, and so are the quotas, apart from that on unfinished migrations.
+**Checked at run time, on every change:** an agent changes only its own tenant, and no plan or report. No accepted report names a column that's being dropped, and no report writes just one column when a copy begins or while it runs. The last rule in the first list is checked too, and so are the quotas, apart from that on unfinished migrations. One change removes at most 25 reports.
 
 **Only tested:**
 - Reading requests, passing them to those functions, and writing replies. That includes ignoring a column's case, and ignoring an out-of-date report.
 - That each stage's instruction is the one in the table above, and which finished entries keep theirs.
-- Holds, `free-name`, the upgrade of earlier data, and that a migration finishes.
+- Pausing, the hold for a missing old column, that a resume ends a hold, that retiring reaches every tenant, `free-name`, the upgrade of earlier data, and that a migration finishes.
 - Access, and that an agent's replies don't depend on another tenant.
 - Surviving crashes and races.
 
-A played database with real values watches for stale reads through mismatches, lost columns, cancels, delayed heartbeats, power failures and later migrations. The scripts in test/ migrate a real SQLite table, and fill the quotas.
+A played database with real values watches for stale reads through mismatches, lost columns, cancels, delayed heartbeats, power failures and later migrations. The scripts in test/ migrate a real SQLite table, and fill the quotas. slow/retire_large.py, which the gate doesn't run, retires an instance with the largest reports.

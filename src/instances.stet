@@ -39,8 +39,8 @@ data Refusal is Json {
   instructions: List<Instruction>,
 }
 
-// This isn't a `database.write`, which would discard a refused report. The revision makes a repeat
-// harmless.
+// This isn't a `database.write`, which would discard a refused report. The revision keeps a delayed
+// report from replacing a newer one.
 fn report(app: Application, tenant: Name, instance: Name, sent: SentReport) -> Response {
   usage = Usage { reads: columns.keys(sent.reads), writes: columns.keys(sent.writes) }
   (refused_by, told) = database.change(app.caller, (state, tx) => {

@@ -6,6 +6,7 @@ import server/request_search
 import server/scenarios { Reply, TestClient, anonymous, as_user, kill, power_loss, start, wait }
 import server/two_worlds
 import ./instructions { Instruction }
+import ./stage { Stage }
 
 with scenarios
 
@@ -531,6 +532,124 @@ test "a migration can be canceled until readers are told to switch" {
   })
 }
 
+// Defines and starts a migration, and returns "changed" or why "acme" was skipped.
+fn try_start(migration: Str, from: Str, to: Str) -> Text {
+  _ = define(migration, from, to)
+  try_to("start", migration)
+}
+
+fn try_to(action: Str, migration: Str = "to-cents") -> Text {
+  reply = steer(action, `{"tenants":["acme"]}`, migration)
+  if reply.int_at("changed.size") == 1 { "changed" } else { reply.text_at("skipped.0.reason") }
+}
+
+fn cancel_half_copied() -> TestAgent {
+  agent = begin_migration()
+  agent.work_until("copying")
+  expect agent.confirm("copied", 1, 50).status() == 204 and try_to("cancel") == "changed"
+  agent
+}
+
+test "a half-copied column can be used only beside the old one after a cancel" {
+  with_server(() => {
+    _ = cancel_half_copied()
+    for _ in 0..2 {
+      for refusal in [report("reader", 1, "cents", ""), report("writer", 1, "total", "cents")] {
+        expect refusal.status() == 409 and refusal.text_at("error") == "unsafe_usage"
+        expect refusal.json_at("refused_by") == `["to-cents"]`
+      }
+
+      expect report("writes-both", 1, "total", "total cents").status() == 200
+      expect report("reads-both", 1, "total cents", "total").status() == 200
+      kill()
+      start([])
+    }
+  })
+}
+
+test "no migration starts from a half-copied column until an engineer frees it" {
+  with_server(() => {
+    agent = cancel_half_copied()
+    expect try_start("on", "cents", "amount") == "old_column_incomplete"
+
+    _ = agent.heartbeat("total")
+    expect try_to("free-name") == "column_not_listed"
+    expect report("reader", 1, "cents", "").status() == 409
+
+    _ = agent.heartbeat("total cents")
+    expect try_to("free-name") == "changed"
+    expect report("reader", 1, "cents", "").status() == 200 and try_to("start", "on") == "changed"
+    expect try_to("free-name") == "name_not_barred"
+  })
+}
+
+test "a migration that's canceled while pending bars nothing" {
+  with_server(() => {
+    _ = begin_migration().heartbeat("total cents")
+    expect status_of_acme().text_at("hold") == "new_column_exists" and try_to("cancel") == "changed"
+    expect report("reader", 1, "cents", "").status() == 200
+    expect try_start("on", "cents", "amount") == "changed"
+  })
+}
+
+test "a second attempt takes a half-copied column over, and ends its bar" {
+  with_server(() => {
+    again = TestAgent { ..cancel_half_copied(), migration: "again" }
+    expect try_start("again", "total", "cents") == "changed" and again.next_action() == "wait"
+    expect again.status().text_at("hold") == "new_column_exists"
+    expect try_to("resume", "again") == "changed"
+    for stage in Stage.all.filter(stage => stage is not :adding | :canceled) {
+      again.work_until(stage.name)
+      (reads, writes) = instructed()
+      expect report("web-1", Int(stage), reads, writes).status() == 200
+    }
+
+    expect instructed() == ("cents", "cents") and try_to("free-name") == "name_not_barred"
+  })
+}
+
+test "canceling a second attempt too leaves the column barred" {
+  (stage, refused_by) = each(
+    ("pending", `["to-cents"]`),
+    ("adding", `["again","to-cents"]`),
+    ("awaiting_writers", `["again"]`),
+  )
+
+  with_server(() => {
+    again = TestAgent { ..cancel_half_copied(), migration: "again" }
+    _ = try_start("again", "total", "cents")
+    again.work_until(stage)
+    expect try_to("cancel", "again") == "changed"
+    expect report("reader", 1, "cents", "").json_at("refused_by") == refused_by
+    expect try_start("on", "cents", "amount") == "old_column_incomplete"
+  })
+}
+
+test "a canceled migration's bar outlasts its being superseded" {
+  with_server(() => {
+    other = TestAgent { ..cancel_half_copied(), migration: "other" }
+    _ = try_start("other", "total", "sum")
+    other.work_until("done", "total cents", "sum cents")
+    refusal = report("reader", 1, "cents", "")
+    expect refusal.text_at("instructions.1.superseded_by") == "other"
+    expect refusal.status() == 409 and refusal.json_at("refused_by") == `["to-cents"]`
+  })
+}
+
+test "a name that was dropped, and then added by a canceled migration, is freed from each" {
+  with_server(() => {
+    agent = begin_migration()
+    agent.work_until("done")
+    _ = try_start("back", "cents", "total")
+    expect agent.next_action("cents") == "add_column" and try_to("cancel", "back") == "changed"
+    _ = agent.heartbeat("total cents")
+
+    expect try_start("other", "total", "sum") == "old_column_dropped"
+    expect try_to("free-name") == "changed" and try_to("start", "other") == "old_column_incomplete"
+    expect try_to("free-name", "back") == "changed" and try_to("start", "other") == "changed"
+  })
+}
+
 test "a mismatch doesn't strand a reader that has already switched" {
   stage = each("awaiting_writers", "measuring", "copying", "verifying")
   with_server(() => {
@@ -706,6 +825,19 @@ test "when a report races a drop, exactly one of them goes ahead" {
     }))
 
     expect went_ahead[0] != went_ahead[1]
+  })
+}
+
+test "when a cancel races the order to add a column, the column is barred just if that was given" {
+  with_server(() => {
+    agent = begin_migration()
+    answers = simulate(only: [], () => tasks.map_index(2, i => {
+      if i == 0 { agent.next_action("total") } else { try_to("cancel") }
+    }))
+
+    expect answers[1] == "changed"
+    expect report("reader", 1, "cents", "").status()
+      == if answers[0] == "add_column" { 409 } else { 200 }
   })
 }
 

@@ -1050,9 +1050,6 @@ data World {
 
 fn World.name_of(self, slot: Slot) -> Text { "web-{slot}-{@running[slot].generation}" }
 
-// Otherwise, the service promises nothing about the new column, and writes to it don't count.
-fn World.is_under_way(self) -> Bool { @stage is not "pending" | "canceled" }
-
 // The instance takes up this usage if it's admitted. Either way, it then writes a row.
 fn World.ask(edit self, slot: Slot, reads: Pick, writes: Pick, key: Key) -> Bool {
   @ticks += 1
@@ -1065,7 +1062,7 @@ fn World.ask(edit self, slot: Slot, reads: Pick, writes: Pick, key: Key) -> Bool
 
   for column in @running[slot].writes.columns() {
     if @present.has(column) { @rows[key].values[Int(column)] = @ticks }
-    if column == @from or @is_under_way() { @rows[key].latest = @ticks }
+    @rows[key].latest = @ticks
   }
 
   reply.status() == 200
@@ -1138,7 +1135,7 @@ fn World.expect_no_harm(self) {
 
     // A read of a column that was lost fails, which nothing can prevent. It mustn't be wrong.
     relied_on = if instance.reads.has(@from) { @from } else { @from.other() }
-    if @is_under_way() and instance.reads.has(relied_on) and @present.has(relied_on) {
+    if instance.reads.has(relied_on) and @present.has(relied_on) {
       for row in @rows { expect row.values[Int(relied_on)] == row.latest }
     }
   }

@@ -402,6 +402,14 @@ pub fn Rollout.resume(edit self) -> Bool {
 
 // Canceling stops the writes to the new column, so it's too late once readers depend on them.
 pub fn Rollout.cancel(edit self) -> Bool {
+  // Nobody may rely on the column that it leaves behind, unless it never got under way.
+  claim if result {
+    every use: Use {
+      @admits(use)
+        == (old @stage == :pending or (use.reads != :new_only and use.writes != :new_only))
+    }
+  }
+
   if @stage.is_finished() or @has_switched() { return false }
   self = Rollout { ..self, stage: :canceled, progress: none, hold: none, later_holds: [] }
   true

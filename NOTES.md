@@ -9,7 +9,6 @@
 - **What about a customer whose database is created with the new column already in place of the old?** It has nothing to migrate, and gets no instruction, so its applications have to know its structure. Starting the migration on it holds it as `old_column_missing` until it's canceled. That can't be known before its agent's first heartbeat, and until then its applications are told to use the old column.
 - **Should a migration be cancelable again once its readers have been called back?** Taken as no, since an instance switches before it reports, so the reports can't show that nobody reads the new column. A copy that keeps failing after the switch has to be mended.
 - **How is a column that was made again by hand told from a delayed heartbeat?** Heartbeats have no order, so it's taken that an engineer has to say so, by `free-name`.
-- **Should the column that a canceled migration leaves behind be refused?** Taken as no, so an instance can still be let in to read its stale values, even if its name is one that was once dropped. Such an instance keeps a second attempt `pending`.
 - **Should a repeated report always get its first answer?** Taken as no: it's judged again at the current stage. So a delayed copy of a refused report can be accepted, and the usage before it then stops blocking. That harms only an instance that left out a column which it still uses.
 - **Should a refused writer of one column discard the copy during `switching_readers`?** Taken as no, though it does earlier. It was told not to write, and discarding would call every reader back. If it wrote anyway, nothing verifies those rows again.
 - **Should a repair be verified?** Taken as no. Once writers have been told to leave the old column, resuming after a mismatch or a lost new column goes on to the drop on the engineer's word.
@@ -24,13 +23,14 @@
 6. One customer's agent can't see or change another customer's migration.
 7. Nothing that the service has acknowledged is lost in a crash.
 8. A report that follows all of a tenant's current instructions is accepted, and blocks no migration that has a column to replace.
+9. No instance is let in, or told, to rely on a column that a cancel has barred.
 
 ## Other rules
 - Columns' names are compared without regard to case. Each part is ASCII letters, digits, `_` or `$`. Other columns can't be migrated, and have to be left out of reports and heartbeats.
 - A report that writes just one column during measuring, copying or verifying discards the progress. The copy starts again in a new round, and outcomes of earlier rounds get 409 `stale_order`.
 - A report that's refused as unsafe still blocks until the instance's next, and its last accepted one blocks until another is accepted.
 - An instance may read both columns before the switch, and is then taken to rely on the old one.
-- A `pending` or `canceled` migration refuses no report. A `pending` one stays so while an instance reads or writes just the new column.
+- A `pending` migration refuses no report, and stays `pending` while an instance reads or writes just the new column.
 - If an engineer resumes a migration whose new column was already there, the next heartbeat skips `adding`. That approval ends if a heartbeat lacks the column.
 - Retiring is final, and a retired name's reports get 409 `retired`. A retirement that doesn't get its 204 may have reached only some tenants, and the instance blocks the rest until it's repeated.
 - While the load is over `max_load`, a heartbeat gets no orders and moves nothing forward.
@@ -40,6 +40,9 @@
 - If the copy is discarded after readers were told to switch, they're told to go back, and a writer of just the old column is still refused, unless the migration has returned to `adding`.
 - If the new column vanishes, the migration returns to `adding` only once nobody reads just that column. Until then it's in `awaiting_writers`, and such readers are blockers, with `reads_only_new`.
 - A migration can be canceled until readers are first told to switch, even if they're later told to go back. The new column is left in place, and trying again takes a migration with a new name.
+- A cancel in `adding` or later bars the new column on that tenant. A report that reads it without reading the old one, or writes it without writing the old one, is refused, and no migration from it is started (`old_column_incomplete`). A cancel while `pending`, or by a release without this bar, bars nothing.
+- That bar ends only when a later migration to the column reaches `awaiting_writers`, or by `free-name` on the canceled migration while the latest heartbeat lists the column. Being superseded doesn't end it.
+- If several migrations bar one column, `free-name` ends just the bar of the one that it's sent to. A start from a column with both kinds of bar is skipped as `old_column_dropped`.
 - `{"all":true}` means the tenants that are registered now. Start again to include later ones.
 - Two unfinished migrations on one tenant never share a column.
 - A `pending` or `canceled` migration that hasn't been superseded is left out of the instructions while the latest heartbeat lacks its old column.

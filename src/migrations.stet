@@ -61,6 +61,7 @@ type SkipReason =
   | already_started
   | column_in_another_migration
   | old_column_dropped
+  | old_column_incomplete
   | too_many_migrations
   | not_started
   | finished
@@ -108,6 +109,7 @@ fn start_on(edit state: State, tenant: Str, migration: Str, pair: ColumnPair) ->
   }
 
   if state.bars(tenant, pair.old_key) { return :old_column_dropped }
+  if state.is_incomplete(tenant, pair.old_key) { return :old_column_incomplete }
 
   if state.rollouts.count_by(it => it.unfinished_on, tenant) >= max_unfinished_per_tenant {
     return :too_many_migrations
@@ -163,7 +165,8 @@ fn Command.apply(self, edit rollout: Rollout) -> SkipReason? {
   none
 }
 
-// The engineer vouches that the database has a new column with the dropped one's name.
+// The engineer vouches that the database has a new column with the dropped one's name, or that the
+// column which a cancel left behind is fit to use.
 fn free_name(
   engineer: Engineer,
   request: Request,
@@ -178,8 +181,15 @@ fn free_name(
 
 fn free_name_on(edit state: State, tenant: Str, migration: Str) -> SkipReason? {
   var rollout = state.rollouts.get((tenant, migration)) else return :not_started
-  if not rollout.free_old_name() { return :name_not_barred }
-  if not state.lists(tenant, rollout.pair.old_key) { return :column_not_listed }
+  freed = if rollout.free_old_name() {
+    rollout.pair.old_key
+  } else if rollout.free_new_column() {
+    rollout.pair.new_key
+  } else {
+    return :name_not_barred
+  }
+
+  if not state.lists(tenant, freed) { return :column_not_listed }
 
   state.rollouts.put((tenant, migration), rollout)
   none

@@ -42,6 +42,7 @@ pub type Recall = under_way | complete
 // Each attempt at the copy is a `round`. Outcomes name theirs, so that a late one from an abandoned
 // attempt can't count toward the next. `progress` is none until this round's rows are measured.
 // Reasons to stop that come while it has a `hold` wait in `later_holds`, oldest first.
+// A cancel `bars_new_column` if that may be partly filled.
 pub type Rollout {
   pub readonly pair: ColumnPair,
   pub readonly stage: Stage = :pending,
@@ -51,6 +52,7 @@ pub type Rollout {
   pub readonly later_holds: List<Hold> = [],
   pub readonly recall: Recall? = none,
   pub readonly superseded_by: Text? = none,
+  pub readonly bars_new_column: Bool = false,
   adopts_new_column: Bool = false,
   is_old_name_free: Bool = false,
 }
@@ -124,6 +126,10 @@ pub type Rollout {
   claim if @is_old_name_free { @stage == :done }
   claim every method except [free_old_name] { @is_old_name_free == old @is_old_name_free }
 
+  // Only a cancel bars the new column, and nothing ends that as a side effect.
+  claim if @bars_new_column { @stage == :canceled }
+  claim every method except [cancel, free_new_column] { @bars_new_column == old @bars_new_column }
+
 pub Rollout is store.Row
 
 pub fn Rollout.new(take pair: ColumnPair) -> Rollout { Rollout { pair } }
@@ -165,6 +171,7 @@ pub fn Rollout.instructed_use(self) -> Use {
 // Whether an instance may go ahead with this use.
 pub fn Rollout.admits(self, use: Use) -> Bool {
   if @is_old_name_free { return true }
+  if @bars_new_column { return use.reads != :new_only and use.writes != :new_only }
   @stage.admits(use) and not (@recall is some(:under_way) and use.writes == :old_only)
 }
 
@@ -379,7 +386,7 @@ pub fn Rollout.notice(edit self, use: Use) {
   if @stage.is_mid_copy() and @stage.objection(use) is not none { @go_back(:awaiting_writers) }
 }
 
-// Each of these four returns false if it doesn't apply, and then changes nothing.
+// Each of these five returns false if it doesn't apply, and then changes nothing.
 pub fn Rollout.pause(edit self) -> Bool {
   if @stage.is_finished() or @hold is not none { return false }
   @hold = :paused
@@ -411,7 +418,15 @@ pub fn Rollout.cancel(edit self) -> Bool {
   }
 
   if @stage.is_finished() or @has_switched() { return false }
-  self = Rollout { ..self, stage: :canceled, progress: none, hold: none, later_holds: [] }
+  self = Rollout {
+    ..self,
+    stage: :canceled,
+    progress: none,
+    hold: none,
+    later_holds: [],
+    bars_new_column: @stage != :pending,
+  }
+
   true
 }
 
@@ -421,12 +436,19 @@ pub fn Rollout.free_old_name(edit self) -> Bool {
   true
 }
 
+pub fn Rollout.free_new_column(edit self) -> Bool {
+  if not @bars_new_column { return false }
+  @bars_new_column = false
+  true
+}
+
 // A finished rollout stops barring or instructing a column that a later migration has rules for.
 pub fn Rollout.giving_way_to(self, migration: Str, later: Rollout) -> Rollout {
   var earlier = copy self
   if not @stage.is_finished() { return earlier }
-  if later.stage.has_both_columns() and later.pair.has(@pair.old_key) {
-    _ = earlier.free_old_name()
+  if later.stage.has_both_columns() {
+    if later.pair.has(@pair.old_key) { _ = earlier.free_old_name() }
+    if later.pair.new_key == @pair.new_key { _ = earlier.free_new_column() }
   }
 
   kept = if @stage == :done { @pair.new_key } else { @pair.old_key }

@@ -34,10 +34,11 @@ TenantIndexes is store.Indexes<Text, Tenant> {
 
 pub data RolloutIndexes {
   migration: store.Index<Text>,
-  stage: store.Index<(Text, Text)>,   // migration and stage
-  unfinished_on: store.Index<Text>,   // tenant
-  column: store.Index<(Text, Text)>,  // tenant and column
-  barred: store.Index<(Text, Text)>,  // tenant and dropped column
+  stage: store.Index<(Text, Text)>,       // migration and stage
+  unfinished_on: store.Index<Text>,       // tenant
+  column: store.Index<(Text, Text)>,      // tenant and column
+  barred: store.Index<(Text, Text)>,      // tenant and dropped column
+  incomplete: store.Index<(Text, Text)>,  // tenant and column that a cancel has barred
 }
 
 RolloutIndexes is store.Indexes<(Text, Text), Rollout> {
@@ -46,6 +47,7 @@ RolloutIndexes is store.Indexes<(Text, Text), Rollout> {
     @migration.add(migration)
     @stage.add((migration, rollout.stage.name))
     if rollout.bars_old_name() { @barred.add((tenant, Text(rollout.pair.old_key))) }
+    if rollout.bars_new_column { @incomplete.add((tenant, Text(rollout.pair.new_key))) }
     if rollout.stage.is_finished() { return }
     @unfinished_on.add(tenant)
 
@@ -114,6 +116,17 @@ pub fn State.bars(self, tenant: Str, column: ColumnKey) -> Bool {
   }
 
   @rollouts.count_by(it => it.barred, (tenant, Text(column))) > 0
+}
+
+// Whether a canceled migration still bars this column.
+pub fn State.is_incomplete(self, tenant: Str, column: ColumnKey) -> Bool {
+  claim result == any migration: Text {
+    @rollouts.row((tenant, migration)) is some(rollout)
+      and rollout.bars_new_column
+      and rollout.pair.new_key == column
+  }
+
+  @rollouts.count_by(it => it.incomplete, (tenant, Text(column))) > 0
 }
 
 // Whether this is either column of an unfinished migration.

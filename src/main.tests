@@ -432,6 +432,55 @@ test "a customer whose database never had the old column isn't told to use it" {
   })
 }
 
+// Finishes the migration, and then restores a backup from before it.
+fn restore_after_done() -> TestAgent {
+  agent = begin_migration()
+  agent.work_until("done")
+  expect agent.next_action("total") == "wait"
+  agent
+}
+
+test "a restored customer isn't sent to the column that it lost, and engineers see why" {
+  with_server(() => {
+    agent = restore_after_done()
+    expect shop().get("/tenants/acme/instructions").body == `{"instructions":[]}`
+    shown = status_of_acme()
+    expect shown.text_at("stage") == "done" and shown.text_at("drift") == "new_column_missing"
+    expect shown.text_at("waiting_for") == "engineer" and not shown.contains(`"hold"`)
+    for path in ["/tenants/acme/migrations", "/migrations/to-cents/tenants?stage=done"] {
+      expect engineer().get(path).json_at("items.0") == shown.body
+    }
+
+    expect report("web-1", 1, "total", "total").status() == 409
+    expect report("web-2", 1, "cents", "cents").status() == 200
+
+    _ = agent.heartbeat("cents")
+    expect instructed() == ("cents", "cents")
+    expect not status_of_acme().contains("drift") and not status_of_acme().contains("waiting_for")
+  })
+}
+
+test "a migration that isn't done has no drift, even without its new column" {
+  stage = each("pending", "adding", "copying", "dropping", "canceled")
+  with_server(() => {
+    agent = if stage == "canceled" { cancel_half_copied() } else { begin_migration() }
+    agent.work_until(stage)
+    _ = agent.heartbeat("total")
+    expect not status_of_acme().contains("drift")
+  })
+}
+
+test "a column that a later migration replaced isn't taken to be lost" {
+  with_server(() => {
+    first = begin_migration()
+    first.work_until("done")
+    _ = try_start("on", "cents", "amount")
+    TestAgent { ..first, migration: "on" }.work_until("done", "cents", "amount")
+    expect not engineer().get("/tenants/acme/migrations").contains("drift")
+    expect shop().get("/tenants/acme/instructions").text_at("instructions.1.superseded_by") == "on"
+  })
+}
+
 test "an old writer that comes and goes between two heartbeats still restarts the copy" {
   with_server(() => {
     agent = begin_migration()

@@ -28,7 +28,7 @@ pub fn for_tenant(state: State, tenant: Str) -> List<Instruction> {
 
   // A migration that isn't under way sends nobody to a column that the database is known to lack.
   claim every entry in result {
-    if entry.stage is :pending | :canceled { names_nothing_missing(state, tenant, entry) }
+    if entry.stage is :pending | :done | :canceled { names_nothing_missing(state, tenant, entry) }
   }
 
   var entries = List<Instruction>()

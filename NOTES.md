@@ -12,7 +12,6 @@
 - **Should a repeated report always get its first answer?** Taken as no: it's judged again at the current stage. So a delayed copy of a refused report can be accepted, and the usage before it then stops blocking. That harms only an instance that left out a column which it still uses.
 - **Should a refused writer of one column discard the copy during `switching_readers`?** Taken as no, though it does earlier. It was told not to write, and discarding would call every reader back. If it wrote anyway, nothing verifies those rows again.
 - **Should a repair be verified?** Taken as no. Once writers have been told to leave the old column, resuming after a mismatch or a lost new column goes on to the drop on the engineer's word.
-- **What if a database is restored from an older backup?** It's noticed only if a heartbeat lacks a column of an unfinished migration. One that's `done` goes on naming the new column.
 
 ## Rules that must always hold
 1. A column is never dropped while any unretired instance reports using it.
@@ -24,6 +23,7 @@
 7. Nothing that the service has acknowledged is lost in a crash.
 8. A report that follows all of a tenant's current instructions is accepted, and blocks no migration that has a column to replace.
 9. No instance is let in, or told, to rely on a column that a cancel has barred.
+10. A finished migration never tells instances to use a column that the latest heartbeat lacks.
 
 ## Other rules
 - Columns' names are compared without regard to case. Each part is ASCII letters, digits, `_` or `$`. Other columns can't be migrated, and have to be left out of reports and heartbeats.
@@ -46,6 +46,7 @@
 - `{"all":true}` means the tenants that are registered now. Start again to include later ones.
 - Two unfinished migrations on one tenant never share a column.
 - A `pending` or `canceled` migration that hasn't been superseded is left out of the instructions while the latest heartbeat lacks its old column.
+- So is a `done` one that hasn't been superseded, while the latest heartbeat lacks its new column. Its status then has `drift`, and waits for an engineer. That isn't a hold, and doesn't change how reports are judged.
 - Other finished migrations stay in the instructions. When a later migration of the column that one names reaches `awaiting_writers`, the finished one's lists become empty for good, and its `superseded_by` names the later one.
 - A dropped column's name is refused in reports, and no migration from it is started (`old_column_dropped`). That ends when a later migration to that name reaches `awaiting_writers`, or an engineer frees the name. A heartbeat that lists it isn't enough.
 - Data from a release without `free-name` is upgraded at the first start. Dropped names that the latest heartbeat lists stay free, and a migration from any other dropped column is canceled. A rollout whose copy was discarded before then doesn't know whether its readers had switched.

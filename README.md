@@ -49,7 +49,7 @@ Send a bearer token and JSON. An error is `{"error": code, "message": text}`. A 
 | `PUT /migrations/:migration` | Defines a migration, as above |
 | `POST /migrations/:migration/start`, `/pause`, `/resume`, `/cancel` | Acts on `{"tenants":["acme"]}` or `{"all":true}`. The reply lists who was `changed`, and who was `skipped` and why |
 | `POST /migrations/:migration/free-name` | Takes the same selection, and lets instances use the column that this migration bars, if the latest heartbeat lists it. That's the name that it dropped, once you've made or restored such a column, or the new column that its cancel left incomplete, once you've mended its values |
-| `GET /migrations/:migration/tenants`, optionally with `?stage=copying` | Each tenant's `stage`, `waiting_for`, `blockers`, `hold`, `later_holds` and `progress` |
+| `GET /migrations/:migration/tenants`, optionally with `?stage=copying` | Each tenant's `stage`, `drift`, `waiting_for`, `blockers`, `hold`, `later_holds` and `progress` |
 | `GET /tenants/:tenant/migrations`, and `/:migration` | The same, for one tenant |
 | `GET /migrations`, and `/:migration` | The plan, and the number of tenants in each stage |
 | `GET /tenants`, and `/:tenant` | The pace and the last heartbeat |

@@ -43,8 +43,11 @@ pub fn for_tenant(state: State, tenant: Str) -> List<Instruction> {
     name = row.key().1
     plan = state.plan_of(name)
     entry = row.read(rollout => instruction(name, plan, rollout))
-    assumes_old_column = entry.stage is :pending | :canceled and entry.superseded_by is none
-    if assumes_old_column and state.lacks(tenant, plan.pair().old_key) { continue }
+    if entry.stage is :pending | :done | :canceled and entry.superseded_by is none {
+      named = if entry.stage == :done { plan.pair().new_key } else { plan.pair().old_key }
+      if state.lacks(tenant, named) { continue }
+    }
+
     entries.push(entry)
   }
 
@@ -53,11 +56,11 @@ pub fn for_tenant(state: State, tenant: Str) -> List<Instruction> {
 
 spec fn applies(state: State, tenant: Str, migration: Str) -> Bool {
   rollout = state.rollouts.row((tenant, migration)) else return false
-  if rollout.stage is :pending | :canceled
+  if rollout.stage is :pending | :done | :canceled
       and rollout.superseded_by is none
       and state.structures.row(tenant) is some(present)
       and state.plans.row(migration) is some(plan) {
-    present.has(plan.pair().old_key)
+    present.has(if rollout.stage == :done { plan.pair().new_key } else { plan.pair().old_key })
   }
 }
 

@@ -410,7 +410,7 @@ test "a finished migration's instruction stands if a later one only reuses the n
     first = begin_migration()
     first.work_until("done")
     _ = (define("rename", "sum", "total"), steer("start", migration: "rename"))
-    TestAgent { ..first, migration: "rename" }.work_until("done", "sum", "total")
+    TestAgent { ..first, migration: "rename" }.work_until("done", "cents sum", "cents total")
     expect instructed() == ("cents total", "cents total")
     expect report("web-1", 1, "cents total", "cents total").status() == 200
   })

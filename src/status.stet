@@ -76,6 +76,9 @@ fn show_migration(_: Engineer, request: Request, migration: Name) -> MigrationVi
 
 type Party = engineer | instances | lower_load | agent
 
+// How the latest heartbeat differs from what a finished migration left, as after a restore.
+type Drift = | new_column_missing
+
 data BlockerView {
   instance: Text,
   owner: Text,
@@ -95,6 +98,7 @@ data RolloutView is Json {
   tenant: Text,
   migration: Text,
   stage: Stage,
+  drift: Drift?,
   waiting_for: Party?,
   blockers: List<BlockerView>,
   hold: Hold?,
@@ -104,7 +108,13 @@ data RolloutView is Json {
   last_heartbeat: Contact?,
 }
 
-fn waiting_for(rollout: Rollout, tenant: Tenant, blocking: [Blocker]) -> Party? {
+fn drift_of(state: State, tenant: Str, rollout: Rollout) -> Drift? {
+  if rollout.stage != :done or rollout.superseded_by is not none { return none }
+  if state.lacks(tenant, rollout.pair.new_key) { :new_column_missing } else { none }
+}
+
+fn waiting_for(rollout: Rollout, drift: Drift?, tenant: Tenant, blocking: [Blocker]) -> Party? {
+  if drift is not none { return :engineer }
   if rollout.stage.is_finished() { return none }
   if rollout.hold is not none { return :engineer }
   if not blocking.is_empty() { return :instances }
@@ -136,11 +146,13 @@ fn view_rollout(state: State, key: (Text, Text), rollout: Rollout) -> RolloutVie
   (name, migration) = key
   tenant = state.tenants.get(name) else panic("a tenant is never removed")
   blocking = blockers.find(state, name, rollout)
+  drift = drift_of(state, name, rollout)
   RolloutView {
     tenant: name,
     migration,
     stage: rollout.stage,
-    waiting_for: waiting_for(rollout, tenant, blocking),
+    drift,
+    waiting_for: waiting_for(rollout, drift, tenant, blocking),
     blockers: blocking.map(blocker => view_blocker(state, blocker)),
     hold: rollout.hold,
     later_holds: rollout.later_holds,

@@ -481,6 +481,60 @@ test "a column that a later migration replaced isn't taken to be lost" {
   })
 }
 
+test "a restored customer is migrated again without being sent to the empty column" {
+  with_server(() => {
+    again = TestAgent { ..restore_after_done(), migration: "again" }
+    expect try_to("free-name") == "changed" and report("web-1", 1, "total", "total").status() == 200
+    expect try_start("again", "total", "cents") == "changed"
+    expect again.next_action("total") == "add_column" and try_to("pause", "again") == "changed"
+    for present in ["total", "total cents"] {
+      _ = again.heartbeat(present)
+      told = shop().get("/tenants/acme/instructions")
+      expect told.json_at("instructions.0")
+        == `{"migration":"again","stage":"adding","reads":["orders.total"],"writes":["orders.total"]}`
+      expect told.json_at("instructions.1")
+        == `{"migration":"to-cents","stage":"done","reads":[],"writes":[],"superseded_by":"again"}`
+      expect not status_of_acme().contains("drift")
+    }
+
+    retire("web-1")
+    _ = try_to("resume", "again")
+    again.work_until("done")
+    expect instructed() == ("cents", "cents")
+  })
+}
+
+test "a canceled migration doesn't send instances to a column that a later one adds, or bars" {
+  with_server(() => {
+    agent = add_tenant("acme")
+    _ = (try_start("on", "cents", "amount"), try_to("cancel", "on"))
+    _ = try_start("to-cents", "total", "cents")
+    expect agent.next_action("total") == "add_column"
+    expect agent.next_action("total cents", load: 99) == "wait"
+    expect instructed() == ("total", "total")
+    expect try_to("cancel") == "changed" and instructed() == ("total", "total")
+  })
+}
+
+test "a customer that's restored from before two migrations goes through each again" {
+  with_server(() => {
+    agent = begin_migration()
+    agent.work_until("done")
+    _ = try_start("on", "cents", "amount")
+    TestAgent { ..agent, migration: "on" }.work_until("done", "cents", "amount")
+    _ = agent.heartbeat("total")
+
+    expect try_to("free-name") == "changed"
+    for (migration, from, to) in [("again", "total", "cents"), ("on-again", "cents", "amount")] {
+      expect try_start(migration, from, to) == "changed"
+      TestAgent { ..agent, migration }.work_until("done", from, to)
+      expect instructed() == (to, to)
+    }
+
+    expect not engineer().get("/tenants/acme/migrations").contains("drift")
+  })
+}
+
 test "an old writer that comes and goes between two heartbeats still restarts the copy" {
   with_server(() => {
     agent = begin_migration()

@@ -127,3 +127,18 @@ pub proof fn following_them_works(state: State, tenant: Text, usage: Usage, migr
       }
   }
 }
+
+// No entry names a column that any of the tenant's migrations is adding, or has barred by a cancel.
+pub proof fn none_names_an_unfilled_column(
+  state: State,
+  tenant: Text,
+  migration: Text,
+  column: ColumnKey,
+) {
+  require safety.rollouts_agree(state)
+  require state.rollouts.row((tenant, migration)) is some(rollout)
+    and safety.is_unfilled(rollout, column)
+  claim every entry in for_tenant(state, tenant) {
+    not lists(entry.reads, column) and not lists(entry.writes, column)
+  }
+}

@@ -50,7 +50,12 @@ spec fn leaves_alone(first: Rollout, second: Rollout, column: ColumnKey) -> Bool
   is_instructed =
     first.pair.includes(told.reads, column) or first.pair.includes(told.writes, column)
   not (are_unfinished and second.pair.has(column))
-    and not (is_instructed and second.governs(column))
+    and not (is_instructed and (second.governs(column) or is_unfilled(second, column)))
+}
+
+// The rollout is adding this column, or its cancel has barred it.
+pub spec fn is_unfilled(rollout: Rollout, column: ColumnKey) -> Bool {
+  column == rollout.pair.new_key and (rollout.stage == :adding or rollout.bars_new_column)
 }
 
 pub proof fn a_new_store_is_safe() {

@@ -23,7 +23,7 @@
 7. Nothing that the service has acknowledged is lost in a crash.
 8. A report that follows all of a tenant's current instructions is accepted, and blocks no migration that has a column to replace.
 9. No instance is let in, or told, to rely on a column that a cancel has barred.
-10. A finished migration never tells instances to use a column that the latest heartbeat lacks.
+10. A finished migration never tells instances to use a column that the latest heartbeat lacks, or that a later migration is adding.
 
 ## Other rules
 - Columns' names are compared without regard to case. Each part is ASCII letters, digits, `_` or `$`. Other columns can't be migrated, and have to be left out of reports and heartbeats.
@@ -47,7 +47,7 @@
 - Two unfinished migrations on one tenant never share a column.
 - A `pending` or `canceled` migration that hasn't been superseded is left out of the instructions while the latest heartbeat lacks its old column.
 - So is a `done` one that hasn't been superseded, while the latest heartbeat lacks its new column. Its status then has `drift`, and waits for an engineer. That isn't a hold, and doesn't change how reports are judged.
-- Other finished migrations stay in the instructions. When a later migration of the column that one names reaches `awaiting_writers`, the finished one's lists become empty for good, and its `superseded_by` names the later one.
+- Other finished migrations stay in the instructions. When a later migration of the column that one names reaches `awaiting_writers`, or reaches `adding` in order to add that column, the finished one's lists become empty for good, and its `superseded_by` names the later one.
 - A dropped column's name is refused in reports, and no migration from it is started (`old_column_dropped`). That ends when a later migration to that name reaches `awaiting_writers`, or an engineer frees the name. A heartbeat that lists it isn't enough.
 - Data from a release without `free-name` is upgraded at the first start. Dropped names that the latest heartbeat lists stay free, and a migration from any other dropped column is canceled. A rollout whose copy was discarded before then doesn't know whether its readers had switched.
 - The quotas are 10,000 tenants and 10,000 migrations; 5,000 unretired instances and 20 unfinished migrations for a tenant; and 1,000 gaps in a copy. A report or a heartbeat can be 1 MiB, and any other body 64 KiB.

@@ -122,7 +122,7 @@ fn next_order(
   var rollout = copy before
   order = rollout.heartbeat(seen, state.uses_of(key.0, before.pair))
   if rollout != before { state.rollouts.put(key, rollout) }
-  if rollout.stage.has_both_columns() and not before.stage.has_both_columns() {
+  if before.stage is :pending | :adding and rollout.stage != before.stage {
     succession.take_over(edit state, key)
   }
 

@@ -50,5 +50,6 @@
 - Other finished migrations stay in the instructions. When a later migration of the column that one names reaches `awaiting_writers`, or reaches `adding` in order to add that column, the finished one's lists become empty for good, and its `superseded_by` names the later one.
 - A dropped column's name is refused in reports, and no migration from it is started (`old_column_dropped`). That ends when a later migration to that name reaches `awaiting_writers`, or an engineer frees the name. A heartbeat that lists it isn't enough.
 - Data from a release without `free-name` is upgraded at the first start. Dropped names that the latest heartbeat lists stay free, and a migration from any other dropped column is canceled. A rollout whose copy was discarded before then doesn't know whether its readers had switched.
+- A migration that an earlier release left in `adding` supersedes the finished ones that name its new column at the first start.
 - The quotas are 10,000 tenants and 10,000 migrations; 5,000 unretired instances and 20 unfinished migrations for a tenant; and 1,000 gaps in a copy. A report or a heartbeat can be 1 MiB, and any other body 64 KiB.
 - Tenants, migrations and retired instances' names are never deleted.

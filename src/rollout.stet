@@ -160,7 +160,7 @@ pub fn Rollout.bars_old_name(self) -> Bool { @stage == :done and not @is_old_nam
 // Whether this rollout's rules for a column leave no room for another's instruction about it.
 pub fn Rollout.governs(self, column: ColumnKey) -> Bool {
   (@stage.has_both_columns() and @pair.has(column))
-    or (@stage == :adding and column == @pair.new_key)
+    or ((@stage == :adding or @bars_new_column) and column == @pair.new_key)
     or (@bars_old_name() and column == @pair.old_key)
 }
 

@@ -85,8 +85,9 @@ pub type State {
   // By tenant and instance. Only unretired instances have reports.
   pub reports: store.Table<(Text, Text), Report, store.InMemory, ReportIndexes> = store.Table(),
 
-  // Whether upgrade.stet has been through the rollouts.
+  // What upgrade.stet has brought the rollouts up to.
   pub records_succession: Bool = false,
+  pub supersedes_at_adding: Bool = false,
 }
 
 pub State is store.Tables

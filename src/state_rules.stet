@@ -16,6 +16,7 @@ pub fn guard_migrations(before: State, after: State, edit tx: Tx) {
     instances,
     reports,
     records_succession: _,
+    supersedes_at_adding: _,
   } = after
 
   drops_unused = rollouts.all_changes(before.rollouts, ((tenant, _), _, changed) => {
@@ -74,7 +75,16 @@ fn any_report(state: State, tenant: Str, matches: fn(Report) -> Bool) -> Bool {
 }
 
 pub fn guard_tenancy(before: State, after: State, edit tx: Tx) {
-  State { tenants, structures, plans, rollouts, instances, reports, records_succession: _ } = after
+  State {
+    tenants,
+    structures,
+    plans,
+    rollouts,
+    instances,
+    reports,
+    records_succession: _,
+    supersedes_at_adding: _,
+  } = after
 
   own = copy (access.tenant_served_by(tx.user_id) else return)
   stays_home = tenants.all_changes(before.tenants, (tenant, _, _) => tenant == own)
@@ -92,8 +102,16 @@ pub fn guard_tenancy(before: State, after: State, edit tx: Tx) {
 pub const max_removals_per_change = 25
 
 pub fn guard_quotas(before: State, after: State, edit tx: Tx) {
-  State { tenants, structures: _, plans, rollouts, instances: _, reports, records_succession: _ } =
-    after
+  State {
+    tenants,
+    structures: _,
+    plans,
+    rollouts,
+    instances: _,
+    reports,
+    records_succession: _,
+    supersedes_at_adding: _,
+  } = after
 
   tx.guard_rule(
     "tenants are within their quota",

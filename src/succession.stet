@@ -1,5 +1,6 @@
 // How a column passes from a tenant's finished migrations to a later one.
 import ./rollout { Rollout }
+import ./safety
 import ./state { State }
 
 // Makes the tenant's other rollouts give way to the one at `key`.
@@ -14,6 +15,8 @@ pub fn take_over(edit state: State, key: (Text, Text)) {
       taker,
     )
   }
+
+  claim if safety.rollouts_agree(old state) { safety.rollouts_agree(state) }
 
   later = state.rollouts.get(key) else panic("a rollout is never removed")
   others = state.rollouts.all().under(key.0).keys()

@@ -1,19 +1,38 @@
-// Brings up to date the rollouts that were saved before they recorded freed names and successors.
+// Brings up to date the freed names and successors of the rollouts that earlier releases saved.
 import server/rules
 import ./state { database, State }
 import ./succession
 
 // This runs before any request is served, so it's safe to start again after a crash.
 pub fn run_once() {
-  if database.state().records_succession { return }
+  if database.state().supersedes_at_adding { return }
   for tenant in database.state().tenants.all().keys() {
     database.change(rules.no_caller(), (state, _) => upgrade_tenant(edit state, tenant))
   }
 
-  database.change(rules.no_caller(), (state, _) => { state.records_succession = true })
+  database.change(rules.no_caller(), (state, _) => {
+    state.records_succession = true
+    state.supersedes_at_adding = true
+  })
 }
 
 fn upgrade_tenant(edit state: State, tenant: Str) {
+  if state.records_succession {
+    take_over_added_columns(edit state, tenant)
+  } else {
+    record_succession(edit state, tenant)
+  }
+}
+
+// Earlier releases left this until `awaiting_writers`.
+fn take_over_added_columns(edit state: State, tenant: Str) {
+  for key in state.rollouts.all_with_key(it => it.unfinished_on, tenant).keys() {
+    if state.rollouts.get(key)?.stage == :adding { succession.take_over(edit state, key) }
+  }
+}
+
+// The first release recorded no freed names or successors at all.
+fn record_succession(edit state: State, tenant: Str) {
   keys = state.rollouts.all().under(tenant).keys()
 
   // A name that the latest heartbeat lists was free under the earlier rule, and may be in use.

@@ -4,10 +4,15 @@ import ./rollout { Rollout }
 import ./stage { Stage }
 import ./usage { Use }
 
-// Saves the rollouts as the earlier release did, with none giving way to another, and upgrades
+// Saves the rollouts as an earlier release did, with none giving way to another, and upgrades
 // them.
-fn upgraded(listed: Str, first: Rollout, second: Rollout) -> State {
-  var state = State {}
+fn upgraded(
+  listed: Str,
+  first: Rollout,
+  second: Rollout,
+  records_succession: Bool = false,
+) -> State {
+  var state = State { records_succession }
   state.structures.put("acme", Set.of(listed.words().map(name => columns.key("t.{name}"))))
   state.rollouts.put(("acme", "first"), first)
   state.rollouts.put(("acme", "second"), second)
@@ -32,6 +37,25 @@ test "a migration from a column that another has dropped no longer instructs it"
   expect saved(state, "first").stage == :canceled
   expect saved(state, "first").superseded_by == "second"
   expect saved(state, "second") == rollout_at(:done)
+}
+
+test "a migration that was already adding a finished one's column supersedes it" {
+  stage = each(Stage.pending, Stage.adding)
+  var restored = rollout_at(:done)
+  expect restored.free_old_name()
+  state = upgraded("a b", restored, rollout_at(stage), records_succession: each(false, true))
+  expect (saved(state, "first").superseded_by == "second") == (stage == :adding)
+  expect saved(state, "second") == rollout_at(stage)
+}
+
+test "a migration that the upgrade cancels bars its new column, and nothing goes on naming that" {
+  var state = State {}
+  state.rollouts.put(("acme", "drops-a"), rollout_at(:done, "a", "b"))
+  state.rollouts.put(("acme", "names-c"), rollout_at(:canceled, "c", "d"))
+  state.rollouts.put(("acme", "fills-c"), rollout_at(:adding, "a", "c"))
+  upgrade_tenant(edit state, "acme")
+  expect saved(state, "fills-c").bars_new_column
+  expect saved(state, "names-c").superseded_by == "fills-c"
 }
 
 // Replaces column "a" with each of these in turn, by the migration that's named, and upgrades.

@@ -107,6 +107,18 @@ fn next_order(
     }
   }
 
+  // It ends a cancel's bar just when it takes a migration to that column into `awaiting_writers`.
+  claim every id: (Text, Text) {
+    if (old state).rollouts.row(id) is some(was) and was.bars_new_column {
+      (state.rollouts.row(id)?.bars_new_column == false)
+        == (id.0 == key.0
+          and (old state).rollouts.row(key) is some(later)
+          and later.pair.new_key == was.pair.new_key
+          and later.stage is :pending | :adding
+          and state.rollouts.row(key)?.stage == :awaiting_writers)
+    }
+  }
+
   // An order carries the round that's saved, which is the only one whose outcomes count.
   claim if result is some((_, round)) { state.rollouts.row(key)?.round == round }
 

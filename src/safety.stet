@@ -97,3 +97,20 @@ spec fn relies_on_whole_column(rollout: Rollout, usage: Usage) -> Bool {
         or (rollout.recall is some(:under_way) and rollout.stage != :adding)
     }
 }
+
+// No accepted report reads or writes a column that a cancel has barred, except beside the old one.
+pub proof fn nobody_relies_on_a_barred_column(
+  state: State,
+  tenant: Text,
+  migration: Text,
+  instance: Text,
+) {
+  require reports_are_safe(state)
+  claim if state.rollouts.row((tenant, migration)) is some(rollout)
+      and rollout.bars_new_column
+      and state.reports.row((tenant, instance)) is some(report) {
+    every used in [report.accepted.reads, report.accepted.writes] {
+      if used.has(rollout.pair.new_key) { used.has(rollout.pair.old_key) }
+    }
+  }
+}

@@ -1,17 +1,7 @@
 # Notes
 
 ## Open questions
-- **Is an instance a "writer" if it writes the table, but neither column?** Taken as no. If its inserts give the old column a default, the new column needs the same one.
-- **What if an instance starts to use a column after its drop was ordered?** An order can't be called back, so the report is refused, and the order isn't repeated until that instance reports again or retires. That protects only an instance that reports before it touches the database.
-- **Should a silent instance ever retire by itself?** Taken as no, since it may only be cut off from this service.
-- **Should a tenant that no instance has reported on wait?** Taken as no, so have every application reporting before the first migration starts.
-- **What is a row range?** Taken as a range of 64-bit integer primary keys. A table with another kind of key needs its agent to map keys to those. A table's name has no schema.
-- **What about a customer whose database is created with the new column already in place of the old?** It has nothing to migrate, and gets no instruction, so its applications have to know its structure. Starting the migration on it holds it as `old_column_missing` until it's canceled. That can't be known before its agent's first heartbeat, and until then its applications are told to use the old column.
-- **Should a migration be cancelable again once its readers have been called back?** Taken as no, since an instance switches before it reports, so the reports can't show that nobody reads the new column. A copy that keeps failing after the switch has to be mended.
-- **How is a column that was made again by hand told from a delayed heartbeat?** Heartbeats have no order, so it's taken that an engineer has to say so, by `free-name`.
-- **Should a repeated report always get its first answer?** Taken as no: it's judged again at the current stage. So a delayed copy of a refused report can be accepted, and the usage before it then stops blocking. That harms only an instance that left out a column which it still uses.
-- **Should a refused writer of one column discard the copy during `switching_readers`?** Taken as no, though it does earlier. It was told not to write, and discarding would call every reader back. If it wrote anyway, nothing verifies those rows again.
-- **Should a repair be verified?** Taken as no. Once writers have been told to leave the old column, resuming after a mismatch or a lost new column goes on to the drop on the engineer's word.
+None.
 
 ## Rules that must always hold
 1. A column is never dropped while any unretired instance reports using it.
@@ -27,28 +17,36 @@
 
 ## Other rules
 - Columns' names are compared without regard to case. Each part is ASCII letters, digits, `_` or `$`. Other columns can't be migrated, and have to be left out of reports and heartbeats.
+- A row range is a range of 64-bit integer primary keys. A table with another kind of key needs its agent to map keys to those. A table's name has no schema.
+- An instance that writes the table, but neither column, isn't a writer. If its inserts give the old column a default, the new column needs the same one.
+- A tenant that no instance has reported on doesn't wait, so every application has to be reporting before the first migration starts.
 - A report that writes just one column during measuring, copying or verifying discards the progress. The copy starts again in a new round, and outcomes of earlier rounds get 409 `stale_order`.
+- During `switching_readers`, such a report is refused and the copy is kept. If the instance wrote anyway, nothing verifies those rows again.
 - A report that's refused as unsafe still blocks until the instance's next, and its last accepted one blocks until another is accepted.
+- An instance that starts to use a column after its drop was ordered is refused, and the order isn't repeated until it reports again or retires. The order that was given isn't called back.
+- A repeated report is judged again at the current stage. So a delayed copy of a refused report can be accepted, and the usage before it then stops blocking.
 - An instance may read both columns before the switch, and is then taken to rely on the old one.
 - A `pending` migration refuses no report, and stays `pending` while an instance reads or writes just the new column.
 - If an engineer resumes a migration whose new column was already there, the next heartbeat skips `adding`. That approval ends if a heartbeat lacks the column.
+- A silent instance never retires by itself.
 - Retiring is final, and a retired name's reports get 409 `retired`. A retirement that doesn't get its 204 may have reached only some tenants, and the instance blocks the rest until it's repeated.
 - While the load is over `max_load`, a heartbeat gets no orders and moves nothing forward.
 - A mismatch, a column that vanishes, or a new column that was already there holds that tenant's migration until an engineer resumes it by name. `{"all":true}` only resumes pauses.
 - A resume ends only the oldest hold, which is shown as `hold`. Faults that came since, even during a pause, wait in `later_holds`, and each takes a resume of its own. Later mismatches are joined in one range.
-- A mismatch or a vanished new column also discards the copy, unless writers were already told to leave the old column. In that case the engineer has to repair the data before resuming.
+- A mismatch or a vanished new column also discards the copy, unless writers were already told to leave the old column. In that case the engineer has to repair the data before resuming, and the repair isn't verified.
 - If the copy is discarded after readers were told to switch, they're told to go back, and a writer of just the old column is still refused, unless the migration has returned to `adding`.
 - If the new column vanishes, the migration returns to `adding` only once nobody reads just that column. Until then it's in `awaiting_writers`, and such readers are blockers, with `reads_only_new`.
-- A migration can be canceled until readers are first told to switch, even if they're later told to go back. The new column is left in place, and trying again takes a migration with a new name.
+- A migration can be canceled until readers are first told to switch, even if they're later told to go back, so a copy that keeps failing after that has to be mended. A cancel leaves the new column in place, and trying again takes a migration with a new name.
 - A cancel in `adding` or later bars the new column on that tenant. A report that reads it without reading the old one, or writes it without writing the old one, is refused, and no migration from it is started (`old_column_incomplete`). A cancel while `pending`, or by a release without this bar, bars nothing.
 - That bar ends only when a later migration to the column reaches `awaiting_writers`, or by `free-name` on the canceled migration while the latest heartbeat lists the column. Being superseded doesn't end it.
 - If several migrations bar one column, `free-name` ends just the bar of the one that it's sent to. A start from a column with both kinds of bar is skipped as `old_column_dropped`.
 - `{"all":true}` means the tenants that are registered now. Start again to include later ones.
+- A customer whose database was created with the new column in place of the old has nothing to migrate, and gets no instruction. A migration that's started on it is held as `old_column_missing` until it's canceled, and names the old column until the agent's first heartbeat.
 - Two unfinished migrations on one tenant never share a column.
 - A `pending` or `canceled` migration that hasn't been superseded is left out of the instructions while the latest heartbeat lacks its old column.
 - So is a `done` one that hasn't been superseded, while the latest heartbeat lacks its new column. Its status then has `drift`, and waits for an engineer. That isn't a hold, and doesn't change how reports are judged.
 - Other finished migrations stay in the instructions. When a later migration of the column that one names reaches `awaiting_writers`, or reaches `adding` in order to add that column, the finished one's lists become empty for good, and its `superseded_by` names the later one.
-- A dropped column's name is refused in reports, and no migration from it is started (`old_column_dropped`). That ends when a later migration to that name reaches `awaiting_writers`, or an engineer frees the name. A heartbeat that lists it isn't enough.
+- A dropped column's name is refused in reports, and no migration from it is started (`old_column_dropped`). That ends when a later migration to that name reaches `awaiting_writers`, or an engineer frees the name. A heartbeat that lists it isn't enough, since it may have been delayed.
 - Data from a release without `free-name` is upgraded at the first start. Dropped names that the latest heartbeat lists stay free, and a migration from any other dropped column is canceled. A rollout whose copy was discarded before then doesn't know whether its readers had switched.
 - A migration that an earlier release left in `adding` supersedes the finished ones that name its new column at the first start.
 - The quotas are 10,000 tenants and 10,000 migrations; 5,000 unretired instances and 20 unfinished migrations for a tenant; and 1,000 gaps in a copy. A report or a heartbeat can be 1 MiB, and any other body 64 KiB.

@@ -22,6 +22,8 @@ Both settings are lists of `name:token`, separated by commas. It listens on `HOS
 
 All the data is also held in memory. 1,000 tenants, each with 20 instances that read 200 columns and write 100, took about 550 MB.
 
+An earlier release's data is upgraded at the first start, and that release then won't open it. So back it up before you deploy.
+
 ## Stages
 
 | Stage | Agent's order | Instances read | Instances write | It ends when |
@@ -37,6 +39,20 @@ All the data is also held in memory. 1,000 tenants, each with 20 instances that 
 | `dropping` | `drop_column` | new | new | a heartbeat no longer lists the old column |
 | `done` | | new | new | |
 | `canceled` | | old | old | |
+
+A cancel in `adding` or later *bars* the new column, whose values may be incomplete. Instances can read or write it only beside the old one, and no migration starts from it. The bar ends when a later migration to that column reaches `awaiting_writers`, or by `free-name`.
+
+## Migrating a restored customer again
+If a database is restored from before a `done` migration, its heartbeat lacks the new column. That migration is then left out of the instructions, and its status has `"drift":"new_column_missing"` and `"waiting_for":"engineer"`. Don't add an empty column by hand, since the next heartbeat would send instances to it. For that tenant:
+
+1. Send `free-name` to the `done` migration, so that instances may use the old column again.
+2. Cancel any unfinished migration from the column that was lost.
+3. Define a migration of the same columns under a new name, and start it.
+4. Have each instance go back to the old column and report that, or retire it. One that reads or writes just the new column keeps the migration `pending`.
+
+It then runs as usual, and supersedes the first one when it reaches `adding`. If the backup is older than several migrations of one column, only the last shows `drift`. Begin with the one whose old column is back, and repeat step 3 for each of the others once the one before it is `done`.
+
+**A backup that has the new column, with values missing, can't be noticed,** since a heartbeat lists only names. One that was taken during the copy is like that, so repair its values before applications use it.
 
 ## Routes
 Send a bearer token and JSON. An error is `{"error": code, "message": text}`. A column is written `table.column`.
@@ -84,9 +100,11 @@ An order has an `action`, the migration's `plan`, and a `round` to send back. Fi
 ## What's proved, and what's tested
 The proofs take the store's tables on trust, and speak of what has been reported. Nothing can check that instances and agents tell the truth.
 
-**Proved of the stored data, for every route** (src/safety.stet). The first three start from an empty store, so they may not hold of rows that an earlier release saved.
+**Proved of the stored data, for every route** (src/safety.stet). The first five start from an empty store, so they may not hold of rows that an earlier release saved.
 - From `adding` until a dropped name is freed, no accepted report reads a column that another, which writes the pair, leaves out. That holds whichever stages the two were accepted in. None names a column that's being dropped, or has been. None reads just the new column before it's fully copied and verified, except a reader that had switched before the copy was discarded.
 - During measuring, copying and verifying, no report writes just one of the two columns.
+- No accepted report reads a column that a cancel has barred without reading the old one, or writes it without writing the old one.
+- No instruction names a column that a cancel has barred, or the new column of a migration in `adding`.
 - A usage of just the columns that a tenant's instructions name is admitted by all of its migrations, and blocks none, apart from a `pending` one whose old column is missing. Two unfinished migrations never share a column.
 - A report is removed only when its instance has retired. A tenant's migration is never removed, its round never goes down, and it never forgets that readers were told to switch.
 
@@ -94,11 +112,12 @@ The proofs take the store's tables on trust, and speak of what has been reported
 - No drop is ordered while a stored report of any instance on that tenant names the column. No measuring, copying or verifying is ordered while such a report writes just one of the two columns.
 - The instructions name the new column for reading only when no gap is left to copy or to verify. Only a measurement starts any progress. Every measured key starts in a gap, and leaves it only by a confirmed batch of the same round that includes it.
 - A restarted copy has a higher round than any before it, and an order carries the saved round. An outcome is accepted just when it has that round and fits the stage.
-- A migration isn't canceled once its readers have been told to switch.
+- A migration isn't canceled once its readers have been told to switch. One that's canceled in `adding` or later refuses exactly the uses that read or write just its new column, and one that's canceled while `pending` refuses none.
+- Advancing a migration ends a cancel's bar just when it takes a migration to that column from `pending` or `adding` to `awaiting_writers`.
 - From `awaiting_writers` to `dropping`, a heartbeat without the new column holds the migration, whatever else is missing, and discards the copy unless writers were already told to leave the old column.
 - Only a resume or a cancel ends a hold, and a resume leaves the later ones in place.
 - A heartbeat that lists a `pending` migration's new column doesn't move it on, unless an engineer has resumed from `new_column_exists` and no heartbeat has lacked that column since.
-- The instruction of a `pending` or `canceled` migration names no column that the stored heartbeat lacks.
+- The instruction of a `pending`, `done` or `canceled` migration names no column that the stored heartbeat lacks.
 - A report that isn't out of date is accepted just when every migration on the tenant admits it, and is saved either way.
 - Advancing a migration frees a dropped name only if that's one of its own two columns.
 - In every stage, the blockers found are exactly the instances whose reports are in the way, each with a true reason. `pending`, `awaiting_writers`, `switching_readers` and `releasing_writers` end at a heartbeat just when there's none, given no hold, no overload and the expected columns.
@@ -108,7 +127,7 @@ The proofs take the store's tables on trust, and speak of what has been reported
 **Only tested:**
 - Reading requests, passing them to those functions, and writing replies. That includes ignoring a column's case, and ignoring an out-of-date report.
 - That each stage's instruction is the one in the table above, and which finished entries keep theirs.
-- Pausing, the hold for a missing old column, that a resume ends a hold, that retiring reaches every tenant, `free-name`, the upgrade of earlier data, and that a migration finishes.
+- Pausing, the hold for a missing old column, that a resume ends a hold, that retiring reaches every tenant, `free-name`, the reason that a start is skipped, a status's `drift`, the upgrade of earlier data, and that a migration finishes.
 - Access, and that an agent's replies don't depend on another tenant.
 - Surviving crashes and races.
 

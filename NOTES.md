@@ -1,7 +1,7 @@
 # Notes
 
 ## Open questions
-None.
+- **What if a restore takes away both columns of an unfinished migration whose readers have switched?** It still can't be canceled, and no other migration can add its old column meanwhile. So that column has to be made and filled by hand before it's resumed.
 
 ## Rules that must always hold
 1. A column is never dropped while any unretired instance reports using it.

@@ -1,7 +1,7 @@
 # Notes
 
 ## Open questions
-- **What if a restore takes away both columns of an unfinished migration whose readers have switched?** It still can't be canceled, and no other migration can add its old column meanwhile. So that column has to be made and filled by hand before it's resumed.
+- **Should a tenant whose `done` migration shows `drift` keep later waves waiting?** It's taken to have passed, since it's `done` and drift isn't a hold.
 
 ## Rules that must always hold
 1. A column is never dropped while any unretired instance reports using it.
@@ -9,11 +9,14 @@
 3. Confirmed batches cover every row range, without gaps, before readers are told to switch.
 4. Once a migration is under way, no instance is let in to rely on a column that's being dropped, or whose values are incomplete or stale.
 5. Engineers see exactly the instances that block a customer's next step.
-6. One customer's agent can't see or change another customer's migration.
+6. One customer's agent can't see or change another customer's migration, except that under a policy one tenant can delay another. It can't alter another's stage, progress or holds, and no reply to it names another tenant.
 7. Nothing that the service has acknowledged is lost in a crash.
 8. A report that follows all of a tenant's current instructions is accepted, and blocks no migration that has a column to replace.
 9. No instance is let in, or told, to rely on a column that a cancel has barred.
 10. A finished migration never tells instances to use a column that the latest heartbeat lacks, or that a later migration is adding.
+11. However heartbeats race, no tenant starts ahead of its wave, begins a copy without a free slot, or enters `dropping` without an approval that the policy asks for.
+12. No agent gets an order for a migration that's halted.
+13. A policy only delays. Neither it nor an approval lets through a step that the other rules would stop.
 
 ## Other rules
 - Columns' names are compared without regard to case. Each part is ASCII letters, digits, `_` or `$`. Other columns can't be migrated, and have to be left out of reports and heartbeats.
@@ -37,6 +40,7 @@
 - If the copy is discarded after readers were told to switch, they're told to go back, and a writer of just the old column is still refused, unless the migration has returned to `adding`.
 - If the new column vanishes, the migration returns to `adding` only once nobody reads just that column. Until then it's in `awaiting_writers`, and such readers are blockers, with `reads_only_new`.
 - A migration can be canceled until readers are first told to switch, even if they're later told to go back, so a copy that keeps failing after that has to be mended. A cancel leaves the new column in place, and trying again takes a migration with a new name.
+- If a restore takes away both columns of an unfinished migration whose readers have switched, it still can't be canceled, and no other migration can add its old column meanwhile. That column has to be made and filled by hand before it's resumed.
 - A cancel in `adding` or later bars the new column on that tenant. A report that reads it without reading the old one, or writes it without writing the old one, is refused, and no migration from it is started (`old_column_incomplete`). A cancel while `pending`, or by a release without this bar, bars nothing.
 - That bar ends only when a later migration to the column reaches `awaiting_writers`, or by `free-name` on the canceled migration while the latest heartbeat lists the column. Being superseded doesn't end it.
 - If several migrations bar one column, `free-name` ends just the bar of the one that it's sent to. A start from a column with both kinds of bar is skipped as `old_column_dropped`.
@@ -49,5 +53,10 @@
 - A dropped column's name is refused in reports, and no migration from it is started (`old_column_dropped`). That ends when a later migration to that name reaches `awaiting_writers`, or an engineer frees the name. A heartbeat that lists it isn't enough, since it may have been delayed.
 - Data from a release without `free-name` is upgraded at the first start. Dropped names that the latest heartbeat lists stay free, and a migration from any other dropped column is canceled. A rollout whose copy was discarded before then doesn't know whether its readers had switched.
 - A migration that an earlier release left in `adding` supersedes the finished ones that name its new column at the first start.
-- The quotas are 10,000 tenants and 10,000 migrations; 5,000 unretired instances and 20 unfinished migrations for a tenant; and 1,000 gaps in a copy. A report or a heartbeat can be 1 MiB, and any other body 64 KiB.
+- A policy is returned as it was sent. A field that's null counts as left out, and an empty list of waves restricts nothing. One that's both invalid and names an unregistered tenant gets 400.
+- A wave only decides when a tenant leaves `pending`. One that has left goes on, even if an earlier wave no longer counts as passed, and one that's waiting can be canceled.
+- Under a halt, as under high load, a column that has already been dropped doesn't make its migration `done` until the halt ends. A tenant counts once toward a halt, however many mismatches it's held for.
+- A tenant that's already approved is skipped as `not_awaiting_approval`. An approval can be given during a halt, and outlasts a halt or a new policy. A tenant that's already in `dropping` needs none.
+- `GET /migrations` leaves out `policy`, `halted_by` and `current_wave`, since each can name every tenant.
+- The quotas are 10,000 tenants and 10,000 migrations; 5,000 unretired instances and 20 unfinished migrations for a tenant; and 1,000 gaps in a copy. A report or a heartbeat can be 1 MiB, a policy 2 MiB, which is enough to list every tenant, and any other body 64 KiB.
 - Tenants, migrations and retired instances' names are never deleted.

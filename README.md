@@ -46,7 +46,7 @@ A cancel in `adding` or later *bars* the new column, whose values may be incompl
 If a database is restored from before a `done` migration, its heartbeat lacks the new column. That migration is then left out of the instructions, and its status has `"drift":"new_column_missing"` and `"waiting_for":"engineer"`. Don't add an empty column by hand, since the next heartbeat would send instances to it. For that tenant:
 
 1. Send `free-name` to the `done` migration, so that instances may use the old column again.
-2. Cancel any unfinished migration from the column that was lost. If it's too late to cancel, see the open question in NOTES.md.
+2. Cancel any unfinished migration from the column that was lost. If it's too late to cancel, and both of its columns are gone, make and fill its old column by hand before you resume it.
 3. Define a migration of the same columns under a new name, and start it.
 4. Have each instance go back to the old column and report that, or retire it. One that reads or writes just the new column keeps the migration `pending`.
 

@@ -7,6 +7,7 @@ import ./access { Agent }
 import ./blockers
 import ./columns { Column, ColumnKey }
 import ./coverage { KeyRange }
+import ./fleet
 import ./names { Name }
 import ./plan { Plan }
 import ./rollout { Order, Outcome, Rollout, Sighting }
@@ -88,7 +89,8 @@ fn next_order(
   // Where only instances can hold up the next step, it's taken just when engineers see no blocker.
   claim if (old state).rollouts.row(key) is some(stored)
       and awaits_only_instances(stored, structure)
-      and not is_overloaded {
+      and not is_overloaded
+      and fleet.delay_of(old state, key, stored) is none {
     (state.rollouts.row(key)?.stage == stored.stage) == any instance: Text {
       blockers.blocks(state.reports.row((key.0, instance)), stored)
     }
@@ -132,7 +134,8 @@ fn next_order(
   before = try state.rollouts.get(key)
   seen = Sighting { present: before.pair.sides_in(structure), is_overloaded }
   var rollout = copy before
-  order = rollout.heartbeat(seen, state.uses_of(key.0, before.pair))
+  is_delayed = fleet.delay_of(state, key, before) is not none
+  order = rollout.heartbeat(seen, state.uses_of(key.0, before.pair), is_delayed)
   if rollout != before { state.rollouts.put(key, rollout) }
   if before.stage is :pending | :adding and rollout.stage != before.stage {
     succession.take_over(edit state, key)

@@ -1001,6 +1001,104 @@ test "whatever fails, a retirement is acknowledged only when it's complete, and 
   })
 }
 
+// Starts to replace orders.total with orders.cents on the tenants "a", "b" and "c".
+fn begin_fleet(policy: Str = `{}`) -> (TestAgent, TestAgent, TestAgent) {
+  agents = (add_tenant("a"), add_tenant("b"), add_tenant("c"))
+  expect define("to-cents", "total", "cents").status() == 201
+  expect steer("start").int_at("changed.size") == 3
+  set_policy(policy)
+  agents
+}
+
+fn put_policy(policy: Str) -> Reply { engineer().put("/migrations/to-cents/policy", policy) }
+
+fn set_policy(policy: Str) {
+  reply = put_policy(policy)
+  expect reply.status() == 200 and reply.body == policy
+}
+
+fn overview() -> Reply { engineer().get("/migrations/to-cents") }
+
+fn TestAgent.waiting_for(self) -> Text { @status().text_at("waiting_for") }
+
+// Sends a heartbeat, which must get no order and leave the stage alone. Returns what it waits for.
+fn TestAgent.stalls_on(self, present: Str = "total cents") -> Text {
+  stage = @status().text_at("stage")
+  expect @next_action(present) == "wait" and @status().text_at("stage") == stage
+  @waiting_for()
+}
+
+// Steers just this tenant, and returns "changed" or why it was skipped.
+fn TestAgent.steer(self, action: Str) -> Text {
+  reply = steer(action, json.object().put("tenants", [@tenant]).finish(), @migration)
+  if reply.int_at("changed.size") == 1 { "changed" } else { reply.text_at("skipped.0.reason") }
+}
+
+test "a policy is shown once it's set, and each one replaces the whole of the last" {
+  with_server(() => {
+    expect put_policy(`{}`).status() == 404
+    _ = begin_migration()
+    expect not overview().contains("policy")
+    for policy in [`{"max_copying":5}`, `{}`] {
+      set_policy(policy)
+      kill()
+      start([])
+      expect overview().json_at("policy") == policy
+      expect not engineer().get("/migrations").contains("policy")
+    }
+  })
+}
+
+test "a paused tenant keeps its copy slot, and one whose copy is discarded needs another" {
+  with_server(() => {
+    (a, b, _) = begin_fleet(`{"max_copying":1}`)
+    for agent in [a, b] { agent.work_until("awaiting_writers") }
+    expect a.next_action() == "measure" and b.stalls_on() == "copy_slot"
+    expect a.next_action(load: 99) == "wait" and b.stalls_on() == "copy_slot"
+    expect a.steer("pause") == "changed" and b.stalls_on() == "copy_slot"
+
+    expect a.steer("resume") == "changed"
+    expect report("web-1", 1, "total", "total", tenant: "a").status() == 200
+    expect b.next_action() == "measure" and a.stalls_on() == "instances"
+    _ = report("web-1", 2, "total", "total cents", tenant: "a")
+    expect a.stalls_on() == "copy_slot"
+
+    b.work_until("switching_readers")
+    order = a.heartbeat()
+    expect order.text_at("orders.0.action") == "measure" and order.int_at("orders.0.round") == 2
+  })
+}
+
+test "lowering the number of copy slots stops no copy that has begun" {
+  with_server(() => {
+    (a, b, c) = begin_fleet(`{"max_copying":2}`)
+    for agent in [a, b] { agent.work_until("copying") }
+    c.work_until("awaiting_writers")
+    set_policy(`{"max_copying":1}`)
+    for agent in [a, b] {
+      expect agent.next_action() == "copy" and c.stalls_on() == "copy_slot"
+      agent.work_until("verifying")
+      expect c.stalls_on() == "copy_slot"
+      agent.work_until("switching_readers")
+    }
+
+    expect c.next_action() == "measure"
+  })
+}
+
+test "when twenty heartbeats race for three copy slots, exactly three get one" {
+  set_time_limit(5m)
+  with_server(() => {
+    agents = List.filled_by(20, i => add_tenant("t{i}"))
+    _ = (define("to-cents", "total", "cents"), steer("start"))
+    set_policy(`{"max_copying":3}`)
+    for agent in agents { _ = (agent.heartbeat("total"), agent.heartbeat()) }
+    actions = simulate(only: [], () => tasks.map_index(20, i => agents[i].next_action()))
+    expect actions.count(action => action == "measure") == 3
+    expect overview().json_at("stages") == `{"awaiting_writers":17,"measuring":3}`
+  })
+}
+
 // Takes a migration of other columns to its end, so that freeing a name is among the requests.
 fn TestAgent.finish_earlier_migration(self) {
   _ = (define("earlier", "x", "y"), steer("start", migration: "earlier"))

@@ -6,6 +6,7 @@ import server/verbs { Verbs }
 import ./access { Engineer }
 import ./names { Name }
 import ./plan { Plan }
+import ./policy { Policy }
 import ./rollout { Rollout }
 import ./state { database, State }
 import ./usage { ColumnPair }
@@ -18,6 +19,9 @@ pub fn add_routes(edit router: http.Router<Text>) {
   router.write("POST /migrations/:migration/resume", resume)
   router.write("POST /migrations/:migration/cancel", cancel)
   router.write("POST /migrations/:migration/free-name", free_name)
+
+  // allow(mass-assignment): So is a policy.
+  router.write("PUT /migrations/:migration/policy", set_policy)
 }
 
 // A plan never changes, since agents and instances may already have acted on it.
@@ -38,6 +42,14 @@ fn define(engineer: Engineer, request: Request, migration: Name, plan: Plan) -> 
 
     state.plans.insert(migration, plan)
     http.json_of(201, plan)
+  })
+}
+
+fn set_policy(engineer: Engineer, request: Request, migration: Name, policy: Policy) -> Response {
+  database.write(request, engineer, (state, _) => {
+    if not state.plans.has(migration) { fail error.not_found() }
+    state.policies.put(migration, policy)
+    http.json_of(200, policy)
   })
 }
 

@@ -191,8 +191,14 @@ pub fn Rollout.objection(self, use: Use) -> Objection? {
 }
 
 // Moves on by at most one step, and returns the agent's next order. The check of `uses` and the
-// order are one step, so an order is never based on an earlier look at the instances.
-pub fn Rollout.heartbeat(edit self, seen: Sighting, uses: [Use]) -> Order? {
+// order are one step, so an order is never based on an earlier look at the instances. One that
+// `is_delayed` by its migration's policy only notices faults.
+pub fn Rollout.heartbeat(
+  edit self,
+  seen: Sighting,
+  uses: [Use],
+  is_delayed: Bool = false,
+) -> Order? {
   // A column is dropped only if nobody uses it, its replacement is there, and readers have
   // switched.
   claim if result is some(:drop_column) {
@@ -227,10 +233,10 @@ pub fn Rollout.heartbeat(edit self, seen: Sighting, uses: [Use]) -> Order? {
 
   claim if @stage == :pending and seen.present is :neither | :old_only { not @adopts_new_column }
 
-  claim if seen.is_overloaded or old @hold is not none { result is none }
+  claim if seen.is_overloaded or is_delayed or old @hold is not none { result is none }
 
   @hold_if_drifted(seen.present, uses)
-  if @hold is not none or seen.is_overloaded { return none }
+  if @hold is not none or seen.is_overloaded or is_delayed { return none }
 
   // No instance can block a drop that has already happened.
   if @stage == :dropping and not seen.present.has_old() { @stage = :done }

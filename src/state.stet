@@ -5,6 +5,7 @@ import server/saved_state { Tx }
 import server/store
 import ./columns { ColumnKey }
 import ./plan { Plan }
+import ./policy { Policy }
 import ./rollout { Rollout }
 import ./safety
 import ./state_rules
@@ -39,6 +40,7 @@ pub data RolloutIndexes {
   column: store.Index<(Text, Text)>,      // tenant and column
   barred: store.Index<(Text, Text)>,      // tenant and dropped column
   incomplete: store.Index<(Text, Text)>,  // tenant and column that a cancel has barred
+  mid_copy: store.Index<Text>,            // migration
 }
 
 RolloutIndexes is store.Indexes<(Text, Text), Rollout> {
@@ -50,6 +52,7 @@ RolloutIndexes is store.Indexes<(Text, Text), Rollout> {
     if rollout.bars_new_column { @incomplete.add((tenant, Text(rollout.pair.new_key))) }
     if rollout.stage.is_finished() { return }
     @unfinished_on.add(tenant)
+    if rollout.stage.is_mid_copy() { @mid_copy.add(migration) }
 
     // If two rollouts shared a column, one could drop what the other is copying.
     @column.add_unique((tenant, Text(rollout.pair.old_key)))
@@ -76,6 +79,7 @@ pub type State {
 
   // By the migration's name.
   pub plans: store.Table<Text, Plan> = store.Table(),
+  pub policies: store.Table<Text, Policy> = store.Table(),
 
   // By tenant and migration.
   pub rollouts: store.Table<(Text, Text), Rollout, store.InMemory, RolloutIndexes> = store.Table(),
@@ -190,6 +194,7 @@ pub State is saved_state.Stored {
 
   fn rules(before: State, after: State, edit tx: Tx) {
     state_rules.guard_migrations(before, after, edit tx)
+    state_rules.guard_policies(before, after, edit tx)
     state_rules.guard_tenancy(before, after, edit tx)
     state_rules.guard_quotas(before, after, edit tx)
     if not tx.skips_proof {

@@ -12,6 +12,7 @@ pub fn guard_migrations(before: State, after: State, edit tx: Tx) {
     tenants: _,
     structures: _,
     plans: _,
+    policies: _,
     rollouts,
     instances,
     reports,
@@ -36,9 +37,8 @@ pub fn guard_migrations(before: State, after: State, edit tx: Tx) {
 
   copies_safely = rollouts.all_changes(before.rollouts, ((tenant, _), was, changed) => {
     rollout = changed else return true
-    is_beginning =
-      rollout.stage.is_mid_copy() and not (was is some(earlier) and earlier.stage.is_mid_copy())
-    not is_beginning or not any_report(after, tenant, report => report.writes_one_of(rollout.pair))
+    not begins_copy(was, changed)
+      or not any_report(after, tenant, report => report.writes_one_of(rollout.pair))
   })
 
   writes_safely = reports.all_changes(before.reports, ((tenant, _), _, changed) => {
@@ -70,8 +70,25 @@ pub fn keeps_history(was: Rollout?, now: Rollout?) -> Bool {
   later.round >= earlier.round and (later.has_switched() or not earlier.has_switched())
 }
 
+fn begins_copy(was: Rollout?, now: Rollout?) -> Bool {
+  now is some(later)
+    and later.stage.is_mid_copy()
+    and not (was is some(earlier) and earlier.stage.is_mid_copy())
+}
+
 fn any_report(state: State, tenant: Str, matches: fn(Report) -> Bool) -> Bool {
   state.reports.all().under(tenant).any(row => row.read(report => matches(report)))
+}
+
+// These are about steps and not stages, since a new policy never moves a tenant back.
+pub fn guard_policies(before: State, after: State, edit tx: Tx) {
+  has_slot = after.rollouts.all_changes(before.rollouts, ((_, migration), was, changed) => {
+    if not begins_copy(was, changed) { return true }
+    slots = after.policies.read(migration, policy => policy.max_copying) else none
+    after.rollouts.count_by(it => it.mid_copy, migration) <= (slots else return true)
+  })
+
+  tx.guard_rule("a copy begins only in a free slot", has_slot)
 }
 
 pub fn guard_tenancy(before: State, after: State, edit tx: Tx) {
@@ -79,6 +96,7 @@ pub fn guard_tenancy(before: State, after: State, edit tx: Tx) {
     tenants,
     structures,
     plans,
+    policies,
     rollouts,
     instances,
     reports,
@@ -91,10 +109,11 @@ pub fn guard_tenancy(before: State, after: State, edit tx: Tx) {
     and structures.all_changes(before.structures, (tenant, _, _) => tenant == own)
     and rollouts.all_changes(before.rollouts, ((tenant, _), _, _) => tenant == own)
     and plans.all_changes(before.plans, (_, _, _) => false)
+    and policies.all_changes(before.policies, (_, _, _) => false)
     and instances.all_changes(before.instances, (_, _, _) => false)
     and reports.all_changes(before.reports, (_, _, _) => false)
 
-  tx.guard_rule("an agent changes only its own tenant, and no plan or report", stays_home)
+  tx.guard_rule("an agent changes only its own tenant, and no plan, policy or report", stays_home)
 }
 
 // The rules read each report that's removed. This many of the largest fit well within the second
@@ -106,6 +125,7 @@ pub fn guard_quotas(before: State, after: State, edit tx: Tx) {
     tenants,
     structures: _,
     plans,
+    policies: _,
     rollouts,
     instances: _,
     reports,

@@ -2,6 +2,7 @@
 import ./columns
 import ./coverage { KeyRange }
 import ./fixtures { rollout_at }
+import ./policy { Policy }
 import ./rollout { Rollout }
 import ./stage { Stage }
 import ./state { Instance, Retirement }
@@ -54,6 +55,24 @@ test "an agent can change its own tenant's rollouts, but not another's, and no r
   expect is_allowed(State {}, started, "agent:acme")
   expect not is_allowed(State {}, started, "agent:globex")
   expect not is_allowed(State {}, with_old_writer(State {}), "agent:acme")
+}
+
+fn with_policy(before: State, take policy: Policy) -> State {
+  var stored = copy before
+  stored.policies.put("a-to-b", policy)
+  stored
+}
+
+test "an agent can't set a policy" {
+  expect is_allowed(State {}, with_policy(State {}, Policy {}))
+  expect not is_allowed(State {}, with_policy(State {}, Policy {}), "agent:acme")
+}
+
+test "a copy can't begin while every slot is taken" {
+  slots = each(1, 2)
+  var before = with_policy(State {}, Policy { max_copying: slots })
+  before.rollouts.put(("globex", "a-to-b"), rollout_at(:verifying))
+  expect is_allowed(before, with_rollout(before, rollout_at(:measuring))) == (slots == 2)
 }
 
 test "batches can leave 1,000 gaps, and no more" {

@@ -6,8 +6,10 @@ import server/verbs { Verbs }
 import ./access { Engineer }
 import ./blockers { Blocker }
 import ./coverage { KeyRange }
+import ./fleet
 import ./names { Name }
 import ./plan { Plan }
+import ./policy { Delay, Policy }
 import ./rollout { Hold, Rollout }
 import ./stage { Objection, Stage }
 import ./state { database, Contact, Pace, Retirement, State, Tenant }
@@ -47,8 +49,14 @@ fn show_tenant(_: Engineer, request: Request, tenant: Name) -> TenantView {
   database.read(request, state => view_tenant(tenant, error.found(state.tenants.get(tenant))))
 }
 
-// `stages` has the number of tenants in each stage that has any.
-data MigrationView is Json { migration: Text, plan: Plan, stages: Map<Text, Int> }
+// `stages` has the number of tenants in each stage that has any. A list of migrations leaves out
+// the fields after that.
+data MigrationView is Json {
+  migration: Text,
+  plan: Plan,
+  stages: Map<Text, Int>,
+  policy: Policy? = none,
+}
 
 fn view_migration(state: State, migration: Str, plan: Plan) -> MigrationView {
   var stages = Map<Text, Int>()
@@ -70,11 +78,14 @@ fn list_migrations(_: Engineer, request: Request, paging: Paging) -> Page<Migrat
 
 fn show_migration(_: Engineer, request: Request, migration: Name) -> MigrationView {
   database.read(request, state => {
-    view_migration(state, migration, error.found(state.plans.get(migration)))
+    MigrationView {
+      ..view_migration(state, migration, error.found(state.plans.get(migration))),
+      policy: state.policies.get(migration),
+    }
   })
 }
 
-type Party = engineer | instances | lower_load | agent
+type Party = engineer | instances | copy_slot | lower_load | agent
 
 // How the latest heartbeat differs from what a finished migration left, as after a restore.
 type Drift = | new_column_missing
@@ -113,12 +124,21 @@ fn drift_of(state: State, tenant: Str, rollout: Rollout) -> Drift? {
   if state.lacks(tenant, rollout.pair.new_key) { :new_column_missing } else { none }
 }
 
-fn waiting_for(rollout: Rollout, drift: Drift?, tenant: Tenant, blocking: [Blocker]) -> Party? {
+fn waiting_for(
+  rollout: Rollout,
+  drift: Drift?,
+  delay: Delay?,
+  tenant: Tenant,
+  blocking: [Blocker],
+) -> Party? {
   if drift is not none { return :engineer }
   if rollout.stage.is_finished() { return none }
   if rollout.hold is not none { return :engineer }
   if not blocking.is_empty() { return :instances }
-  if tenant.is_overloaded() { :lower_load } else { :agent }
+  match delay {
+    some(:copy_slot) => :copy_slot
+    none => if tenant.is_overloaded() { :lower_load } else { :agent }
+  }
 }
 
 fn view_blocker(state: State, blocker: Blocker) -> BlockerView {
@@ -152,7 +172,7 @@ fn view_rollout(state: State, key: (Text, Text), rollout: Rollout) -> RolloutVie
     migration,
     stage: rollout.stage,
     drift,
-    waiting_for: waiting_for(rollout, drift, tenant, blocking),
+    waiting_for: waiting_for(rollout, drift, fleet.delay_of(state, key, rollout), tenant, blocking),
     blockers: blocking.map(blocker => view_blocker(state, blocker)),
     hold: rollout.hold,
     later_holds: rollout.later_holds,

@@ -1,0 +1,10 @@
+// How cautiously an engineer wants a migration rolled out across the tenants.
+import json { Json }
+
+pub type TenantCount = Int where it >= 1
+
+// A field that's left out restricts nothing.
+pub data Policy is Json { max_copying: TenantCount? = none }
+
+// Why a policy makes a tenant wait.
+pub type Delay = | copy_slot

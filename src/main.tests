@@ -1099,6 +1099,71 @@ test "when twenty heartbeats race for three copy slots, exactly three get one" {
   })
 }
 
+test "a mismatch halts its migration on every tenant, and loses no progress" {
+  with_server(() => {
+    (a, b, c) = begin_fleet(`{"halt_at_mismatches":1}`)
+    for (agent, stage) in [(a, "verifying"), (b, "copying"), (c, "dropping")] {
+      agent.work_until(stage)
+    }
+
+    expect a.confirm("mismatch", 5, 9).status() == 204
+    expect b.confirm("copied", 1, 50).status() == 204
+    for _ in 0..2 {
+      expect overview().json_at("halted_by") == `["a"]`
+      expect [a, b, c].map(agent => agent.stalls_on()) == ["engineer", "halt", "halt"]
+      kill()
+      start([])
+      expect steer("resume").int_at("changed.size") == 0
+    }
+
+    _ = define("other", "x", "y")
+    expect TestAgent { ..b, migration: "other" }.steer("start") == "changed"
+    orders = b.heartbeat("total cents x")
+    expect orders.int_at("orders.size") == 1 and orders.text_at("orders.0.action") == "add_column"
+
+    expect a.steer("resume") == "changed" and not overview().contains("halted_by")
+    order = b.heartbeat()
+    expect order.text_at("orders.0.action") == "copy" and order.int_at("orders.0.round") == 1
+    expect order.json_at("orders.0.range") == `{"first":51,"last":100}`
+    expect c.next_action() == "drop_column"
+  })
+}
+
+test "a mismatch that came during a pause counts toward a halt" {
+  with_server(() => {
+    (a, b, c) = begin_fleet(`{"halt_at_mismatches":2}`)
+    for (agent, stage) in [(a, "verifying"), (b, "verifying"), (c, "copying")] {
+      agent.work_until(stage)
+    }
+
+    _ = a.confirm("mismatch", 5, 9)
+    expect not overview().contains("halted_by") and c.next_action() == "copy"
+
+    _ = (b.steer("pause"), b.confirm("mismatch", 5, 9))
+    expect overview().json_at("halted_by") == `["a","b"]` and c.stalls_on() == "halt"
+    expect b.steer("resume") == "changed"
+    expect overview().json_at("halted_by") == `["a","b"]` and c.stalls_on() == "halt"
+    expect a.steer("cancel") == "changed" and c.next_action() == "copy"
+  })
+}
+
+test "a halted tenant's heartbeat moves nothing on but notices a fault, until a new policy" {
+  with_server(() => {
+    (a, b, c) = begin_fleet()
+    for (agent, stage) in [(a, "releasing_writers"), (b, "copying"), (c, "dropping")] {
+      agent.work_until(stage)
+    }
+
+    _ = (a.confirm("mismatch", 5, 9), a.confirm("mismatch", 50, 59))
+    set_policy(`{"halt_at_mismatches":1}`)
+    expect c.stalls_on("cents") == "halt"
+    expect b.next_action("total") == "wait" and b.status().text_at("hold") == "new_column_missing"
+
+    set_policy(`{"halt_at_mismatches":2}`)
+    expect c.next_action("cents") == "wait" and stage_of("c") == "done"
+  })
+}
+
 // Takes a migration of other columns to its end, so that freeing a name is among the requests.
 fn TestAgent.finish_earlier_migration(self) {
   _ = (define("earlier", "x", "y"), steer("start", migration: "earlier"))

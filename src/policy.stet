@@ -4,7 +4,10 @@ import json { Json }
 pub type TenantCount = Int where it >= 1
 
 // A field that's left out restricts nothing.
-pub data Policy is Json { max_copying: TenantCount? = none }
+pub data Policy is Json {
+  max_copying: TenantCount? = none,
+  halt_at_mismatches: TenantCount? = none,
+}
 
 // Why a policy makes a tenant wait.
-pub type Delay = | copy_slot
+pub type Delay = halt | copy_slot

@@ -150,6 +150,10 @@ pub fn Rollout.is_held_for(self, reason: Hold) -> Bool {
   (@hold is some(first) and first.covers(reason)) or @later_holds.any(later => later.covers(reason))
 }
 
+pub fn Rollout.has_mismatch(self) -> Bool {
+  @hold is some(:mismatch(_)) or @later_holds.any(later => later is :mismatch(_))
+}
+
 // Whether readers have ever been told to switch.
 pub fn Rollout.has_switched(self) -> Bool { @stage.reads.has_new() or @recall is not none }
 

@@ -40,6 +40,7 @@ pub data RolloutIndexes {
   column: store.Index<(Text, Text)>,      // tenant and column
   barred: store.Index<(Text, Text)>,      // tenant and dropped column
   incomplete: store.Index<(Text, Text)>,  // tenant and column that a cancel has barred
+  mismatched: store.Index<Text>,          // migration
   mid_copy: store.Index<Text>,            // migration
 }
 
@@ -53,6 +54,7 @@ RolloutIndexes is store.Indexes<(Text, Text), Rollout> {
     if rollout.stage.is_finished() { return }
     @unfinished_on.add(tenant)
     if rollout.stage.is_mid_copy() { @mid_copy.add(migration) }
+    if rollout.has_mismatch() { @mismatched.add(migration) }
 
     // If two rollouts shared a column, one could drop what the other is copying.
     @column.add_unique((tenant, Text(rollout.pair.old_key)))

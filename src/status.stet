@@ -56,6 +56,7 @@ data MigrationView is Json {
   plan: Plan,
   stages: Map<Text, Int>,
   policy: Policy? = none,
+  halted_by: List<Text>? = none,
 }
 
 fn view_migration(state: State, migration: Str, plan: Plan) -> MigrationView {
@@ -81,11 +82,12 @@ fn show_migration(_: Engineer, request: Request, migration: Name) -> MigrationVi
     MigrationView {
       ..view_migration(state, migration, error.found(state.plans.get(migration))),
       policy: state.policies.get(migration),
+      halted_by: fleet.halted_by(state, migration),
     }
   })
 }
 
-type Party = engineer | instances | copy_slot | lower_load | agent
+type Party = engineer | halt | instances | copy_slot | lower_load | agent
 
 // How the latest heartbeat differs from what a finished migration left, as after a restore.
 type Drift = | new_column_missing
@@ -134,8 +136,9 @@ fn waiting_for(
   if drift is not none { return :engineer }
   if rollout.stage.is_finished() { return none }
   if rollout.hold is not none { return :engineer }
-  if not blocking.is_empty() { return :instances }
   match delay {
+    some(:halt) => :halt
+    _ if not blocking.is_empty() => :instances
     some(:copy_slot) => :copy_slot
     none => if tenant.is_overloaded() { :lower_load } else { :agent }
   }

@@ -10,6 +10,8 @@ pub fn delay_of(state: State, key: (Text, Text), rollout: Rollout) -> Delay? {
   if is_halted(state, migration) { return :halt }
   match rollout.stage {
     :awaiting_writers if not has_free_slot(state, migration) => :copy_slot
+    :releasing_writers if asks_for_approval(state, migration) and not rollout.is_drop_approved =>
+      :approval
     else => none
   }
 }
@@ -22,6 +24,10 @@ fn is_halted(state: State, migration: Str) -> Bool {
 fn has_free_slot(state: State, migration: Str) -> Bool {
   slots = state.policies.read(migration, policy => policy.max_copying) else none
   state.rollouts.count_by(it => it.mid_copy, migration) < (slots else return true)
+}
+
+pub fn asks_for_approval(state: State, migration: Str) -> Bool {
+  state.policies.read(migration, policy => policy.approve_drops == true) == true
 }
 
 // While the migration is halted, returns the tenants that are held for a mismatch, by name.

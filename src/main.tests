@@ -1164,6 +1164,66 @@ test "a halted tenant's heartbeat moves nothing on but notices a fault, until a 
   })
 }
 
+test "a drop waits for an approval, and then still for the instances" {
+  with_server(() => {
+    (a, b, _) = begin_fleet(`{"approve_drops":true}`)
+    a.work_until("releasing_writers")
+    b.work_until("copying")
+    expect a.stalls_on() == "approval"
+
+    expect report("web-1", 1, "cents", "total cents", tenant: "a").status() == 200
+    expect steer("approve-drop").body
+      == `{"changed":["a"],"skipped":[{"tenant":"b","reason":"not_awaiting_approval"},{"tenant":"c","reason":"not_awaiting_approval"}]}`
+    expect a.stalls_on() == "instances"
+    _ = report("web-1", 2, "cents", "cents", tenant: "a")
+    expect a.next_action() == "drop_column"
+
+    b.work_until("releasing_writers")
+    expect b.stalls_on() == "approval"
+    for action in ["approve-drop", "pause", "resume"] { expect b.steer(action) == "changed" }
+    expect b.stalls_on() == "approval" and b.steer("approve-drop") == "changed"
+    kill()
+    start([])
+    expect b.next_action() == "drop_column"
+  })
+}
+
+test "a fault withdraws an approval, unless the drop has been ordered" {
+  fault = each("mismatch", "total", "cents")
+  with_server(() => {
+    (a, b, _) = begin_fleet(`{"approve_drops":true}`)
+    for agent in [a, b] { agent.work_until("releasing_writers") }
+    expect steer("approve-drop").json_at("changed") == `["a","b"]`
+    _ = if fault == "mismatch" { a.confirm("mismatch", 5, 9) } else { a.heartbeat(fault) }
+    expect a.steer("approve-drop") == "not_awaiting_approval"
+    expect a.steer("resume") == "changed" and a.stalls_on() == "approval"
+
+    expect b.next_action() == "drop_column"
+    _ = (b.confirm("mismatch", 5, 9), b.steer("resume"))
+    expect b.next_action() == "drop_column"
+  })
+}
+
+test "only a tenant that needs an approval gets one, and a new policy doesn't withdraw it" {
+  with_server(() => {
+    expect steer("approve-drop").status() == 404
+    (a, b, _) = begin_fleet(`{"approve_drops":false}`)
+    a.work_until("releasing_writers")
+    b.work_until("dropping")
+    expect a.steer("approve-drop") == "not_awaiting_approval"
+
+    set_policy(`{"approve_drops":true}`)
+    expect a.stalls_on() == "approval" and b.next_action() == "drop_column"
+    expect a.steer("approve-drop") == "changed"
+    for agent in [a, b, add_tenant("not-started")] {
+      expect agent.steer("approve-drop") == "not_awaiting_approval"
+    }
+
+    for policy in [`{}`, `{"approve_drops":true}`] { set_policy(policy) }
+    expect a.next_action() == "drop_column"
+  })
+}
+
 // Takes a migration of other columns to its end, so that freeing a name is among the requests.
 fn TestAgent.finish_earlier_migration(self) {
   _ = (define("earlier", "x", "y"), steer("start", migration: "earlier"))

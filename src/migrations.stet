@@ -4,6 +4,7 @@ import json { Json }
 import server/http { Request, Response }
 import server/verbs { Verbs }
 import ./access { Engineer }
+import ./fleet
 import ./names { Name }
 import ./plan { Plan }
 import ./policy { Policy }
@@ -19,6 +20,7 @@ pub fn add_routes(edit router: http.Router<Text>) {
   router.write("POST /migrations/:migration/resume", resume)
   router.write("POST /migrations/:migration/cancel", cancel)
   router.write("POST /migrations/:migration/free-name", free_name)
+  router.write("POST /migrations/:migration/approve-drop", approve_drop)
 
   // allow(mass-assignment): So is a policy.
   router.write("PUT /migrations/:migration/policy", set_policy)
@@ -83,6 +85,7 @@ type SkipReason =
   | readers_switched
   | name_not_barred
   | column_not_listed
+  | not_awaiting_approval
 
 data Skipped { tenant: Text, reason: SkipReason }
 data Steered is Json { changed: List<Text> = [], skipped: List<Skipped> = [] }
@@ -202,6 +205,28 @@ fn free_name_on(edit state: State, tenant: Str, migration: Str) -> SkipReason? {
   }
 
   if not state.lists(tenant, freed) { return :column_not_listed }
+
+  state.rollouts.put((tenant, migration), rollout)
+  none
+}
+
+fn approve_drop(
+  engineer: Engineer,
+  request: Request,
+  migration: Name,
+  selection: Selection,
+) -> Response {
+  database.write(request, engineer, (state, _) => {
+    if not state.plans.has(migration) { fail error.not_found() }
+    steer(edit state, selection, (draft, tenant) => approve_drop_on(edit draft, tenant, migration))
+  })
+}
+
+fn approve_drop_on(edit state: State, tenant: Str, migration: Str) -> SkipReason? {
+  var rollout = state.rollouts.get((tenant, migration)) else return :not_awaiting_approval
+  if not fleet.asks_for_approval(state, migration) or not rollout.approve_drop() {
+    return :not_awaiting_approval
+  }
 
   state.rollouts.put((tenant, migration), rollout)
   none

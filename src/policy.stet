@@ -7,7 +7,8 @@ pub type TenantCount = Int where it >= 1
 pub data Policy is Json {
   max_copying: TenantCount? = none,
   halt_at_mismatches: TenantCount? = none,
+  approve_drops: Bool? = none,
 }
 
 // Why a policy makes a tenant wait.
-pub type Delay = halt | copy_slot
+pub type Delay = halt | copy_slot | approval

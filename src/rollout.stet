@@ -53,6 +53,7 @@ pub type Rollout {
   pub readonly recall: Recall? = none,
   pub readonly superseded_by: Text? = none,
   pub readonly bars_new_column: Bool = false,
+  pub readonly is_drop_approved: Bool = false,
   adopts_new_column: Bool = false,
   is_old_name_free: Bool = false,
 }
@@ -103,6 +104,14 @@ pub type Rollout {
   // Only an engineer accepts a column that was already there.
   claim every method except [resume] {
     if @adopts_new_column { old @adopts_new_column }
+  }
+
+  // Only an engineer approves a drop, not in advance, and no approval outlasts a hold.
+  claim every method except [approve_drop] {
+    if @is_drop_approved { old @is_drop_approved }
+  }
+  claim if @is_drop_approved {
+    @hold is none and @stage is :releasing_writers | :dropping | :done
   }
 
   // Its columns never change, and nor does its stage once it's finished.
@@ -280,6 +289,7 @@ fn Rollout.hold_for(edit self, reason: Hold) {
   claim @is_held_for(reason)
 
   if @is_held_for(reason) { return }
+  @is_drop_approved = false
   if @hold is none {
     @hold = reason
   } else if reason is :mismatch(batch)
@@ -397,10 +407,10 @@ pub fn Rollout.notice(edit self, use: Use) {
   if @stage.is_mid_copy() and @stage.objection(use) is not none { @go_back(:awaiting_writers) }
 }
 
-// Each of these five returns false if it doesn't apply, and then changes nothing.
+// Each of these six returns false if it doesn't apply, and then changes nothing.
 pub fn Rollout.pause(edit self) -> Bool {
   if @stage.is_finished() or @hold is not none { return false }
-  @hold = :paused
+  @hold_for(:paused)
   true
 }
 
@@ -438,6 +448,12 @@ pub fn Rollout.cancel(edit self) -> Bool {
     bars_new_column: @stage != :pending,
   }
 
+  true
+}
+
+pub fn Rollout.approve_drop(edit self) -> Bool {
+  if @stage != :releasing_writers or @hold is not none or @is_drop_approved { return false }
+  @is_drop_approved = true
   true
 }
 

@@ -89,6 +89,14 @@ pub fn guard_policies(before: State, after: State, edit tx: Tx) {
   })
 
   tx.guard_rule("a copy begins only in a free slot", has_slot)
+
+  is_approved = after.rollouts.all_changes(before.rollouts, ((_, migration), was, changed) => {
+    if changed?.stage != :dropping or was?.stage == :dropping { return true }
+    was?.is_drop_approved == true
+      or after.policies.read(migration, policy => policy.approve_drops == true) != true
+  })
+
+  tx.guard_rule("a drop has the approval that its policy asks for", is_approved)
 }
 
 pub fn guard_tenancy(before: State, after: State, edit tx: Tx) {

@@ -75,6 +75,15 @@ test "a copy can't begin while every slot is taken" {
   expect is_allowed(before, with_rollout(before, rollout_at(:measuring))) == (slots == 2)
 }
 
+test "a drop can't begin without an approval that's asked for" {
+  (is_asked, is_given) = (each(false, true), each(false, true))
+  var rollout = rollout_at(:releasing_writers)
+  if is_given { expect rollout.approve_drop() }
+  before = with_rollout(with_policy(State {}, Policy { approve_drops: is_asked }), rollout)
+  expect is_allowed(before, with_rollout(before, rollout_at(:dropping)))
+    == (is_given or not is_asked)
+}
+
 test "batches can leave 1,000 gaps, and no more" {
   var rollout = rollout_at(:measuring)
   _ = rollout.record(1, :measured(KeyRange { first: 0, last: 9_999 }))

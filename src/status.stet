@@ -87,7 +87,7 @@ fn show_migration(_: Engineer, request: Request, migration: Name) -> MigrationVi
   })
 }
 
-type Party = engineer | halt | instances | copy_slot | lower_load | agent
+type Party = engineer | halt | instances | copy_slot | approval | lower_load | agent
 
 // How the latest heartbeat differs from what a finished migration left, as after a restore.
 type Drift = | new_column_missing
@@ -140,6 +140,7 @@ fn waiting_for(
     some(:halt) => :halt
     _ if not blocking.is_empty() => :instances
     some(:copy_slot) => :copy_slot
+    some(:approval) => :approval
     none => if tenant.is_overloaded() { :lower_load } else { :agent }
   }
 }

@@ -136,7 +136,7 @@ fn next_order(
   var rollout = copy before
   is_delayed = fleet.delay_of(state, key, before) is not none
   order = rollout.heartbeat(seen, state.uses_of(key.0, before.pair), is_delayed)
-  if rollout != before { state.rollouts.put(key, rollout) }
+  if rollout != before { state.save_rollout(key.0, key.1, rollout) }
   if before.stage is :pending | :adding and rollout.stage != before.stage {
     succession.take_over(edit state, key)
   }
@@ -199,7 +199,7 @@ fn record_outcome(agent: Agent, request: Request, migration: Name, sent: SentOut
       fail error.conflict("That isn't the current order. Send a heartbeat.", code: "stale_order")
     }
 
-    state.rollouts.put((agent.tenant, migration), rollout)
+    state.save_rollout(agent.tenant, migration, rollout)
     http.empty(204)
   })
 }

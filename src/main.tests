@@ -1224,6 +1224,89 @@ test "only a tenant that needs an approval gets one, and a new policy doesn't wi
   })
 }
 
+test "a wave starts only while every tenant of the earlier ones has passed" {
+  with_server(() => {
+    (a, b, c) = begin_fleet(`{"waves":[["a"],["b"]]}`)
+    for stage in ["pending", "switching_readers", "releasing_writers"] {
+      a.work_until(stage)
+      if stage == "releasing_writers" { expect a.steer("pause") == "changed" }
+      expect [b, c].all(agent => agent.stalls_on("total") == "earlier_wave")
+      expect overview().json_at("current_wave") == `{"number":1,"remaining":["a"]}`
+    }
+
+    expect a.steer("resume") == "changed"
+    expect b.next_action("total") == "add_column" and c.stalls_on("total") == "earlier_wave"
+    expect overview().json_at("current_wave") == `{"number":2,"remaining":["b"]}`
+    b.work_until("releasing_writers")
+    expect c.next_action("total") == "add_column" and not overview().contains("current_wave")
+  })
+}
+
+test "a canceled tenant keeps later waves waiting until it's taken off the list" {
+  with_server(() => {
+    (a, b, c) = begin_fleet(`{"waves":[["a"],["b"]]}`)
+    a.work_until("copying")
+    expect a.steer("cancel") == "changed" and b.stalls_on("total") == "earlier_wave"
+
+    expect c.stalls_on() == "engineer" and c.status().text_at("hold") == "new_column_exists"
+    expect c.steer("resume") == "changed" and c.stalls_on() == "earlier_wave"
+    expect stage_of("c") == "pending"
+
+    set_policy(`{"waves":[["b"]]}`)
+    expect b.next_action("total") == "add_column"
+  })
+}
+
+test "waves that are set late count who has passed, wait for the unstarted, and move nobody back" {
+  with_server(() => {
+    (a, b, c) = begin_fleet()
+    _ = (add_tenant("z"), add_tenant("z-2"))
+    a.work_until("done")
+    b.work_until("copying")
+    set_policy(`{"waves":[["a"],["z-2","z"],["b"]]}`)
+    expect overview().json_at("current_wave") == `{"number":2,"remaining":["z","z-2"]}`
+    expect b.next_action() == "copy" and c.stalls_on("total") == "earlier_wave"
+  })
+}
+
+test "a fault in a tenant that had passed stops later waves again" {
+  is_mismatch = each(false, true)
+  with_server(() => {
+    (a, b, c) = begin_fleet(`{"waves":[["a"]]}`)
+    a.work_until("dropping")
+    expect b.next_action("total") == "add_column"
+    _ = if is_mismatch { a.confirm("mismatch", 5, 9) } else { a.heartbeat("total") }
+    expect b.next_action("total") == "add_column" and c.stalls_on("total") == "earlier_wave"
+  })
+}
+
+test "a policy that's refused changes nothing" {
+  with_server(() => {
+    (a, b, _) = begin_fleet(`{"waves":[["a"]]}`)
+    for policy in [
+      `{"max_copying":0}`,
+      `{"halt_at_mismatches":0}`,
+      `{"waves":[[]]}`,
+      `{"waves":[["a"],["a"]]}`,
+      `{"waves":[["b","b"]]}`,
+      `{"approve_drop":true}`,
+    ] {
+      expect put_policy(policy).status() == 400
+    }
+
+    unknown = put_policy(`{"waves":[["nobody"]]}`)
+    expect unknown.status() == 404 and unknown.text_at("error") == "unknown_tenant"
+    for (client, status) in [(anonymous(), 401), (shop(), 403), (a.client, 403)] {
+      expect client.put("/migrations/to-cents/policy", `{}`).status() == status
+      expect client.post("/migrations/to-cents/approve-drop", `{"all":true}`).status() == status
+    }
+
+    expect b.stalls_on("total") == "earlier_wave"
+    set_policy(`{}`)
+    expect b.next_action("total") == "add_column"
+  })
+}
+
 // Takes a migration of other columns to its end, so that freeing a name is among the requests.
 fn TestAgent.finish_earlier_migration(self) {
   _ = (define("earlier", "x", "y"), steer("start", migration: "earlier"))

@@ -22,8 +22,11 @@ pub fn add_routes(edit router: http.Router<Text>) {
   router.write("POST /migrations/:migration/free-name", free_name)
   router.write("POST /migrations/:migration/approve-drop", approve_drop)
 
-  // allow(mass-assignment): So is a policy.
-  router.write("PUT /migrations/:migration/policy", set_policy)
+  // The waves may list every tenant, each with the longest name.
+  router.with(http.Options { max_body: 2 << 20 }, group => {
+    // allow(mass-assignment): A policy is all chosen by the engineer.
+    group.write("PUT /migrations/:migration/policy", set_policy)
+  })
 }
 
 // A plan never changes, since agents and instances may already have acted on it.
@@ -50,9 +53,16 @@ fn define(engineer: Engineer, request: Request, migration: Name, plan: Plan) -> 
 fn set_policy(engineer: Engineer, request: Request, migration: Name, policy: Policy) -> Response {
   database.write(request, engineer, (state, _) => {
     if not state.plans.has(migration) { fail error.not_found() }
-    state.policies.put(migration, policy)
+    for wave in policy.waves else [] { check_registered(state, wave) }
+    fleet.set_policy(edit state, migration, policy)
     http.json_of(200, policy)
   })
+}
+
+fn check_registered(state: State, tenants: [Name]) {
+  if not tenants.all(tenant => state.tenants.has(tenant)) {
+    fail error.new(404, "One of those tenants isn't registered.", code: "unknown_tenant")
+  }
 }
 
 data Selection is Json { tenants: List<Name>? = none, all: Bool = false }
@@ -61,10 +71,7 @@ fn Selection.names(self, state: State) -> List<Text> {
   match (@tenants, @all) {
     (none, true) => state.tenants.all().keys()
     (some(listed), false) => {
-      if not listed.all(tenant => state.tenants.has(tenant)) {
-        fail error.new(404, "One of those tenants isn't registered.", code: "unknown_tenant")
-      }
-
+      check_registered(state, listed)
       Set<Text>.of(listed).keys()
     }
     else => fail error.bad_request("Send either tenants, or all as true.", code: "bad_selection")
@@ -162,7 +169,7 @@ fn steer_started(
     steer(edit state, selection, (draft, tenant) => {
       var rollout = draft.rollouts.get((tenant, migration)) else return :not_started
       skipped = command.apply(edit rollout)
-      if skipped is none { draft.rollouts.put((tenant, migration), rollout) }
+      if skipped is none { draft.save_rollout(tenant, migration, rollout) }
       skipped
     })
   })

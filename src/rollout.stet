@@ -163,6 +163,11 @@ pub fn Rollout.has_mismatch(self) -> Bool {
   @hold is some(:mismatch(_)) or @later_holds.any(later => later is :mismatch(_))
 }
 
+// Whether later waves may start, as far as this tenant goes.
+pub fn Rollout.has_passed(self) -> Bool {
+  @stage is :releasing_writers | :dropping | :done and @hold is none
+}
+
 // Whether readers have ever been told to switch.
 pub fn Rollout.has_switched(self) -> Bool { @stage.reads.has_new() or @recall is not none }
 

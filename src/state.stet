@@ -62,6 +62,18 @@ RolloutIndexes is store.Indexes<(Text, Text), Rollout> {
   }
 }
 
+// Where a policy's waves list a tenant. `wave` counts from 0. `has_passed` repeats what the
+// tenant's rollout says, so that an index can find who is holding up later waves, started or not.
+pub data Listing { wave: Int, has_passed: Bool }
+
+pub data ListingIndexes { remaining: store.Index<(Text, Int)> }  // migration and wave
+
+ListingIndexes is store.Indexes<(Text, Text), Listing> {
+  fn add_keys(edit self, key: (Text, Text), listing: Listing) {
+    if not listing.has_passed { @remaining.add((key.0, listing.wave)) }
+  }
+}
+
 pub data Retirement is Json { by: Text, at: Moment }
 
 // `owner` is the application that first reported the instance.
@@ -86,6 +98,9 @@ pub type State {
   // By tenant and migration.
   pub rollouts: store.Table<(Text, Text), Rollout, store.InMemory, RolloutIndexes> = store.Table(),
 
+  // By migration and tenant.
+  pub listings: store.Table<(Text, Text), Listing, store.InMemory, ListingIndexes> = store.Table(),
+
   pub instances: store.Table<Text, Instance> = store.Table(),
 
   // By tenant and instance. Only unretired instances have reports.
@@ -102,6 +117,20 @@ pub const database = saved_state.Database<State>.new()
 
 pub fn State.plan_of(self, migration: Str) -> Plan {
   @plans.get(migration) else panic("a rollout's plan is never removed")
+}
+
+// Saves a rollout whose stage or hold may have changed.
+pub fn State.save_rollout(edit self, tenant: Str, migration: Str, take rollout: Rollout) {
+  if @listings.get((migration, tenant)) is some(listing)
+      and listing.has_passed != rollout.has_passed() {
+    @listings.put((migration, tenant), Listing { ..listing, has_passed: rollout.has_passed() })
+  }
+
+  @rollouts.put((tenant, migration), rollout)
+}
+
+pub fn State.has_passed(self, tenant: Str, migration: Str) -> Bool {
+  @rollouts.read((tenant, migration), rollout => rollout.has_passed()) == true
 }
 
 // Whether the tenant's latest heartbeat had this column.

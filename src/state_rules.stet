@@ -1,6 +1,7 @@
 // What every change to the stored data has to pass, whichever route makes it.
 import server/saved_state { Tx }
 import ./access
+import ./fleet
 import ./rollout { Rollout }
 import ./state { State }
 import ./usage { Report }
@@ -14,6 +15,7 @@ pub fn guard_migrations(before: State, after: State, edit tx: Tx) {
     plans: _,
     policies: _,
     rollouts,
+    listings: _,
     instances,
     reports,
     records_succession: _,
@@ -70,6 +72,10 @@ pub fn keeps_history(was: Rollout?, now: Rollout?) -> Bool {
   later.round >= earlier.round and (later.has_switched() or not earlier.has_switched())
 }
 
+fn is_under_way(saved: Rollout?) -> Bool {
+  saved is some(rollout) and rollout.stage is not :pending | :canceled
+}
+
 fn begins_copy(was: Rollout?, now: Rollout?) -> Bool {
   now is some(later)
     and later.stage.is_mid_copy()
@@ -82,6 +88,14 @@ fn any_report(state: State, tenant: Str, matches: fn(Report) -> Bool) -> Bool {
 
 // These are about steps and not stages, since a new policy never moves a tenant back.
 pub fn guard_policies(before: State, after: State, edit tx: Tx) {
+  is_in_turn = after.rollouts.all_changes(before.rollouts, ((tenant, migration), was, changed) => {
+    not is_under_way(changed)
+      or is_under_way(was)
+      or not fleet.waits_for_earlier_wave(before, tenant, migration)
+  })
+
+  tx.guard_rule("no tenant starts ahead of its wave", is_in_turn)
+
   has_slot = after.rollouts.all_changes(before.rollouts, ((_, migration), was, changed) => {
     if not begins_copy(was, changed) { return true }
     slots = after.policies.read(migration, policy => policy.max_copying) else none
@@ -106,6 +120,7 @@ pub fn guard_tenancy(before: State, after: State, edit tx: Tx) {
     plans,
     policies,
     rollouts,
+    listings,
     instances,
     reports,
     records_succession: _,
@@ -116,6 +131,10 @@ pub fn guard_tenancy(before: State, after: State, edit tx: Tx) {
   stays_home = tenants.all_changes(before.tenants, (tenant, _, _) => tenant == own)
     and structures.all_changes(before.structures, (tenant, _, _) => tenant == own)
     and rollouts.all_changes(before.rollouts, ((tenant, _), _, _) => tenant == own)
+    and listings.all_changes(
+      before.listings,
+      ((_, tenant), was, now) => tenant == own and was?.wave == now?.wave,
+    )
     and plans.all_changes(before.plans, (_, _, _) => false)
     and policies.all_changes(before.policies, (_, _, _) => false)
     and instances.all_changes(before.instances, (_, _, _) => false)
@@ -135,6 +154,7 @@ pub fn guard_quotas(before: State, after: State, edit tx: Tx) {
     plans,
     policies: _,
     rollouts,
+    listings: _,
     instances: _,
     reports,
     records_succession: _,

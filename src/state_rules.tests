@@ -59,13 +59,27 @@ test "an agent can change its own tenant's rollouts, but not another's, and no r
 
 fn with_policy(before: State, take policy: Policy) -> State {
   var stored = copy before
-  stored.policies.put("a-to-b", policy)
+  fleet.set_policy(edit stored, "a-to-b", policy)
   stored
 }
 
 test "an agent can't set a policy" {
   expect is_allowed(State {}, with_policy(State {}, Policy {}))
   expect not is_allowed(State {}, with_policy(State {}, Policy {}), "agent:acme")
+}
+
+test "an agent can't take its tenant out of its wave" {
+  before = with_policy(State {}, Policy { waves: [["acme"]] })
+  var after = copy before
+  after.listings.remove(("a-to-b", "acme"))
+  expect not is_allowed(before, after, "agent:acme")
+}
+
+test "a tenant can be canceled ahead of its wave, but can't start" {
+  (first, stage) = (each("acme", "globex"), each(Stage.adding, Stage.canceled))
+  before = with_rollout(with_policy(State {}, Policy { waves: [[first]] }), rollout_at(:pending))
+  expect is_allowed(before, with_rollout(before, rollout_at(stage)))
+    == (first == "acme" or stage == :canceled)
 }
 
 test "a copy can't begin while every slot is taken" {

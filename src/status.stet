@@ -6,7 +6,7 @@ import server/verbs { Verbs }
 import ./access { Engineer }
 import ./blockers { Blocker }
 import ./coverage { KeyRange }
-import ./fleet
+import ./fleet { CurrentWave }
 import ./names { Name }
 import ./plan { Plan }
 import ./policy { Delay, Policy }
@@ -57,6 +57,7 @@ data MigrationView is Json {
   stages: Map<Text, Int>,
   policy: Policy? = none,
   halted_by: List<Text>? = none,
+  current_wave: CurrentWave? = none,
 }
 
 fn view_migration(state: State, migration: Str, plan: Plan) -> MigrationView {
@@ -83,11 +84,12 @@ fn show_migration(_: Engineer, request: Request, migration: Name) -> MigrationVi
       ..view_migration(state, migration, error.found(state.plans.get(migration))),
       policy: state.policies.get(migration),
       halted_by: fleet.halted_by(state, migration),
+      current_wave: fleet.current_wave(state, migration),
     }
   })
 }
 
-type Party = engineer | halt | instances | copy_slot | approval | lower_load | agent
+type Party = engineer | halt | instances | earlier_wave | copy_slot | approval | lower_load | agent
 
 // How the latest heartbeat differs from what a finished migration left, as after a restore.
 type Drift = | new_column_missing
@@ -139,6 +141,7 @@ fn waiting_for(
   match delay {
     some(:halt) => :halt
     _ if not blocking.is_empty() => :instances
+    some(:earlier_wave) => :earlier_wave
     some(:copy_slot) => :copy_slot
     some(:approval) => :approval
     none => if tenant.is_overloaded() { :lower_load } else { :agent }

@@ -1309,6 +1309,58 @@ test "a policy that's refused changes nothing" {
   })
 }
 
+test "when a pause races an approval and a heartbeat, no approval is left over" {
+  with_server(() => {
+    (a, _, _) = begin_fleet(`{"approve_drops":true}`)
+    a.work_until("releasing_writers")
+    answers = simulate(only: [], () => tasks.map_index(3, i => match i {
+      0 => a.steer("approve-drop")
+      1 => a.steer("pause")
+      else => a.next_action()
+    }))
+
+    expect a.steer("resume") == "changed"
+    if answers[2] == "drop_column" {
+      expect answers[0] == "changed"
+    } else {
+      expect a.stalls_on() == "approval"
+    }
+  })
+}
+
+test "once a mismatch is acknowledged, no tenant that it holds up starts, whatever it raced" {
+  with_server(() => {
+    (a, b, c) = begin_fleet(each(`{"waves":[["a"]]}`, `{"halt_at_mismatches":1}`))
+    a.work_until("releasing_writers")
+    actions = simulate(only: [], () => tasks.map_index(2, i => {
+      if i == 0 { return b.next_action("total") }
+      expect a.confirm("mismatch", 5, 9).status() == 204
+      c.next_action("total")
+    }))
+
+    expect stage_of("b") == if actions[0] == "add_column" { "adding" } else { "pending" }
+    expect actions[1] == "wait" and stage_of("c") == "pending"
+  })
+}
+
+test "whatever fails, a copy slot that was handed out stays taken" {
+  with_server(() => {
+    (a, b, c) = begin_fleet(`{"max_copying":1}`)
+    agents = [a, b, c]
+    for agent in agents { agent.work_until("awaiting_writers") }
+    replies = simulate(() => tasks.map_index(3, i => agents[i].heartbeat()))
+    power_loss()
+    start([])
+    actions = agents.map(agent => agent.next_action())
+    expect actions.count(action => action == "measure") == 1
+    for i, reply in replies {
+      if reply.end is :status(200) {
+        expect reply.contains("measure") == (actions[i] == "measure")
+      }
+    }
+  })
+}
+
 // This is a plain model of a policy. It works everything out afresh from each tenant's stage and
 // holds, and a tenant that was never started has no stage.
 data Standing is Json { stage: Stage? = none, hold: Hold? = none, later_holds: List<Hold> = [] }
@@ -1498,8 +1550,15 @@ fn TestAgent.send_other_forms_of_request(self) {
 
   on_empty_table = TestAgent { ..self, migration: "empty" }
   _ = steer("start", not_all, "empty")
+  policy =
+    json.object().put("max_copying", 2).put("halt_at_mismatches", 2).put("approve_drops", true)
+  waves: List<List<Text>> = [[@tenant, "{@tenant}-spare"], ["{@tenant}-last"]]
+  _ = engineer().put("/tenants/{@tenant}-last", `{}`)
+  _ = engineer().put("/migrations/empty/policy", policy.put("waves", waves).finish())
   on_empty_table.work_until("measuring", "e", "f")
   _ = on_empty_table.send_outcome(`{"round":1,"outcome":"found_empty"}`)
+  on_empty_table.work_until("releasing_writers", "e", "f")
+  _ = steer("approve-drop", not_all, "empty")
   on_empty_table.work_until("done", "e", "f")
   _ = (@heartbeat("e f"), steer("free-name", migration: "empty"))
 }
@@ -1572,11 +1631,16 @@ fn set_up_search(name: Str) -> Customer {
   agent = add_tenant(name)
   agent.finish_earlier_migration()
   _ = (define("to-cents", "total", "cents"), steer("start"), steer("pause"), steer("resume"))
+  _ = put_policy(`{}`)  // The last customer's would hold this one up.
   _ = report("web-{name}", 1, "total", "total", tenant: name)
   _ = report("web-{name}", 2, "", "total cents", tenant: name)
   agent.work_until(if name == access_test.names[0] { "copying" } else { "releasing_writers" })
   _ = agent.heartbeat("total cents x y")
   if name == access_test.names[0] { _ = steer("free-name", migration: "earlier") }
+  policy =
+    json.object().put("max_copying", 1).put("halt_at_mismatches", 1).put("approve_drops", true)
+  waves: List<List<Text>> = [[name]]
+  _ = (put_policy(policy.put("waves", waves).finish()), steer("approve-drop"))
   Customer { people: [engineer(), shop(), agent.client] }
 }
 

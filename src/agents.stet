@@ -8,6 +8,7 @@ import ./blockers
 import ./columns { Column, ColumnKey }
 import ./coverage { KeyRange }
 import ./fleet
+import ./fleet_safety
 import ./names { Name }
 import ./plan { Plan }
 import ./rollout { Order, Outcome, Rollout, Sighting }
@@ -96,6 +97,24 @@ fn next_order(
     }
   }
 
+  // A migration that's halted, or a tenant that's delayed, gets no order and moves no further.
+  claim if (old state).rollouts.row(key) is some(was)
+      and (fleet_safety.is_halted(old state, key.1)
+        or fleet.delay_of(old state, key, was) is not none) {
+    result is none and state.rollouts.row(key) is some(now) and Int(now.stage) <= Int(was.stage)
+  }
+
+  // No tenant starts ahead of its wave, copies without a slot, or drops without its approval.
+  claim if (old state).rollouts.row(key) is some(was)
+      and state.rollouts.row(key) is some(now)
+      and now.stage != was.stage {
+    (if was.stage == :pending and fleet_safety.listings_are_current(old state) {
+      fleet_safety.earlier_waves_have_passed(old state, key.0, key.1)
+    })
+      and (if now.stage == :measuring { fleet_safety.has_free_slot(old state, key.1) })
+      and (if now.stage == :dropping { fleet_safety.may_drop(old state, key.1, was) })
+  }
+
   // Whatever the heartbeat lists, it frees a dropped name only for a migration that has that name.
   claim every id: (Text, Text) {
     if (old state).rollouts.row(id) is some(was)
@@ -127,6 +146,7 @@ fn next_order(
   // These are what State.rules needs.
   claim if safety.reports_are_safe(old state) { safety.reports_are_safe(state) }
   claim if safety.rollouts_agree(old state) { safety.rollouts_agree(state) }
+  claim if fleet_safety.listings_are_current(old state) { fleet_safety.listings_are_current(state) }
   claim every id: (Text, Text) {
     state_rules.keeps_history((old state).rollouts.row(id), state.rollouts.row(id))
   }
@@ -136,10 +156,23 @@ fn next_order(
   var rollout = copy before
   is_delayed = fleet.delay_of(state, key, before) is not none
   order = rollout.heartbeat(seen, state.uses_of(key.0, before.pair), is_delayed)
-  if rollout != before { state.save_rollout(key.0, key.1, rollout) }
-  if before.stage is :pending | :adding and rollout.stage != before.stage {
-    succession.take_over(edit state, key)
+  takes_over = before.stage is :pending | :adding and rollout.stage != before.stage
+  prove if awaits_only_instances(before, structure) and not is_overloaded and not is_delayed {
+    (rollout.stage == before.stage) == any instance: Text {
+      blockers.blocks(state.reports.row((key.0, instance)), before)
+    }
   }
+
+  prove every other: Rollout {
+    if safety.gets_along(before, other) and safety.gets_along(other, before) {
+      next = if takes_over { other.giving_way_to(key.1, rollout) } else { other }
+      safety.gets_along(rollout, next) and safety.gets_along(next, rollout)
+    }
+  }
+
+  proof safety.giving_way_keeps_the_peace(key.1, rollout)
+  if rollout != before { state.save_rollout(key.0, key.1, rollout) }
+  if takes_over { succession.take_over(edit state, key) }
 
   (try order, rollout.round)
 }

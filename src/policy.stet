@@ -8,15 +8,35 @@ pub type Waves = List<Wave> where positions_in(it) is not none, "can't list a te
 
 // Returns the position of each tenant's wave, or none if a tenant is listed twice.
 pub fn positions_in(waves: [Wave]) -> Map<Text, Int>? {
+  claim if result is some(found) {
+    every name: Text { found.get(name) == position_in(waves, name) }
+  }
+
   var positions = Map<Text, Int>()
   for position, wave in waves {
-    for tenant in wave {
+    invariant every name: Text { positions.get(name) == position_in(waves[..position], name) }
+
+    for done, tenant in wave {
+      invariant every name: Text {
+        positions.get(name)
+          == (position_in(waves[..position], name)
+            else if lists(wave[..done], name) { some(position) } else { none })
+      }
+
       if positions.has(tenant) { return none }
       positions[tenant] = position
     }
   }
 
   positions
+}
+
+pub spec fn position_in(waves: [Wave], tenant: Str) -> Int? {
+  waves.find_where(wave => lists(wave, tenant))
+}
+
+spec fn lists(wave: [Name], tenant: Str) -> Bool {
+  any listed in wave { listed == tenant }
 }
 
 // A field that's left out restricts nothing.

@@ -1,5 +1,6 @@
 // Accepts or refuses what an instance reports, and saves it.
 import error
+import ./fleet_safety
 import ./rollout { Rollout }
 import ./safety
 import ./state { State }
@@ -35,6 +36,7 @@ pub fn save(
   // These are what State.rules needs.
   claim if safety.reports_are_safe(old state) { safety.reports_are_safe(state) }
   claim if safety.rollouts_agree(old state) { safety.rollouts_agree(state) }
+  claim if fleet_safety.listings_are_current(old state) { fleet_safety.listings_are_current(state) }
   claim every id: (Text, Text) {
     state_rules.keeps_history((old state).rollouts.row(id), state.rollouts.row(id))
   }

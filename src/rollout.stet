@@ -160,6 +160,13 @@ pub fn Rollout.is_held_for(self, reason: Hold) -> Bool {
 }
 
 pub fn Rollout.has_mismatch(self) -> Bool {
+  claim result == any rows: KeyRange { @is_held_for(:mismatch(rows)) }
+
+  prove if @hold is some(:mismatch(rows)) { @is_held_for(:mismatch(rows)) }
+  prove every later in @later_holds {
+    if later is :mismatch(rows) { @is_held_for(:mismatch(rows)) }
+  }
+
   @hold is some(:mismatch(_)) or @later_holds.any(later => later is :mismatch(_))
 }
 
@@ -252,6 +259,11 @@ pub fn Rollout.heartbeat(
   claim if @stage == :pending and seen.present is :neither | :old_only { not @adopts_new_column }
 
   claim if seen.is_overloaded or is_delayed or old @hold is not none { result is none }
+  claim if is_delayed { Int(@stage) <= Int(old @stage) }
+
+  // The steps that a policy can delay are the only ways into those stages.
+  claim if @stage == :measuring { old @stage is :awaiting_writers | :measuring }
+  claim if @stage == :dropping { old @stage is :releasing_writers | :dropping }
 
   @hold_if_drifted(seen.present, uses)
   if @hold is not none or seen.is_overloaded or is_delayed { return none }
@@ -457,6 +469,10 @@ pub fn Rollout.cancel(edit self) -> Bool {
 }
 
 pub fn Rollout.approve_drop(edit self) -> Bool {
+  claim result
+    == (old @stage == :releasing_writers and old @hold is none and not old @is_drop_approved)
+  claim self == Rollout { ..old self, is_drop_approved: result or old @is_drop_approved }
+
   if @stage != :releasing_writers or @hold is not none or @is_drop_approved { return false }
   @is_drop_approved = true
   true

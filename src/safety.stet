@@ -37,11 +37,26 @@ pub spec fn rollouts_agree(state: State) -> Bool {
             and id != other
             and state.rollouts.row(id) is some(first)
             and state.rollouts.row(other) is some(second) {
-          leaves_alone(first, second, first.pair.old_key)
-            and leaves_alone(first, second, first.pair.new_key)
+          gets_along(first, second)
         }
       }
     }
+}
+
+pub spec fn gets_along(first: Rollout, second: Rollout) -> Bool {
+  leaves_alone(first, second, first.pair.old_key)
+    and leaves_alone(first, second, first.pair.new_key)
+}
+
+// Giving way to a later rollout makes no new clash between two others.
+pub proof fn giving_way_keeps_the_peace(migration: Str, later: Rollout) {
+  claim every first: Rollout {
+    every second: Rollout {
+      if gets_along(first, second) {
+        gets_along(first.giving_way_to(migration, later), second.giving_way_to(migration, later))
+      }
+    }
+  }
 }
 
 spec fn leaves_alone(first: Rollout, second: Rollout, column: ColumnKey) -> Bool {

@@ -4,6 +4,7 @@ import json { Json }
 import server/saved_state { Tx }
 import server/store
 import ./columns { ColumnKey }
+import ./fleet_safety
 import ./plan { Plan }
 import ./policy { Policy }
 import ./rollout { Rollout }
@@ -46,6 +47,19 @@ pub data RolloutIndexes {
 
 RolloutIndexes is store.Indexes<(Text, Text), Rollout> {
   fn add_keys(edit self, key: (Text, Text), rollout: Rollout) {
+    // A policy counts just the rollouts that it should.
+    claim every name: Text {
+      @mid_copy.has(name)
+        == ((old @mid_copy).has(name)
+          or (name == key.1 and rollout.stage is :measuring | :copying | :verifying))
+    }
+
+    claim every name: Text {
+      @mismatched.has(name)
+        == ((old @mismatched).has(name)
+          or (name == key.1 and not rollout.stage.is_finished() and rollout.has_mismatch()))
+    }
+
     (tenant, migration) = key
     @migration.add(migration)
     @stage.add((migration, rollout.stage.name))
@@ -121,6 +135,11 @@ pub fn State.plan_of(self, migration: Str) -> Plan {
 
 // Saves a rollout whose stage or hold may have changed.
 pub fn State.save_rollout(edit self, tenant: Str, migration: Str, take rollout: Rollout) {
+  claim identical(self, State { ..old self, rollouts: @rollouts, listings: @listings })
+  claim @rollouts.row((tenant, migration)) == rollout
+  claim @rollouts.differs_only_at(old @rollouts, (tenant, migration))
+  claim if fleet_safety.listings_are_current(old self) { fleet_safety.listings_are_current(self) }
+
   if @listings.get((migration, tenant)) is some(listing)
       and listing.has_passed != rollout.has_passed() {
     @listings.put((migration, tenant), Listing { ..listing, has_passed: rollout.has_passed() })
@@ -231,6 +250,9 @@ pub State is saved_state.Stored {
     if not tx.skips_proof {
       proved require if safety.reports_are_safe(before) { safety.reports_are_safe(after) }
       proved require if safety.rollouts_agree(before) { safety.rollouts_agree(after) }
+      proved require if fleet_safety.listings_are_current(before) {
+        fleet_safety.listings_are_current(after)
+      }
     }
   }
 }

@@ -1,4 +1,5 @@
 // How a column passes from a tenant's finished migrations to a later one.
+import ./fleet_safety
 import ./rollout { Rollout }
 import ./safety
 import ./state { State }
@@ -17,6 +18,7 @@ pub fn take_over(edit state: State, key: (Text, Text)) {
   }
 
   claim if safety.rollouts_agree(old state) { safety.rollouts_agree(state) }
+  claim if fleet_safety.listings_are_current(old state) { fleet_safety.listings_are_current(state) }
 
   later = state.rollouts.get(key) else panic("a rollout is never removed")
   others = state.rollouts.all().under(key.0).keys()

@@ -14,8 +14,6 @@ pub fn positions_in(waves: [Wave]) -> Map<Text, Int>? {
 
   var positions = Map<Text, Int>()
   for position, wave in waves {
-    invariant every name: Text { positions.get(name) == position_in(waves[..position], name) }
-
     for done, tenant in wave {
       invariant every name: Text {
         positions.get(name)

@@ -1282,6 +1282,21 @@ test "a fault in a tenant that had passed stops later waves again" {
   })
 }
 
+test "a halt is shown before the instances, and they before a wave, and that before the load" {
+  with_server(() => {
+    (a, b, _) = begin_fleet(`{"waves":[["a"]],"halt_at_mismatches":1}`)
+    a.work_until("verifying")
+    _ = (a.confirm("mismatch", 5, 9), report("early", 1, "cents", "", tenant: "b"))
+    _ = b.heartbeat("total", load: 99)
+    expect b.waiting_for() == "halt" and b.status().text_at("blockers.0.instance") == "early"
+    expect a.steer("resume") == "changed" and b.waiting_for() == "instances"
+    retire("early")
+    expect b.waiting_for() == "earlier_wave" and b.status().json_at("blockers") == "[]"
+    set_policy(`{}`)
+    expect b.waiting_for() == "lower_load"
+  })
+}
+
 test "a policy that's refused changes nothing" {
   with_server(() => {
     (a, b, _) = begin_fleet(`{"waves":[["a"]]}`)

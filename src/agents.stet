@@ -157,6 +157,8 @@ fn next_order(
   is_delayed = fleet.delay_of(state, key, before) is not none
   order = rollout.heartbeat(seen, state.uses_of(key.0, before.pair), is_delayed)
   takes_over = before.stage is :pending | :adding and rollout.stage != before.stage
+
+  // These steps are about this rollout alone, which keeps the proofs about the whole State short.
   prove if awaits_only_instances(before, structure) and not is_overloaded and not is_delayed {
     (rollout.stage == before.stage) == any instance: Text {
       blockers.blocks(state.reports.row((key.0, instance)), before)

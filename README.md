@@ -40,7 +40,25 @@ An earlier release's data is upgraded at the first start, and that release then 
 | `done` | | new | new | |
 | `canceled` | | old | old | |
 
+A policy can make a stage last longer.
+
 A cancel in `adding` or later *bars* the new column, whose values may be incomplete. Instances can read or write it only beside the old one, and no migration starts from it. The bar ends when a later migration to that column reaches `awaiting_writers`, or by `free-name`.
+
+## Rolling out under a policy
+Without a policy, every started tenant goes as fast as it can. Set one before you start, or replace it at any time. It only delays, and never moves a tenant back.
+
+    call $ENGINEER PUT /migrations/to-cents/policy '{"waves":[["acme"]],"max_copying":5,"halt_at_mismatches":1,"approve_drops":true}'
+
+| Field, which may be left out | What it does | `waiting_for` |
+|-|-|-|
+| `waves` | A tenant leaves `pending` only while every tenant of every earlier wave has *passed*: it's in `releasing_writers`, `dropping` or `done`, with no hold. Unlisted tenants form a last wave. One that's canceled or was never started keeps later waves waiting until it's taken off the list | `earlier_wave` |
+| `max_copying` | A tenant enters `measuring` only while fewer than this many are measuring, copying or verifying, even if they're paused or overloaded. The first heartbeat that can use a slot takes it | `copy_slot` |
+| `halt_at_mismatches` | While this many tenants are held for a mismatch, counting `later_holds`, no heartbeat gets an order for the migration or moves it on. Outcomes and reports are still taken. Resume or cancel those tenants by name, or set a new policy | `halt` |
+| `approve_drops` | A tenant leaves `releasing_writers` only after `approve-drop`, and instances still block it. Any hold before `dropping`, even a pause, withdraws the approval | `approval` |
+
+An empty wave, a tenant that's listed twice or a number below 1 gets 400, and an unregistered tenant gets 404 `unknown_tenant`.
+
+`waiting_for` is the first of these that applies: `engineer`, `halt`, `instances`, then `earlier_wave`, `copy_slot` or `approval`, then `lower_load`, `agent`. A waiting tenant's heartbeats still notice faults, and its instructions are those of its stage.
 
 ## Migrating a restored customer again
 If a database is restored from before a `done` migration, its heartbeat lacks the new column. That migration is then left out of the instructions, and its status has `"drift":"new_column_missing"` and `"waiting_for":"engineer"`. Don't add an empty column by hand, since the next heartbeat would send instances to it. For that tenant:
@@ -65,9 +83,11 @@ Send a bearer token and JSON. An error is `{"error": code, "message": text}`. A 
 | `PUT /migrations/:migration` | Defines a migration, as above |
 | `POST /migrations/:migration/start`, `/pause`, `/resume`, `/cancel` | Acts on `{"tenants":["acme"]}` or `{"all":true}`. The reply lists who was `changed`, and who was `skipped` and why |
 | `POST /migrations/:migration/free-name` | Takes the same selection, and lets instances use the column that this migration bars, if the latest heartbeat lists it. That's the name that it dropped, once you've made or restored such a column, or the new column that its cancel left incomplete, once you've mended its values |
+| `PUT /migrations/:migration/policy` | Replaces the whole policy, and returns it |
+| `POST /migrations/:migration/approve-drop` | Takes the same selection, and approves each tenant that needs it, is in `releasing_writers` and has no hold. The rest are skipped as `not_awaiting_approval` |
 | `GET /migrations/:migration/tenants`, optionally with `?stage=copying` | Each tenant's `stage`, `drift`, `waiting_for`, `blockers`, `hold`, `later_holds` and `progress` |
 | `GET /tenants/:tenant/migrations`, and `/:migration` | The same, for one tenant |
-| `GET /migrations`, and `/:migration` | The plan, and the number of tenants in each stage |
+| `GET /migrations`, and `/:migration` | The plan, and the number of tenants in each stage. The second also has the `policy` once one is set, `halted_by` during a halt, and the `number` and `remaining` tenants of the `current_wave` while a listed tenant hasn't passed |
 | `GET /tenants`, and `/:tenant` | The pace and the last heartbeat |
 | `GET /instances/:instance` | Its application, its tenants and when it last reported |
 | `POST /instances/:instance/retire` | Retires an instance that's known to have stopped |
@@ -100,12 +120,13 @@ An order has an `action`, the migration's `plan`, and a `round` to send back. Fi
 ## What's proved, and what's tested
 The proofs take the store's tables on trust, and speak of what has been reported. Nothing can check that instances and agents tell the truth.
 
-**Proved of the stored data, for every route** (src/safety.stet). The first five start from an empty store, so they may not hold of rows that an earlier release saved.
+**Proved of the stored data, for every route** (src/safety.stet and src/fleet_safety.stet). The first five start from an empty store, so they may not hold of rows that an earlier release saved.
 - From `adding` until a dropped name is freed, no accepted report reads a column that another, which writes the pair, leaves out. That holds whichever stages the two were accepted in. None names a column that's being dropped, or has been. None reads just the new column before it's fully copied and verified, except a reader that had switched before the copy was discarded.
 - During measuring, copying and verifying, no report writes just one of the two columns.
 - No accepted report reads a column that a cancel has barred without reading the old one, or writes it without writing the old one.
 - No instruction names a column that a cancel has barred, or the new column of a migration in `adding`.
 - A usage of just the columns that a tenant's instructions name is admitted by all of its migrations, and blocks none, apart from a `pending` one whose old column is missing. Two unfinished migrations never share a column.
+- The index that heartbeats use for waves always agrees with the policies, and with which tenants have passed.
 - A report is removed only when its instance has retired. A tenant's migration is never removed, its round never goes down, and it never forgets that readers were told to switch.
 
 **Proved of the functions that the routes call,** for every input:
@@ -120,15 +141,19 @@ The proofs take the store's tables on trust, and speak of what has been reported
 - The instruction of a `pending`, `done` or `canceled` migration names no column that the stored heartbeat lacks.
 - A report that isn't out of date is accepted just when every migration on the tenant admits it, and is saved either way.
 - Advancing a migration frees a dropped name only if that's one of its own two columns.
-- In every stage, the blockers found are exactly the instances whose reports are in the way, each with a true reason. `pending`, `awaiting_writers`, `switching_readers` and `releasing_writers` end at a heartbeat just when there's none, given no hold, no overload and the expected columns.
+- In every stage, the blockers found are exactly the instances whose reports are in the way, each with a true reason. `pending`, `awaiting_writers`, `switching_readers` and `releasing_writers` end at a heartbeat just when there's none, given no hold, no overload, no delay by a policy and the expected columns.
+- A heartbeat takes a tenant out of `pending` only if every tenant of its earlier waves has passed, into `measuring` only if a slot is free, and into `dropping` only with any approval that the policy asks for. A policy delays a tenant just when one of those is missing, or the migration is halted.
+- A halted migration, or a delayed tenant, gets no order and moves no further. Everything else in these lists holds under any policy, and with or without an approval.
+- An approval is given only in `releasing_writers`, changes nothing else about the tenant's migration, and is gone whenever that has a hold.
 
-**Checked at run time, on every change:** an agent changes only its own tenant, and no plan or report. No accepted report names a column that's being dropped, and no report writes just one column when a copy begins or while it runs. The last rule in the first list is checked too, and so are the quotas, apart from that on unfinished migrations. One change removes at most 25 reports.
+**Checked at run time, on every change:** an agent changes only its own tenant, and no plan, policy or report. No tenant starts ahead of its wave, begins a copy without a slot, or enters `dropping` without an approval that's asked for. No accepted report names a column that's being dropped, and no report writes just one column when a copy begins or while it runs. The last rule in the first list is checked too, and so are the quotas, apart from that on unfinished migrations. One change removes at most 25 reports.
 
 **Only tested:**
 - Reading requests, passing them to those functions, and writing replies. That includes ignoring a column's case, and ignoring an out-of-date report.
 - That each stage's instruction is the one in the table above, and which finished entries keep theirs.
 - Pausing, the hold for a missing old column, that a resume ends a hold, that retiring reaches every tenant, `free-name`, the reason that a start is skipped, a status's `drift`, the upgrade of earlier data, and that a migration finishes.
-- Access, and that an agent's replies don't depend on another tenant.
+- Refusing a bad policy, which tenants `approve-drop` skips, `waiting_for`, `halted_by` and `current_wave`, and that a delay loses no progress.
+- Access, that without a policy an agent's replies don't depend on another tenant, and that with one they name no other.
 - Surviving crashes and races.
 
-A played database with real values watches for stale reads through mismatches, lost columns, cancels, delayed heartbeats, power failures and later migrations. The scripts in test/ migrate a real SQLite table, and fill the quotas. slow/retire_large.py, which the gate doesn't run, retires an instance with the largest reports.
+A played database with real values watches for stale reads through mismatches, lost columns, cancels, delayed heartbeats, power failures and later migrations. Generated fleets are compared with a plain model of a policy. The scripts in test/ migrate a real SQLite table, fill the quotas, and set policies that list 10,000 tenants. slow/retire_large.py, which the gate doesn't run, retires an instance with the largest reports.

@@ -143,7 +143,7 @@ The proofs take the store's tables on trust, and speak of what has been reported
 - Advancing a migration frees a dropped name only if that's one of its own two columns.
 - In every stage, the blockers found are exactly the instances whose reports are in the way, each with a true reason. `pending`, `awaiting_writers`, `switching_readers` and `releasing_writers` end at a heartbeat just when there's none, given no hold, no overload, no delay by a policy and the expected columns.
 - A heartbeat takes a tenant out of `pending` only if every tenant of its earlier waves has passed, into `measuring` only if a slot is free, and into `dropping` only with any approval that the policy asks for. A policy delays a tenant just when one of those is missing, or the migration is halted.
-- A halted migration, or a delayed tenant, gets no order and moves no further. Everything else in these lists holds under any policy, and with or without an approval.
+- A heartbeat gets no order for a migration that is halted or delayed on its tenant, and moves it no further. Everything else in these lists holds under any policy, and with or without an approval.
 - An approval is given only in `releasing_writers`, changes nothing else about the tenant's migration, and is gone whenever that has a hold.
 
 **Checked at run time, on every change:** an agent changes only its own tenant, and no plan, policy or report. No tenant starts ahead of its wave, begins a copy without a slot, or enters `dropping` without an approval that's asked for. No accepted report names a column that's being dropped, and no report writes just one column when a copy begins or while it runs. The last rule in the first list is checked too, and so are the quotas, apart from that on unfinished migrations. One change removes at most 25 reports.

@@ -1,7 +1,8 @@
 # Notes
 
 ## Open questions
-- **Should a tenant whose `done` migration shows `drift` keep later waves waiting?** It's taken to have passed, since it's `done` and drift isn't a hold.
+- **Should a recopy wait for a copy slot?** It goes straight to `copying`, which rule 11 forbids without a free slot. So it's taken to be skipped as `cannot_recopy`, and can be sent again once there's one.
+- **Should a second mismatch, sent while the first holds the tenant in `awaiting_writers`, widen a recopy?** It's taken not to, and still gets 409 `stale_order`. If its keys hadn't been verified, it's found again after the recopy. If the agent had already called them verified, only a resume checks them again.
 
 ## Rules that must always hold
 1. A column is never dropped while any unretired instance reports using it.
@@ -17,6 +18,8 @@
 11. However heartbeats race, no tenant starts ahead of its wave, begins a copy without a free slot, or enters `dropping` without an approval that the policy asks for.
 12. No agent gets an order for a migration that's halted.
 13. A policy only delays. Neither it nor an approval lets through a step that the other rules would stop.
+14. After a recopy, every key of the mismatch is copied and verified again before readers are told to switch.
+15. A recopy changes nothing about a tenant that it skips.
 
 ## Other rules
 - Columns' names are compared without regard to case. Each part is ASCII letters, digits, `_` or `$`. Other columns can't be migrated, and have to be left out of reports and heartbeats.
@@ -34,9 +37,12 @@
 - A silent instance never retires by itself.
 - Retiring is final, and a retired name's reports get 409 `retired`. A retirement that doesn't get its 204 may have reached only some tenants, and the instance blocks the rest until it's repeated.
 - While the load is over `max_load`, a heartbeat gets no orders and moves nothing forward.
-- A mismatch, a column that vanishes, or a new column that was already there holds that tenant's migration until an engineer resumes it by name. `{"all":true}` only resumes pauses.
+- A mismatch, a column that vanishes, or a new column that was already there holds that tenant's migration until an engineer resumes it by name, or recopies the mismatch. `{"all":true}` only resumes pauses.
 - A resume ends only the oldest hold, which is shown as `hold`. Faults that came since, even during a pause, wait in `later_holds`, and each takes a resume of its own. Later mismatches are joined in one range.
 - A mismatch or a vanished new column also discards the copy, unless writers were already told to leave the old column. In that case the engineer has to repair the data before resuming, and the repair isn't verified.
+- A mismatch in `verifying` keeps the progress for a recopy, without showing it. A report that writes just one column, even one that's refused or whose instance then retires, discards that for good. So does a heartbeat that lacks either column, or a resume from the mismatch. The tenant is then skipped as `cannot_recopy`.
+- A recopy needs a free copy slot, and tenants take those in the order that they're named. It can be done during a halt or under high load, and its orders then wait.
+- A recopy joins the mismatch with any gaps that it overlaps or touches. One that would leave more than 1,000 gaps to verify is skipped as `cannot_recopy`.
 - If the copy is discarded after readers were told to switch, they're told to go back, and a writer of just the old column is still refused, unless the migration has returned to `adding`.
 - If the new column vanishes, the migration returns to `adding` only once nobody reads just that column. Until then it's in `awaiting_writers`, and such readers are blockers, with `reads_only_new`.
 - A migration can be canceled until readers are first told to switch, even if they're later told to go back, so a copy that keeps failing after that has to be mended. A cancel leaves the new column in place, and trying again takes a migration with a new name.
@@ -55,6 +61,7 @@
 - A migration that an earlier release left in `adding` supersedes the finished ones that name its new column at the first start.
 - A policy is returned as it was sent. A field that's null counts as left out, and an empty list of waves restricts nothing. One that's both invalid and names an unregistered tenant gets 400.
 - A wave only decides when a tenant leaves `pending`. One that has left goes on, even if an earlier wave no longer counts as passed, and one that's waiting can be canceled.
+- A `done` tenant that shows `drift` has passed its wave.
 - Under a halt, as under high load, a column that has already been dropped doesn't make its migration `done` until the halt ends. A tenant counts once toward a halt, however many mismatches it's held for.
 - A tenant that's already approved is skipped as `not_awaiting_approval`. An approval can be given during a halt, and outlasts a halt or a new policy. A tenant that's already in `dropping` needs none.
 - `GET /migrations` leaves out `policy`, `halted_by` and `current_wave`, since each can name every tenant.

@@ -1282,6 +1282,15 @@ test "a fault in a tenant that had passed stops later waves again" {
   })
 }
 
+test "a done tenant that shows drift has passed its wave" {
+  with_server(() => {
+    (a, b, _) = begin_fleet(`{"waves":[["a"]]}`)
+    a.work_until("done")
+    expect a.stalls_on("total") == "engineer" and a.status().contains("drift")
+    expect not overview().contains("current_wave") and b.next_action("total") == "add_column"
+  })
+}
+
 test "a halt is shown before the instances, and they before a wave, and that before the load" {
   with_server(() => {
     (a, b, _) = begin_fleet(`{"waves":[["a"]],"halt_at_mismatches":1}`)

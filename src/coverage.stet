@@ -13,6 +13,9 @@ pub fn KeyRange.joined_with(self, other: KeyRange) -> KeyRange {
   KeyRange { first: min(@first, other.first), last: max(@last, other.last) }
 }
 
+// Whether this range comes first, with at least one key between the two.
+fn KeyRange.ends_short_of(self, other: KeyRange) -> Bool { i128(@last) + 1 < i128(other.first) }
+
 // `whole` is none for an empty table. The gaps are in the order of their keys.
 pub type Coverage { pub readonly whole: KeyRange?, pub readonly gaps: List<KeyRange> }
 pub Coverage is store.Row
@@ -51,6 +54,24 @@ pub fn Coverage.confirm(edit self, batch: KeyRange) {
   }
 
   @gaps = left
+}
+
+// Makes a batch's rows missing again, in one gap with any that it overlaps or touches.
+pub fn Coverage.reopen(edit self, batch: KeyRange) {
+  claim every key: Int { @misses(key) == ((old self).misses(key) or batch.has(key)) }
+
+  var below = List<KeyRange>(), joined = batch, above = List<KeyRange>()
+  for gap in @gaps {
+    if gap.ends_short_of(batch) {
+      below.push(gap)
+    } else if batch.ends_short_of(gap) {
+      above.push(gap)
+    } else {
+      joined = joined.joined_with(gap)
+    }
+  }
+
+  @gaps = below + [joined] + above
 }
 
 pub fn Coverage.is_complete(self) -> Bool {

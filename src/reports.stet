@@ -79,7 +79,7 @@ fn refusers_of(state: State, tenant: Str, usage: Usage) -> List<Text> {
   found
 }
 
-// Restarts each copy that this usage could spoil.
+// Discards each copy that this usage could spoil.
 fn show_to_rollouts(edit state: State, tenant: Str, usage: Usage) {
   claim identical(state, State { ..old state, rollouts: state.rollouts })
   claim every id: (Text, Text) {
@@ -94,7 +94,7 @@ fn show_to_rollouts(edit state: State, tenant: Str, usage: Usage) {
 
     before = state.rollouts.get(key) else panic("the key was just listed")
     after = noticing(before, usage)
-    if after.stage != before.stage { state.rollouts.put(key, after) }
+    if after != before { state.rollouts.put(key, after) }
   }
 }
 

@@ -42,12 +42,14 @@ pub type Recall = under_way | complete
 // Each attempt at the copy is a `round`. Outcomes name theirs, so that a late one from an abandoned
 // attempt can't count toward the next. `progress` is none until this round's rows are measured.
 // Reasons to stop that come while it has a `hold` wait in `later_holds`, oldest first.
+// A mismatch in `verifying` sets its progress aside as `kept_progress`, for a recopy.
 // A cancel `bars_new_column` if that may be partly filled.
 pub type Rollout {
   pub readonly pair: ColumnPair,
   pub readonly stage: Stage = :pending,
   pub readonly round: Int = 0,
   pub readonly progress: Progress? = none,
+  pub readonly kept_progress: Progress? = none,
   pub readonly hold: Hold? = none,
   pub readonly later_holds: List<Hold> = [],
   pub readonly recall: Recall? = none,
@@ -65,6 +67,14 @@ pub type Rollout {
 
   // Only an agent's outcome can add to the progress.
   claim every method except [record] { @progress is none or @progress == old @progress }
+
+  // Progress is kept only of a whole copy, unchanged, and while its mismatch awaits an engineer.
+  claim if @kept_progress is some(rows) {
+    @stage == :awaiting_writers and @has_mismatch() and rows.copied.gaps.is_empty()
+  }
+  claim every method except [record] {
+    @kept_progress is none or @kept_progress == old @kept_progress
+  }
 
   // Each attempt at the copy has a higher round than any before it, and starts with no progress.
   claim if @stage is :pending | :adding | :awaiting_writers | :measuring { @progress is none }
@@ -250,6 +260,9 @@ pub fn Rollout.heartbeat(
       and (@progress is none or old @stage is :releasing_writers | :dropping)
   }
 
+  // No progress is kept across the loss of either column.
+  claim if seen.present != :both { @kept_progress is none }
+
   // A column that it didn't ask for is taken over only if an engineer has accepted it, and no
   // heartbeat has been without it since.
   claim if old @stage == :pending and seen.present is :new_only | :both {
@@ -283,6 +296,7 @@ pub fn Rollout.heartbeat(
 // Stops if somebody else has added or removed one of the two columns.
 fn Rollout.hold_if_drifted(edit self, present: Sides, uses: [Use]) {
   if @stage.is_finished() { return }
+  if present != :both { @kept_progress = none }
   if @stage == :pending and not present.has_new() { @adopts_new_column = false }
   if not present.has_old() and @stage != :dropping {
     @hold_for(:old_column_missing)
@@ -381,6 +395,14 @@ pub fn Rollout.record(edit self, round: Int, outcome: Outcome) -> Bool {
       and (@progress is none or old @stage is :releasing_writers | :dropping)
   }
 
+  // Only one in `verifying` keeps the progress.
+  claim @kept_progress
+    == if result and old @stage == :verifying and outcome is :mismatch(_) {
+      old @progress
+    } else {
+      old @kept_progress
+    }
+
   if round != @round { return false }
   match (@stage, outcome) {
     (:measuring, :measured(whole)) => {
@@ -392,9 +414,12 @@ pub fn Rollout.record(edit self, round: Int, outcome: Outcome) -> Bool {
       rows.verified.confirm(batch)
     }
     (:verifying | :switching_readers | :releasing_writers | :dropping, :mismatch(batch)) => {
-      // Either the copy is faulty or some writer isn't as it reports, so no row can be trusted.
+      // Either the copy is faulty or some writer isn't as it reports, so no row can be trusted
+      // until an engineer has found the cause.
+      kept = if @stage == :verifying { @progress } else { none }
       @hold_for(:mismatch(batch))
       if @stage.can_copy_again() { @go_back(:awaiting_writers) }
+      @kept_progress = kept
     }
     else => return false
   }
@@ -416,11 +441,14 @@ spec fn answers(stage: Stage, outcome: Outcome) -> Bool {
 pub fn Rollout.notice(edit self, use: Use) {
   claim if @stage.is_mid_copy() { use.writes is :neither | :both }
   claim if (old @stage).is_mid_copy() and use.writes is :old_only | :new_only {
-    @progress is none
+    @progress is none and @kept_progress is none
+  } else if use.writes is :old_only | :new_only {
+    self == Rollout { ..old self, kept_progress: none }
   } else {
     self == old self
   }
 
+  if use.writes is :old_only | :new_only { @kept_progress = none }
   if @stage.is_mid_copy() and @stage.objection(use) is not none { @go_back(:awaiting_writers) }
 }
 
@@ -437,6 +465,7 @@ pub fn Rollout.resume(edit self) -> Bool {
   claim @adopts_new_column == (old @adopts_new_column or old @hold is some(:new_column_exists))
 
   hold = @hold.take() else return false
+  if hold is :mismatch(_) { @kept_progress = none }
   if not @later_holds.is_empty() { @hold = @later_holds.remove(0) }
 
   // The engineer has accepted the column that was already there. Moving on is left to a heartbeat,
@@ -460,6 +489,7 @@ pub fn Rollout.cancel(edit self) -> Bool {
     ..self,
     stage: :canceled,
     progress: none,
+    kept_progress: none,
     hold: none,
     later_holds: [],
     bars_new_column: @stage != :pending,

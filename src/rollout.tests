@@ -130,3 +130,32 @@ test "repeated faults don't pile up, and later mismatches are joined" {
   expect rollout.hold == Hold.mismatch(keys(5, 9))
   expect rollout.later_holds == [Hold.old_column_missing, Hold.mismatch(keys(50, 79))]
 }
+
+// Returns a rollout that had verified keys 1 to 60 when it found this mismatch.
+fn mismatched(batch: KeyRange) -> Rollout {
+  var rollout = rollout_at(:verifying)
+  expect rollout.record(1, :verified(keys(1, 60))) and rollout.record(1, :mismatch(batch))
+  rollout
+}
+
+test "only a mismatch in verifying keeps the progress" {
+  stage = each(Stage.verifying, Stage.switching_readers, Stage.releasing_writers, Stage.dropping)
+  var rollout = rollout_at(stage)
+  expect rollout.record(1, :mismatch(keys(5, 9)))
+  expect rollout.kept_progress
+    == if stage == :verifying { rollout_at(stage).progress } else { none }
+}
+
+test "kept progress lasts only while both columns are there, and every writer fills both" {
+  (present, writes) = (each(Sides.all), each(Sides.all))
+  var rollout = mismatched(keys(61, 70))
+  rollout.notice(Use { reads: :old_only, writes })
+  for seen in [seeing(present), calm] { expect rollout.heartbeat(seen, []) is none }
+  expect (rollout.kept_progress is not none) == (present == :both and writes is :neither | :both)
+}
+
+test "a resume or a cancel discards kept progress" {
+  var rollout = mismatched(keys(61, 70))
+  expect if each(false, true) { rollout.resume() } else { rollout.cancel() }
+  expect rollout.kept_progress is none
+}

@@ -5,7 +5,7 @@ import ./state { State }
 import ./usage { Usage }
 
 // Every rollout can live with each usage that was accepted on its tenant, however long ago. During
-// a copy, no report writes just one column, not even a refused one.
+// a copy, or while its progress is kept, no report writes just one column, not even a refused one.
 pub spec fn reports_are_safe(state: State) -> Bool {
   every tenant: Text {
     every migration: Text {
@@ -13,7 +13,8 @@ pub spec fn reports_are_safe(state: State) -> Bool {
         if state.rollouts.row((tenant, migration)) is some(rollout)
             and state.reports.row((tenant, instance)) is some(report) {
           rollout.tolerates(report.accepted.of_pair(rollout.pair))
-            and not (rollout.stage is :measuring | :copying | :verifying
+            and not ((rollout.stage is :measuring | :copying | :verifying
+                or rollout.kept_progress is not none)
               and report.writes_one_of(rollout.pair))
         }
       }

@@ -35,6 +35,10 @@ pub fn Coverage.new(whole: KeyRange?) -> Coverage {
   Coverage { whole, gaps: if whole is some(range) { [range] } else { [] } }
 }
 
+pub fn Coverage.spans(self, batch: KeyRange) -> Bool {
+  @whole is some(range) and range.first <= batch.first and batch.last <= range.last
+}
+
 // Batches may come in any order, overlap or be repeated.
 pub fn Coverage.confirm(edit self, batch: KeyRange) {
   // A batch covers its own rows, and no others.

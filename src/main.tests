@@ -1385,6 +1385,193 @@ test "whatever fails, a copy slot that was handed out stays taken" {
   })
 }
 
+// Takes the tenant to `verifying`, with 1 to 60 of its 100 keys verified.
+fn TestAgent.verify_most(self) {
+  @work_until("verifying")
+  expect @confirm("verified", 1, 60).status() == 204
+}
+
+fn TestAgent.find_mismatch(self, first: Int = 61, last: Int = 70) {
+  @verify_most()
+  expect @confirm("mismatch", first, last).status() == 204
+}
+
+// Sends a heartbeat, which must get an order with a range.
+fn TestAgent.next_batch(self) -> Text {
+  reply = @heartbeat()
+  range = "{reply.int_at("orders.0.range.first")} to {reply.int_at("orders.0.range.last")}"
+  "{reply.text_at("orders.0.action")} {range} in round {reply.int_at("orders.0.round")}"
+}
+
+fn TestAgent.expect_no_recopy(self) {
+  before = @status().body
+  expect @steer("recopy") == "cannot_recopy" and @status().body == before
+}
+
+test "a recopy repeats just the mismatched rows, and then verifies the rest" {
+  with_server(() => {
+    (a, _, _) = begin_fleet()
+    a.find_mismatch(61, 70)
+    expect stage_of("a") == "awaiting_writers" and a.stalls_on() == "engineer"
+    expect not a.status().contains("progress")
+    kill()
+    start([])
+
+    expect steer("recopy", `{"tenants":["a"]}`).body == `{"changed":["a"],"skipped":[]}`
+    shown = a.status()
+    expect shown.text_at("stage") == "copying" and shown.int_at("round") == 2
+    expect not shown.contains(`"hold"`)
+    expect shown.json_at("progress")
+      == `{"range":{"first":1,"last":100},"copied_percent":90,"verified_percent":60,"gaps":[{"first":61,"last":70}]}`
+    stale = a.confirm("copied", 61, 70, round: 1)
+    expect stale.status() == 409 and stale.text_at("error") == "stale_order"
+
+    expect a.next_batch() == "copy 61 to 70 in round 2"
+    _ = a.confirm("copied", 61, 70, round: 2)
+    expect a.next_batch() == "verify 61 to 100 in round 2"
+    _ = a.confirm("verified", 61, 100, round: 2)
+    expect a.next_action() == "wait" and stage_of("a") == "switching_readers"
+  })
+}
+
+test "mismatched rows that had been verified are verified again, and a recopy can follow another" {
+  with_server(() => {
+    (a, _, _) = begin_fleet()
+    a.find_mismatch(21, 30)
+    expect a.steer("recopy") == "changed"
+    expect a.status().int_at("progress.copied_percent") == 90
+    expect a.status().int_at("progress.verified_percent") == 50
+    expect a.next_batch() == "copy 21 to 30 in round 2"
+    _ = a.confirm("copied", 21, 30, round: 2)
+    expect a.next_batch() == "verify 21 to 30 in round 2"
+    expect a.status().json_at("progress.gaps") == `[{"first":21,"last":30},{"first":61,"last":100}]`
+
+    _ = (a.confirm("verified", 21, 30, round: 2), a.confirm("mismatch", 91, 100, round: 2))
+    expect a.steer("recopy") == "changed" and a.next_batch() == "copy 91 to 100 in round 3"
+    _ = a.confirm("copied", 91, 100, round: 3)
+    expect a.next_batch() == "verify 61 to 100 in round 3"
+  })
+}
+
+test "a resume still starts the whole copy over, and no recopy can follow it" {
+  with_server(() => {
+    (a, _, _) = begin_fleet()
+    a.find_mismatch()
+    expect a.steer("resume") == "changed"
+    a.expect_no_recopy()
+    order = a.heartbeat()
+    expect order.text_at("orders.0.action") == "measure" and order.int_at("orders.0.round") == 2
+  })
+}
+
+test "a mismatch that came during a pause can be recopied once the pause has ended" {
+  with_server(() => {
+    (a, _, _) = begin_fleet()
+    a.verify_most()
+    _ = (a.steer("pause"), a.confirm("mismatch", 61, 70))
+    a.expect_no_recopy()
+    expect a.steer("resume") == "changed" and a.steer("recopy") == "changed"
+    a.expect_no_recopy()
+    expect a.next_batch() == "copy 61 to 70 in round 2"
+  })
+}
+
+test "a mismatch that's recopied no longer counts toward a halt" {
+  with_server(() => {
+    (a, b, _) = begin_fleet(`{"halt_at_mismatches":1}`)
+    b.work_until("copying")
+    a.find_mismatch()
+    expect b.stalls_on() == "halt"
+    expect steer("recopy", `{"tenants":["a","b"]}`).body
+      == `{"changed":["a"],"skipped":[{"tenant":"b","reason":"cannot_recopy"}]}`
+    expect not overview().contains("halted_by") and b.next_batch() == "copy 1 to 100 in round 1"
+  })
+}
+
+test "a recopy gets no orders while another tenant's mismatch halts the migration" {
+  with_server(() => {
+    (a, b, _) = begin_fleet()
+    for agent in [a, b] { agent.find_mismatch() }
+    set_policy(`{"halt_at_mismatches":1}`)
+    expect a.steer("recopy") == "changed" and a.stalls_on() == "halt"
+    expect b.steer("cancel") == "changed" and a.next_batch() == "copy 61 to 70 in round 2"
+    b.expect_no_recopy()
+  })
+}
+
+test "there's no recopy outside the measured keys, after verifying, or before a start" {
+  (first, last) = each((91, 110), (0, 10), (100, 101))
+  with_server(() => {
+    (a, b, _) = (add_tenant("a"), add_tenant("b"), add_tenant("c"))
+    _ = (define("to-cents", "total", "cents"), steer("start", `{"tenants":["a","b"]}`))
+    a.find_mismatch(first, last)
+    b.work_until("switching_readers")
+    _ = b.confirm("mismatch", 61, 70)
+
+    before = [a, b].map(agent => agent.status().body)
+    reply = steer("recopy", `{"tenants":["a","b","c"]}`)
+    for i in 0..3 {
+      expect reply.text_at("skipped.{i}.reason") == "cannot_recopy"
+    }
+
+    expect [a, b].map(agent => agent.status().body) == before
+    expect [a, b].map(agent => agent.status().int_at("hold.mismatch.last")) == [last, 70]
+  })
+}
+
+test "a recopy that's refused changes nothing" {
+  with_server(() => {
+    (a, _, _) = begin_fleet()
+    a.find_mismatch()
+    for (selection, status, code) in [
+      (`{"all":true}`, 400, "bad_selection"),
+      (`{"tenants":["a"],"all":true}`, 400, "bad_selection"),
+      (`{}`, 400, "bad_selection"),
+      (`{"tenants":["a","nobody"]}`, 404, "unknown_tenant"),
+    ] {
+      refusal = steer("recopy", selection)
+      expect refusal.status() == status and refusal.text_at("error") == code
+    }
+
+    expect steer("recopy", `{"tenants":["a"]}`, "unknown").status() == 404
+    for (client, status) in [(anonymous(), 401), (shop(), 403), (a.client, 403)] {
+      expect client.post("/migrations/to-cents/recopy", `{"tenants":["a"]}`).status() == status
+    }
+
+    expect a.status().json_at("hold") == `{"mismatch":{"first":61,"last":70}}`
+  })
+}
+
+test "a writer of one column rules out a recopy, even if it was refused or has gone" {
+  (writes, has_gone) = (each("", "total", "cents", "total cents"), each(false, true))
+  with_server(() => {
+    agent = begin_migration()
+    agent.find_mismatch()
+    _ = report("web-1", 1, "total", writes)
+    if has_gone { retire("web-1") }
+    kill()
+    start([])
+    if writes is "total" | "cents" {
+      agent.expect_no_recopy()
+    } else {
+      expect agent.steer("recopy") == "changed"
+    }
+  })
+}
+
+test "a column that vanishes after a mismatch rules out a recopy, even if it comes back" {
+  present = each("", "total", "cents")
+  with_server(() => {
+    agent = begin_migration()
+    agent.find_mismatch()
+    _ = (agent.heartbeat(present), agent.heartbeat())
+    while agent.waiting_for() == "engineer" {
+      agent.expect_no_recopy()
+      expect agent.steer("resume") == "changed"
+    }
+  })
+}
+
 // This is a plain model of a policy. It works everything out afresh from each tenant's stage and
 // holds, and a tenant that was never started has no stage.
 data Standing is Json { stage: Stage? = none, hold: Hold? = none, later_holds: List<Hold> = [] }

@@ -18,6 +18,7 @@ pub fn add_routes(edit router: http.Router<Text>) {
   router.write("POST /migrations/:migration/start", start)
   router.write("POST /migrations/:migration/pause", pause)
   router.write("POST /migrations/:migration/resume", resume)
+  router.write("POST /migrations/:migration/recopy", recopy)
   router.write("POST /migrations/:migration/cancel", cancel)
   router.write("POST /migrations/:migration/free-name", free_name)
   router.write("POST /migrations/:migration/approve-drop", approve_drop)
@@ -93,6 +94,7 @@ type SkipReason =
   | name_not_barred
   | column_not_listed
   | not_awaiting_approval
+  | cannot_recopy
 
 data Skipped { tenant: Text, reason: SkipReason }
 data Steered is Json { changed: List<Text> = [], skipped: List<Skipped> = [] }
@@ -184,6 +186,25 @@ fn Command.apply(self, edit rollout: Rollout) -> SkipReason? {
     :cancel => if not rollout.cancel() { return :readers_switched }
   }
 
+  none
+}
+
+fn recopy(engineer: Engineer, request: Request, migration: Name, selection: Selection) -> Response {
+  database.write(request, engineer, (state, _) => {
+    if not state.plans.has(migration) { fail error.not_found() }
+    if selection.all or selection.tenants is none {
+      fail error.bad_request("A recopy's tenants have to be named.", code: "bad_selection")
+    }
+
+    steer(edit state, selection, (draft, tenant) => recopy_on(edit draft, tenant, migration))
+  })
+}
+
+fn recopy_on(edit state: State, tenant: Str, migration: Str) -> SkipReason? {
+  var rollout = state.rollouts.get((tenant, migration)) else return :cannot_recopy
+  if not rollout.recopy() { return :cannot_recopy }
+
+  state.save_rollout(tenant, migration, rollout)
   none
 }
 

@@ -65,8 +65,8 @@ pub type Rollout {
   }
   claim if @stage == :verifying { @progress is some(rows) and rows.copied.gaps.is_empty() }
 
-  // Only an agent's outcome can add to the progress.
-  claim every method except [record] { @progress is none or @progress == old @progress }
+  // Only an agent's outcome can add to the progress, and only a recopy can bring any back.
+  claim every method except [record, recopy] { @progress is none or @progress == old @progress }
 
   // Progress is kept only of a whole copy, unchanged, and while its mismatch awaits an engineer.
   claim if @kept_progress is some(rows) {
@@ -76,18 +76,19 @@ pub type Rollout {
     @kept_progress is none or @kept_progress == old @kept_progress
   }
 
-  // Each attempt at the copy has a higher round than any before it, and starts with no progress.
+  // Each attempt at the copy has a higher round than any before it, and starts with no progress
+  // unless it's a recopy.
   claim if @stage is :pending | :adding | :awaiting_writers | :measuring { @progress is none }
   claim every method { @round >= old @round }
-  claim every method {
+  claim every method except [recopy] {
     if @round != old @round { @progress is none }
   }
   claim every method {
     if @stage == :measuring and old @stage != :measuring { @round > old @round }
   }
 
-  // Copying only follows measuring, and verifying only follows copying.
-  claim every method {
+  // Copying only follows measuring or a recopy, and verifying only follows copying.
+  claim every method except [recopy] {
     if @stage is :copying | :verifying and @stage != old @stage {
       old @stage == if @stage == :copying { :measuring } else { :copying }
     }
@@ -101,10 +102,10 @@ pub type Rollout {
   }
 
   // The hold that an engineer was shown stays until an engineer ends it, and so do the later ones.
-  claim every method except [resume, cancel] {
+  claim every method except [resume, recopy, cancel] {
     if old @hold is not none { @hold == old @hold }
   }
-  claim every method except [resume, cancel] {
+  claim every method except [resume, recopy, cancel] {
     every reason: Hold {
       if (old self).is_held_for(reason) { @is_held_for(reason) }
     }
@@ -452,7 +453,7 @@ pub fn Rollout.notice(edit self, use: Use) {
   if @stage.is_mid_copy() and @stage.objection(use) is not none { @go_back(:awaiting_writers) }
 }
 
-// Each of these six returns false if it doesn't apply, and then changes nothing.
+// Each of these seven returns false if it doesn't apply, and then changes nothing.
 pub fn Rollout.pause(edit self) -> Bool {
   if @stage.is_finished() or @hold is not none { return false }
   @hold_for(:paused)
@@ -471,6 +472,26 @@ pub fn Rollout.resume(edit self) -> Bool {
   // The engineer has accepted the column that was already there. Moving on is left to a heartbeat,
   // which looks at the instances.
   if hold is :new_column_exists { @adopts_new_column = true }
+  true
+}
+
+// The engineer vouches that the mismatch's cause is in its own rows, so only those are done again.
+pub fn Rollout.recopy(edit self) -> Bool {
+  some(:mismatch(batch)) = @hold else return false
+  var rows = @kept_progress else return false
+  if not @later_holds.is_empty() or not rows.copied.spans(batch) { return false }
+
+  rows.copied.reopen(batch)
+  rows.verified.reopen(batch)
+  self = Rollout {
+    ..self,
+    stage: :copying,
+    round: @round + 1,
+    progress: rows,
+    kept_progress: none,
+    hold: none,
+  }
+
   true
 }
 

@@ -159,3 +159,25 @@ test "a resume or a cancel discards kept progress" {
   expect if each(false, true) { rollout.resume() } else { rollout.cancel() }
   expect rollout.kept_progress is none
 }
+
+test "a mismatch that an earlier release saved can't be recopied" {
+  saved = Rollout { ..mismatched(keys(61, 70)), kept_progress: none }
+  var rollout = copy saved
+  expect not rollout.recopy() and rollout == saved
+}
+
+test "a mismatch in a table that measured as empty can't be recopied" {
+  var rollout = rollout_at(:measuring)
+  expect rollout.record(1, :measured(none)) and rollout.heartbeat(calm, []) is none
+  expect rollout.record(1, :mismatch(keys(1, 1))) and not rollout.recopy()
+}
+
+test "a recopy doesn't forget that readers were called back" {
+  var rollout = rollout_at(:switching_readers)
+  expect rollout.record(1, :mismatch(keys(5, 9))) and rollout.resume()
+  for outcome in [Outcome.measured(keys(1, 100)), :copied(keys(1, 100)), :mismatch(keys(1, 100))] {
+    expect rollout.heartbeat(calm, []) is not none and rollout.record(2, outcome)
+  }
+
+  expect rollout.recopy() and not rollout.admits(legacy) and not rollout.cancel()
+}

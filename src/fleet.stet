@@ -93,7 +93,7 @@ fn first_remaining(state: State, migration: Str) -> Int? {
   listing.wave
 }
 
-fn has_free_slot(state: State, migration: Str) -> Bool {
+pub fn has_free_slot(state: State, migration: Str) -> Bool {
   slots = state.policies.read(migration, policy => policy.max_copying) else none
   state.rollouts.count_by(it => it.mid_copy, migration) < (slots else return true)
 }

@@ -1572,6 +1572,32 @@ test "a column that vanishes after a mismatch rules out a recopy, even if it com
   })
 }
 
+test "a recopy needs a copy slot, and can be sent again once one is free" {
+  with_server(() => {
+    (a, b, _) = begin_fleet(`{"max_copying":1}`)
+    for agent in [a, b] { agent.find_mismatch() }
+    expect steer("recopy", `{"tenants":["b","a"]}`).body
+      == `{"changed":["b"],"skipped":[{"tenant":"a","reason":"cannot_recopy"}]}`
+    a.expect_no_recopy()
+
+    b.work_until("switching_readers")
+    expect a.steer("recopy") == "changed" and a.next_batch() == "copy 61 to 70 in round 2"
+  })
+}
+
+test "when a recopy races a heartbeat for the last copy slot, exactly one gets it" {
+  with_server(() => {
+    (a, b, _) = begin_fleet(`{"max_copying":1}`)
+    a.find_mismatch()
+    b.work_until("awaiting_writers")
+    answers = simulate(only: [], () => tasks.map_index(2, i => {
+      if i == 0 { a.steer("recopy") } else { b.next_action() }
+    }))
+
+    expect answers is ["changed", "wait"] | ["cannot_recopy", "measure"]
+  })
+}
+
 // This is a plain model of a policy. It works everything out afresh from each tenant's stage and
 // holds, and a tenant that was never started has no stage.
 data Standing is Json { stage: Stage? = none, hold: Hold? = none, later_holds: List<Hold> = [] }

@@ -202,7 +202,7 @@ fn recopy(engineer: Engineer, request: Request, migration: Name, selection: Sele
 
 fn recopy_on(edit state: State, tenant: Str, migration: Str) -> SkipReason? {
   var rollout = state.rollouts.get((tenant, migration)) else return :cannot_recopy
-  if not rollout.recopy() { return :cannot_recopy }
+  if not fleet.has_free_slot(state, migration) or not rollout.recopy() { return :cannot_recopy }
 
   state.save_rollout(tenant, migration, rollout)
   none

@@ -16,6 +16,8 @@ pub fn KeyRange.joined_with(self, other: KeyRange) -> KeyRange {
 // Whether this range comes first, with at least one key between the two.
 fn KeyRange.ends_short_of(self, other: KeyRange) -> Bool { i128(@last) + 1 < i128(other.first) }
 
+pub const max_gaps = 1_000
+
 // `whole` is none for an empty table. The gaps are in the order of their keys.
 pub type Coverage { pub readonly whole: KeyRange?, pub readonly gaps: List<KeyRange> }
 pub Coverage is store.Row

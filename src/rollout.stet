@@ -483,6 +483,10 @@ pub fn Rollout.recopy(edit self) -> Bool {
 
   rows.copied.reopen(batch)
   rows.verified.reopen(batch)
+
+  // Over the quota, every heartbeat that took it on to `verifying` would be refused.
+  if rows.verified.gaps.size > coverage.max_gaps { return false }
+
   self = Rollout {
     ..self,
     stage: :copying,

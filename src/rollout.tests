@@ -181,3 +181,23 @@ test "a recopy doesn't forget that readers were called back" {
 
   expect rollout.recopy() and not rollout.admits(legacy) and not rollout.cancel()
 }
+
+test "a recopy can leave 1,000 gaps to verify, and no more" {
+  var rollout = rollout_at(:measuring)
+  for outcome in [
+    Outcome.measured(keys(-9, 9_999)),
+    :copied(keys(-9, 9_999)),
+    :verified(keys(-9, 0)),
+  ] {
+    expect rollout.heartbeat(calm, []) is not none and rollout.record(1, outcome)
+  }
+
+  for i in 1..1_000 { _ = rollout.record(1, :verified(keys(2 * i, 2 * i))) }
+  expect rollout.gaps().size == 1_000
+
+  // Key 0 touches the first gap, and key -1 would make another.
+  key = each(0, -1)
+  expect rollout.record(1, :mismatch(keys(key, key)))
+  held = copy rollout
+  expect rollout.recopy() == (key == 0) and (rollout == held) == (key != 0)
+}

@@ -1,6 +1,7 @@
 // What every change to the stored data has to pass, whichever route makes it.
 import server/saved_state { Tx }
 import ./access
+import ./coverage
 import ./fleet
 import ./rollout { Rollout }
 import ./state { State }
@@ -192,7 +193,7 @@ pub fn guard_quotas(before: State, after: State, edit tx: Tx) {
     rollouts.all_new_values(
       before.rollouts,
       rollout => rollout.gaps().size,
-      count => count <= 1_000,
+      count => count <= coverage.max_gaps,
     ),
     message: "Batches can leave at most 1,000 gaps. Fill the first one.",
   )

@@ -1598,6 +1598,29 @@ test "when a recopy races a heartbeat for the last copy slot, exactly one gets i
   })
 }
 
+test "whatever fails, of two recopies and a resume, just one ends the hold" {
+  with_server(() => {
+    agent = begin_migration()
+    agent.find_mismatch()
+    actions = ["recopy", "recopy", "resume"]
+    replies = simulate(() => tasks.map_index(3, i => steer(actions[i], `{"tenants":["acme"]}`)))
+    power_loss()
+    start([])
+    winners = [0, 1, 2].filter(i => {
+      replies[i].end is :status(200) and replies[i].int_at("changed.size") == 1
+    })
+
+    expect winners.size <= 1
+    if winners.is_empty() { _ = agent.steer("recopy") }
+    order = agent.heartbeat()
+    expect order.int_at("orders.0.round") == 2
+    for i in winners {
+      expect order.text_at("orders.0.action")
+        == if actions[i] == "recopy" { "copy" } else { "measure" }
+    }
+  })
+}
+
 // This is a plain model of a policy. It works everything out afresh from each tenant's stage and
 // holds, and a tenant that was never started has no stage.
 data Standing is Json { stage: Stage? = none, hold: Hold? = none, later_holds: List<Hold> = [] }
@@ -1607,6 +1630,7 @@ data PlayedFleet {
   policy: Policy = Policy {},
   standings: Map<Text, Standing> = Map(),
   approved: Set<Text> = Set(),
+  mismatched_in: Map<Text, Stage> = Map(),
 }
 
 fn PlayedFleet.standing(self, tenant: Str) -> Standing { @standings.get(tenant) else Standing {} }
@@ -1626,6 +1650,11 @@ fn PlayedFleet.halted_by(self) -> List<Text>? {
   if held.size >= (try @policy.halt_at_mismatches) { held.sorted() } else { none }
 }
 
+fn PlayedFleet.has_free_slot(self) -> Bool {
+  copying = @standings.count((_, other) => other.stage is some(:measuring | :copying | :verifying))
+  copying < (@policy.max_copying else return true)
+}
+
 fn PlayedFleet.waiting_for(self, tenant: Str) -> Text? {
   stage = try @standing(tenant).stage
   if stage is :done | :canceled { return none }
@@ -1636,10 +1665,7 @@ fn PlayedFleet.waiting_for(self, tenant: Str) -> Text? {
     if not @remaining_in(wave.map(listed => Text(listed))).is_empty() { return "earlier_wave" }
   }
 
-  copying = @standings.count((_, other) => other.stage is some(:measuring | :copying | :verifying))
-  if stage == :awaiting_writers and @policy.max_copying is some(most) and copying >= most {
-    return "copy_slot"
-  }
+  if stage == :awaiting_writers and not @has_free_slot() { return "copy_slot" }
 
   needs_approval = @policy.approve_drops == true and not @approved.has(tenant)
   if stage == :releasing_writers and needs_approval { "approval" } else { "agent" }
@@ -1710,6 +1736,7 @@ type FleetEvent =
   | mismatch(Who)
   | steer(Who, FleetAction)
   | approve(Who)
+  | recopy(Who)
   | set(DrawnPolicy)
 
 type FleetEvents = List<FleetEvent> where it.size <= 20
@@ -1720,8 +1747,16 @@ fn PlayedFleet.play(edit self, event: FleetEvent) {
       @work(@agents[who])
       @look()
     }
-    :mismatch(who) => if @standings.has(@agents[who].tenant) {
-      _ = @agents[who].confirm("mismatch", 5, 9, @agents[who].status().int_at("round"))
+    :mismatch(who) => if @standing(@agents[who].tenant).stage is some(stage) {
+      reply = @agents[who].confirm("mismatch", 5, 9, @agents[who].status().int_at("round"))
+      if reply.status() == 204 { @mismatched_in[@agents[who].tenant] = stage }
+    }
+    :recopy(who) => {
+      tenant = @agents[who].tenant
+      is_possible = @standing(tenant).hold is some(:mismatch(_))
+        and @mismatched_in.get(tenant) is some(:verifying)
+        and @has_free_slot()
+      expect @agents[who].steer("recopy") == if is_possible { "changed" } else { "cannot_recopy" }
     }
     :steer(who, action) => _ = @agents[who].steer(action.name)
     :approve(who) => {
@@ -1773,6 +1808,33 @@ test "whatever a fleet does, a policy delays just what a plain model says" (
   })
 }
 
+test "whatever a fleet does after two mismatches, just those that a plain model says are recopied" (
+  first: DrawnPolicy,
+  events: FleetEvents,
+) {
+  set_time_limit(5m)
+  with_server(() => {
+    var fleet = PlayedFleet {
+      agents: ["acme", "bolt", "cora", "dyne"].map(name => add_tenant(name)),
+    }
+
+    _ = define("to-cents", "total", "cents")
+    for who in 0..2 {
+      // The fifth turn is in `verifying`.
+      for event in [FleetEvent.steer(who, :start), :work(who, 5), :mismatch(who)] {
+        fleet.play(event)
+      }
+    }
+
+    expect fleet.mismatched_in.values() == [Stage.verifying, Stage.verifying]
+    fleet.play(:set(first))
+    for event in events { fleet.play(event) }
+    for who in 0..4 {
+      for event in [FleetEvent.recopy(who), :work(who, 1)] { fleet.play(event) }
+    }
+  })
+}
+
 // Takes a migration of other columns to its end, so that freeing a name is among the requests.
 fn TestAgent.finish_earlier_migration(self) {
   _ = (define("earlier", "x", "y"), steer("start", migration: "earlier"))
@@ -1812,7 +1874,10 @@ fn set_up_customer(name: Str) -> Customer {
   for action in ["start", "pause", "resume", "cancel"] { _ = steer(action, migration: "unwanted") }
   _ = report("web-{name}", 1, "id total", "total cents", tenant: name)
   agent.work_until("verifying")
-  _ = agent.confirm("verified", 1, 50)
+  with_spare = json.object().put("tenants", [name, "{name}-spare"]).put("all", false).finish()
+  _ = (agent.confirm("mismatch", 5, 9), steer("recopy", with_spare))
+  agent.work_until("verifying")
+  _ = agent.confirm("verified", 1, 50, round: 2)
   Customer {
     people: [agent.client],
     staff: [engineer(), shop()],
@@ -1871,6 +1936,8 @@ fn set_up_search(name: Str) -> Customer {
   _ = put_policy(`{}`)  // The last customer's would hold this one up.
   _ = report("web-{name}", 1, "total", "total", tenant: name)
   _ = report("web-{name}", 2, "", "total cents", tenant: name)
+  agent.find_mismatch(1, 100)
+  expect agent.steer("recopy") == "changed"
   agent.work_until(if name == access_test.names[0] { "copying" } else { "releasing_writers" })
   _ = agent.heartbeat("total cents x y")
   if name == access_test.names[0] { _ = steer("free-name", migration: "earlier") }
@@ -2014,6 +2081,13 @@ fn World.lose(edit self, column: PlayedColumn) {
   expect @agent.next_action(column.other().name) is "wait" | "add_column"
 }
 
+// The agent finds a row whose new value really is wrong, before anyone has been told to read it.
+fn World.miscopy(edit self, key: Key) {
+  if @stage != "verifying" or @has_switched { return }
+  @rows[key].values[Int(@from.other())] = -1
+  expect @agent.confirm("mismatch", key, key, @agent.status().int_at("round")).status() == 204
+}
+
 fn World.expect_no_harm(self) {
   for instance in @running {
     if @dropped is some(column) {
@@ -2037,10 +2111,12 @@ type Event =
 
 type Mishap =
   | mismatch
+  | miscopy(Key)
   | lose(PlayedColumn)
   | delayed_heartbeat
   | repeated_batch
   | resume
+  | recopy
   | cancel
   | start_next
   | crash
@@ -2048,12 +2124,14 @@ type Mishap =
 fn World.suffer(edit self, mishap: Mishap) {
   match mishap {
     :mismatch => _ = @agent.confirm("mismatch", 0, 0, @agent.status().int_at("round"))
+    :miscopy(key) => @miscopy(key)
     :lose(column) => @lose(column)
     :delayed_heartbeat => _ = @agent.heartbeat(@present_before.words())
     :repeated_batch => if @last_batch is some(batch) {
       _ = @agent.confirm(batch.outcome, batch.key, batch.key, batch.round)
     }
     :resume => expect @steer("resume") == @is_held
+    :recopy => _ = @steer("recopy")
     :cancel => expect @steer("cancel") == (not @has_switched and @stage != "canceled")
     :start_next => @start_next()
     :crash => {
@@ -2151,5 +2229,27 @@ test "whatever goes wrong, at any point, nobody who is still running comes to ha
 
   // These are a turn in each stage, from copying to done.
   head_start = each(2, 6, 10, 11, 12, 13)
+  with_server(() => migrate_despite(events, head_start))
+}
+
+test "whatever happens between a mismatch and its recopy, nobody comes to harm" {
+  set_time_limit(5m)
+  meanwhile: List<Event> = each(
+    [:mishap(:crash)],
+    [:ask(0, Pick {}, pick_in("total"), 1)],
+    [:ask(0, Pick {}, pick_in("total"), 1), :replace(0)],
+    [:mishap(:lose(:cents))],
+    [:mishap(:lose(:total))],
+    [:mishap(:delayed_heartbeat)],
+    [:mishap(:resume)],
+    [:mishap(:cancel)],
+  )
+
+  var events: List<Event> = [:mishap(:miscopy(each(0, 2)))]
+  events.append(meanwhile)
+  events.append([:mishap(:recopy), :mishap(:repeated_batch)])
+
+  // These are the first and last turns of verifying.
+  head_start = each(6, 9)
   with_server(() => migrate_despite(events, head_start))
 }

@@ -14,7 +14,7 @@ def call(token, method, path, body=None, status=200):
     connection = http.client.HTTPConnection("127.0.0.1", int(os.environ["PORT"]), timeout=60)
     with contextlib.closing(connection):
         headers = {"authorization": f"Bearer {token}", "content-type": "application/json"}
-        connection.request(method, path, None if body is None else json.dumps(body), headers)
+        connection.request(method, path, json.dumps(body) if isinstance(body, dict) else body, headers)
         reply = connection.getresponse()
         text = reply.read()
     assert reply.status == status, (method, path, reply.status, text[:500])

@@ -165,6 +165,13 @@ fn next_order(
     }
   }
 
+  prove every instance: Text {
+    if state.reports.row((key.0, instance)) is some(report)
+        and safety.can_live_with(before, report) {
+      safety.can_live_with(rollout, report)
+    }
+  }
+
   prove every other: Rollout {
     if safety.gets_along(before, other) and safety.gets_along(other, before) {
       next = if takes_over { other.giving_way_to(key.1, rollout) } else { other }

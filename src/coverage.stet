@@ -67,7 +67,13 @@ pub fn Coverage.reopen(edit self, batch: KeyRange) {
   claim every key: Int { @misses(key) == ((old self).misses(key) or batch.has(key)) }
 
   var below = List<KeyRange>(), joined = batch, above = List<KeyRange>()
-  for gap in @gaps {
+  for done, gap in @gaps {
+    invariant joined.first <= batch.first and batch.last <= joined.last
+    invariant every key: Int {
+      (any_has(below, key) or joined.has(key) or any_has(above, key))
+        == (any_has(@gaps[..done], key) or batch.has(key))
+    }
+
     if gap.ends_short_of(batch) {
       below.push(gap)
     } else if batch.ends_short_of(gap) {

@@ -5,6 +5,7 @@ import server/http { Request, Response }
 import server/verbs { Verbs }
 import ./access { Engineer }
 import ./fleet
+import ./fleet_safety
 import ./names { Name }
 import ./plan { Plan }
 import ./policy { Policy }
@@ -201,6 +202,11 @@ fn recopy(engineer: Engineer, request: Request, migration: Name, selection: Sele
 }
 
 fn recopy_on(edit state: State, tenant: Str, migration: Str) -> SkipReason? {
+  // Skipping a tenant changes nothing, and recopying one changes no other's rollout.
+  claim if result is not none { identical(state, old state) }
+  claim state.rollouts.differs_only_at((old state).rollouts, (tenant, migration))
+  claim if result is none { fleet_safety.has_free_slot(old state, migration) }
+
   var rollout = state.rollouts.get((tenant, migration)) else return :cannot_recopy
   if not fleet.has_free_slot(state, migration) or not rollout.recopy() { return :cannot_recopy }
 

@@ -70,7 +70,9 @@ pub type Rollout {
 
   // Progress is kept only of a whole copy, unchanged, and while its mismatch awaits an engineer.
   claim if @kept_progress is some(rows) {
-    @stage == :awaiting_writers and @has_mismatch() and rows.copied.gaps.is_empty()
+    @stage == :awaiting_writers
+      and rows.copied.gaps.is_empty()
+      and (@hold is some(:mismatch(_)) or any later in @later_holds { later is :mismatch(_) })
   }
   claim every method except [record] {
     @kept_progress is none or @kept_progress == old @kept_progress
@@ -477,6 +479,35 @@ pub fn Rollout.resume(edit self) -> Bool {
 
 // The engineer vouches that the mismatch's cause is in its own rows, so only those are done again.
 pub fn Rollout.recopy(edit self) -> Bool {
+  claim if not result { self == old self }
+  claim if result {
+    @stage == :copying and @round == old @round + 1 and @hold is none
+  }
+
+  // What's left to copy is the mismatch, and what's left to verify is that and the unverified rest.
+  claim if result {
+    old @hold is some(:mismatch(batch))
+      and old @kept_progress is some(was)
+      and @progress is some(rows)
+      and rows.copied.whole == was.copied.whole
+      and rows.verified.whole == was.verified.whole
+      and every key: Int {
+        rows.copied.misses(key) == batch.has(key)
+          and rows.verified.misses(key) == (batch.has(key) or was.verified.misses(key))
+      }
+  }
+
+  // No fault is forgotten, and no key that was reported wrong still counts as done.
+  claim if result {
+    every reason: Hold {
+      if (old self).is_held_for(reason) {
+        reason is :mismatch(wrong) and @progress is some(rows) and every key: Int {
+          if wrong.has(key) { rows.copied.misses(key) and rows.verified.misses(key) }
+        }
+      }
+    }
+  }
+
   some(:mismatch(batch)) = @hold else return false
   var rows = @kept_progress else return false
   if not @later_holds.is_empty() or not rows.copied.spans(batch) { return false }
@@ -568,4 +599,5 @@ fn Rollout.go_back(edit self, to: StageBeforeCopy) {
   if to == :adding and @recall is not none { @recall = :complete }
   @stage = to
   @progress = none
+  @kept_progress = none
 }

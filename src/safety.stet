@@ -2,7 +2,7 @@
 import ./columns { ColumnKey }
 import ./rollout { Rollout }
 import ./state { State }
-import ./usage { Usage }
+import ./usage { Report, Usage }
 
 // Every rollout can live with each usage that was accepted on its tenant, however long ago. During
 // a copy, or while its progress is kept, no report writes just one column, not even a refused one.
@@ -12,14 +12,18 @@ pub spec fn reports_are_safe(state: State) -> Bool {
       every instance: Text {
         if state.rollouts.row((tenant, migration)) is some(rollout)
             and state.reports.row((tenant, instance)) is some(report) {
-          rollout.tolerates(report.accepted.of_pair(rollout.pair))
-            and not ((rollout.stage is :measuring | :copying | :verifying
-                or rollout.kept_progress is not none)
-              and report.writes_one_of(rollout.pair))
+          can_live_with(rollout, report)
         }
       }
     }
   }
+}
+
+pub spec fn can_live_with(rollout: Rollout, report: Report) -> Bool {
+  needs_both_written =
+    rollout.stage is :measuring | :copying | :verifying or rollout.kept_progress is not none
+  rollout.tolerates(report.accepted.of_pair(rollout.pair))
+    and not (needs_both_written and report.writes_one_of(rollout.pair))
 }
 
 // Each rollout has its plan's two columns, and doesn't contradict another on its tenant.

@@ -69,6 +69,8 @@ pub fn Coverage.reopen(edit self, batch: KeyRange) {
   var below = List<KeyRange>(), joined = batch, above = List<KeyRange>()
   for done, gap in @gaps {
     invariant joined.first <= batch.first and batch.last <= joined.last
+
+    // Joining a gap adds only its own keys, since no key lies between it and the batch.
     invariant every key: Int {
       (any_has(below, key) or joined.has(key) or any_has(above, key))
         == (any_has(@gaps[..done], key) or batch.has(key))

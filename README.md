@@ -44,6 +44,23 @@ A policy can make a stage last longer.
 
 A cancel in `adding` or later *bars* the new column, whose values may be incomplete. Instances can read or write it only beside the old one, and no migration starts from it. The bar ends when a later migration to that column reaches `awaiting_writers`, or by `free-name`.
 
+## After a mismatch: resume or recopy
+A mismatch in `verifying` holds its tenant in `awaiting_writers` until you choose.
+
+| Send | When | What's done again |
+|-|-|-|
+| `recopy` | You've found the cause, and it's confined to the mismatch's rows | The tenant goes straight to `copying` in the next round, with the keys that were measured. It copies the mismatch's range, and then verifies that and whatever wasn't yet verified. `progress` counts the rest as done |
+| `resume` | You don't know the cause, or it could have touched other rows, as a faulty conversion or an unreported writer could | Everything is measured, copied and verified again |
+
+    call $ENGINEER POST /migrations/to-cents/recopy '{"tenants":["acme"]}'
+
+Either ends the hold, which then no longer counts toward a halt. A recopy can be used again after another mismatch. It skips a tenant as `cannot_recopy`, and leaves it as it was, if:
+- It has no mismatch, or has another hold. If it was paused before the mismatch, resume it once and then recopy.
+- The policy's `max_copying` leaves no free slot. Send it again once there's one.
+- The mismatch came after `verifying`, reaches outside the measured keys, or was saved by an earlier release.
+- Since the mismatch, an instance has reported writing just one of the two columns, or a heartbeat has lacked either. Any row may then be stale.
+- It would leave more than 1,000 gaps to verify.
+
 ## Rolling out under a policy
 Without a policy, every started tenant goes as fast as it can. Set one before you start, or replace it at any time. It only delays, and never moves a tenant back.
 
@@ -52,8 +69,8 @@ Without a policy, every started tenant goes as fast as it can. Set one before yo
 | Field, which may be left out | What it does | `waiting_for` |
 |-|-|-|
 | `waves` | A tenant leaves `pending` only while every tenant of every earlier wave has *passed*: it's in `releasing_writers`, `dropping` or `done`, with no hold. Unlisted tenants form a last wave. One that's canceled or was never started keeps later waves waiting until it's taken off the list | `earlier_wave` |
-| `max_copying` | A tenant enters `measuring` only while fewer than this many are measuring, copying or verifying, even if they're paused or overloaded. The first heartbeat that can use a slot takes it | `copy_slot` |
-| `halt_at_mismatches` | While this many tenants are held for a mismatch, counting `later_holds`, no heartbeat gets an order for the migration or moves it on. Outcomes and reports are still taken. Resume or cancel those tenants by name, or set a new policy | `halt` |
+| `max_copying` | A tenant enters `measuring`, or is recopied, only while fewer than this many are measuring, copying or verifying, even if they're paused or overloaded. The first heartbeat that can use a slot takes it | `copy_slot` |
+| `halt_at_mismatches` | While this many tenants are held for a mismatch, counting `later_holds`, no heartbeat gets an order for the migration or moves it on. Outcomes and reports are still taken. Resume, recopy or cancel those tenants by name, or set a new policy | `halt` |
 | `approve_drops` | A tenant leaves `releasing_writers` only after `approve-drop`, and instances still block it. Any hold before `dropping`, even a pause, withdraws the approval | `approval` |
 
 An empty wave, a tenant that's listed twice or a number below 1 gets 400, and an unregistered tenant gets 404 `unknown_tenant`.
@@ -82,9 +99,10 @@ Send a bearer token and JSON. An error is `{"error": code, "message": text}`. A 
 | `POST /tenants/:tenant/agent-key` | Returns a new `key` for its agent, and revokes the last |
 | `PUT /migrations/:migration` | Defines a migration, as above |
 | `POST /migrations/:migration/start`, `/pause`, `/resume`, `/cancel` | Acts on `{"tenants":["acme"]}` or `{"all":true}`. The reply lists who was `changed`, and who was `skipped` and why |
-| `POST /migrations/:migration/free-name` | Takes the same selection, and lets instances use the column that this migration bars, if the latest heartbeat lists it. That's the name that it dropped, once you've made or restored such a column, or the new column that its cancel left incomplete, once you've mended its values |
+| `POST /migrations/:migration/recopy` | Copies and verifies just a mismatch's rows again, as above, and gives the same reply. Tenants have to be named, so `{"all":true}` gets 400 `bad_selection` |
+| `POST /migrations/:migration/free-name` | Takes either selection, and lets instances use the column that this migration bars, if the latest heartbeat lists it. That's the name that it dropped, once you've made or restored such a column, or the new column that its cancel left incomplete, once you've mended its values |
 | `PUT /migrations/:migration/policy` | Replaces the whole policy, and returns it |
-| `POST /migrations/:migration/approve-drop` | Takes the same selection, and approves each tenant that needs it, is in `releasing_writers` and has no hold. The rest are skipped as `not_awaiting_approval` |
+| `POST /migrations/:migration/approve-drop` | Takes either selection, and approves each tenant that needs it, is in `releasing_writers` and has no hold. The rest are skipped as `not_awaiting_approval` |
 | `GET /migrations/:migration/tenants`, optionally with `?stage=copying` | Each tenant's `stage`, `drift`, `waiting_for`, `blockers`, `hold`, `later_holds` and `progress` |
 | `GET /tenants/:tenant/migrations`, and `/:migration` | The same, for one tenant |
 | `GET /migrations`, and `/:migration` | The plan, and the number of tenants in each stage. The second also has the `policy` once one is set, `halted_by` during a halt, and the `number` and `remaining` tenants of the `current_wave` while a listed tenant hasn't passed |
@@ -122,7 +140,7 @@ The proofs take the store's tables on trust, and speak of what has been reported
 
 **Proved of the stored data, for every route** (src/safety.stet and src/fleet_safety.stet). The first five start from an empty store, so they may not hold of rows that an earlier release saved.
 - From `adding` until a dropped name is freed, no accepted report reads a column that another, which writes the pair, leaves out. That holds whichever stages the two were accepted in. None names a column that's being dropped, or has been. None reads just the new column before it's fully copied and verified, except a reader that had switched before the copy was discarded.
-- During measuring, copying and verifying, no report writes just one of the two columns.
+- During measuring, copying and verifying, and while progress is kept for a recopy, no report writes just one of the two columns.
 - No accepted report reads a column that a cancel has barred without reading the old one, or writes it without writing the old one.
 - No instruction names a column that a cancel has barred, or the new column of a migration in `adding`.
 - A usage of just the columns that a tenant's instructions name is admitted by all of its migrations, and blocks none, apart from a `pending` one whose old column is missing. Two unfinished migrations never share a column.
@@ -131,12 +149,14 @@ The proofs take the store's tables on trust, and speak of what has been reported
 
 **Proved of the functions that the routes call,** for every input:
 - No drop is ordered while a stored report of any instance on that tenant names the column. No measuring, copying or verifying is ordered while such a report writes just one of the two columns.
-- The instructions name the new column for reading only when no gap is left to copy or to verify. Only a measurement starts any progress. Every measured key starts in a gap, and leaves it only by a confirmed batch of the same round that includes it.
+- The instructions name the new column for reading only when no gap is left to copy or to verify. Only a measurement starts any progress, and only a recopy carries it into another round. Every measured key starts in a gap, and leaves it only by a confirmed batch of the current round that includes it.
+- Only a mismatch in `verifying` keeps progress for a recopy. That's kept unchanged, and is gone once the mismatch's hold ends, a report writes just one column, or a heartbeat lacks either.
+- A recopy leaves exactly the mismatch's keys to copy, and those and the unverified ones to verify, in the next round. So each key of the mismatch is copied and verified again before readers are told to switch. It ends no other kind of hold, needs a free copy slot, and changes nothing when it skips a tenant.
 - A restarted copy has a higher round than any before it, and an order carries the saved round. An outcome is accepted just when it has that round and fits the stage.
 - A migration isn't canceled once its readers have been told to switch. One that's canceled in `adding` or later refuses exactly the uses that read or write just its new column, and one that's canceled while `pending` refuses none.
 - Advancing a migration ends a cancel's bar just when it takes a migration to that column from `pending` or `adding` to `awaiting_writers`.
 - From `awaiting_writers` to `dropping`, a heartbeat without the new column holds the migration, whatever else is missing, and discards the copy unless writers were already told to leave the old column.
-- Only a resume or a cancel ends a hold, and a resume leaves the later ones in place.
+- Only a resume, a recopy or a cancel ends a hold, and a resume leaves the later ones in place.
 - A heartbeat that lists a `pending` migration's new column doesn't move it on, unless an engineer has resumed from `new_column_exists` and no heartbeat has lacked that column since.
 - The instruction of a `pending`, `done` or `canceled` migration names no column that the stored heartbeat lacks.
 - A report that isn't out of date is accepted just when every migration on the tenant admits it, and is saved either way.
@@ -152,8 +172,9 @@ The proofs take the store's tables on trust, and speak of what has been reported
 - Reading requests, passing them to those functions, and writing replies. That includes ignoring a column's case, and ignoring an out-of-date report.
 - That each stage's instruction is the one in the table above, and which finished entries keep theirs.
 - Pausing, the hold for a missing old column, that a resume ends a hold, that retiring reaches every tenant, `free-name`, the reason that a start is skipped, a status's `drift`, the upgrade of earlier data, and that a migration finishes.
+- That a recopy goes ahead when it can, skipping one that's outside the measured keys or over the quota of gaps, and the order and percentages of what's left.
 - Refusing a bad policy, which tenants `approve-drop` skips, `waiting_for`, `halted_by` and `current_wave`, and that a delay loses no progress.
 - Access, that without a policy an agent's replies don't depend on another tenant, and that with one they name no other.
 - Surviving crashes and races.
 
-A played database with real values watches for stale reads through mismatches, lost columns, cancels, delayed heartbeats, power failures and later migrations. Generated fleets are compared with a plain model of a policy. The scripts in test/ migrate a real SQLite table, fill the quotas, and set policies that list 10,000 tenants. slow/retire_large.py, which the gate doesn't run, retires an instance with the largest reports.
+A played database with real values watches for stale reads through mismatches, recopies, lost columns, cancels, delayed heartbeats, power failures and later migrations. Generated fleets are compared with a plain model of a policy. The scripts in test/ migrate a real SQLite table, fill the quotas, and set policies that list 10,000 tenants. Those in slow/, which the gate doesn't run, retire an instance with the largest reports, and recopy 10,000 tenants in one request.

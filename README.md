@@ -136,40 +136,59 @@ An order has an `action`, the migration's `plan`, and a `round` to send back. Fi
 - `copy` and `verify` give a `range` and `max_rows`. Do that many rows at most, and answer `copied`, `verified` or `mismatch` with the keys that you covered, including those that have no row. Batches may overlap, repeat or come in any order.
 
 ## What's proved, and what's tested
-The proofs take the store's tables on trust, and speak of what has been reported. Nothing can check that instances and agents tell the truth.
+The proofs take the store's tables on trust, and speak of what has been reported. Nothing can check that instances and agents tell the truth. An instance that reads both columns is taken to rely on the old one, so it's let in while the new one is still incomplete.
 
-**Proved of the stored data, for every route** (src/safety.stet and src/fleet_safety.stet). The first five start from an empty store, so they may not hold of rows that an earlier release saved.
-- From `adding` until a dropped name is freed, no accepted report reads a column that another, which writes the pair, leaves out. That holds whichever stages the two were accepted in. None names a column that's being dropped, or has been. None reads just the new column before it's fully copied and verified, except a reader that had switched before the copy was discarded.
+**Proved of the stored data, for every route** (src/safety.stet and src/fleet_safety.stet). All but the last two start from an empty store, so they may not hold of rows that an earlier release saved.
+- From `adding` on, until the migration is canceled or its dropped name is freed:
+  - If an accepted report relies on one of the two columns, no accepted report writes just the other.
+  - No accepted report names a column that's being dropped, or has been.
+  - No accepted report reads just the new column before it's fully copied and verified, unless that reader had switched before the copy was discarded.
 - During measuring, copying and verifying, and while progress is kept for a recopy, no report writes just one of the two columns.
 - No accepted report reads a column that a cancel has barred without reading the old one, or writes it without writing the old one.
 - No instruction names a column that a cancel has barred, or the new column of a migration in `adding`.
-- A usage of just the columns that a tenant's instructions name is admitted by all of its migrations, and blocks none, apart from a `pending` one whose old column is missing. Two unfinished migrations never share a column.
-- The index that heartbeats use for waves always agrees with the policies, and with which tenants have passed.
+- No migration refuses, or is blocked by, a report of just the columns that the tenant's instructions name. The exception is a `pending` one whose old column is missing, which may be blocked.
+- Two unfinished migrations on a tenant never share a column.
+- A heartbeat always sees the current waves, and which of their tenants have passed.
 - A report is removed only when its instance has retired. A tenant's migration is never removed, its round never goes down, and it never forgets that readers were told to switch.
 
-**Proved of the functions that the routes call,** for every input:
-- No drop is ordered while a stored report of any instance on that tenant names the column. No measuring, copying or verifying is ordered while such a report writes just one of the two columns.
-- The instructions name the new column for reading only when no gap is left to copy or to verify. Only a measurement starts any progress, and only a recopy carries it into another round. Every measured key starts in a gap, and leaves it only by a confirmed batch of the current round that includes it.
-- Only a mismatch in `verifying` keeps progress for a recopy. That's kept unchanged, and is gone once the mismatch's hold ends, a report writes just one column, or a heartbeat lacks either.
-- A recopy leaves exactly the mismatch's keys to copy, and those and the unverified ones to verify, in the next round. So each key of the mismatch is copied and verified again before readers are told to switch. It ends no other kind of hold, needs a free copy slot, and changes nothing when it skips a tenant.
-- A restarted copy has a higher round than any before it, and an order carries the saved round. An outcome is accepted just when it has that round and fits the stage.
-- A migration isn't canceled once its readers have been told to switch. One that's canceled in `adding` or later refuses exactly the uses that read or write just its new column, and one that's canceled while `pending` refuses none.
-- Advancing a migration ends a cancel's bar just when it takes a migration to that column from `pending` or `adding` to `awaiting_writers`.
-- From `awaiting_writers` to `dropping`, a heartbeat without the new column holds the migration, whatever else is missing, and discards the copy unless writers were already told to leave the old column.
-- Only a resume, a recopy or a cancel ends a hold, and a resume leaves the later ones in place.
-- A heartbeat that lists a `pending` migration's new column doesn't move it on, unless an engineer has resumed from `new_column_exists` and no heartbeat has lacked that column since.
+**Proved of the functions that the routes call,** for every input. That a route calls them with the right data, and saves and sends their answers, is only tested. A route can also refuse what they'd accept, as when it's over a quota or comes from a retired instance.
+
+*Instances*
+- No drop is ordered while a stored report on that tenant names the column. No measuring, copying or verifying is ordered while one writes just one of the two columns. An order that was already given isn't called back.
+- A report that isn't out of date is accepted just when none of the tenant's migrations refuses it, and is saved either way.
+- In every stage, the blockers found are exactly the instances whose reports are in the way, each with a true reason.
+- A heartbeat ends `pending`, `awaiting_writers`, `switching_readers` or `releasing_writers` just when there's no blocker, if it lists the expected columns and there's no hold, overload or delay by a policy.
 - The instruction of a `pending`, `done` or `canceled` migration names no column that the stored heartbeat lacks.
-- A report that isn't out of date is accepted just when every migration on the tenant admits it, and is saved either way.
-- Advancing a migration frees a dropped name only if that's one of its own two columns.
-- In every stage, the blockers found are exactly the instances whose reports are in the way, each with a true reason. `pending`, `awaiting_writers`, `switching_readers` and `releasing_writers` end at a heartbeat just when there's none, given no hold, no overload, no delay by a policy and the expected columns.
+
+*Copying*
+- A migration tells instances to read its new column only when no gap is left to copy or to verify.
+- Progress begins only with a measurement. Every measured key starts in a gap, and leaves it only by a confirmed batch of the current round that includes it.
+- A restarted copy has a higher round than any before it, and an order carries the current round. An outcome is accepted just when it has that round and fits the stage.
+- Only a recopy carries progress into another round, and only a mismatch in `verifying` keeps any for it. What's kept never changes, and is discarded once the mismatch's hold ends, a report writes just one column, or a heartbeat lacks either.
+- A recopy leaves exactly the held mismatch's keys to copy, and those and the unverified ones to verify. So each of its keys is copied and verified again before readers are told to switch. That doesn't cover a second mismatch that got 409 `stale_order`: if its keys were already verified, only a resume checks them again.
+- A recopy ends no other kind of hold, needs a free copy slot, and changes nothing when it skips a tenant.
+
+*Holds and cancels*
+- Only a resume, a recopy or a cancel ends a hold, and a resume leaves the later ones in place.
+- From `awaiting_writers` to `dropping`, a heartbeat without the new column holds the migration, whatever else is missing. So does an accepted mismatch. The copy then no longer counts, unless writers were already told to leave the old column. In that case nothing checks your repair before the drop.
+- A `pending` migration doesn't take over a new column that's already there, unless an engineer has resumed from `new_column_exists` and no heartbeat has lacked that column since.
+- A migration isn't canceled once its readers have been told to switch. A cancel in `adding` or later bars exactly the reports that read or write just the new column, and a cancel in `pending` bars none.
+- A heartbeat ends that bar just when it takes a migration to that column from `pending` or `adding` to `awaiting_writers`. It frees a dropped name only for a migration to or from that name.
+
+*Policies*
 - A heartbeat takes a tenant out of `pending` only if every tenant of its earlier waves has passed, into `measuring` only if a slot is free, and into `dropping` only with any approval that the policy asks for. A policy delays a tenant just when one of those is missing, or the migration is halted.
 - A heartbeat gets no order for a migration that is halted or delayed on its tenant, and moves it no further. Everything else in these lists holds under any policy, and with or without an approval.
-- An approval is given only in `releasing_writers`, changes nothing else about the tenant's migration, and is gone whenever that has a hold.
+- An approval is given only in `releasing_writers`, and changes nothing else about the tenant's migration. A hold withdraws it, but a tenant that has reached `dropping` needs no new one, even after a mismatch.
 
-**Checked at run time, on every change:** an agent changes only its own tenant, and no plan, policy or report. No tenant starts ahead of its wave, begins a copy without a slot, or enters `dropping` without an approval that's asked for. No accepted report names a column that's being dropped, and no report writes just one column when a copy begins or while it runs. The last rule in the first list is checked too, and so are the quotas, apart from that on unfinished migrations. One change removes at most 25 reports.
+**Checked at run time, on every change:**
+- An agent changes only its own tenant, and no plan, policy or report.
+- No tenant starts ahead of its wave, begins a copy without a slot, or enters `dropping` without an approval that's asked for.
+- No accepted report names a column that's being dropped, and no report writes just one column when a copy begins or while it runs.
+- The last rule of the stored data above is checked as well as proved.
+- The quotas hold, apart from that on unfinished migrations, which only `start` checks. One change removes at most 25 reports.
 
 **Only tested:**
-- Reading requests, passing them to those functions, and writing replies. That includes ignoring a column's case, and ignoring an out-of-date report.
+- Reading requests, passing them to those functions, saving their answers, and writing replies. That includes ignoring a column's case, and ignoring an out-of-date report.
 - That each stage's instruction is the one in the table above, and which finished entries keep theirs.
 - Pausing, the hold for a missing old column, that a resume ends a hold, that retiring reaches every tenant, `free-name`, the reason that a start is skipped, a status's `drift`, the upgrade of earlier data, and that a migration finishes.
 - That a recopy goes ahead when it can, skipping one that's outside the measured keys or over the quota of gaps, and the order and percentages of what's left.

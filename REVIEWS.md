@@ -31,3 +31,31 @@ README.md or NOTES.md allows each of these, but each could hurt. All were seen. 
 7. **`drift` ends as soon as a heartbeat lists the column,** even if it's empty, and instances are sent to it.
 8. **Under `max_copying`, a recopy can be left until last.** The mismatch frees its slot, and a waiting tenant's heartbeat takes it. With one slot and five tenants waiting, the recopy was skipped until all five had copied. If a halt begins while the slots are full, those tenants get no orders, so the recopy that would end the halt stays skipped. `cannot_recopy` doesn't say that a slot is all that's missing. NOTES.md has an open question on this.
 9. **An old column that's dropped by hand in `releasing_writers` leaves the migration stuck.** After each resume, the next heartbeat holds it again as `old_column_missing`, and a cancel is skipped as `readers_switched`. The column has to be made again, just to be dropped.
+
+## 2027-01-08, of eef69ba
+The code is the same as above, so this review looked elsewhere. It found one small bug, in upgraded data. The two bugs above are still open. None of the three rules in SPEC.md was broken.
+
+**Tried,** on the built server:
+- Data from each of the five earlier releases, and data that passed through all of them in turn. That was about 1,900 random tenant histories with several migrations, cancels and restores, including some with no upgrade, and 2,700 chains of up to eight replacements of one column. Each earlier release refused the upgraded data, as README.md says.
+- 24 stops under load, by SIGKILL, by SIGTERM and after failing writes. No acknowledged report or retirement was lost. A data folder behind a link works, and if it's replaced while in use, writes get 503.
+- Races of a report with the heartbeat that orders a drop, of two retirements with that instance's reports, and of 30 new agent keys. Idempotency keys on `retire`, `agent-key` and heartbeats, odd token settings, and README.md's first example.
+- 9,980 finished migrations on one tenant, pages of statuses over a million reports (1.5 s at most), and retiring an instance that uses 2,000 columns on 10,000 tenants (3.4 s).
+- Most of the gaps that README.md and NOTES.md name and the last review left out, some on a real SQLite table.
+
+### Bug
+**Data that the second release upgraded keeps two migrations that supersede each other.**
+- Input: on the first release (983e6b6), run `m1` from `t.a` to `t.b`, `m2` back to `t.a`, and `m3` from `t.a` to `t.c`, each to `done`. Start the second release (4334a12) on that data once. Then start this one, and get the tenant's instructions.
+- Right answer: `m1` is superseded by `m2`, and `m2` by `m3`, as they are when the second release is skipped. README.md says that earlier data is upgraded, and tells applications to follow `superseded_by`.
+- What it did: `m1` has `"superseded_by":"m2"`, and `m2` has `"superseded_by":"m1"`. An application that follows either never reaches a column. `m3`'s own entry is right, so one that just joins all the lists is unharmed.
+
+### For the owner to decide
+README.md or NOTES.md allows each of these, or doesn't say, but each could hurt. All were seen. The first six can lose data.
+1. **If the old column is lost during the copy, the good copy can be overwritten.** In `verifying`, with all 100 rows copied, the old column is dropped by hand. The migration is held, but instances are still told to read that column, and a reader of just the new one gets 409. If the column is made again without its values and the migration is resumed, its nulls are copied over the only real values, and pass verifying. It ended `done` with all 100 null. README.md doesn't warn that a resume copies again from the remade column.
+2. **An engineer who knows of a restore can't have the copy done again.** In `switching_readers`, a tenant is paused and restored from a backup that was taken during the copy. `recopy` and `cancel` skip it, and a resume keeps the progress. The old column was dropped with 80 of 100 new values missing. README.md says to repair such a backup by hand, but no engineer's route gets the repair verified.
+3. **A dropped column that comes back isn't shown.** The same backup is restored after `done`, so the heartbeat lists both columns. There's no `drift`, instances are sent to the new column, which is mostly null, and are refused the complete old one. README.md says that this can't be noticed, but here the old name has come back. It's also silent after `a` to `b` and back to `a`, as for a change of type, with a backup from before both. There the names really can't tell.
+4. **`free-name` with `{"all":true}` lifts a cancel's bar on every tenant that has the column,** mended or not. A reader of just a column with nothing copied then got 200. A resume from a fault, by contrast, needs the tenant's name.
+5. **An instance that inserts rows without naming either column isn't a blocker.** If only the old column has a default, a row that it inserts after the measurement is never copied or verified, and its value goes with the drop.
+6. **Cancels and mismatches from earlier releases aren't protected.** After a cancel in `copying` by a release without the bar, a reader of just the unfilled column gets 200, and a migration from it starts. After a mismatch in `switching_readers` on the first release, a writer of just the old column gets 200 beside a running reader of the new one, and the migration can be canceled.
+7. **A pause of everyone doesn't stick to a tenant that's held for a fault.** It's skipped as `already_held`, so a later recopy or resume of its mismatch sets it going while the rest are paused. In `releasing_writers`, the next heartbeat got `drop_column`.
+8. **Step 2 of "Migrating a restored customer again" works only in `switching_readers`,** of the three stages tried. In `releasing_writers` or `dropping`, after the old column is remade as it says, every resume is followed by `new_column_missing`, and `add_column` is never ordered. Instances are told to use the missing column, and are refused the remade one. The new column has to be made and filled by hand too.
+9. **After a mismatch in `switching_readers`, no status names the instances that still read the faulty column.** They're told to go back, but `blockers` is empty, and the copy starts again under them.

@@ -1621,6 +1621,78 @@ test "whatever fails, of two recopies and a resume, just one ends the hold" {
   })
 }
 
+fn TestAgent.find_mismatches(self, ranges: [(Int, Int)]) {
+  @verify_most()
+  for (first, last) in ranges { expect @confirm("mismatch", first, last).status() == 204 }
+}
+
+// Returns the tenant's `hold`, and then its `later_holds`.
+fn TestAgent.holds(self) -> List<Text> {
+  standing = json.decode<Standing>(@status().body)
+  first = standing.hold else return []
+  ([first] + standing.later_holds).map(hold => match hold {
+    :mismatch(rows) => "{rows.first} to {rows.last}"
+    else => "{hold}"
+  })
+}
+
+fn TestAgent.percentages(self) -> (Int, Int) {
+  shown = @status()
+  (shown.int_at("progress.copied_percent"), shown.int_at("progress.verified_percent"))
+}
+
+test "a second mismatch waits behind the first, and a recopy redoes both" {
+  with_server(() => {
+    agent = begin_migration()
+    agent.find_mismatches([(61, 70), (21, 30), (21, 30)])
+    expect agent.holds() == ["61 to 70", "21 to 30"]
+    kill()
+    start([])
+
+    expect agent.steer("recopy") == "changed" and agent.holds().is_empty()
+    expect stage_of() == "copying" and agent.percentages() == (80, 50)
+    expect agent.status().json_at("progress.gaps")
+      == `[{"first":21,"last":30},{"first":61,"last":70}]`
+    for first in [21, 61] {
+      expect agent.next_batch() == "copy {first} to {first + 9} in round 2"
+      _ = agent.confirm("copied", first, first + 9, round: 2)
+    }
+
+    expect agent.next_batch() == "verify 21 to 30 in round 2"
+    expect agent.status().json_at("progress.gaps")
+      == `[{"first":21,"last":30},{"first":61,"last":100}]`
+    stale = agent.confirm("mismatch", 41, 50, round: 1)
+    expect stale.status() == 409 and stale.text_at("error") == "stale_order"
+  })
+}
+
+test "later mismatches are joined, and a recopy ends them all, but a resume just one" {
+  action = each("recopy", "resume")
+  with_server(() => {
+    agent = begin_migration()
+    agent.find_mismatches([(61, 70), (21, 30), (41, 50)])
+    expect agent.holds() == ["61 to 70", "21 to 50"] and agent.steer(action) == "changed"
+    if action == "recopy" {
+      expect agent.holds().is_empty() and agent.percentages() == (60, 30)
+      return
+    }
+
+    expect agent.holds() == ["21 to 50"]
+    agent.expect_no_recopy()
+    expect agent.steer("resume") == "changed" and agent.next_action() == "measure"
+    expect agent.status().int_at("round") == 2
+  })
+}
+
+test "a later mismatch outside the measured keys rules out a recopy" {
+  with_server(() => {
+    agent = begin_migration()
+    agent.find_mismatches([(61, 70), (21, 30), (91, 110)])
+    agent.expect_no_recopy()
+    expect agent.holds() == ["61 to 70", "21 to 110"]
+  })
+}
+
 // This is a plain model of a policy. It works everything out afresh from each tenant's stage and
 // holds, and a tenant that was never started has no stage.
 data Standing is Json { stage: Stage? = none, hold: Hold? = none, later_holds: List<Hold> = [] }

@@ -2154,10 +2154,12 @@ fn World.lose(edit self, column: PlayedColumn) {
 }
 
 // The agent finds a row whose new value really is wrong, before anyone has been told to read it.
+// Its batch may end after the tenant has left `verifying`.
 fn World.miscopy(edit self, key: Key) {
-  if @stage != "verifying" or @has_switched { return }
+  if @stage is not "verifying" | "awaiting_writers" or @has_switched { return }
   @rows[key].values[Int(@from.other())] = -1
-  expect @agent.confirm("mismatch", key, key, @agent.status().int_at("round")).status() == 204
+  reply = @agent.confirm("mismatch", key, key, @agent.status().int_at("round"))
+  if @stage == "verifying" { expect reply.status() == 204 }
 }
 
 fn World.expect_no_harm(self) {
@@ -2308,6 +2310,8 @@ test "whatever happens between a mismatch and its recopy, nobody comes to harm" 
   set_time_limit(5m)
   meanwhile: List<Event> = each(
     [:mishap(:crash)],
+    [:mishap(:miscopy(1))],
+    [:mishap(:miscopy(1)), :mishap(:miscopy(0)), :mishap(:resume)],
     [:ask(0, Pick {}, pick_in("total"), 1)],
     [:ask(0, Pick {}, pick_in("total"), 1), :replace(0)],
     [:mishap(:lose(:cents))],

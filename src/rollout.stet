@@ -398,6 +398,12 @@ pub fn Rollout.record(edit self, round: Int, outcome: Outcome) -> Bool {
       and (@progress is none or old @stage is :releasing_writers | :dropping)
   }
 
+  // From `verifying` to the drop, no mismatch of this round is forgotten while any of its progress
+  // could still count.
+  claim if round == @round and outcome is :mismatch(batch) and not @is_held_for(:mismatch(batch)) {
+    @kept_progress is none and (@progress is none or @stage is :copying | :done | :canceled)
+  }
+
   // Only one in `verifying` keeps the progress.
   claim @kept_progress
     == if result and old @stage == :verifying and outcome is :mismatch(_) {

@@ -1,8 +1,7 @@
 # Notes
 
 ## Open questions
-- **Should a recopy wait for a copy slot?** It goes straight to `copying`, which rule 11 forbids without a free slot. So it's taken to be skipped as `cannot_recopy`, and can be sent again once there's one.
-- **Should a second mismatch, sent while the first holds the tenant in `awaiting_writers`, widen a recopy?** It's taken not to, and still gets 409 `stale_order`. If its keys hadn't been verified, it's found again after the recopy. If the agent had already called them verified, only a resume checks them again.
+- **Should a mismatch be taken while a recopy is still in `copying`?** It's taken not to, so it gets 409 `stale_order` there even with the new round. An agent that has keys to report again has to wait for its first `verify` order, as README.md says.
 
 ## Rules that must always hold
 1. A column is never dropped while any unretired instance reports using it.
@@ -18,7 +17,7 @@
 11. However heartbeats race, no tenant starts ahead of its wave, begins a copy without a free slot, or enters `dropping` without an approval that the policy asks for.
 12. No agent gets an order for a migration that's halted.
 13. A policy only delays. Neither it nor an approval lets through a step that the other rules would stop.
-14. After a recopy, every key of the mismatch is copied and verified again before readers are told to switch.
+14. After a recopy, every key of every mismatch that it ended is copied and verified again before readers are told to switch.
 15. A recopy changes nothing about a tenant that it skips.
 
 ## Other rules
@@ -38,11 +37,11 @@
 - Retiring is final, and a retired name's reports get 409 `retired`. A retirement that doesn't get its 204 may have reached only some tenants, and the instance blocks the rest until it's repeated.
 - While the load is over `max_load`, a heartbeat gets no orders and moves nothing forward.
 - A mismatch, a column that vanishes, or a new column that was already there holds that tenant's migration until an engineer resumes it by name, or recopies the mismatch. `{"all":true}` only resumes pauses.
-- A resume ends only the oldest hold, which is shown as `hold`. Faults that came since, even during a pause, wait in `later_holds`, and each takes a resume of its own. Later mismatches are joined in one range.
+- A resume ends only the oldest hold, which is shown as `hold`. Faults that came since, even during a pause, wait in `later_holds`, and each takes a resume of its own. Later mismatches are joined in one range, and a recopy redoes the keys between them too.
 - A mismatch or a vanished new column also discards the copy, unless writers were already told to leave the old column. In that case the engineer has to repair the data before resuming, and the repair isn't verified.
-- A mismatch in `verifying` keeps the progress for a recopy, without showing it. A report that writes just one column, even one that's refused or whose instance then retires, discards that for good. So does a heartbeat that lacks either column, or a resume from the mismatch. The tenant is then skipped as `cannot_recopy`.
-- A recopy needs a free copy slot, and tenants take those in the order that they're named. It can be done during a halt or under high load, and its orders then wait.
-- A recopy joins the mismatch with any gaps that it overlaps or touches. One that would leave more than 1,000 gaps to verify is skipped as `cannot_recopy`.
+- A mismatch in `verifying` keeps the progress for a recopy, without showing it. A report that writes just one column, even one that's refused or whose instance then retires, discards that for good. So does a heartbeat that lacks either column, or a resume from any of the tenant's mismatches. The tenant is then skipped as `cannot_recopy`.
+- A recopy with no free copy slot is skipped, and doesn't wait for one. Tenants take slots in the order that they're named. A recopy can be done during a halt or under high load, and its orders then wait.
+- A recopy joins each mismatch with any gaps that it overlaps or touches. One that would leave more than 1,000 gaps to verify is skipped as `cannot_recopy`.
 - If the copy is discarded after readers were told to switch, they're told to go back, and a writer of just the old column is still refused, unless the migration has returned to `adding`.
 - If the new column vanishes, the migration returns to `adding` only once nobody reads just that column. Until then it's in `awaiting_writers`, and such readers are blockers, with `reads_only_new`.
 - A migration can be canceled until readers are first told to switch, even if they're later told to go back, so a copy that keeps failing after that has to be mended. A cancel leaves the new column in place, and trying again takes a migration with a new name.

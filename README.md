@@ -45,20 +45,21 @@ A policy can make a stage last longer.
 A cancel in `adding` or later *bars* the new column, whose values may be incomplete. Instances can read or write it only beside the old one, and no migration starts from it. The bar ends when a later migration to that column reaches `awaiting_writers`, or by `free-name`.
 
 ## After a mismatch: resume or recopy
-A mismatch in `verifying` holds its tenant in `awaiting_writers` until you choose.
+A mismatch in `verifying` holds its tenant in `awaiting_writers` until you choose. Any more of that round wait in `later_holds`, joined in one range.
 
 | Send | When | What's done again |
 |-|-|-|
-| `recopy` | You've found the cause, and it's confined to the mismatch's rows | The tenant goes straight to `copying` in the next round, with the keys that were measured. It copies the mismatch's range, and then verifies that and whatever wasn't yet verified. `progress` counts the rest as done |
+| `recopy` | You've found the cause, and it's confined to the mismatches' rows | The tenant goes straight to `copying` in the next round, with the keys that were measured. It copies each mismatch's range, and then verifies those and whatever wasn't yet verified. `progress` counts the rest as done |
 | `resume` | You don't know the cause, or it could have touched other rows, as a faulty conversion or an unreported writer could | Everything is measured, copied and verified again |
 
     call $ENGINEER POST /migrations/to-cents/recopy '{"tenants":["acme"]}'
 
-Either ends the hold, which then no longer counts toward a halt. A recopy can be used again after another mismatch. It skips a tenant as `cannot_recopy`, and leaves it as it was, if:
-- It has no mismatch, or has another hold. If it was paused before the mismatch, resume it once and then recopy.
+A recopy ends all of the tenant's mismatches together, and a resume ends one hold. Once none is left, the tenant no longer counts toward a halt. A recopy can be used again after another mismatch. It skips a tenant as `cannot_recopy`, and leaves it as it was, if:
+- It has no mismatch, or has another kind of hold. If it was paused before the mismatch, resume it once and then recopy.
+- You've already resumed one of its mismatches.
 - The policy's `max_copying` leaves no free slot. Send it again once there's one.
-- The mismatch came after `verifying`, reaches outside the measured keys, or was saved by an earlier release.
-- Since the mismatch, an instance has reported writing just one of the two columns, or a heartbeat has lacked either. Any row may then be stale.
+- Any mismatch reaches outside the measured keys, or the first came after `verifying` or was saved by a release without `recopy`.
+- Since the first mismatch, an instance has reported writing just one of the two columns, or a heartbeat has lacked either. Any row may then be stale.
 - It would leave more than 1,000 gaps to verify.
 
 ## Rolling out under a policy
@@ -99,7 +100,7 @@ Send a bearer token and JSON. An error is `{"error": code, "message": text}`. A 
 | `POST /tenants/:tenant/agent-key` | Returns a new `key` for its agent, and revokes the last |
 | `PUT /migrations/:migration` | Defines a migration, as above |
 | `POST /migrations/:migration/start`, `/pause`, `/resume`, `/cancel` | Acts on `{"tenants":["acme"]}` or `{"all":true}`. The reply lists who was `changed`, and who was `skipped` and why |
-| `POST /migrations/:migration/recopy` | Copies and verifies just a mismatch's rows again, as above, and gives the same reply. Tenants have to be named, so `{"all":true}` gets 400 `bad_selection` |
+| `POST /migrations/:migration/recopy` | Copies and verifies just the mismatches' rows again, as above, and gives the same reply. Tenants have to be named, so `{"all":true}` gets 400 `bad_selection` |
 | `POST /migrations/:migration/free-name` | Takes either selection, and lets instances use the column that this migration bars, if the latest heartbeat lists it. That's the name that it dropped, once you've made or restored such a column, or the new column that its cancel left incomplete, once you've mended its values |
 | `PUT /migrations/:migration/policy` | Replaces the whole policy, and returns it |
 | `POST /migrations/:migration/approve-drop` | Takes either selection, and approves each tenant that needs it, is in `releasing_writers` and has no hold. The rest are skipped as `not_awaiting_approval` |
@@ -134,6 +135,7 @@ An order has an `action`, the migration's `plan`, and a `round` to send back. Fi
 - `add_column` and `drop_column` need no outcome, since the next heartbeat shows them.
 - Answer `measure` with `measured` and a range that's read after the order came, or with `found_empty`.
 - `copy` and `verify` give a `range` and `max_rows`. Do that many rows at most, and answer `copied`, `verified` or `mismatch` with the keys that you covered, including those that have no row. Batches may overlap, repeat or come in any order.
+- **A `mismatch` of an earlier round gets 409 `stale_order`, and isn't kept.** A recopy may still count those keys as verified. So check them again, and report what's still wrong in the new round. Do that when you get its first `verify` order, before you answer `verified`, since a mismatch gets 409 in `copying` too.
 
 ## What's proved, and what's tested
 The proofs take the store's tables on trust, and speak of what has been reported. Nothing can check that instances and agents tell the truth. An instance that reads both columns is taken to rely on the old one, so it's let in while the new one is still incomplete.
@@ -163,9 +165,10 @@ The proofs take the store's tables on trust, and speak of what has been reported
 *Copying*
 - A migration tells instances to read its new column only when no gap is left to copy or to verify.
 - Progress begins only with a measurement. Every measured key starts in a gap, and leaves it only by a confirmed batch of the current round that includes it.
-- A restarted copy has a higher round than any before it, and an order carries the current round. An outcome is accepted just when it has that round and fits the stage.
-- Only a recopy carries progress into another round, and only a mismatch in `verifying` keeps any for it. What's kept never changes, and is discarded once the mismatch's hold ends, a report writes just one column, or a heartbeat lacks either.
-- A recopy leaves exactly the held mismatch's keys to copy, and those and the unverified ones to verify. So each of its keys is copied and verified again before readers are told to switch. That doesn't cover a second mismatch that got 409 `stale_order`: if its keys were already verified, only a resume checks them again.
+- A restarted copy has a higher round than any before it, and an order carries the current round. An outcome is accepted just when it has that round and fits the stage. A mismatch also fits while another holds the tenant in `awaiting_writers`.
+- Only a recopy carries progress into another round, and only a mismatch in `verifying` keeps any for it. What's kept never changes, and is discarded once no mismatch is held, a report writes just one column, or a heartbeat lacks either.
+- From `verifying` to the drop, every mismatch of the current round is held, unless that round's progress has been discarded.
+- A recopy leaves exactly the keys of all the held mismatches to copy, and those and the unverified ones to verify. So each of their keys is copied and verified again before readers are told to switch. That doesn't cover a mismatch that got 409 `stale_order`, which its agent has to report again.
 - A recopy ends no other kind of hold, needs a free copy slot, and changes nothing when it skips a tenant.
 
 *Holds and cancels*

@@ -1684,6 +1684,20 @@ test "later mismatches are joined, and a recopy ends them all, but a resume just
   })
 }
 
+test "mismatches that are sent side by side are all redone, unless a recopy got there first" {
+  with_server(() => {
+    agent = begin_migration()
+    agent.find_mismatch(61, 70)
+    went_ahead = simulate(only: [], () => tasks.map_index(3, i => {
+      if i == 2 { return agent.steer("recopy") == "changed" }
+      agent.confirm("mismatch", 10 * i + 1, 10 * i + 10).status() == 204
+    }))
+
+    redone = 10 * went_ahead.count(has_gone_ahead => has_gone_ahead)
+    expect agent.holds().is_empty() and agent.percentages() == (100 - redone, 70 - redone)
+  })
+}
+
 test "a later mismatch outside the measured keys rules out a recopy" {
   with_server(() => {
     agent = begin_migration()
@@ -1717,8 +1731,12 @@ fn PlayedFleet.remaining_in(self, wave: [Text]) -> List<Text> {
     .sorted()
 }
 
+fn PlayedFleet.has_mismatch(self, tenant: Str) -> Bool {
+  json.encode(@standing(tenant)).contains("mismatch")
+}
+
 fn PlayedFleet.halted_by(self) -> List<Text>? {
-  held = @standings.keys().filter(tenant => json.encode(@standing(tenant)).contains("mismatch"))
+  held = @standings.keys().filter(tenant => @has_mismatch(tenant))
   if held.size >= (try @policy.halt_at_mismatches) { held.sorted() } else { none }
 }
 
@@ -1821,7 +1839,11 @@ fn PlayedFleet.play(edit self, event: FleetEvent) {
     }
     :mismatch(who) => if @standing(@agents[who].tenant).stage is some(stage) {
       reply = @agents[who].confirm("mismatch", 5, 9, @agents[who].status().int_at("round"))
-      if reply.status() == 204 { @mismatched_in[@agents[who].tenant] = stage }
+      if stage == :awaiting_writers {
+        expect (reply.status() == 204) == @has_mismatch(@agents[who].tenant)
+      } else if reply.status() == 204 {
+        @mismatched_in[@agents[who].tenant] = stage
+      }
     }
     :recopy(who) => {
       tenant = @agents[who].tenant

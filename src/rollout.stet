@@ -17,6 +17,14 @@ pub data Sighting { present: Sides, is_overloaded: Bool }
 
 pub data Progress { copied: Coverage, verified: Coverage }
 
+// Has a batch copied and verified again. Returns false if it reaches outside the measured keys.
+fn Progress.reopen(edit self, batch: KeyRange) -> Bool {
+  if not @copied.spans(batch) { return false }
+  @copied.reopen(batch)
+  @verified.reopen(batch)
+  true
+}
+
 // Why a rollout is stopped until an engineer resumes it.
 pub type Hold =
   | paused
@@ -362,7 +370,7 @@ fn Rollout.order(self, present: Sides) -> Order? {
 
 // Returns false if the outcome doesn't answer the current order.
 pub fn Rollout.record(edit self, round: Int, outcome: Outcome) -> Bool {
-  claim result == (round == old @round and answers(old @stage, outcome))
+  claim result == (round == old @round and answers(old self, outcome))
   claim if not result { self == old self }
 
   // Only a measurement makes progress where there was none.
@@ -430,18 +438,21 @@ pub fn Rollout.record(edit self, round: Int, outcome: Outcome) -> Bool {
       if @stage.can_copy_again() { @go_back(:awaiting_writers) }
       @kept_progress = kept
     }
+    (:awaiting_writers, :mismatch(batch)) if @has_mismatch() => @hold_for(:mismatch(batch))
     else => return false
   }
 
   true
 }
 
-spec fn answers(stage: Stage, outcome: Outcome) -> Bool {
+spec fn answers(rollout: Rollout, outcome: Outcome) -> Bool {
+  stage = rollout.stage
   match outcome {
     :measured(_) => stage == :measuring
     :copied(_) => stage == :copying
     :verified(_) => stage == :verifying
     :mismatch(_) => stage is :verifying | :switching_readers | :releasing_writers | :dropping
+      or (stage == :awaiting_writers and rollout.has_mismatch())
   }
 }
 
@@ -483,23 +494,24 @@ pub fn Rollout.resume(edit self) -> Bool {
   true
 }
 
-// The engineer vouches that the mismatch's cause is in its own rows, so only those are done again.
+// The engineer vouches that each mismatch's cause is in its own rows, so only those are done again.
 pub fn Rollout.recopy(edit self) -> Bool {
   claim if not result { self == old self }
   claim if result {
     @stage == :copying and @round == old @round + 1 and @hold is none
   }
 
-  // What's left to copy is the mismatch, and what's left to verify is that and the unverified rest.
+  // The mismatches are left to copy, and they and the unverified rest are left to verify.
   claim if result {
-    old @hold is some(:mismatch(batch))
+    old @hold is some(:mismatch(_))
       and old @kept_progress is some(was)
       and @progress is some(rows)
       and rows.copied.whole == was.copied.whole
       and rows.verified.whole == was.verified.whole
       and every key: Int {
-        rows.copied.misses(key) == batch.has(key)
-          and rows.verified.misses(key) == (batch.has(key) or was.verified.misses(key))
+        is_wrong = (old self).is_held_for(:mismatch(KeyRange { first: key, last: key }))
+        rows.copied.misses(key) == is_wrong
+          and rows.verified.misses(key) == (is_wrong or was.verified.misses(key))
       }
   }
 
@@ -514,12 +526,13 @@ pub fn Rollout.recopy(edit self) -> Bool {
     }
   }
 
-  some(:mismatch(batch)) = @hold else return false
+  some(:mismatch(first)) = @hold else return false
   var rows = @kept_progress else return false
-  if not @later_holds.is_empty() or not rows.copied.spans(batch) { return false }
-
-  rows.copied.reopen(batch)
-  rows.verified.reopen(batch)
+  if not rows.reopen(first) { return false }
+  for later in @later_holds {
+    :mismatch(batch) = later else return false
+    if not rows.reopen(batch) { return false }
+  }
 
   // Over the quota, every heartbeat that took it on to `verifying` would be refused.
   if rows.verified.gaps.size > coverage.max_gaps { return false }
@@ -531,6 +544,7 @@ pub fn Rollout.recopy(edit self) -> Bool {
     progress: rows,
     kept_progress: none,
     hold: none,
+    later_holds: [],
   }
 
   true

@@ -154,6 +154,17 @@ test "kept progress lasts only while both columns are there, and every writer fi
   expect (rollout.kept_progress is not none) == (present == :both and writes is :neither | :both)
 }
 
+test "in awaiting_writers, a mismatch is taken only in its round, and only behind another" {
+  (stage, round) = (each(Stage.verifying, Stage.switching_readers), each(0, 1, 2))
+  var rollout = rollout_at(stage)
+  if each(false, true) { expect rollout.pause() }
+  expect rollout.record(1, :mismatch(keys(61, 70)))
+  expect rollout.record(round, :mismatch(keys(21, 30))) == (round == 1)
+
+  while rollout.resume() {}
+  expect rollout.pause() and not rollout.record(1, :mismatch(keys(21, 30)))
+}
+
 test "a resume or a cancel discards kept progress" {
   var rollout = mismatched(keys(61, 70))
   expect if each(false, true) { rollout.resume() } else { rollout.cancel() }
@@ -196,7 +207,8 @@ test "a recopy can leave 1,000 gaps to verify, and no more" {
   expect rollout.gaps().size == 1_000
 
   // Key 0 touches the first gap, and key -1 would make another.
-  key = each(0, -1)
+  (key, is_later) = (each(0, -1), each(false, true))
+  if is_later { expect rollout.record(1, :mismatch(keys(1, 1))) }
   expect rollout.record(1, :mismatch(keys(key, key)))
   held = copy rollout
   expect rollout.recopy() == (key == 0) and (rollout == held) == (key != 0)

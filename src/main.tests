@@ -1707,6 +1707,38 @@ test "a later mismatch outside the measured keys rules out a recopy" {
   })
 }
 
+test "pausing everyone also holds a tenant that has a fault, once that's resumed" {
+  with_server(() => {
+    (x, y) = (begin_migration(), add_tenant("globex"))
+    _ = steer("start")
+    x.work_until("releasing_writers")
+    y.work_until("copying")
+    _ = x.confirm("mismatch", 5, 9)
+    expect steer("pause").body == `{"changed":["acme","globex"],"skipped":[]}`
+    expect steer("pause").body
+      == `{"changed":[],"skipped":[{"tenant":"acme","reason":"already_held"},{"tenant":"globex","reason":"already_held"}]}`
+    expect x.holds() == ["5 to 9", "paused"]
+
+    expect x.steer("resume") == "changed" and x.holds() == ["paused"] and x.next_action() == "wait"
+    expect steer("resume").int_at("changed.size") == 2 and x.next_action() == "drop_column"
+  })
+}
+
+test "a pause behind a mismatch ends when everyone is resumed, and outlasts a recopy" {
+  with_server(() => {
+    agent = begin_migration()
+    agent.find_mismatch(61, 70)
+    expect agent.steer("pause") == "changed"
+    expect steer("resume").json_at("changed") == `["acme"]` and agent.holds() == ["61 to 70"]
+    expect steer("resume").text_at("skipped.0.reason") == "held_by_fault"
+
+    expect agent.steer("pause") == "changed" and agent.steer("recopy") == "changed"
+    expect stage_of() == "copying" and agent.status().int_at("round") == 2
+    expect agent.holds() == ["paused"] and agent.next_action() == "wait"
+    expect agent.steer("resume") == "changed" and agent.next_batch() == "copy 61 to 70 in round 2"
+  })
+}
+
 // This is a plain model of a policy. It works everything out afresh from each tenant's stage and
 // holds, and a tenant that was never started has no stage.
 data Standing is Json { stage: Stage? = none, hold: Hold? = none, later_holds: List<Hold> = [] }

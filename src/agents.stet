@@ -97,6 +97,11 @@ fn next_order(
     }
   }
 
+  // A paused tenant gets no order, wherever the pause stands among its holds.
+  claim if (old state).rollouts.row(key) is some(was) and was.is_held_for(:paused) {
+    result is none
+  }
+
   // A migration that's halted, or a tenant that's delayed, gets no order and moves no further.
   claim if (old state).rollouts.row(key) is some(was)
       and (fleet_safety.is_halted(old state, key.1)

@@ -1739,6 +1739,54 @@ test "a pause behind a mismatch ends when everyone is resumed, and outlasts a re
   })
 }
 
+type Trouble = mismatch | lose_old | lose_new | pause | pause_all | resume | resume_all | recopy
+type Troubles = List<Trouble> where it.size <= 12
+type Busy = pending | adding | measuring | copying | verifying | releasing_writers | dropping
+
+test "whatever else holds a tenant, it gets no order from a pause until that pause is resumed" (
+  stage: Busy,
+  troubles: Troubles,
+) {
+  set_time_limit(5m)
+  with_server(() => {
+    agent = begin_migration()
+    agent.work_until(stage.name)
+    var is_paused = false
+    for trouble in troubles {
+      before = agent.holds()
+      match trouble {
+        :mismatch => _ = agent.confirm("mismatch", 5, 9, agent.status().int_at("round"))
+        :lose_old => _ = agent.heartbeat(if stage == :dropping { "" } else { "cents" })
+        :lose_new => _ = agent.heartbeat("total")
+        :recopy => _ = agent.steer("recopy")
+        :pause | :pause_all => {
+          reply = if trouble == :pause {
+            steer("pause", `{"tenants":["acme"]}`)
+          } else {
+            steer("pause")
+          }
+
+          expect reply.int_at("changed.size") == if is_paused { 0 } else { 1 }
+          expect agent.holds() == if is_paused { before } else { before + ["paused"] }
+          is_paused = true
+        }
+        :resume => {
+          _ = agent.steer("resume")
+          if before is ["paused", ..] { is_paused = false }
+        }
+        :resume_all => {
+          expect steer("resume").int_at("changed.size") == if is_paused { 1 } else { 0 }
+          expect agent.holds() == before.filter(hold => hold != "paused")
+          is_paused = false
+        }
+      }
+
+      expect agent.holds().has("paused") == is_paused
+      if is_paused { expect agent.next_action() == "wait" }
+    }
+  })
+}
+
 // This is a plain model of a policy. It works everything out afresh from each tenant's stage and
 // holds, and a tenant that was never started has no stage.
 data Standing is Json { stage: Stage? = none, hold: Hold? = none, later_holds: List<Hold> = [] }

@@ -120,6 +120,9 @@ pub type Rollout {
       if (old self).is_held_for(reason) { @is_held_for(reason) }
     }
   }
+  claim every method except [resume, cancel] {
+    if (old self).is_held_for(:paused) { @is_held_for(:paused) }
+  }
   claim if @hold is none { @later_holds.is_empty() }
 
   // Only an engineer accepts a column that was already there.
@@ -474,6 +477,9 @@ pub fn Rollout.notice(edit self, use: Use) {
 
 // Each of these seven returns false if it doesn't apply, and then changes nothing.
 pub fn Rollout.pause(edit self) -> Bool {
+  // Whatever else holds it, it's then paused, unless it's finished.
+  claim @stage.is_finished() or @is_held_for(:paused)
+
   if @stage.is_finished() or @hold is not none { return false }
   @hold_for(:paused)
   true

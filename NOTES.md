@@ -19,6 +19,7 @@
 13. A policy only delays. Neither it nor an approval lets through a step that the other rules would stop.
 14. After a recopy, every key of every mismatch that it ended is copied and verified again before readers are told to switch.
 15. A recopy changes nothing about a tenant that it skips.
+16. Once a pause gets 200, no started tenant that it selected gets an order for that migration until that pause is resumed.
 
 ## Other rules
 - Columns' names are compared without regard to case. Each part is ASCII letters, digits, `_` or `$`. Other columns can't be migrated, and have to be left out of reports and heartbeats.
@@ -36,10 +37,11 @@
 - A silent instance never retires by itself.
 - Retiring is final, and a retired name's reports get 409 `retired`. A retirement that doesn't get its 204 may have reached only some tenants, and the instance blocks the rest until it's repeated.
 - While the load is over `max_load`, a heartbeat gets no orders and moves nothing forward.
-- A mismatch, a column that vanishes, or a new column that was already there holds that tenant's migration until an engineer resumes it by name, or recopies the mismatch. `{"all":true}` only resumes pauses.
-- A resume ends only the oldest hold, which is shown as `hold`. Faults that came since, even during a pause, wait in `later_holds`, and each takes a resume of its own. Later mismatches are joined in one range, and a recopy redoes the keys between them too.
+- A mismatch, a column that vanishes, or a new column that was already there holds that tenant's migration until an engineer resumes it by name, or recopies the mismatch.
+- A resume by name ends only the oldest hold, which is shown as `hold`. Faults that came since, even during a pause, wait in `later_holds`, and each takes a resume of its own. Later mismatches are joined in one range, and a recopy redoes the keys between them too.
 - A mismatch or a vanished new column also discards the copy, unless writers were already told to leave the old column. In that case the engineer has to repair the data before resuming, and the repair isn't verified.
 - A mismatch in `verifying` keeps the progress for a recopy, without showing it. A report that writes just one column, even one that's refused or whose instance then retires, discards that for good. So does a heartbeat that lacks either column, or a resume from any of the tenant's mismatches. The tenant is then skipped as `cannot_recopy`.
+- A recopy of a paused tenant takes a copy slot, which it keeps while it's paused.
 - A recopy with no free copy slot is skipped, and doesn't wait for one. Tenants take slots in the order that they're named. A recopy can be done during a halt or under high load, and its orders then wait.
 - A recopy joins each mismatch with any gaps that it overlaps or touches. One that would leave more than 1,000 gaps to verify is skipped as `cannot_recopy`.
 - If the copy is discarded after readers were told to switch, they're told to go back, and a writer of just the old column is still refused, unless the migration has returned to `adding`.

@@ -44,6 +44,11 @@ A policy can make a stage last longer.
 
 A cancel in `adding` or later *bars* the new column, whose values may be incomplete. Instances can read or write it only beside the old one, and no migration starts from it. The bar ends when a later migration to that column reaches `awaiting_writers`, or by `free-name`.
 
+## Pausing
+A pause stops a tenant's orders for that migration until it's resumed. If a fault already holds the tenant, the pause waits at the end of its `later_holds`. Only one that's already paused is skipped as `already_held`.
+
+A resume by name ends the oldest hold, whatever it is. A resume with `{"all":true}` ends a pause wherever it stands, and leaves every fault, so a tenant that has only faults is skipped as `held_by_fault`.
+
 ## After a mismatch: resume or recopy
 A mismatch in `verifying` holds its tenant in `awaiting_writers` until you choose. Any more of that round wait in `later_holds`, joined in one range.
 
@@ -55,7 +60,8 @@ A mismatch in `verifying` holds its tenant in `awaiting_writers` until you choos
     call $ENGINEER POST /migrations/to-cents/recopy '{"tenants":["acme"]}'
 
 A recopy ends all of the tenant's mismatches together, and a resume ends one hold. Once none is left, the tenant no longer counts toward a halt. A recopy can be used again after another mismatch. It skips a tenant as `cannot_recopy`, and leaves it as it was, if:
-- It has no mismatch, or has another kind of hold. If it was paused before the mismatch, resume it once and then recopy.
+- It has no mismatch, or has another kind of fault.
+- Its `hold` is a pause. Resume it once and then recopy. A pause in `later_holds` doesn't stop a recopy, and the tenant is then paused in `copying`.
 - You've already resumed one of its mismatches.
 - The policy's `max_copying` leaves no free slot. Send it again once there's one.
 - Any mismatch reaches outside the measured keys, or the first came after `verifying` or was saved by a release without `recopy`.
@@ -169,10 +175,11 @@ The proofs take the store's tables on trust, and speak of what has been reported
 - Only a recopy carries progress into another round, and only a mismatch in `verifying` keeps any for it. What's kept never changes, and is discarded once no mismatch is held, a report writes just one column, or a heartbeat lacks either.
 - From `verifying` to the drop, every mismatch of the current round is held, unless that round's progress has been discarded.
 - A recopy leaves exactly the keys of all the held mismatches to copy, and those and the unverified ones to verify. So each of their keys is copied and verified again before readers are told to switch. That doesn't cover a mismatch that got 409 `stale_order`, which its agent has to report again.
-- A recopy ends no other kind of hold, needs a free copy slot, and changes nothing when it skips a tenant.
+- A recopy ends no other kind of hold, not even a pause, needs a free copy slot, and changes nothing when it skips a tenant.
 
 *Holds and cancels*
-- Only a resume, a recopy or a cancel ends a hold, and a resume leaves the later ones in place.
+- Only a resume, a recopy or a cancel ends a hold. A resume by name leaves the later ones in place, and a resume of everyone ends just the pause.
+- A pause takes hold of any unfinished migration, whatever else holds it. Only a resume or a cancel ends it, and until then a heartbeat gets no order for it.
 - From `awaiting_writers` to `dropping`, a heartbeat without the new column holds the migration, whatever else is missing. So does an accepted mismatch. The copy then no longer counts, unless writers were already told to leave the old column. In that case nothing checks your repair before the drop.
 - A `pending` migration doesn't take over a new column that's already there, unless an engineer has resumed from `new_column_exists` and no heartbeat has lacked that column since.
 - A migration isn't canceled once its readers have been told to switch. A cancel in `adding` or later bars exactly the reports that read or write just the new column, and a cancel in `pending` bars none.
@@ -193,7 +200,7 @@ The proofs take the store's tables on trust, and speak of what has been reported
 **Only tested:**
 - Reading requests, passing them to those functions, saving their answers, and writing replies. That includes ignoring a column's case, and ignoring an out-of-date report.
 - That each stage's instruction is the one in the table above, and which finished entries keep theirs.
-- Pausing, the hold for a missing old column, that a resume ends a hold, that retiring reaches every tenant, `free-name`, the reason that a start is skipped, a status's `drift`, the upgrade of earlier data, and that a migration finishes.
+- Where a pause stands among the holds, the hold for a missing old column, that a resume by name ends a hold, that retiring reaches every tenant, `free-name`, the reason that a start is skipped, a status's `drift`, the upgrade of earlier data, and that a migration finishes.
 - That a recopy goes ahead when it can, skipping one that's outside the measured keys or over the quota of gaps, and the order and percentages of what's left.
 - Refusing a bad policy, which tenants `approve-drop` skips, `waiting_for`, `halted_by` and `current_wave`, and that a delay loses no progress.
 - Access, that without a policy an agent's replies don't depend on another tenant, and that with one they name no other.

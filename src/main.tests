@@ -576,10 +576,12 @@ test "resuming everyone ends a pause, but a mismatch has to be resumed by name" 
     _ = steer("start")
     for agent in [acme, globex] { agent.work_until("verifying") }
     expect acme.confirm("mismatch", 5, 9).status() == 204
-    expect steer("pause").json_at("changed") == `["globex"]`
+    expect steer("pause").json_at("changed") == `["acme","globex"]`
     expect globex.next_action() == "wait"
 
-    expect steer("resume").json_at("skipped") == `[{"tenant":"acme","reason":"held_by_fault"}]`
+    expect steer("resume").json_at("changed") == `["acme","globex"]`
+    expect steer("resume").json_at("skipped")
+      == `[{"tenant":"acme","reason":"held_by_fault"},{"tenant":"globex","reason":"not_held"}]`
     expect acme.next_action() == "wait" and globex.next_action() == "verify"
     _ = steer("resume", `{"tenants":["acme"]}`)
     expect acme.next_action() == "measure"
@@ -1736,6 +1738,19 @@ test "a pause behind a mismatch ends when everyone is resumed, and outlasts a re
     expect stage_of() == "copying" and agent.status().int_at("round") == 2
     expect agent.holds() == ["paused"] and agent.next_action() == "wait"
     expect agent.steer("resume") == "changed" and agent.next_batch() == "copy 61 to 70 in round 2"
+  })
+}
+
+test "when a pause races the end of a mismatch, the tenant is left paused" {
+  action = each("resume", "recopy")
+  with_server(() => {
+    agent = begin_migration()
+    agent.find_mismatch()
+    answers = simulate(
+      only: [],
+      () => tasks.map_index(2, i => agent.steer(if i == 0 { action } else { "pause" })),
+    )
+    expect answers == ["changed", "changed"] and agent.holds() == ["paused"]
   })
 }
 

@@ -150,7 +150,7 @@ fn pause(engineer: Engineer, request: Request, migration: Name, selection: Selec
 
 fn resume(engineer: Engineer, request: Request, migration: Name, selection: Selection) -> Response {
   // A fault needs someone to look at it, so it's only cleared for a tenant that's named.
-  command: Command = if selection.all { :resume_if_paused } else { :resume }
+  command: Command = if selection.all { :unpause } else { :resume }
   steer_started(engineer, request, migration, selection, command)
 }
 
@@ -158,7 +158,7 @@ fn cancel(engineer: Engineer, request: Request, migration: Name, selection: Sele
   steer_started(engineer, request, migration, selection, :cancel)
 }
 
-type Command = pause | resume | resume_if_paused | cancel
+type Command = pause | resume | unpause | cancel
 
 fn steer_started(
   engineer: Engineer,
@@ -182,8 +182,9 @@ fn Command.apply(self, edit rollout: Rollout) -> SkipReason? {
   if rollout.stage.is_finished() { return :finished }
   match self {
     :pause => if not rollout.pause() { return :already_held }
-    :resume_if_paused if rollout.hold is some(hold) and hold is not :paused => return :held_by_fault
-    :resume | :resume_if_paused => if not rollout.resume() { return :not_held }
+    :resume => if not rollout.resume() { return :not_held }
+    :unpause if rollout.hold is none => return :not_held
+    :unpause => if not rollout.unpause() { return :held_by_fault }
     :cancel => if not rollout.cancel() { return :readers_switched }
   }
 

@@ -112,15 +112,15 @@ pub type Rollout {
   }
 
   // The hold that an engineer was shown stays until an engineer ends it, and so do the later ones.
-  claim every method except [resume, recopy, cancel] {
+  claim every method except [resume, unpause, recopy, cancel] {
     if old @hold is not none { @hold == old @hold }
   }
-  claim every method except [resume, recopy, cancel] {
+  claim every method except [resume, unpause, recopy, cancel] {
     every reason: Hold {
       if (old self).is_held_for(reason) { @is_held_for(reason) }
     }
   }
-  claim every method except [resume, cancel] {
+  claim every method except [resume, unpause, cancel] {
     if (old self).is_held_for(:paused) { @is_held_for(:paused) }
   }
   claim if @hold is none { @later_holds.is_empty() }
@@ -475,13 +475,25 @@ pub fn Rollout.notice(edit self, use: Use) {
   if @stage.is_mid_copy() and @stage.objection(use) is not none { @go_back(:awaiting_writers) }
 }
 
-// Each of these seven returns false if it doesn't apply, and then changes nothing.
+// Each of these eight returns false if it doesn't apply, and then changes nothing.
 pub fn Rollout.pause(edit self) -> Bool {
   // Whatever else holds it, it's then paused, unless it's finished.
   claim @stage.is_finished() or @is_held_for(:paused)
 
-  if @stage.is_finished() or @hold is not none { return false }
+  if @stage.is_finished() or @is_held_for(:paused) { return false }
   @hold_for(:paused)
+  true
+}
+
+// Ends a pause, wherever it stands.
+pub fn Rollout.unpause(edit self) -> Bool {
+  claim every reason: Hold {
+    @is_held_for(reason) == ((old self).is_held_for(reason) and reason != :paused)
+  }
+
+  if not @is_held_for(:paused) { return false }
+  @later_holds.retain(later => later != :paused)
+  if @hold is some(:paused) { _ = @resume() }
   true
 }
 
@@ -504,7 +516,9 @@ pub fn Rollout.resume(edit self) -> Bool {
 pub fn Rollout.recopy(edit self) -> Bool {
   claim if not result { self == old self }
   claim if result {
-    @stage == :copying and @round == old @round + 1 and @hold is none
+    @stage == :copying and @round == old @round + 1 and every reason: Hold {
+      @is_held_for(reason) == (reason == :paused and (old self).is_held_for(:paused))
+    }
   }
 
   // The mismatches are left to copy, and they and the unverified rest are left to verify.
@@ -524,7 +538,7 @@ pub fn Rollout.recopy(edit self) -> Bool {
   // No fault is forgotten, and no key that was reported wrong still counts as done.
   claim if result {
     every reason: Hold {
-      if (old self).is_held_for(reason) {
+      if (old self).is_held_for(reason) and reason != :paused {
         reason is :mismatch(wrong) and @progress is some(rows) and every key: Int {
           if wrong.has(key) { rows.copied.misses(key) and rows.verified.misses(key) }
         }
@@ -536,8 +550,11 @@ pub fn Rollout.recopy(edit self) -> Bool {
   var rows = @kept_progress else return false
   if not rows.reopen(first) { return false }
   for later in @later_holds {
-    :mismatch(batch) = later else return false
-    if not rows.reopen(batch) { return false }
+    match later {
+      :mismatch(batch) => if not rows.reopen(batch) { return false }
+      :paused => {}
+      else => return false
+    }
   }
 
   // Over the quota, every heartbeat that took it on to `verifying` would be refused.
@@ -549,7 +566,7 @@ pub fn Rollout.recopy(edit self) -> Bool {
     round: @round + 1,
     progress: rows,
     kept_progress: none,
-    hold: none,
+    hold: if @is_held_for(:paused) { some(:paused) } else { none },
     later_holds: [],
   }
 

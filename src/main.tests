@@ -462,6 +462,46 @@ test "a restored customer isn't sent to the column that it lost, and engineers s
   })
 }
 
+// Returns the status's `drift`, or "none". Just one that has drift waits for an engineer.
+fn TestAgent.drift(self) -> Text {
+  shown = json.parse(@status().body)
+  drift = shown.at("drift").opt_text()
+  expect shown.at("waiting_for").opt_text() == drift.map(_ => "engineer")
+  drift else "none"
+}
+
+test "a dropped column that comes back is shown, and changes nothing else" {
+  with_server(() => {
+    agent = begin_migration()
+    agent.work_until("done")
+    expect agent.next_action("total cents") == "wait" and agent.drift() == "old_column_present"
+    expect stage_of() == "done" and agent.holds().is_empty() and instructed() == ("cents", "cents")
+    expect report("web-1", 1, "total", "total").status() == 409
+    expect report("web-2", 1, "cents", "cents").status() == 200
+
+    for (present, drift) in [
+      ("cents", "none"),
+      ("total", "new_column_missing"),
+      ("total cents", "old_column_present"),
+    ] {
+      _ = agent.heartbeat(present)
+      expect agent.drift() == drift
+    }
+
+    expect try_to("free-name") == "changed" and agent.drift() == "none"
+  })
+}
+
+test "a dropped column that another migration is adding again isn't drift" {
+  with_server(() => {
+    agent = begin_migration()
+    agent.work_until("done")
+    _ = (try_start("back", "cents", "total"), agent.heartbeat("cents"), try_to("pause", "back"))
+    expect agent.next_action("total cents") == "wait" and agent.drift() == "none"
+    expect try_to("cancel", "back") == "changed" and agent.drift() == "old_column_present"
+  })
+}
+
 test "a migration that isn't done has no drift, even without its new column" {
   stage = each("pending", "adding", "copying", "dropping", "canceled")
   with_server(() => {

@@ -577,6 +577,69 @@ test "a customer that's restored from before two migrations goes through each ag
   })
 }
 
+type Letter = a | b | c | d
+type Replacements = List<Letter> where it.size <= 4
+
+data Replaced { agent: TestAgent, from: Text, to: Text }
+
+// Replaces column "a" with each of these in turn, and returns the migrations.
+fn replace_in_turn(agent: TestAgent, columns: [Letter]) -> List<Replaced> {
+  var history = List<Replaced>(), from = "a"
+  for i, column in columns {
+    to = column.name
+    if to == from { continue }
+    step = Replaced { agent: TestAgent { ..agent, migration: "m{i}" }, from, to }
+    expect try_start(step.agent.migration, from, to) == "changed"
+    step.agent.work_until("done", from, to)
+    history.push(step)
+    from = to
+  }
+
+  history
+}
+
+// This is a plain model of drift, for the migration at this place in the history.
+fn expected_drift(history: [Replaced], at: Int, listed: [Text]) -> Text {
+  (step, later) = (history[at], history[at + 1..])
+  if not listed.has(step.to) {
+    return if later.is_empty() { "new_column_missing" } else { "none" }
+  }
+
+  is_name_reused = later.any(other => other.to == step.from)
+  if listed.has(step.from) and not is_name_reused { "old_column_present" } else { "none" }
+}
+
+test "whatever a database lists after any migrations, drift is what a plain model says" (
+  columns: Replacements,
+) {
+  set_time_limit(5m)
+  with_server(() => {
+    agent = add_tenant("acme")
+    history = replace_in_turn(agent, columns)
+    for bits in 0..16 {
+      listed = Letter.all.filter(letter => (bits >> Int(letter)) % 2 == 1).map(it => Text(it.name))
+      expect agent.next_action(listed.join(" ")) == "wait"
+      for at, step in history {
+        expect step.agent.drift() == expected_drift(history, at, listed)
+      }
+    }
+  })
+}
+
+test "engineers are shown a restore from before or during any migration, if no name was reused" {
+  columns: List<Letter> = each([:b], [:b, :c], [:b, :c, :d])
+  with_server(() => {
+    agent = add_tenant("acme")
+    history = replace_in_turn(agent, columns)
+    for step in history {
+      for backup in [step.from, "{step.from} {step.to}"] {
+        _ = agent.heartbeat(backup)
+        expect history.any(other => other.agent.drift() != "none")
+      }
+    }
+  })
+}
+
 test "an old writer that comes and goes between two heartbeats still restarts the copy" {
   with_server(() => {
     agent = begin_migration()

@@ -20,6 +20,7 @@
 14. After a recopy, every key of every mismatch that it ended is copied and verified again before readers are told to switch.
 15. A recopy changes nothing about a tenant that it skips.
 16. Once a pause gets 200, no started tenant that it selected gets an order for that migration until that pause is resumed.
+17. Showing `drift` never changes a stage, a hold, or how a report is judged.
 
 ## Other rules
 - Columns' names are compared without regard to case. Each part is ASCII letters, digits, `_` or `$`. Other columns can't be migrated, and have to be left out of reports and heartbeats.
@@ -56,6 +57,7 @@
 - Two unfinished migrations on one tenant never share a column.
 - A `pending` or `canceled` migration that hasn't been superseded is left out of the instructions while the latest heartbeat lacks its old column.
 - So is a `done` one that hasn't been superseded, while the latest heartbeat lacks its new column. Its status then has `drift`, and waits for an engineer. That isn't a hold, and doesn't change how reports are judged.
+- A `done` migration shows `old_column_present` even if it has been superseded. A delayed heartbeat from before the drop shows it too, until the next one.
 - Other finished migrations stay in the instructions. When a later migration of the column that one names reaches `awaiting_writers`, or reaches `adding` in order to add that column, the finished one's lists become empty for good, and its `superseded_by` names the later one.
 - A dropped column's name is refused in reports, and no migration from it is started (`old_column_dropped`). That ends when a later migration to that name reaches `awaiting_writers`, or an engineer frees the name. A heartbeat that lists it isn't enough, since it may have been delayed.
 - Data from a release without `free-name` is upgraded at the first start. Dropped names that the latest heartbeat lists stay free, and a migration from any other dropped column is canceled. A rollout whose copy was discarded before then doesn't know whether its readers had switched.

@@ -85,6 +85,7 @@ An empty wave, a tenant that's listed twice or a number below 1 gets 400, and an
 `waiting_for` is the first of these that applies: `engineer`, `halt`, `instances`, then `earlier_wave`, `copy_slot` or `approval`, then `lower_load`, `agent`. A waiting tenant's heartbeats still notice faults, and its instructions are those of its stage.
 
 ## Migrating a restored customer again
+### The new column is missing
 If a database is restored from before a `done` migration, its heartbeat lacks the new column. That migration is then left out of the instructions, and its status has `"drift":"new_column_missing"` and `"waiting_for":"engineer"`. Don't add an empty column by hand, since the next heartbeat would send instances to it. For that tenant:
 
 1. Send `free-name` to the `done` migration, so that instances may use the old column again.
@@ -94,7 +95,19 @@ If a database is restored from before a `done` migration, its heartbeat lacks th
 
 It then runs as usual, and supersedes the first one when it reaches `adding`. If the backup is older than several migrations of one column, only the last shows `drift`. Begin with the one whose old column is back, and repeat step 3 for each of the others once the one before it is `done`.
 
-**A backup that has the new column, with values missing, can't be noticed,** since a heartbeat lists only names. One that was taken during the copy is like that, so repair its values before applications use it.
+### The dropped column is back
+If the backup was taken during the migration, the heartbeat lists both columns. The `done` migration then has `"drift":"old_column_present"` and `"waiting_for":"engineer"`, unless its dropped name has been freed or another migration is in `adding` for that name. This isn't a hold, and **instances are still sent to the new column, which may be incomplete.** If the next heartbeat doesn't end it, find out why the column is there:
+
+| If | Then |
+|-|-|
+| The database was restored | Keep applications off it. Fill the new column from the old by hand, keeping any values that were written since the restore. Then drop the old one, which ends the drift |
+| It was restored, and you'd rather migrate it again | Keep applications off it. Copy any values that were written since the restore to the old column, and drop the new one. Then follow the four steps above |
+| Somebody made a new column with that name on purpose | Send `free-name`. That ends the drift and repairs nothing, so don't use it just to hide a restore |
+
+### Restores that can't be noticed
+A heartbeat lists only names, so repair these by hand before applications use the database:
+- A backup with the same columns as the database had. That includes one from earlier in a copy that isn't `done` yet, and one from before a column was replaced and then brought back under its first name.
+- A backup with both columns of a `done` migration whose dropped name has since been freed, by `free-name` or a later migration, or is being added again.
 
 ## Routes
 Send a bearer token and JSON. An error is `{"error": code, "message": text}`. A column is written `table.column`.

@@ -195,6 +195,12 @@ pub fn State.is_migrating(self, tenant: Str, column: ColumnKey) -> Bool {
   @rollouts.count_by(it => it.column, (tenant, Text(column))) > 0
 }
 
+// Whether this is the new column of a migration in `adding`.
+pub fn State.is_adding(self, tenant: Str, column: ColumnKey) -> Bool {
+  (_, rollout) = @rollouts.find(it => it.column, (tenant, Text(column))) else return false
+  rollout.stage == :adding and rollout.pair.new_key == column
+}
+
 // Every way in which this tenant's instances report using the pair.
 pub fn State.uses_of(self, tenant: Str, pair: ColumnPair) -> List<Use> {
   claim every instance: Text { has_uses(result, @reports.row((tenant, instance)), pair) }

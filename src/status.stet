@@ -92,7 +92,7 @@ fn show_migration(_: Engineer, request: Request, migration: Name) -> MigrationVi
 type Party = engineer | halt | instances | earlier_wave | copy_slot | approval | lower_load | agent
 
 // How the latest heartbeat differs from what a finished migration left, as after a restore.
-type Drift = | new_column_missing
+type Drift = new_column_missing | old_column_present
 
 data BlockerView {
   instance: Text,
@@ -124,8 +124,14 @@ data RolloutView is Json {
 }
 
 fn drift_of(state: State, tenant: Str, rollout: Rollout) -> Drift? {
-  if rollout.stage != :done or rollout.superseded_by is not none { return none }
-  if state.lacks(tenant, rollout.pair.new_key) { :new_column_missing } else { none }
+  if rollout.stage != :done { return none }
+  if state.lacks(tenant, rollout.pair.new_key) {
+    return if rollout.superseded_by is none { :new_column_missing } else { none }
+  }
+
+  dropped = rollout.pair.old_key
+  is_back = rollout.bars_old_name() and state.lists(tenant, dropped)
+  if is_back and not state.is_adding(tenant, dropped) { :old_column_present } else { none }
 }
 
 fn waiting_for(

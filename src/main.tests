@@ -502,6 +502,36 @@ test "a dropped column that another migration is adding again isn't drift" {
   })
 }
 
+test "a canceled migration doesn't hide a restore from before the one that's done" {
+  with_server(() => {
+    agent = begin_migration()
+    agent.work_until("done")
+    onward = TestAgent { ..agent, migration: "on" }
+    _ = try_start("on", "cents", "amount")
+    onward.work_until("awaiting_writers", "cents", "amount")
+    expect onward.steer("cancel") == "changed" and agent.drift() == "none"
+
+    _ = agent.heartbeat("total")
+    expect agent.drift() == "new_column_missing" and onward.drift() == "none"
+    expect shop().get("/tenants/acme/instructions").body == `{"instructions":[]}`
+
+    expect try_to("free-name") == "changed" and try_start("again", "total", "cents") == "changed"
+    expect agent.next_action("total") == "add_column" and agent.drift() == "none"
+  })
+}
+
+test "of two migrations that are done, only the later shows a restore from before both" {
+  with_server(() => {
+    agent = begin_migration()
+    agent.work_until("done")
+    onward = TestAgent { ..agent, migration: "on" }
+    _ = try_start("on", "cents", "amount")
+    onward.work_until("done", "cents", "amount")
+    _ = agent.heartbeat("total")
+    expect agent.drift() == "none" and onward.drift() == "new_column_missing"
+  })
+}
+
 test "a migration that isn't done has no drift, even without its new column" {
   stage = each("pending", "adding", "copying", "dropping", "canceled")
   with_server(() => {

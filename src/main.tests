@@ -608,27 +608,40 @@ test "a customer that's restored from before two migrations goes through each ag
 }
 
 type Letter = a | b | c | d
-type Replacements = List<Letter> where it.size <= 4
+type Cancelable = pending | adding | awaiting_writers | verifying
+
+// The live column is replaced with another, or a migration from it is canceled in some stage.
+type Attempt = finished(Letter) | canceled(Cancelable)
+type Attempts = List<Attempt> where it.size <= 8
 
 data Replaced { agent: TestAgent, from: Text, to: Text }
 
-// Replaces column "a" with each of these in turn, and returns the migrations.
-fn replace_in_turn(agent: TestAgent, columns: [Letter]) -> List<Replaced> {
+// Begins with column "a", and returns just the migrations that are done.
+fn attempt_in_turn(agent: TestAgent, attempts: [Attempt]) -> List<Replaced> {
   var history = List<Replaced>(), from = "a"
-  for i, column in columns {
-    to = column.name
+  for i, attempt in attempts {
+    (to, stage) = match attempt {
+      :finished(column) => (Text(column.name), "done")
+      :canceled(reached) => ("unwanted{i}", reached.name)
+    }
+
     if to == from { continue }
     step = Replaced { agent: TestAgent { ..agent, migration: "m{i}" }, from, to }
     expect try_start(step.agent.migration, from, to) == "changed"
-    step.agent.work_until("done", from, to)
-    history.push(step)
-    from = to
+    step.agent.work_until(stage, from, to)
+    if attempt is :canceled(_) {
+      expect step.agent.steer("cancel") == "changed"
+    } else {
+      history.push(step)
+      from = to
+    }
   }
 
   history
 }
 
-// This is a plain model of drift, for the migration at this place in the history.
+// This is a plain model of drift, for the migration at this place in the history. It knows
+// nothing of those that were canceled.
 fn expected_drift(history: [Replaced], at: Int, listed: [Text]) -> Text {
   (step, later) = (history[at], history[at + 1..])
   if not listed.has(step.to) {
@@ -640,17 +653,21 @@ fn expected_drift(history: [Replaced], at: Int, listed: [Text]) -> Text {
 }
 
 test "whatever a database lists after any migrations, drift is what a plain model says" (
-  columns: Replacements,
+  attempts: Attempts,
 ) {
   set_time_limit(5m)
   with_server(() => {
     agent = add_tenant("acme")
-    history = replace_in_turn(agent, columns)
+    history = attempt_in_turn(agent, attempts)
     for bits in 0..16 {
       listed = Letter.all.filter(letter => (bits >> Int(letter)) % 2 == 1).map(it => Text(it.name))
       expect agent.next_action(listed.join(" ")) == "wait"
+      told = shop().get("/tenants/acme/instructions")
       for at, step in history {
-        expect step.agent.drift() == expected_drift(history, at, listed)
+        drift = expected_drift(history, at, listed)
+        expect step.agent.drift() == drift
+        expect told.body.contains("\"migration\":\"{step.agent.migration}\"")
+          == (drift != "new_column_missing")
       }
     }
   })
@@ -658,9 +675,11 @@ test "whatever a database lists after any migrations, drift is what a plain mode
 
 test "engineers are shown a restore from before or during any migration, if no name was reused" {
   columns: List<Letter> = each([:b], [:b, :c], [:b, :c, :d])
+  cancels = List.filled(each(0, 1, 3), Attempt.canceled(:awaiting_writers))
   with_server(() => {
     agent = add_tenant("acme")
-    history = replace_in_turn(agent, columns)
+    history =
+      attempt_in_turn(agent, columns.flat_map(column => [Attempt.finished(column)] + cancels))
     for step in history {
       for backup in [step.from, "{step.from} {step.to}"] {
         _ = agent.heartbeat(backup)

@@ -2,6 +2,7 @@
 
 ## Open questions
 - **Should a mismatch be taken while a recopy is still in `copying`?** It's taken not to, so it gets 409 `stale_order` there even with the new round. An agent that has keys to report again has to wait for its first `verify` order, as README.md says.
+- **Should an entry be left out of the instructions when the migration that superseded it is?** It's taken not to be, apart from a `done` one that shows `new_column_missing`. So after a restore, the earlier of two `done` migrations, or of two canceled ones, can have a `superseded_by` that has no entry. Its lists are empty.
 
 ## Rules that must always hold
 1. A column is never dropped while any unretired instance reports using it.
@@ -56,7 +57,7 @@
 - A customer whose database was created with the new column in place of the old has nothing to migrate, and gets no instruction. A migration that's started on it is held as `old_column_missing` until it's canceled, and names the old column until the agent's first heartbeat.
 - Two unfinished migrations on one tenant never share a column.
 - A `pending` or `canceled` migration that hasn't been superseded is left out of the instructions while the latest heartbeat lacks its old column.
-- So is a `done` one that hasn't been superseded, while the latest heartbeat lacks its new column. Its status then has `drift`, and waits for an engineer. That isn't a hold, and doesn't change how reports are judged.
+- So is a `done` one, while the latest heartbeat lacks its new column, unless it has been superseded by anything but canceled migrations from that column. Its status then has `drift`, and waits for an engineer. That isn't a hold, and doesn't change how reports are judged.
 - A `done` migration shows `old_column_present` even if it has been superseded. A delayed heartbeat from before the drop shows it too, until the next one.
 - Other finished migrations stay in the instructions. When a later migration of the column that one names reaches `awaiting_writers`, or reaches `adding` in order to add that column, the finished one's lists become empty for good, and its `superseded_by` names the later one.
 - A dropped column's name is refused in reports, and no migration from it is started (`old_column_dropped`). That ends when a later migration to that name reaches `awaiting_writers`, or an engineer frees the name. A heartbeat that lists it isn't enough, since it may have been delayed.

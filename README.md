@@ -86,14 +86,14 @@ An empty wave, a tenant that's listed twice or a number below 1 gets 400, and an
 
 ## Migrating a restored customer again
 ### The new column is missing
-If a database is restored from before a `done` migration, its heartbeat lacks the new column. That migration is then left out of the instructions, and its status has `"drift":"new_column_missing"` and `"waiting_for":"engineer"`. Don't add an empty column by hand, since the next heartbeat would send instances to it. For that tenant:
+If a database is restored from before a `done` migration, its heartbeat lacks the new column. That migration is then left out of the instructions, and its status has `"drift":"new_column_missing"` and `"waiting_for":"engineer"`. Canceled migrations from that column make no difference to this. Don't add an empty column by hand, since the next heartbeat would send instances to it. For that tenant:
 
 1. Send `free-name` to the `done` migration, so that instances may use the old column again.
 2. Cancel any unfinished migration from the column that was lost. If it's too late to cancel, and both of its columns are gone, make and fill its old column by hand before you resume it.
 3. Define a migration of the same columns under a new name, and start it.
 4. Have each instance go back to the old column and report that, or retire it. One that reads or writes just the new column keeps the migration `pending`.
 
-It then runs as usual, and supersedes the first one when it reaches `adding`. If the backup is older than several migrations of one column, only the last shows `drift`. Begin with the one whose old column is back, and repeat step 3 for each of the others once the one before it is `done`.
+It then runs as usual, and the drift ends when it reaches `adding`. If the backup is older than several migrations of one column, only the last that's `done` shows `new_column_missing`. Begin with the one whose old column is back, and repeat step 3 for each of the others once the one before it is `done`.
 
 ### The dropped column is back
 If the backup was taken during the migration, the heartbeat lists both columns. The `done` migration then has `"drift":"old_column_present"` and `"waiting_for":"engineer"`, unless its dropped name has been freed or another migration is in `adding` for that name. This isn't a hold, and **instances are still sent to the new column, which may be incomplete.** If the next heartbeat doesn't end it, find out why the column is there:
@@ -135,7 +135,7 @@ A list has `items`, and `next` if there are more. Pass that as `?from=`, with a 
 ### Application instances
 | Route | What it does |
 |-|-|
-| `GET /tenants/:tenant/instructions` | Says which of each migration's columns to read and write. An entry with `superseded_by` names none, so follow the migration that it gives |
+| `GET /tenants/:tenant/instructions` | Says which of each migration's columns to read and write. An entry with `superseded_by` names none, so follow the migration that it gives. After a restore, that one may have been left out |
 | `PUT /tenants/:tenant/instances/:instance` | Reports every column that it uses there, as above, and returns the instructions. Raise `revision` whenever the lists change |
 | `POST /instances/:instance/retire` | Retires one of this application's instances, on every tenant |
 

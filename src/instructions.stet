@@ -6,6 +6,7 @@ import ./rollout { Rollout }
 import ./safety
 import ./stage { Stage }
 import ./state { State }
+import ./succession
 import ./usage { Usage }
 
 // Which of a migration's two columns to read and to write. One that's superseded names neither.
@@ -43,12 +44,14 @@ pub fn for_tenant(state: State, tenant: Str) -> List<Instruction> {
     name = row.key().1
     plan = state.plan_of(name)
     entry = row.read(rollout => instruction(name, plan, rollout))
-    if entry.stage is :pending | :done | :canceled and entry.superseded_by is none {
-      named = if entry.stage == :done { plan.pair().new_key } else { plan.pair().old_key }
-      if state.lacks(tenant, named) { continue }
+    is_left_out = match entry.stage {
+      :pending | :canceled =>
+        entry.superseded_by is none and state.lacks(tenant, plan.pair().old_key)
+      :done => succession.is_lost(state, tenant, plan.pair().new_key, entry.superseded_by)
+      else => false
     }
 
-    entries.push(entry)
+    if not is_left_out { entries.push(entry) }
   }
 
   entries
@@ -56,11 +59,12 @@ pub fn for_tenant(state: State, tenant: Str) -> List<Instruction> {
 
 spec fn applies(state: State, tenant: Str, migration: Str) -> Bool {
   rollout = state.rollouts.row((tenant, migration)) else return false
-  if rollout.stage is :pending | :done | :canceled
-      and rollout.superseded_by is none
-      and state.structures.row(tenant) is some(present)
-      and state.plans.row(migration) is some(plan) {
-    present.has(if rollout.stage == :done { plan.pair().new_key } else { plan.pair().old_key })
+  present = state.structures.row(tenant) else return true
+  plan = state.plans.row(migration) else return true
+  match rollout.stage {
+    :pending | :canceled => rollout.superseded_by is not none or present.has(plan.pair().old_key)
+    :done => not succession.is_lost(state, tenant, plan.pair().new_key, rollout.superseded_by)
+    else => true
   }
 }
 

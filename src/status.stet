@@ -12,6 +12,7 @@ import ./plan { Plan }
 import ./policy { Delay, Policy }
 import ./rollout { Hold, Rollout }
 import ./stage { Objection, Stage }
+import ./succession
 import ./state { database, Contact, Pace, Retirement, State, Tenant }
 
 pub fn add_routes(edit router: http.Router<Text>) {
@@ -125,13 +126,16 @@ data RolloutView is Json {
 
 fn drift_of(state: State, tenant: Str, rollout: Rollout) -> Drift? {
   if rollout.stage != :done { return none }
-  if state.lacks(tenant, rollout.pair.new_key) {
-    return if rollout.superseded_by is none { :new_column_missing } else { none }
+  pair = rollout.pair
+  if succession.is_lost(state, tenant, pair.new_key, rollout.superseded_by) {
+    return :new_column_missing
   }
 
-  dropped = rollout.pair.old_key
-  is_back = rollout.bars_old_name() and state.lists(tenant, dropped)
-  if is_back and not state.is_adding(tenant, dropped) { :old_column_present } else { none }
+  is_back = rollout.bars_old_name()
+    and state.lists(tenant, pair.old_key)
+    and state.lists(tenant, pair.new_key)
+    and not state.is_adding(tenant, pair.old_key)
+  if is_back { :old_column_present } else { none }
 }
 
 fn waiting_for(

@@ -1,4 +1,5 @@
 // How a column passes from a tenant's finished migrations to a later one.
+import ./columns { ColumnKey }
 import ./fleet_safety
 import ./rollout { Rollout }
 import ./safety
@@ -52,4 +53,24 @@ spec fn gave_way_if(
   } else {
     now == was
   }
+}
+
+// Whether the latest heartbeat lacks the column that a `done` migration made, and no migration that
+// superseded it accounts for that.
+pub fn is_lost(state: State, tenant: Str, column: ColumnKey, superseded_by: Text?) -> Bool {
+  claim if result { state.lacks(tenant, column) }
+  claim if superseded_by is none { result == state.lacks(tenant, column) }
+
+  if not state.lacks(tenant, column) { return false }
+
+  // A canceled migration from the column left it in use, so what counts is who superseded that one.
+  // Each of those finished after the one before it, so they can't form a ring.
+  var successor = superseded_by
+  while successor is some(migration) {
+    later = state.rollouts.get((tenant, migration)) else panic("a rollout is never removed")
+    if later.stage != :canceled or later.pair.old_key != column { return false }
+    successor = later.superseded_by
+  }
+
+  true
 }

@@ -82,6 +82,11 @@ def check(order, filling, count):
         assert steer_all("resume") == {"changed": tenants, "skipped": []}
         assert all(given == [order] for given in for_each_tenant(actions))
 
+        # Every other route that takes everyone has to answer too.
+        for action in ["start", "approve-drop", "free-name", "cancel"]:
+            reply = steer_all(action)
+            assert len(reply["changed"] + reply["skipped"]) == len(tenants)
+
 
 subprocess.run(["stet", "build", "slow/fill_fleet.stet", "-o", filler], cwd=project, check=True)
 

@@ -3,7 +3,9 @@ import json { Json }
 import tasks
 import server/access_test { Customer }
 import server/request_search
-import server/scenarios { Reply, TestClient, anonymous, as_user, kill, power_loss, start, wait }
+import server/scenarios {
+  count_writes_containing, Reply, TestClient, anonymous, as_user, kill, power_loss, start, wait,
+}
 import server/two_worlds
 import ./instructions { Instruction }
 import ./policy { Policy }
@@ -1951,6 +1953,93 @@ test "whatever else holds a tenant, it gets no order from a pause until that pau
       expect agent.holds().has("paused") == is_paused
       if is_paused { expect agent.next_action() == "wait" }
     }
+  })
+}
+
+// Starts the migration on "t0" and so on, and then on "z", which comes last and is in `dropping`.
+fn begin_crowd(size: Int) -> TestAgent {
+  for i in 0..size - 1 { _ = engineer().put("/tenants/t{i}", `{}`) }
+  last = add_tenant("z")
+  _ = (define("to-cents", "total", "cents"), steer("start"))
+  last.work_until("dropping")
+  last
+}
+
+fn count_paused() -> Int {
+  page = engineer().get("/migrations/to-cents/tenants?limit=200")
+  json.decode<List<Standing>>(page.json_at("items"))
+    .count(standing => standing.hold is some(:paused))
+}
+
+fn steer_all_once(action: Str, key: Str) -> Reply {
+  engineer()
+    .with_header("idempotency-key", key)
+    .post("/migrations/to-cents/{action}", `{"all":true}`)
+}
+
+// One change has a limit on its time and its size, so it mustn't grow with the fleet.
+test "everyone is paused and resumed, with a write for every 100 tenants at least" {
+  size = each(1, 100, 101, 200)
+  with_server(() => {
+    _ = begin_crowd(size)
+    for (action, paused) in [("pause", size), ("resume", 0)] {
+      writes_before = count_writes_containing("to-cents")
+      expect steer(action).int_at("changed.size") == size and count_paused() == paused
+      expect count_writes_containing("to-cents") - writes_before >= size.ceil_div(100)
+    }
+  })
+}
+
+test "a pause or a resume of everyone that repeats its idempotency key isn't done again" {
+  with_server(() => {
+    _ = begin_crowd(101)
+    (pause, resume) = (steer_all_once("pause", "p"), steer_all_once("resume", "r"))
+    expect steer_all_once("pause", "p").body == pause.body and count_paused() == 0
+    expect steer_all_once("pause", "r").text_at("error") == "key_reused" and count_paused() == 0
+    _ = steer("pause")
+    expect steer_all_once("resume", "r").body == resume.body and count_paused() == 101
+  })
+}
+
+test "whatever fails, everyone is paused or resumed by a 200, and a repeat completes the rest" {
+  set_time_limit(5m)
+  action = each("pause", "resume")
+  with_server(() => {
+    last = begin_crowd(101)
+    if action == "resume" { _ = steer("pause") }
+    reply = simulate(() => steer_all_once(action, "k"))
+    power_loss()
+    start([])
+    if reply.end is not :status(200) { expect steer_all_once(action, "k").status() == 200 }
+    expect count_paused() == if action == "pause" { 101 } else { 0 }
+    expect last.next_action() == if action == "pause" { "wait" } else { "drop_column" }
+  })
+}
+
+test "when a pause races a resume of everyone, one of them comes wholly after the other" {
+  set_time_limit(5m)
+  with_server(() => {
+    _ = (begin_crowd(101), steer("pause"))
+    replies = simulate(only: [], () => tasks.map_index(2, i => steer(["resume", "pause"][i])))
+    paused = replies[1].int_at("changed.size")
+    expect replies[0].int_at("changed.size") == 101
+      and paused is 0 | 101
+      and count_paused() == paused
+  })
+}
+
+test "a resume of everyone that's under way doesn't undo a pause that's sent after it" {
+  set_time_limit(5m)
+  with_server(() => {
+    last = begin_crowd(101)
+    _ = steer("pause")
+    has_paused = simulate(only: [], () => tasks.map_index(2, i => {
+      if i == 0 { return steer("resume").status() == 200 }
+      has_begun = not engineer().get("/tenants/t0/migrations/to-cents").contains("paused")
+      has_begun and steer("pause", `{"tenants":["z"]}`).status() == 200
+    }))
+
+    expect last.next_action() == if has_paused[1] { "wait" } else { "drop_column" }
   })
 }
 

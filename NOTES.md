@@ -54,6 +54,7 @@
 - That bar ends only when a later migration to the column reaches `awaiting_writers`, or by `free-name` on the canceled migration while the latest heartbeat lists the column. Being superseded doesn't end it.
 - If several migrations bar one column, `free-name` ends just the bar of the one that it's sent to. A start from a column with both kinds of bar is skipped as `old_column_dropped`.
 - `{"all":true}` means the tenants that are registered now. Start again to include later ones.
+- A migration's pauses and resumes run one at a time, so one may wait for an earlier one of everyone. One of everyone that repeats the `idempotency-key` of a request that got 200 isn't done again.
 - A customer whose database was created with the new column in place of the old has nothing to migrate, and gets no instruction. A migration that's started on it is held as `old_column_missing` until it's canceled, and names the old column until the agent's first heartbeat.
 - Two unfinished migrations on one tenant never share a column.
 - A `pending` or `canceled` migration that hasn't been superseded is left out of the instructions while the latest heartbeat lacks its old column.

@@ -49,6 +49,8 @@ A pause stops a tenant's orders for that migration until it's resumed. If a faul
 
 A resume by name ends the oldest hold, whatever it is. A resume with `{"all":true}` ends a pause wherever it stands, and leaves every fault, so a tenant that has only faults is skipped as `held_by_fault`.
 
+A pause or a resume with `{"all":true}` works on any fleet within the quotas. It reaches 100 tenants at a time, and its 200 comes after the last. If it fails, it may have reached some, so send it again. Those are then skipped. Named tenants are changed all at once, so a list of thousands with many gaps can be too large, and then changes nothing.
+
 ## After a mismatch: resume or recopy
 A mismatch in `verifying` holds its tenant in `awaiting_writers` until you choose. Any more of that round wait in `later_holds`, joined in one range.
 
@@ -217,6 +219,7 @@ The proofs take the store's tables on trust, and speak of what has been reported
 - That a recopy goes ahead when it can, skipping one that's outside the measured keys or over the quota of gaps, and the order and percentages of what's left.
 - Refusing a bad policy, which tenants `approve-drop` skips, `waiting_for`, `halted_by` and `current_wave`, and that a delay loses no progress.
 - Access, that without a policy an agent's replies don't depend on another tenant, and that with one they name no other.
+- That a pause or a resume of everyone reaches every tenant, and can be sent again.
 - Surviving crashes and races.
 
-A played database with real values watches for stale reads through mismatches, recopies, lost columns, cancels, delayed heartbeats, power failures and later migrations. Generated fleets are compared with a plain model of a policy. The scripts in test/ migrate a real SQLite table, fill the quotas, and set policies that list 10,000 tenants. Those in slow/, which the gate doesn't run, retire an instance with the largest reports, and recopy 10,000 tenants in one request.
+A played database with real values watches for stale reads through mismatches, recopies, lost columns, cancels, delayed heartbeats, power failures and later migrations. Generated fleets are compared with a plain model of a policy, and generated histories with one of `drift`. The scripts in test/ migrate a real SQLite table, fill the quotas, and set policies that list 10,000 tenants. Those in slow/, which the gate doesn't run, retire an instance with the largest reports, recopy 10,000 tenants in one request, and pause 10,000 that each have up to 1,500 instances or 1,000 gaps.

@@ -1,6 +1,7 @@
 #!/usr/bin/env python3
 """Pauses and resumes full fleets, with many instances or with the most gaps that are allowed.
 
+The server takes about 7 GB.
 After `stet build`, run it as `PROGRAM=$PWD/tmp/main PORT=8099 slow/pause_large.py`.
 """
 import os

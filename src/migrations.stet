@@ -2,6 +2,7 @@
 import error
 import json { Json }
 import server/http { Request, Response }
+import server/slots
 import server/verbs { Verbs }
 import ./access { Engineer }
 import ./fleet
@@ -17,12 +18,16 @@ pub fn add_routes(edit router: http.Router<Text>) {
   // allow(mass-assignment): A plan is all chosen by the engineer.
   router.write("PUT /migrations/:migration", define)
   router.write("POST /migrations/:migration/start", start)
-  router.write("POST /migrations/:migration/pause", pause)
-  router.write("POST /migrations/:migration/resume", resume)
   router.write("POST /migrations/:migration/recopy", recopy)
   router.write("POST /migrations/:migration/cancel", cancel)
   router.write("POST /migrations/:migration/free-name", free_name)
   router.write("POST /migrations/:migration/approve-drop", approve_drop)
+
+  // These may rewrite every tenant's rollout, behind other callers' changes.
+  router.with(http.Options { time_limit: 10m }, group => {
+    group.write("POST /migrations/:migration/pause", pause)
+    group.write("POST /migrations/:migration/resume", resume)
+  })
 
   // The waves may list every tenant, each with the longest name.
   router.with(http.Options { max_body: 2 << 20 }, group => {
@@ -69,6 +74,8 @@ fn check_registered(state: State, tenants: [Name]) {
 
 data Selection is Json { tenants: List<Name>? = none, all: Bool = false }
 
+const everyone = Selection { all: true }
+
 fn Selection.names(self, state: State) -> List<Text> {
   match (@tenants, @all) {
     (none, true) => state.tenants.all().keys()
@@ -101,20 +108,29 @@ data Skipped { tenant: Text, reason: SkipReason }
 data Steered is Json { changed: List<Text> = [], skipped: List<Skipped> = [] }
 
 // Acts on each selected tenant. One that has to be skipped doesn't hold up the rest.
-fn steer(
+fn steer_each(
   edit state: State,
-  selection: Selection,
+  tenants: [Text],
   act: fn(edit State, Str) -> SkipReason?,
-) -> Response {
+) -> Steered {
   var steered = Steered {}
-  for tenant in selection.names(state) {
+  for tenant in tenants {
     match act(edit state, tenant) {
       some(reason) => steered.skipped.push(Skipped { tenant, reason })
       none => steered.changed.push(tenant)
     }
   }
 
-  http.json_of(200, steered)
+  steered
+}
+
+fn steer(
+  edit state: State,
+  selection: Selection,
+  act: fn(edit State, Str) -> SkipReason?,
+) -> Response {
+  tenants = selection.names(state)
+  http.json_of(200, steer_each(edit state, tenants, act))
 }
 
 fn start(engineer: Engineer, request: Request, migration: Name, selection: Selection) -> Response {
@@ -145,13 +161,28 @@ fn start_on(edit state: State, tenant: Str, migration: Str, pair: ColumnPair) ->
 }
 
 fn pause(engineer: Engineer, request: Request, migration: Name, selection: Selection) -> Response {
-  steer_started(engineer, request, migration, selection, :pause)
+  in_turn(migration, () => {
+    if selection == everyone { return steer_everyone(engineer, request, migration, :pause) }
+    steer_started(engineer, request, migration, selection, :pause)
+  })
 }
 
 fn resume(engineer: Engineer, request: Request, migration: Name, selection: Selection) -> Response {
-  // A fault needs someone to look at it, so it's only cleared for a tenant that's named.
-  command: Command = if selection.all { :unpause } else { :resume }
-  steer_started(engineer, request, migration, selection, command)
+  in_turn(migration, () => {
+    // A fault needs someone to look at it, so it's only cleared for a tenant that's named.
+    if selection == everyone {
+      return steer_everyone(engineer, request, migration, :unpause)
+    }
+
+    steer_started(engineer, request, migration, selection, :resume)
+  })
+}
+
+// A migration's pauses and resumes run one at a time. Otherwise a resume of everyone that's still
+// under way could undo a pause that was sent after it.
+fn in_turn(migration: Str, work: fn() -> Response fails error.Error) -> Response {
+  slots.run_when_free("holds of {migration}", () => 1, forever, work)
+    else fail error.new(503, code: "busy")
 }
 
 fn cancel(engineer: Engineer, request: Request, migration: Name, selection: Selection) -> Response {
@@ -169,13 +200,54 @@ fn steer_started(
 ) -> Response {
   database.write(request, engineer, (state, _) => {
     if not state.plans.has(migration) { fail error.not_found() }
-    steer(edit state, selection, (draft, tenant) => {
-      var rollout = draft.rollouts.get((tenant, migration)) else return :not_started
-      skipped = command.apply(edit rollout)
-      if skipped is none { draft.save_rollout(tenant, migration, rollout) }
-      skipped
-    })
+    steer(edit state, selection, (draft, tenant) => command.apply_on(edit draft, tenant, migration))
   })
+}
+
+// This many of the largest rollouts take under 5 MB, and a change may write 64.
+const tenants_per_change = 100
+
+// A failure may leave some tenants done, so the command has to be one that's safe to repeat.
+fn steer_everyone(
+  engineer: Engineer,
+  request: Request,
+  migration: Str,
+  command: Command,
+) -> Response {
+  // Only a write can tell whether the idempotency key is used, and this one leaves it unused. It's
+  // saved last, so that a request that failed partway is carried out when it's sent again.
+  unused_key_status: u16 = 412
+  earlier = database.write(request, engineer, (state, tx) => {
+    if not state.plans.has(migration) { fail error.not_found() }
+    tx.rollback()
+    http.empty(unused_key_status)
+  })
+
+  if earlier.status != unused_key_status { return earlier }
+
+  var steered = Steered {}
+  tenants = database.state().tenants.all().keys()
+  for batch in tenants.chunks(tenants_per_change) {
+    part = database.change(engineer, (state, _) => {
+      steer_each(
+        edit state,
+        batch,
+        (draft, tenant) => command.apply_on(edit draft, tenant, migration),
+      )
+    })
+
+    steered.changed.append(part.changed)
+    steered.skipped.append(part.skipped)
+  }
+
+  database.write(request, engineer, (_, _) => http.json_of(200, steered))
+}
+
+fn Command.apply_on(self, edit state: State, tenant: Str, migration: Str) -> SkipReason? {
+  var rollout = state.rollouts.get((tenant, migration)) else return :not_started
+  skipped = @apply(edit rollout)
+  if skipped is none { state.save_rollout(tenant, migration, rollout) }
+  skipped
 }
 
 fn Command.apply(self, edit rollout: Rollout) -> SkipReason? {

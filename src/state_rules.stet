@@ -23,9 +23,11 @@ pub fn guard_migrations(before: State, after: State, edit tx: Tx) {
     supersedes_at_adding: _,
   } = after
 
-  drops_unused = rollouts.all_changes(before.rollouts, ((tenant, _), _, changed) => {
+  // Once a drop has begun, only a new report can break this, so a pause needn't read them all.
+  drops_unused = rollouts.all_changes(before.rollouts, ((tenant, _), was, changed) => {
     rollout = changed else return true
     rollout.stage != :dropping
+      or (was is some(earlier) and earlier.stage == :dropping and earlier.pair == rollout.pair)
       or not any_report(after, tenant, report => report.accepted.mentions(rollout.pair.old_key))
   })
 

@@ -35,6 +35,11 @@ test "a writer of the old column can't meet a copy or a drop, whichever comes fi
   expect is_allowed(State {}, with_old_writer(under_way, "globex"))
 }
 
+test "a drop that has begun can't be turned on a column that's in use" {
+  before = with_old_writer(with_rollout(State {}, rollout_at(:dropping, "c", "d")))
+  expect not is_allowed(before, with_rollout(before, rollout_at(:dropping)))
+}
+
 test "an unretired instance's report can't be removed" {
   expect not is_allowed(with_old_writer(State {}), State {})
 }

@@ -35,6 +35,17 @@ with running():
 
     for action in ["start", "pause", "resume"]:
         assert len(steer("m0", action, {"all": True})["changed"]) == 10_000
+
+    # A resume of everyone that has reached the first tenant doesn't undo a new pause of the last.
+    steer("m0", "pause", {"all": True})
+    with ThreadPoolExecutor(1) as pool:
+        resumed = pool.submit(steer, "m0", "resume", {"all": True})
+        while "hold" in call(ENGINEER, "GET", "/tenants/t0/migrations/m0") and not resumed.done():
+            pass
+        assert steer("m0", "pause", {"tenants": ["t9999"]})["changed"] == ["t9999"]
+        assert len(resumed.result()["changed"]) == 10_000
+    assert call(ENGINEER, "GET", "/tenants/t9999/migrations/m0")["hold"] == "paused"
+
     for i in range(1, 20):
         assert steer(f"m{i}", "start", {"tenants": ["t0"]})["changed"] == ["t0"]
     [skipped] = steer("m20", "start", {"tenants": ["t0"]})["skipped"]

@@ -6,6 +6,7 @@ After `stet build`, run it as `PROGRAM=$PWD/tmp/main PORT=8099 slow/pause_large.
 """
 import os
 import pathlib
+import shutil
 import subprocess
 import sys
 import tempfile
@@ -89,7 +90,12 @@ def check(order, filling, count):
             assert len(reply["changed"] + reply["skipped"]) == len(tenants)
 
 
-subprocess.run(["stet", "build", "slow/fill_fleet.stet", "-o", filler], cwd=project, check=True)
+# The filler is built in a copy, so that it isn't one of the programs that the project releases.
+with tempfile.TemporaryDirectory() as folder:
+    shutil.copytree(project / "src", f"{folder}/src")
+    shutil.copy(project / "package.stet", folder)
+    shutil.copy(project / "slow" / "fill_fleet.stet.in", f"{folder}/fill_fleet.stet")
+    subprocess.run(["stet", "build", "fill_fleet.stet", "-o", filler], cwd=folder, check=True)
 
 # A fast machine can get through 400 instances a tenant in one change, but not 1,500.
 for fleet in [

@@ -187,7 +187,7 @@ The proofs take the store's tables on trust, and speak of what has been reported
 - A migration tells instances to read its new column only when no gap is left to copy or to verify.
 - Progress begins only with a measurement. Every measured key starts in a gap, and leaves it only by a confirmed batch of the current round that includes it.
 - A restarted copy has a higher round than any before it, and an order carries the current round. An outcome is accepted just when it has that round and fits the stage. A mismatch also fits while another holds the tenant in `awaiting_writers`.
-- Only a recopy carries progress into another round, and only a mismatch in `verifying` keeps any for it. What's kept never changes, and is discarded once no mismatch is held, a report writes just one column, or a heartbeat lacks either.
+- Only a recopy carries progress into another round, and only a mismatch in `verifying` keeps any for it. What's kept never changes, and is discarded once any mismatch's hold ends, a report writes just one column, or a heartbeat lacks either.
 - From `verifying` to the drop, every mismatch of the current round is held, unless that round's progress has been discarded.
 - A recopy leaves exactly the keys of all the held mismatches to copy, and those and the unverified ones to verify. So each of their keys is copied and verified again before readers are told to switch. That doesn't cover a mismatch that got 409 `stale_order`, which its agent has to report again.
 - A recopy ends no other kind of hold, not even a pause, needs a free copy slot, and changes nothing when it skips a tenant.

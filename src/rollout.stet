@@ -502,6 +502,9 @@ pub fn Rollout.resume(edit self) -> Bool {
   claim every reason in old @later_holds { @is_held_for(reason) }
   claim @adopts_new_column == (old @adopts_new_column or old @hold is some(:new_column_exists))
 
+  // A recopy of a later mismatch would otherwise count this one's rows as verified.
+  claim if old @hold is some(:mismatch(_)) { @kept_progress is none }
+
   hold = @hold.take() else return false
   if hold is :mismatch(_) { @kept_progress = none }
   if not @later_holds.is_empty() { @hold = @later_holds.remove(0) }

@@ -64,7 +64,7 @@ A mismatch in `verifying` holds its tenant in `awaiting_writers` until you choos
 A recopy ends all of the tenant's mismatches together, and a resume ends one hold. Once none is left, the tenant no longer counts toward a halt. A recopy can be used again after another mismatch. It skips a tenant as `cannot_recopy`, and leaves it as it was, if:
 - It has no mismatch, or has another kind of fault.
 - Its `hold` is a pause. Resume it once and then recopy. A pause in `later_holds` doesn't stop a recopy, and the tenant is then paused in `copying`.
-- You've already resumed one of its mismatches.
+- You've already resumed one of this round's mismatches.
 - The policy's `max_copying` leaves no free slot. Send it again once there's one.
 - Any mismatch reaches outside the measured keys, or the first came after `verifying` or was saved by a release without `recopy`.
 - Since the first mismatch, an instance has reported writing just one of the two columns, or a heartbeat has lacked either. Any row may then be stale.
@@ -102,8 +102,9 @@ If the backup was taken during the migration, the heartbeat lists both columns. 
 
 | If | Then |
 |-|-|
-| The database was restored | Keep applications off it. Fill the new column from the old by hand, keeping any values that were written since the restore. Then drop the old one, which ends the drift |
-| It was restored, and you'd rather migrate it again | Keep applications off it. Copy any values that were written since the restore to the old column, and drop the new one. Then follow the four steps above |
+| It was restored from before `switching_readers` | Keep applications off it. Fill the new column from the old by hand, keeping any values that were written since the restore. Then drop the old one, which ends the drift |
+| The same, but you'd rather migrate it again | Keep applications off it. Copy any values that were written since the restore to the old column, and drop the new one. Then follow the four steps above |
+| It was restored from `switching_readers` or later | The new column is complete, and the old one may be stale, so copy nothing. Drop the old one |
 | Somebody made a new column with that name on purpose | Send `free-name`. That ends the drift and repairs nothing, so don't use it just to hide a restore |
 
 ### Restores that can't be noticed

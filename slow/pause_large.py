@@ -92,7 +92,8 @@ def check(order, filling, count):
 
 # The filler is built in a copy, so that it isn't one of the programs that the project releases.
 with tempfile.TemporaryDirectory() as folder:
-    shutil.copytree(project / "src", f"{folder}/src")
+    for name in ["src", "saved"]:
+        shutil.copytree(project / name, f"{folder}/{name}")
     shutil.copy(project / "package.stet", folder)
     shutil.copy(project / "slow" / "fill_fleet.stet.in", f"{folder}/fill_fleet.stet")
     subprocess.run(["stet", "build", "fill_fleet.stet", "-o", filler], cwd=folder, check=True)

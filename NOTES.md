@@ -1,27 +1,20 @@
 # Notes
 
-## Open questions
-- **Should a mismatch be taken while a recopy is still in `copying`?** It's taken not to, so it gets 409 `stale_order` there even with the new round. An agent that has keys to report again has to wait for its first `verify` order, as README.md says.
-- **Should an entry be left out of the instructions when the migration that superseded it is?** It's taken not to be, apart from a `done` one that shows `new_column_missing`. So after a restore, the earlier of two `done` migrations, or of two canceled ones, can have a `superseded_by` that has no entry. Its lists are empty.
-
 ## Rules that must always hold
 1. A column is never dropped while any unretired instance reports using it.
 2. Copying begins only after every writer fills both the old and new columns.
-3. Confirmed batches cover every row range, without gaps, before readers are told to switch.
-4. Once a migration is under way, no instance is let in to rely on a column that's being dropped, or whose values are incomplete or stale.
-5. Engineers see exactly the instances that block a customer's next step.
-6. One customer's agent can't see or change another customer's migration, except that under a policy one tenant can delay another. It can't alter another's stage, progress or holds, and no reply to it names another tenant.
-7. Nothing that the service has acknowledged is lost in a crash.
-8. A report that follows all of a tenant's current instructions is accepted, and blocks no migration that has a column to replace.
-9. No instance is let in, or told, to rely on a column that a cancel has barred.
-10. A finished migration never tells instances to use a column that the latest heartbeat lacks, or that a later migration is adding.
-11. However heartbeats race, no tenant starts ahead of its wave, begins a copy without a free slot, or enters `dropping` without an approval that the policy asks for.
-12. No agent gets an order for a migration that's halted.
-13. A policy only delays. Neither it nor an approval lets through a step that the other rules would stop.
-14. After a recopy, every key of every mismatch that it ended is copied and verified again before readers are told to switch.
-15. A recopy changes nothing about a tenant that it skips.
-16. Once a pause gets 200, no started tenant that it selected gets an order for that migration until that pause is resumed.
-17. Showing `drift` never changes a stage, a hold, or how a report is judged.
+3. Confirmed batches cover every row range, without gaps, before readers are told to switch. After a recopy, that takes copying and verifying every key of every mismatch that it ended again.
+4. Once a migration is under way, no instance is let in to rely on a column that's being dropped, or whose values are incomplete or stale. None is let in, or told, to rely on one that a cancel has barred.
+5. A finished migration never tells instances to use a column that the latest heartbeat lacks, or that a later migration is adding.
+6. A report that follows all of a tenant's current instructions is accepted, and blocks no migration that has a column to replace.
+7. Engineers see exactly the instances that block a customer's next step.
+8. One customer's agent can't see or change another customer's migration, except that under a policy one tenant can delay another. It can't alter another's stage, progress or holds, and no reply to it names another tenant.
+9. Nothing that the service has acknowledged is lost in a crash.
+10. However heartbeats race, no tenant starts ahead of its wave, begins a copy without a free slot, or enters `dropping` without an approval that the policy asks for.
+11. A policy only delays. Neither it nor an approval lets through a step that the other rules would stop.
+12. No agent gets an order for a migration that's halted. Once a pause gets 200, no started tenant that it selected gets one until that pause is resumed.
+13. A recopy changes nothing about a tenant that it skips.
+14. Showing `drift` never changes a stage, a hold, or how a report is judged.
 
 ## Other rules
 - Columns' names are compared without regard to case. Each part is ASCII letters, digits, `_` or `$`. Other columns can't be migrated, and have to be left out of reports and heartbeats.
@@ -43,6 +36,7 @@
 - A resume by name ends only the oldest hold, which is shown as `hold`. Faults that came since, even during a pause, wait in `later_holds`, and each takes a resume of its own. Later mismatches are joined in one range, and a recopy redoes the keys between them too.
 - A mismatch or a vanished new column also discards the copy, unless writers were already told to leave the old column. In that case the engineer has to repair the data before resuming, and the repair isn't verified.
 - A mismatch in `verifying` keeps the progress for a recopy, without showing it. A report that writes just one column, even one that's refused or whose instance then retires, discards that for good. So does a heartbeat that lacks either column, or a resume from any of the tenant's mismatches. The tenant is then skipped as `cannot_recopy`.
+- While a recopy is in `copying`, a mismatch gets 409 `stale_order`, even with the new round.
 - A recopy of a paused tenant takes a copy slot, which it keeps while it's paused.
 - A recopy with no free copy slot is skipped, and doesn't wait for one. Tenants take slots in the order that they're named. A recopy can be done during a halt or under high load, and its orders then wait.
 - A recopy joins each mismatch with any gaps that it overlaps or touches. One that would leave more than 1,000 gaps to verify is skipped as `cannot_recopy`.
@@ -61,6 +55,7 @@
 - So is a `done` one, while the latest heartbeat lacks its new column, unless it has been superseded by anything but canceled migrations from that column. Its status then has `drift`, and waits for an engineer. That isn't a hold, and doesn't change how reports are judged.
 - A `done` migration shows `old_column_present` even if it has been superseded. A delayed heartbeat from before the drop shows it too, until the next one.
 - Other finished migrations stay in the instructions. When a later migration of the column that one names reaches `awaiting_writers`, or reaches `adding` in order to add that column, the finished one's lists become empty for good, and its `superseded_by` names the later one.
+- An entry stays even if the one that superseded it is left out, unless it's `done` and shows `new_column_missing`. So after a restore, the earlier of two `done` migrations, or of two canceled ones, can have a `superseded_by` that has no entry.
 - A dropped column's name is refused in reports, and no migration from it is started (`old_column_dropped`). That ends when a later migration to that name reaches `awaiting_writers`, or an engineer frees the name. A heartbeat that lists it isn't enough, since it may have been delayed.
 - Data from a release without `free-name` is upgraded at the first start. Dropped names that the latest heartbeat lists stay free, and a migration from any other dropped column is canceled. A rollout whose copy was discarded before then doesn't know whether its readers had switched.
 - A migration that an earlier release left in `adding` supersedes the finished ones that name its new column at the first start.

@@ -3,155 +3,26 @@ import json { Json }
 import tasks
 import server/access_test { Customer }
 import server/request_search
-import server/scenarios {
-  count_writes_containing, Reply, TestClient, anonymous, as_user, kill, power_loss, start, wait,
-}
+import server/scenarios { count_writes_containing, Reply, anonymous, wait }
 import server/two_worlds
-import ./instructions { Instruction }
 import ./policy { Policy }
-import ./rollout { Hold }
 import ./stage { Stage }
+import ./scenes/agent {
+  Standing, TestAgent, action_in, add_tenant, begin_fleet, begin_migration, cancel_half_copied,
+  new_agent,
+}
+import ./scenes/requests {
+  define, engineer, instructed, instructions_for, listed_user, overview, put_policy, report,
+  restart, restart_after_power_loss, retire, set_policy, shop, stage_of, steer, usage_json,
+  with_key, with_server,
+}
 
 with scenarios
-
-fn with_server(scene: fn()) {
-  scenarios.run(
-    main,
-    settings: [
-      "ENGINEER_TOKENS=eve:[REDACTED]eve",
-      "APP_TOKENS=shop:[REDACTED]shop,billing:[REDACTED]billing",
-    ],
-    scene,
-  )
-}
-
-fn listed_user(name: Str) -> TestClient {
-  as_user(name).with_header("authorization", "Bearer [REDACTED]{name}")
-}
-
-fn engineer() -> TestClient { listed_user("eve") }
-fn shop() -> TestClient { listed_user("shop") }
-
-// Plays a database's agent.
-data TestAgent { client: TestClient, tenant: Text, migration: Text = "to-cents" }
-
-fn add_tenant(tenant: Str) -> TestAgent {
-  expect engineer().put("/tenants/{tenant}", `{}`).status() == 201
-  new_agent(tenant)
-}
-
-fn new_agent(tenant: Str) -> TestAgent {
-  key = engineer().post("/tenants/{tenant}/agent-key", "").text_at("key")
-  TestAgent { client: as_user(tenant).with_header("authorization", "Bearer {key}"), tenant }
-}
-
-// Turns "id total" into those columns of the table "orders".
-fn of_orders(words: Str) -> List<Text> { words.words().map(word => "orders.{word}") }
-
-fn TestAgent.heartbeat(self, present: Str = "total cents", load: Int = 10) -> Reply {
-  body = json.object().put("columns", of_orders(present)).put("load", load).finish()
-  @client.post("/tenants/{@tenant}/heartbeat", body)
-}
-
-// Sends a heartbeat, and returns what the agent is told to do.
-fn TestAgent.next_action(self, present: Str = "total cents", load: Int = 10) -> Text {
-  reply = @heartbeat(present, load)
-  if reply.int_at("orders.size") == 0 { "wait" } else { reply.text_at("orders.0.action") }
-}
-
-fn TestAgent.send_outcome(self, body: Str) -> Reply {
-  @client.post("/tenants/{@tenant}/migrations/{@migration}/outcomes", body)
-}
-
-fn TestAgent.confirm(self, outcome: Str, first: Int, last: Int, round: Int = 1) -> Reply {
-  range = json.object().put("first", first).put("last", last)
-  @send_outcome(
-    json.object().put("round", round).put("outcome", outcome).object("range", range).finish()
-  )
-}
-
-fn stage_of(tenant: Str = "acme") -> Text {
-  shop().get("/tenants/{tenant}/instructions").text_at("instructions.0.stage")
-}
-
-fn TestAgent.status(self) -> Reply { engineer().get("/tenants/{@tenant}/migrations/{@migration}") }
-
-// Obeys each order until the stage is reached, on a table whose keys run from 1 to 100.
-fn TestAgent.work_until(self, stage: Str, from: Str = "total", to: Str = "cents") {
-  both = "{from} {to}"
-  for _ in 0..12 {
-    shown = @status()
-    round = shown.int_at("round")
-    _ = match shown.text_at("stage") {
-      current if current == stage => return
-      "pending" => @heartbeat(from)
-      "measuring" => @confirm("measured", 1, 100, round)
-      "copying" => @finish_with("copied", round, both)
-      "verifying" => @finish_with("verified", round, both)
-      "dropping" => @heartbeat(to)
-      else => @heartbeat(both)
-    }
-  }
-
-  expect @status().text_at("stage") == stage
-}
-
-fn TestAgent.finish_with(self, outcome: Str, round: Int, present: Str) -> Reply {
-  expect @confirm(outcome, 1, 100, round).status() == 204
-  @heartbeat(present)
-}
-
-fn define(migration: Str, old_column: Str, new_column: Str) -> Reply {
-  plan = json.object().put("table", "orders").put("column_type", "bigint")
-  engineer().put(
-    "/migrations/{migration}",
-    plan.put("old_column", old_column).put("new_column", new_column).finish(),
-  )
-}
-
-fn steer(action: Str, selection: Str = `{"all":true}`, migration: Str = "to-cents") -> Reply {
-  engineer().post("/migrations/{migration}/{action}", selection)
-}
-
-// Registers "acme", and starts to replace its orders.total with orders.cents.
-fn begin_migration() -> TestAgent {
-  agent = add_tenant("acme")
-  expect define("to-cents", "total", "cents").status() == 201
-  expect steer("start").text_at("changed.0") == "acme"
-  agent
-}
-
-fn usage_json(revision: Int, reads: Str, writes: Str) -> Text {
-  json.object()
-    .put("revision", revision)
-    .put("reads", of_orders(reads))
-    .put("writes", of_orders(writes))
-    .finish()
-}
-
-fn report(instance: Str, revision: Int, reads: Str, writes: Str, tenant: Str = "acme") -> Reply {
-  shop().put("/tenants/{tenant}/instances/{instance}", usage_json(revision, reads, writes))
-}
-
-fn retire(instance: Str) {
-  expect shop().post("/instances/{instance}/retire", "").status() == 204
-}
-
-fn status_of_acme() -> Reply { engineer().get("/tenants/acme/migrations/to-cents") }
-
-// Returns each blocker as "instance reason".
-fn blockers_of_acme() -> List<Text> {
-  shown = status_of_acme()
-  List.filled_by(shown.int_at("blockers.size"), i => {
-    "{shown.text_at("blockers.{i}.instance")} {shown.text_at("blockers.{i}.reason")}"
-  })
-}
 
 test "a tenant is registered once, and survives a crash" {
   with_server(() => {
     agent = add_tenant("acme")
-    kill()
-    start([])
+    restart()
     expect engineer().put("/tenants/acme", `{"max_load":50}`).status() == 200
     expect engineer().put("/tenants/acme", `{"max_load":101}`).status() == 400
     expect agent.heartbeat().status() == 200
@@ -231,7 +102,7 @@ test "a report has to name its tenant and its columns exactly" {
   with_server(() => {
     _ = add_tenant("acme")
     expect report("web-1", 1, "total", "", tenant: "Acme").status() == 404
-    expect shop().get("/tenants/Acme/instructions").status() == 404
+    expect instructions_for("Acme").status() == 404
     expect report("web-1", 1, "*", "").status() == 400
     expect shop().put("/tenants/acme/instances/web-1", `{"revision":1,"reads":[]}`).status() == 400
   })
@@ -260,7 +131,7 @@ test "a column is replaced, with each step waiting for the instance" {
       == `{"table":"orders","old_column":"total","new_column":"cents","column_type":"bigint"}`
 
     for _ in 0..3 { expect agent.next_action() == "wait" }
-    expect shop().get("/tenants/acme/instructions").json_at("instructions.0.writes")
+    expect instructions_for("acme").json_at("instructions.0.writes")
       == `["orders.total","orders.cents"]`
 
     _ = report("web-1", 2, "total", "total cents")
@@ -312,7 +183,7 @@ test "an instance that turns up after the drop was ordered is refused, and the o
   with_server(() => {
     agent = begin_migration()
     agent.work_until("releasing_writers")
-    repeater = TestAgent { ..agent, client: agent.client.with_header("idempotency-key", "k") }
+    repeater = TestAgent { ..agent, client: with_key(agent.client, "k") }
     expect repeater.next_action() == "drop_column"
 
     refusal = report("web-1", 1, "total", "")
@@ -329,7 +200,7 @@ test "a dropped column can't be used until the database has one by that name aga
     agent.work_until("done")
     expect report("web-1", 1, "cents", "total cents").text_at("error") == "unsafe_usage"
 
-    _ = (define("back", "cents", "total"), steer("start", migration: "back"))
+    _ = agent.on("back").define_and_start("cents", "total")
     expect agent.next_action("cents") == "add_column"
     _ = agent.heartbeat("total cents")
     expect report("web-1", 1, "cents", "total cents").status() == 200
@@ -341,14 +212,11 @@ test "a delayed heartbeat doesn't bring a dropped column back into use" {
   with_server(() => {
     agent = begin_migration()
     agent.work_until("done")
-    if has_way_back {
-      _ = (define("back", "cents", "total"), steer("start", migration: "back"))
-    }
+    if has_way_back { _ = agent.on("back").define_and_start("cents", "total") }
 
     for revision in 1..=3 {
       expect agent.next_action("total cents") == "wait"
-      kill()
-      start([])
+      restart()
       expect report("web-1", revision, "total", "total").json_at("refused_by") == `["to-cents"]`
     }
 
@@ -375,17 +243,6 @@ test "an engineer frees a dropped name, on a tenant whose database lists it agai
   })
 }
 
-// The columns that all of the instructions together say to read, and to write.
-fn instructed() -> (Text, Text) {
-  reply = shop().get("/tenants/acme/instructions")
-  told = json.decode<List<Instruction>>(reply.json_at("instructions"))
-  (words_of(told.flat_map(entry => entry.reads)), words_of(told.flat_map(entry => entry.writes)))
-}
-
-fn words_of(named: [Text]) -> Text {
-  Set.of(named).keys().sorted().join(" ").replace("orders.", "")
-}
-
 test "a later migration supersedes the instruction of a finished one" {
   (ending, from, to) =
     each(("canceled", "total", "cents"), ("done", "cents", "total"), ("done", "cents", "pence"))
@@ -393,8 +250,8 @@ test "a later migration supersedes the instruction of a finished one" {
   with_server(() => {
     first = begin_migration()
     if ending == "done" { first.work_until("done") } else { _ = steer("cancel") }
-    _ = (define(name, from, to), steer("start", migration: name))
-    second = TestAgent { ..first, migration: name }
+    second = first.on(name)
+    _ = second.define_and_start(from, to)
     for step, stage in ["pending", "adding", "copying", "switching_readers", "dropping", "done"] {
       second.work_until(stage, from, to)
       (reads, writes) = instructed()
@@ -403,8 +260,7 @@ test "a later migration supersedes the instruction of a finished one" {
       retire("web-{stage}")
     }
 
-    expect shop()
-      .get("/tenants/acme/instructions")
+    expect instructions_for("acme")
       .contains("\"stage\":\"{ending}\",\"reads\":[],\"writes\":[],\"superseded_by\":\"{name}\"")
   })
 }
@@ -413,8 +269,8 @@ test "a finished migration's instruction stands if a later one only reuses the n
   with_server(() => {
     first = begin_migration()
     first.work_until("done")
-    _ = (define("rename", "sum", "total"), steer("start", migration: "rename"))
-    TestAgent { ..first, migration: "rename" }.work_until("done", "cents sum", "cents total")
+    _ = first.on("rename").define_and_start("sum", "total")
+    first.on("rename").work_until("done", "cents sum", "cents total")
     expect instructed() == ("cents total", "cents total")
     expect report("web-1", 1, "cents total", "cents total").status() == 200
   })
@@ -427,7 +283,7 @@ test "a customer whose database never had the old column isn't told to use it" {
     _ = (agent.heartbeat(present), define("to-cents", "total", "cents"), steer("start"))
     expect instructed() == ("", "")
     _ = agent.heartbeat(present)
-    expect instructed() == ("", "") and status_of_acme().text_at("hold") == "old_column_missing"
+    expect instructed() == ("", "") and agent.status().text_at("hold") == "old_column_missing"
     _ = steer("cancel")
     expect report("web-1", 1, present, present).body == `{"instructions":[]}`
 
@@ -447,8 +303,8 @@ fn restore_after_done() -> TestAgent {
 test "a restored customer isn't sent to the column that it lost, and engineers see why" {
   with_server(() => {
     agent = restore_after_done()
-    expect shop().get("/tenants/acme/instructions").body == `{"instructions":[]}`
-    shown = status_of_acme()
+    expect instructions_for("acme").body == `{"instructions":[]}`
+    shown = agent.status()
     expect shown.text_at("stage") == "done" and shown.text_at("drift") == "new_column_missing"
     expect shown.text_at("waiting_for") == "engineer" and not shown.contains(`"hold"`)
     for path in ["/tenants/acme/migrations", "/migrations/to-cents/tenants?stage=done"] {
@@ -460,7 +316,7 @@ test "a restored customer isn't sent to the column that it lost, and engineers s
 
     _ = agent.heartbeat("cents")
     expect instructed() == ("cents", "cents")
-    expect not status_of_acme().contains("drift") and not status_of_acme().contains("waiting_for")
+    expect not agent.status().contains("drift") and not agent.status().contains("waiting_for")
   })
 }
 
@@ -490,7 +346,7 @@ test "a dropped column that comes back is shown, and changes nothing else" {
       expect agent.drift() == drift
     }
 
-    expect try_to("free-name") == "changed" and agent.drift() == "none"
+    expect agent.steer("free-name") == "changed" and agent.drift() == "none"
   })
 }
 
@@ -498,9 +354,13 @@ test "a dropped column that another migration is adding again isn't drift" {
   with_server(() => {
     agent = begin_migration()
     agent.work_until("done")
-    _ = (try_start("back", "cents", "total"), agent.heartbeat("cents"), try_to("pause", "back"))
+    _ = (
+      agent.on("back").define_and_start("cents", "total"),
+      agent.heartbeat("cents"),
+      agent.on("back").steer("pause"),
+    )
     expect agent.next_action("total cents") == "wait" and agent.drift() == "none"
-    expect try_to("cancel", "back") == "changed" and agent.drift() == "old_column_present"
+    expect agent.on("back").steer("cancel") == "changed" and agent.drift() == "old_column_present"
   })
 }
 
@@ -508,16 +368,17 @@ test "a canceled migration doesn't hide a restore from before the one that's don
   with_server(() => {
     agent = begin_migration()
     agent.work_until("done")
-    onward = TestAgent { ..agent, migration: "on" }
-    _ = try_start("on", "cents", "amount")
+    onward = agent.on("on")
+    _ = onward.define_and_start("cents", "amount")
     onward.work_until("awaiting_writers", "cents", "amount")
     expect onward.steer("cancel") == "changed" and agent.drift() == "none"
 
     _ = agent.heartbeat("total")
     expect agent.drift() == "new_column_missing" and onward.drift() == "none"
-    expect shop().get("/tenants/acme/instructions").body == `{"instructions":[]}`
+    expect instructions_for("acme").body == `{"instructions":[]}`
 
-    expect try_to("free-name") == "changed" and try_start("again", "total", "cents") == "changed"
+    expect agent.steer("free-name") == "changed"
+      and agent.on("again").define_and_start("total", "cents") == "changed"
     expect agent.next_action("total") == "add_column" and agent.drift() == "none"
   })
 }
@@ -526,8 +387,8 @@ test "of two migrations that are done, only the later shows a restore from befor
   with_server(() => {
     agent = begin_migration()
     agent.work_until("done")
-    onward = TestAgent { ..agent, migration: "on" }
-    _ = try_start("on", "cents", "amount")
+    onward = agent.on("on")
+    _ = onward.define_and_start("cents", "amount")
     onward.work_until("done", "cents", "amount")
     _ = agent.heartbeat("total")
     expect agent.drift() == "none" and onward.drift() == "new_column_missing"
@@ -540,7 +401,7 @@ test "a migration that isn't done has no drift, even without its new column" {
     agent = if stage == "canceled" { cancel_half_copied() } else { begin_migration() }
     agent.work_until(stage)
     _ = agent.heartbeat("total")
-    expect not status_of_acme().contains("drift")
+    expect not agent.status().contains("drift")
   })
 }
 
@@ -548,31 +409,33 @@ test "a column that a later migration replaced isn't taken to be lost" {
   with_server(() => {
     first = begin_migration()
     first.work_until("done")
-    _ = try_start("on", "cents", "amount")
-    TestAgent { ..first, migration: "on" }.work_until("done", "cents", "amount")
+    _ = first.on("on").define_and_start("cents", "amount")
+    first.on("on").work_until("done", "cents", "amount")
     expect not engineer().get("/tenants/acme/migrations").contains("drift")
-    expect shop().get("/tenants/acme/instructions").text_at("instructions.1.superseded_by") == "on"
+    expect instructions_for("acme").text_at("instructions.1.superseded_by") == "on"
   })
 }
 
 test "a restored customer is migrated again without being sent to the empty column" {
   with_server(() => {
-    again = TestAgent { ..restore_after_done(), migration: "again" }
-    expect try_to("free-name") == "changed" and report("web-1", 1, "total", "total").status() == 200
-    expect try_start("again", "total", "cents") == "changed"
-    expect again.next_action("total") == "add_column" and try_to("pause", "again") == "changed"
+    agent = restore_after_done()
+    again = agent.on("again")
+    expect agent.steer("free-name") == "changed"
+      and report("web-1", 1, "total", "total").status() == 200
+    expect again.define_and_start("total", "cents") == "changed"
+    expect again.next_action("total") == "add_column" and again.steer("pause") == "changed"
     for present in ["total", "total cents"] {
       _ = again.heartbeat(present)
-      told = shop().get("/tenants/acme/instructions")
+      told = instructions_for("acme")
       expect told.json_at("instructions.0")
         == `{"migration":"again","stage":"adding","reads":["orders.total"],"writes":["orders.total"]}`
       expect told.json_at("instructions.1")
         == `{"migration":"to-cents","stage":"done","reads":[],"writes":[],"superseded_by":"again"}`
-      expect not status_of_acme().contains("drift")
+      expect not agent.status().contains("drift")
     }
 
     retire("web-1")
-    _ = try_to("resume", "again")
+    _ = again.steer("resume")
     again.work_until("done")
     expect instructed() == ("cents", "cents")
   })
@@ -581,12 +444,12 @@ test "a restored customer is migrated again without being sent to the empty colu
 test "a canceled migration doesn't send instances to a column that a later one adds, or bars" {
   with_server(() => {
     agent = add_tenant("acme")
-    _ = (try_start("on", "cents", "amount"), try_to("cancel", "on"))
-    _ = try_start("to-cents", "total", "cents")
+    _ = (agent.on("on").define_and_start("cents", "amount"), agent.on("on").steer("cancel"))
+    _ = agent.define_and_start("total", "cents")
     expect agent.next_action("total") == "add_column"
     expect agent.next_action("total cents", load: 99) == "wait"
     expect instructed() == ("total", "total")
-    expect try_to("cancel") == "changed" and instructed() == ("total", "total")
+    expect agent.steer("cancel") == "changed" and instructed() == ("total", "total")
   })
 }
 
@@ -594,14 +457,14 @@ test "a customer that's restored from before two migrations goes through each ag
   with_server(() => {
     agent = begin_migration()
     agent.work_until("done")
-    _ = try_start("on", "cents", "amount")
-    TestAgent { ..agent, migration: "on" }.work_until("done", "cents", "amount")
+    _ = agent.on("on").define_and_start("cents", "amount")
+    agent.on("on").work_until("done", "cents", "amount")
     _ = agent.heartbeat("total")
 
-    expect try_to("free-name") == "changed"
+    expect agent.steer("free-name") == "changed"
     for (migration, from, to) in [("again", "total", "cents"), ("on-again", "cents", "amount")] {
-      expect try_start(migration, from, to) == "changed"
-      TestAgent { ..agent, migration }.work_until("done", from, to)
+      expect agent.on(migration).define_and_start(from, to) == "changed"
+      agent.on(migration).work_until("done", from, to)
       expect instructed() == (to, to)
     }
 
@@ -628,8 +491,8 @@ fn attempt_in_turn(agent: TestAgent, attempts: [Attempt]) -> List<Replaced> {
     }
 
     if to == from { continue }
-    step = Replaced { agent: TestAgent { ..agent, migration: "m{i}" }, from, to }
-    expect try_start(step.agent.migration, from, to) == "changed"
+    step = Replaced { agent: agent.on("m{i}"), from, to }
+    expect step.agent.define_and_start(from, to) == "changed"
     step.agent.work_until(stage, from, to)
     if attempt is :canceled(_) {
       expect step.agent.steer("cancel") == "changed"
@@ -664,7 +527,7 @@ test "whatever a database lists after any migrations, drift is what a plain mode
     for bits in 0..16 {
       listed = Letter.all.filter(letter => (bits >> Int(letter)) % 2 == 1).map(it => Text(it.name))
       expect agent.next_action(listed.join(" ")) == "wait"
-      told = shop().get("/tenants/acme/instructions")
+      told = instructions_for("acme")
       for at, step in history {
         drift = expected_drift(history, at, listed)
         expect step.agent.drift() == drift
@@ -737,7 +600,7 @@ test "resuming everyone ends a pause, but a mismatch has to be resumed by name" 
     expect steer("resume").json_at("skipped")
       == `[{"tenant":"acme","reason":"held_by_fault"},{"tenant":"globex","reason":"not_held"}]`
     expect acme.next_action() == "wait" and globex.next_action() == "verify"
-    _ = steer("resume", `{"tenants":["acme"]}`)
+    _ = acme.steer("resume")
     expect acme.next_action() == "measure"
   })
 }
@@ -754,11 +617,10 @@ test "a later fault doesn't hide a mismatch that still has to be repaired" {
       agent.heartbeat("cents")
     }
 
-    kill()
-    start([])
-    expect status_of_acme().json_at("hold") == `{"mismatch":{"first":5,"last":9}}`
+    restart()
+    expect agent.status().json_at("hold") == `{"mismatch":{"first":5,"last":9}}`
     for then in ["wait", "drop_column"] {
-      _ = steer("resume", `{"tenants":["acme"]}`)
+      _ = agent.steer("resume")
       expect agent.next_action() == then
     }
   })
@@ -772,10 +634,10 @@ test "ending a pause doesn't clear a fault that came during it" {
     agent.work_until(stage)
     _ = steer("pause")
     _ = if stage == "pending" { agent.heartbeat() } else { agent.confirm("mismatch", 5, 9) }
-    expect status_of_acme().int_at("later_holds.size") == 1
+    expect agent.status().int_at("later_holds.size") == 1
     _ = steer("resume", selection)
     for _ in 0..3 { expect agent.next_action() == "wait" }
-    expect stage_of() == stage and status_of_acme().text_at("waiting_for") == "engineer"
+    expect stage_of() == stage and agent.status().text_at("waiting_for") == "engineer"
   })
 }
 
@@ -793,24 +655,6 @@ test "a migration can be canceled until readers are told to switch" {
   })
 }
 
-// Defines and starts a migration, and returns "changed" or why "acme" was skipped.
-fn try_start(migration: Str, from: Str, to: Str) -> Text {
-  _ = define(migration, from, to)
-  try_to("start", migration)
-}
-
-fn try_to(action: Str, migration: Str = "to-cents") -> Text {
-  reply = steer(action, `{"tenants":["acme"]}`, migration)
-  if reply.int_at("changed.size") == 1 { "changed" } else { reply.text_at("skipped.0.reason") }
-}
-
-fn cancel_half_copied() -> TestAgent {
-  agent = begin_migration()
-  agent.work_until("copying")
-  expect agent.confirm("copied", 1, 50).status() == 204 and try_to("cancel") == "changed"
-  agent
-}
-
 test "a half-copied column can be used only beside the old one after a cancel" {
   with_server(() => {
     _ = cancel_half_copied()
@@ -822,8 +666,7 @@ test "a half-copied column can be used only beside the old one after a cancel" {
 
       expect report("writes-both", 1, "total", "total cents").status() == 200
       expect report("reads-both", 1, "total cents", "total").status() == 200
-      kill()
-      start([])
+      restart()
     }
   })
 }
@@ -831,41 +674,45 @@ test "a half-copied column can be used only beside the old one after a cancel" {
 test "no migration starts from a half-copied column until an engineer frees it" {
   with_server(() => {
     agent = cancel_half_copied()
-    expect try_start("on", "cents", "amount") == "old_column_incomplete"
+    expect agent.on("on").define_and_start("cents", "amount") == "old_column_incomplete"
 
     _ = agent.heartbeat("total")
-    expect try_to("free-name") == "column_not_listed"
+    expect agent.steer("free-name") == "column_not_listed"
     expect report("reader", 1, "cents", "").status() == 409
 
     _ = agent.heartbeat("total cents")
-    expect try_to("free-name") == "changed"
-    expect report("reader", 1, "cents", "").status() == 200 and try_to("start", "on") == "changed"
-    expect try_to("free-name") == "name_not_barred"
+    expect agent.steer("free-name") == "changed"
+    expect report("reader", 1, "cents", "").status() == 200
+      and agent.on("on").steer("start") == "changed"
+    expect agent.steer("free-name") == "name_not_barred"
   })
 }
 
 test "a migration that's canceled while pending bars nothing" {
   with_server(() => {
-    _ = begin_migration().heartbeat("total cents")
-    expect status_of_acme().text_at("hold") == "new_column_exists" and try_to("cancel") == "changed"
+    agent = begin_migration()
+    _ = agent.heartbeat("total cents")
+    expect agent.status().text_at("hold") == "new_column_exists"
+      and agent.steer("cancel") == "changed"
     expect report("reader", 1, "cents", "").status() == 200
-    expect try_start("on", "cents", "amount") == "changed"
+    expect agent.on("on").define_and_start("cents", "amount") == "changed"
   })
 }
 
 test "a second attempt takes a half-copied column over, and ends its bar" {
   with_server(() => {
-    again = TestAgent { ..cancel_half_copied(), migration: "again" }
-    expect try_start("again", "total", "cents") == "changed" and again.next_action() == "wait"
+    agent = cancel_half_copied()
+    again = agent.on("again")
+    expect again.define_and_start("total", "cents") == "changed" and again.next_action() == "wait"
     expect again.status().text_at("hold") == "new_column_exists"
-    expect try_to("resume", "again") == "changed"
+    expect again.steer("resume") == "changed"
     for stage in Stage.all.filter(stage => stage is not :adding | :canceled) {
       again.work_until(stage.name)
       (reads, writes) = instructed()
       expect report("web-1", Int(stage), reads, writes).status() == 200
     }
 
-    expect instructed() == ("cents", "cents") and try_to("free-name") == "name_not_barred"
+    expect instructed() == ("cents", "cents") and agent.steer("free-name") == "name_not_barred"
   })
 }
 
@@ -877,19 +724,21 @@ test "canceling a second attempt too leaves the column barred" {
   )
 
   with_server(() => {
-    again = TestAgent { ..cancel_half_copied(), migration: "again" }
-    _ = try_start("again", "total", "cents")
+    agent = cancel_half_copied()
+    again = agent.on("again")
+    _ = again.define_and_start("total", "cents")
     again.work_until(stage)
-    expect try_to("cancel", "again") == "changed"
+    expect again.steer("cancel") == "changed"
     expect report("reader", 1, "cents", "").json_at("refused_by") == refused_by
-    expect try_start("on", "cents", "amount") == "old_column_incomplete"
+    expect agent.on("on").define_and_start("cents", "amount") == "old_column_incomplete"
   })
 }
 
 test "a canceled migration's bar outlasts its being superseded" {
   with_server(() => {
-    other = TestAgent { ..cancel_half_copied(), migration: "other" }
-    _ = try_start("other", "total", "sum")
+    agent = cancel_half_copied()
+    other = agent.on("other")
+    _ = other.define_and_start("total", "sum")
     other.work_until("done", "total cents", "sum cents")
     refusal = report("reader", 1, "cents", "")
     expect refusal.text_at("instructions.1.superseded_by") == "other"
@@ -901,13 +750,16 @@ test "a name that was dropped, and then added by a canceled migration, is freed 
   with_server(() => {
     agent = begin_migration()
     agent.work_until("done")
-    _ = try_start("back", "cents", "total")
-    expect agent.next_action("cents") == "add_column" and try_to("cancel", "back") == "changed"
+    _ = agent.on("back").define_and_start("cents", "total")
+    expect agent.next_action("cents") == "add_column"
+      and agent.on("back").steer("cancel") == "changed"
     _ = agent.heartbeat("total cents")
 
-    expect try_start("other", "total", "sum") == "old_column_dropped"
-    expect try_to("free-name") == "changed" and try_to("start", "other") == "old_column_incomplete"
-    expect try_to("free-name", "back") == "changed" and try_to("start", "other") == "changed"
+    expect agent.on("other").define_and_start("total", "sum") == "old_column_dropped"
+    expect agent.steer("free-name") == "changed"
+      and agent.on("other").steer("start") == "old_column_incomplete"
+    expect agent.on("back").steer("free-name") == "changed"
+      and agent.on("other").steer("start") == "changed"
   })
 }
 
@@ -918,9 +770,8 @@ test "a mismatch doesn't strand a reader that has already switched" {
     agent.work_until("switching_readers")
     expect report("reader", 1, "cents", "total cents").status() == 200
     expect agent.confirm("mismatch", 5, 9).status() == 204
-    kill()
-    start([])
-    _ = steer("resume", `{"tenants":["acme"]}`)
+    restart()
+    _ = agent.steer("resume")
     agent.work_until(stage)
 
     expect steer("cancel").text_at("skipped.0.reason") == "readers_switched"
@@ -936,18 +787,18 @@ test "a new column that vanishes isn't added again, empty, under a reader that h
     agent.work_until("switching_readers")
     expect report("reader", 1, "cents", "total cents").status() == 200
     for _ in 0..2 {
-      _ = steer("resume", `{"tenants":["acme"]}`)
+      _ = agent.steer("resume")
       expect agent.next_action("total") == "wait"
     }
 
-    expect blockers_of_acme() == ["reader reads_only_new"]
+    expect agent.blockers() == ["reader reads_only_new"]
     expect report("writer", 1, "total", "total").text_at("error") == "unsafe_usage"
 
     expect report("reader", 2, "total", "total cents").status() == 200
     expect agent.next_action("total") == "wait" and stage_of() == "adding"
     expect report("writer", 1, "total", "total").status() == 200
     expect steer("cancel").text_at("skipped.0.reason") == "readers_switched"
-    _ = steer("resume", `{"tenants":["acme"]}`)
+    _ = agent.steer("resume")
     expect agent.next_action("total") == "add_column"
   })
 }
@@ -959,7 +810,7 @@ test "a new column that vanishes along with the old one is copied again before a
     expect agent.next_action("") == "wait"
 
     // The table comes back from a backup, whose new column was still empty.
-    for _ in 0..2 { _ = steer("resume", `{"tenants":["acme"]}`) }
+    for _ in 0..2 { _ = agent.steer("resume") }
     expect instructed().0 == "total"
     for then in ["wait", "measure"] { expect agent.next_action() == then }
   })
@@ -974,10 +825,10 @@ test "a migration doesn't get under way beside an instance that already relies o
     expect report("early", 1, reads, writes).status() == 200
     for _ in 0..2 {
       expect agent.next_action(present) == "wait"
-      _ = steer("resume", `{"tenants":["acme"]}`)
+      _ = agent.steer("resume")
     }
 
-    expect stage_of() == "pending" and blockers_of_acme() == ["early {reason}"]
+    expect stage_of() == "pending" and agent.blockers() == ["early {reason}"]
     retire("early")
     expect agent.next_action(present) == first_order and stage_of() != "pending"
   })
@@ -986,11 +837,11 @@ test "a migration doesn't get under way beside an instance that already relies o
 test "resuming after a clashing column was moved away doesn't approve the next one by that name" {
   with_server(() => {
     agent = begin_migration()
-    _ = (agent.heartbeat(), steer("resume", `{"tenants":["acme"]}`))
+    _ = (agent.heartbeat(), agent.steer("resume"))
     expect agent.next_action("total", load: 99) == "wait"
 
     for _ in 0..3 { expect agent.next_action() == "wait" }
-    expect status_of_acme().text_at("hold") == "new_column_exists"
+    expect agent.status().text_at("hold") == "new_column_exists"
   })
 }
 
@@ -1002,17 +853,17 @@ test "engineers see exactly who blocks each step" {
     _ = report("bystander", 1, "id", "id")
     _ = report("elsewhere", 1, "total", "total", tenant: "globex")
     agent.work_until("awaiting_writers")
-    expect blockers_of_acme() == ["writer writes_only_old"]
-    expect status_of_acme().text_at("blockers.0.owner") == "app:shop"
-    expect status_of_acme().text_at("waiting_for") == "instances"
+    expect agent.blockers() == ["writer writes_only_old"]
+    expect agent.status().text_at("blockers.0.owner") == "app:shop"
+    expect agent.status().text_at("waiting_for") == "instances"
 
     _ = report("writer", 2, "", "total cents")
     agent.work_until("switching_readers")
-    expect blockers_of_acme() == ["reader still_reads_old"]
+    expect agent.blockers() == ["reader still_reads_old"]
 
     retire("reader")
     agent.work_until("releasing_writers")
-    expect blockers_of_acme() == ["writer still_writes_old"]
+    expect agent.blockers() == ["writer still_writes_old"]
     expect engineer().get("/instances/reader").text_at("retired.by") == "app:shop"
     expect engineer().get("/instances/writer").json_at("tenants") == `["acme"]`
   })
@@ -1025,16 +876,12 @@ test "a refused report doesn't hide the one before it" {
     _ = report("web-1", 1, "total", "total cents")
 
     // Another migration refuses the report in which it stops reading the old column.
-    _ = (
-      define("other", "a", "b"),
-      steer("start", migration: "other"),
-      agent.heartbeat("total cents a"),
-    )
+    _ = (agent.on("other").define_and_start("a", "b"), agent.heartbeat("total cents a"))
     expect report("web-1", 2, "cents b", "total cents").json_at("refused_by") == `["other"]`
     _ = agent.heartbeat("total cents a")
-    expect blockers_of_acme() == ["web-1 still_reads_old"]
-    expect status_of_acme().json_at("blockers.0.was_refused") == "true"
-    expect status_of_acme().text_at("stage") == "switching_readers"
+    expect agent.blockers() == ["web-1 still_reads_old"]
+    expect agent.status().json_at("blockers.0.was_refused") == "true"
+    expect agent.status().text_at("stage") == "switching_readers"
   })
 }
 
@@ -1043,17 +890,17 @@ test "engineers see a copy's progress, and what else it's waiting for" {
     agent = begin_migration()
     agent.work_until("copying")
     _ = agent.confirm("copied", 1, 40)
-    expect status_of_acme().int_at("progress.copied_percent") == 40
-    expect status_of_acme().json_at("progress.gaps") == `[{"first":41,"last":100}]`
-    expect status_of_acme().text_at("waiting_for") == "agent"
+    expect agent.status().int_at("progress.copied_percent") == 40
+    expect agent.status().json_at("progress.gaps") == `[{"first":41,"last":100}]`
+    expect agent.status().text_at("waiting_for") == "agent"
 
     _ = agent.heartbeat(load: 99)
-    expect status_of_acme().text_at("waiting_for") == "lower_load"
+    expect agent.status().text_at("waiting_for") == "lower_load"
 
     agent.work_until("verifying")
     _ = agent.confirm("mismatch", 5, 9)
-    expect status_of_acme().text_at("waiting_for") == "engineer"
-    expect status_of_acme().json_at("hold") == `{"mismatch":{"first":5,"last":9}}`
+    expect agent.status().text_at("waiting_for") == "engineer"
+    expect agent.status().json_at("hold") == `{"mismatch":{"first":5,"last":9}}`
   })
 }
 
@@ -1093,7 +940,7 @@ test "when a cancel races the order to add a column, the column is barred just i
   with_server(() => {
     agent = begin_migration()
     answers = simulate(only: [], () => tasks.map_index(2, i => {
-      if i == 0 { agent.next_action("total") } else { try_to("cancel") }
+      if i == 0 { agent.next_action("total") } else { agent.steer("cancel") }
     }))
 
     expect answers[1] == "changed"
@@ -1110,8 +957,7 @@ test "whatever fails, an accepted report blocks the drop, and an ordered drop re
       if i == 0 { agent.heartbeat() } else { report("web-1", 1, "cents", "total cents") }
     }))
 
-    power_loss()
-    start([])
+    restart_after_power_loss()
     if replies[0].end is :status(200) and replies[0].contains("drop_column") {
       expect report("web-2", 1, "cents", "total cents").status() == 409
     }
@@ -1126,14 +972,13 @@ test "whatever fails, batches that were acknowledged side by side are all kept" 
     agent.work_until("copying")
     replies =
       simulate(() => tasks.map_index(3, i => agent.confirm("copied", 30 * i + 1, 30 * i + 30)))
-    power_loss()
-    start([])
+    restart_after_power_loss()
     for i, reply in replies {
       if reply.end is :status(204) { continue }
       expect agent.confirm("copied", 30 * i + 1, 30 * i + 30).status() == 204
     }
 
-    expect status_of_acme().json_at("progress.gaps") == `[{"first":91,"last":100}]`
+    expect agent.status().json_at("progress.gaps") == `[{"first":91,"last":100}]`
   })
 }
 
@@ -1145,11 +990,10 @@ test "whatever fails, a retirement is acknowledged only when it's complete, and 
       _ = report("web-1", 1, "total", "total", tenant: "t{i}")
     }
 
-    callers = [shop().with_header("idempotency-key", "k"), engineer()]
+    callers = [with_key(shop(), "k"), engineer()]
     replies =
       simulate(() => tasks.map_index(2, i => callers[i].post("/instances/web-1/retire", "")))
-    power_loss()
-    start([])
+    restart_after_power_loss()
     if not replies.any(reply => reply.end is :status(204)) {
       expect callers[0].post("/instances/web-1/retire", "").status() == 204
     }
@@ -1159,39 +1003,6 @@ test "whatever fails, a retirement is acknowledged only when it's complete, and 
   })
 }
 
-// Starts to replace orders.total with orders.cents on the tenants "a", "b" and "c".
-fn begin_fleet(policy: Str = `{}`) -> (TestAgent, TestAgent, TestAgent) {
-  agents = (add_tenant("a"), add_tenant("b"), add_tenant("c"))
-  expect define("to-cents", "total", "cents").status() == 201
-  expect steer("start").int_at("changed.size") == 3
-  set_policy(policy)
-  agents
-}
-
-fn put_policy(policy: Str) -> Reply { engineer().put("/migrations/to-cents/policy", policy) }
-
-fn set_policy(policy: Str) {
-  reply = put_policy(policy)
-  expect reply.status() == 200 and reply.body == policy
-}
-
-fn overview() -> Reply { engineer().get("/migrations/to-cents") }
-
-fn TestAgent.waiting_for(self) -> Text { @status().text_at("waiting_for") }
-
-// Sends a heartbeat, which must get no order and leave the stage alone. Returns what it waits for.
-fn TestAgent.stalls_on(self, present: Str = "total cents") -> Text {
-  stage = @status().text_at("stage")
-  expect @next_action(present) == "wait" and @status().text_at("stage") == stage
-  @waiting_for()
-}
-
-// Steers just this tenant, and returns "changed" or why it was skipped.
-fn TestAgent.steer(self, action: Str) -> Text {
-  reply = steer(action, json.object().put("tenants", [@tenant]).finish(), @migration)
-  if reply.int_at("changed.size") == 1 { "changed" } else { reply.text_at("skipped.0.reason") }
-}
-
 test "a policy is shown once it's set, and each one replaces the whole of the last" {
   with_server(() => {
     expect put_policy(`{}`).status() == 404
@@ -1199,8 +1010,7 @@ test "a policy is shown once it's set, and each one replaces the whole of the la
     expect not overview().contains("policy")
     for policy in [`{"max_copying":5}`, `{}`] {
       set_policy(policy)
-      kill()
-      start([])
+      restart()
       expect overview().json_at("policy") == policy
       expect not engineer().get("/migrations").contains("policy")
     }
@@ -1269,13 +1079,11 @@ test "a mismatch halts its migration on every tenant, and loses no progress" {
     for _ in 0..2 {
       expect overview().json_at("halted_by") == `["a"]`
       expect [a, b, c].map(agent => agent.stalls_on()) == ["engineer", "halt", "halt"]
-      kill()
-      start([])
+      restart()
       expect steer("resume").int_at("changed.size") == 0
     }
 
-    _ = define("other", "x", "y")
-    expect TestAgent { ..b, migration: "other" }.steer("start") == "changed"
+    expect b.on("other").define_and_start("x", "y") == "changed"
     orders = b.heartbeat("total cents x")
     expect orders.int_at("orders.size") == 1 and orders.text_at("orders.0.action") == "add_column"
 
@@ -1340,8 +1148,7 @@ test "a drop waits for an approval, and then still for the instances" {
     expect b.stalls_on() == "approval"
     for action in ["approve-drop", "pause", "resume"] { expect b.steer(action) == "changed" }
     expect b.stalls_on() == "approval" and b.steer("approve-drop") == "changed"
-    kill()
-    start([])
+    restart()
     expect b.next_action() == "drop_column"
   })
 }
@@ -1529,8 +1336,7 @@ test "whatever fails, a copy slot that was handed out stays taken" {
     agents = [a, b, c]
     for agent in agents { agent.work_until("awaiting_writers") }
     replies = simulate(() => tasks.map_index(3, i => agents[i].heartbeat()))
-    power_loss()
-    start([])
+    restart_after_power_loss()
     actions = agents.map(agent => agent.next_action())
     expect actions.count(action => action == "measure") == 1
     for i, reply in replies {
@@ -1541,24 +1347,6 @@ test "whatever fails, a copy slot that was handed out stays taken" {
   })
 }
 
-// Takes the tenant to `verifying`, with 1 to 60 of its 100 keys verified.
-fn TestAgent.verify_most(self) {
-  @work_until("verifying")
-  expect @confirm("verified", 1, 60).status() == 204
-}
-
-fn TestAgent.find_mismatch(self, first: Int = 61, last: Int = 70) {
-  @verify_most()
-  expect @confirm("mismatch", first, last).status() == 204
-}
-
-// Sends a heartbeat, which must get an order with a range.
-fn TestAgent.next_batch(self) -> Text {
-  reply = @heartbeat()
-  range = "{reply.int_at("orders.0.range.first")} to {reply.int_at("orders.0.range.last")}"
-  "{reply.text_at("orders.0.action")} {range} in round {reply.int_at("orders.0.round")}"
-}
-
 fn TestAgent.expect_no_recopy(self) {
   before = @status().body
   expect @steer("recopy") == "cannot_recopy" and @status().body == before
@@ -1567,11 +1355,10 @@ fn TestAgent.expect_no_recopy(self) {
 test "a recopy repeats just the mismatched rows, and then verifies the rest" {
   with_server(() => {
     (a, _, _) = begin_fleet()
-    a.find_mismatch(61, 70)
+    a.find_mismatches([(61, 70)])
     expect stage_of("a") == "awaiting_writers" and a.stalls_on() == "engineer"
     expect not a.status().contains("progress")
-    kill()
-    start([])
+    restart()
 
     expect steer("recopy", `{"tenants":["a"]}`).body == `{"changed":["a"],"skipped":[]}`
     shown = a.status()
@@ -1593,7 +1380,7 @@ test "a recopy repeats just the mismatched rows, and then verifies the rest" {
 test "mismatched rows that had been verified are verified again, and a recopy can follow another" {
   with_server(() => {
     (a, _, _) = begin_fleet()
-    a.find_mismatch(21, 30)
+    a.find_mismatches([(21, 30)])
     expect a.steer("recopy") == "changed"
     expect a.status().int_at("progress.copied_percent") == 90
     expect a.status().int_at("progress.verified_percent") == 50
@@ -1612,7 +1399,7 @@ test "mismatched rows that had been verified are verified again, and a recopy ca
 test "a resume still starts the whole copy over, and no recopy can follow it" {
   with_server(() => {
     (a, _, _) = begin_fleet()
-    a.find_mismatch()
+    a.find_mismatches([(61, 70)])
     expect a.steer("resume") == "changed"
     a.expect_no_recopy()
     order = a.heartbeat()
@@ -1636,7 +1423,7 @@ test "a mismatch that's recopied no longer counts toward a halt" {
   with_server(() => {
     (a, b, _) = begin_fleet(`{"halt_at_mismatches":1}`)
     b.work_until("copying")
-    a.find_mismatch()
+    a.find_mismatches([(61, 70)])
     expect b.stalls_on() == "halt"
     expect steer("recopy", `{"tenants":["a","b"]}`).body
       == `{"changed":["a"],"skipped":[{"tenant":"b","reason":"cannot_recopy"}]}`
@@ -1647,7 +1434,7 @@ test "a mismatch that's recopied no longer counts toward a halt" {
 test "a recopy gets no orders while another tenant's mismatch halts the migration" {
   with_server(() => {
     (a, b, _) = begin_fleet()
-    for agent in [a, b] { agent.find_mismatch() }
+    for agent in [a, b] { agent.find_mismatches([(61, 70)]) }
     set_policy(`{"halt_at_mismatches":1}`)
     expect a.steer("recopy") == "changed" and a.stalls_on() == "halt"
     expect b.steer("cancel") == "changed" and a.next_batch() == "copy 61 to 70 in round 2"
@@ -1660,7 +1447,7 @@ test "there's no recopy outside the measured keys, after verifying, or before a 
   with_server(() => {
     (a, b, _) = (add_tenant("a"), add_tenant("b"), add_tenant("c"))
     _ = (define("to-cents", "total", "cents"), steer("start", `{"tenants":["a","b"]}`))
-    a.find_mismatch(first, last)
+    a.find_mismatches([(first, last)])
     b.work_until("switching_readers")
     _ = b.confirm("mismatch", 61, 70)
 
@@ -1678,7 +1465,7 @@ test "there's no recopy outside the measured keys, after verifying, or before a 
 test "a recopy that's refused changes nothing" {
   with_server(() => {
     (a, _, _) = begin_fleet()
-    a.find_mismatch()
+    a.find_mismatches([(61, 70)])
     for (selection, status, code) in [
       (`{"all":true}`, 400, "bad_selection"),
       (`{"tenants":["a"],"all":true}`, 400, "bad_selection"),
@@ -1702,11 +1489,10 @@ test "a writer of one column rules out a recopy, even if it was refused or has g
   (writes, has_gone) = (each("", "total", "cents", "total cents"), each(false, true))
   with_server(() => {
     agent = begin_migration()
-    agent.find_mismatch()
+    agent.find_mismatches([(61, 70)])
     _ = report("web-1", 1, "total", writes)
     if has_gone { retire("web-1") }
-    kill()
-    start([])
+    restart()
     if writes is "total" | "cents" {
       agent.expect_no_recopy()
     } else {
@@ -1719,7 +1505,7 @@ test "a column that vanishes after a mismatch rules out a recopy, even if it com
   present = each("", "total", "cents")
   with_server(() => {
     agent = begin_migration()
-    agent.find_mismatch()
+    agent.find_mismatches([(61, 70)])
     _ = (agent.heartbeat(present), agent.heartbeat())
     while agent.waiting_for() == "engineer" {
       agent.expect_no_recopy()
@@ -1731,7 +1517,7 @@ test "a column that vanishes after a mismatch rules out a recopy, even if it com
 test "a recopy needs a copy slot, and can be sent again once one is free" {
   with_server(() => {
     (a, b, _) = begin_fleet(`{"max_copying":1}`)
-    for agent in [a, b] { agent.find_mismatch() }
+    for agent in [a, b] { agent.find_mismatches([(61, 70)]) }
     expect steer("recopy", `{"tenants":["b","a"]}`).body
       == `{"changed":["b"],"skipped":[{"tenant":"a","reason":"cannot_recopy"}]}`
     a.expect_no_recopy()
@@ -1744,7 +1530,7 @@ test "a recopy needs a copy slot, and can be sent again once one is free" {
 test "when a recopy races a heartbeat for the last copy slot, exactly one gets it" {
   with_server(() => {
     (a, b, _) = begin_fleet(`{"max_copying":1}`)
-    a.find_mismatch()
+    a.find_mismatches([(61, 70)])
     b.work_until("awaiting_writers")
     answers = simulate(only: [], () => tasks.map_index(2, i => {
       if i == 0 { a.steer("recopy") } else { b.next_action() }
@@ -1757,11 +1543,10 @@ test "when a recopy races a heartbeat for the last copy slot, exactly one gets i
 test "whatever fails, of two recopies and a resume, just one ends the hold" {
   with_server(() => {
     agent = begin_migration()
-    agent.find_mismatch()
+    agent.find_mismatches([(61, 70)])
     actions = ["recopy", "recopy", "resume"]
     replies = simulate(() => tasks.map_index(3, i => steer(actions[i], `{"tenants":["acme"]}`)))
-    power_loss()
-    start([])
+    restart_after_power_loss()
     winners = [0, 1, 2].filter(i => {
       replies[i].end is :status(200) and replies[i].int_at("changed.size") == 1
     })
@@ -1777,21 +1562,6 @@ test "whatever fails, of two recopies and a resume, just one ends the hold" {
   })
 }
 
-fn TestAgent.find_mismatches(self, ranges: [(Int, Int)]) {
-  @verify_most()
-  for (first, last) in ranges { expect @confirm("mismatch", first, last).status() == 204 }
-}
-
-// Returns the tenant's `hold`, and then its `later_holds`.
-fn TestAgent.holds(self) -> List<Text> {
-  standing = json.decode<Standing>(@status().body)
-  first = standing.hold else return []
-  ([first] + standing.later_holds).map(hold => match hold {
-    :mismatch(rows) => "{rows.first} to {rows.last}"
-    else => "{hold}"
-  })
-}
-
 fn TestAgent.percentages(self) -> (Int, Int) {
   shown = @status()
   (shown.int_at("progress.copied_percent"), shown.int_at("progress.verified_percent"))
@@ -1802,8 +1572,7 @@ test "a second mismatch waits behind the first, and a recopy redoes both" {
     agent = begin_migration()
     agent.find_mismatches([(61, 70), (21, 30), (21, 30)])
     expect agent.holds() == ["61 to 70", "21 to 30"]
-    kill()
-    start([])
+    restart()
 
     expect agent.steer("recopy") == "changed" and agent.holds().is_empty()
     expect stage_of() == "copying" and agent.percentages() == (80, 50)
@@ -1836,14 +1605,14 @@ test "later mismatches are joined, and a recopy ends them all, but a resume just
     expect agent.holds() == ["21 to 50"]
     agent.expect_no_recopy()
     expect agent.steer("resume") == "changed" and agent.next_action() == "measure"
-    expect agent.status().int_at("round") == 2
+    expect agent.round() == 2
   })
 }
 
 test "mismatches that are sent side by side are all redone, unless a recopy got there first" {
   with_server(() => {
     agent = begin_migration()
-    agent.find_mismatch(61, 70)
+    agent.find_mismatches([(61, 70)])
     went_ahead = simulate(only: [], () => tasks.map_index(3, i => {
       if i == 2 { return agent.steer("recopy") == "changed" }
       agent.confirm("mismatch", 10 * i + 1, 10 * i + 10).status() == 204
@@ -1883,13 +1652,13 @@ test "pausing everyone also holds a tenant that has a fault, once that's resumed
 test "a pause behind a mismatch ends when everyone is resumed, and outlasts a recopy" {
   with_server(() => {
     agent = begin_migration()
-    agent.find_mismatch(61, 70)
+    agent.find_mismatches([(61, 70)])
     expect agent.steer("pause") == "changed"
     expect steer("resume").json_at("changed") == `["acme"]` and agent.holds() == ["61 to 70"]
     expect steer("resume").text_at("skipped.0.reason") == "held_by_fault"
 
     expect agent.steer("pause") == "changed" and agent.steer("recopy") == "changed"
-    expect stage_of() == "copying" and agent.status().int_at("round") == 2
+    expect stage_of() == "copying" and agent.round() == 2
     expect agent.holds() == ["paused"] and agent.next_action() == "wait"
     expect agent.steer("resume") == "changed" and agent.next_batch() == "copy 61 to 70 in round 2"
   })
@@ -1899,7 +1668,7 @@ test "when a pause races the end of a mismatch, the tenant is left paused" {
   action = each("resume", "recopy")
   with_server(() => {
     agent = begin_migration()
-    agent.find_mismatch()
+    agent.find_mismatches([(61, 70)])
     answers = simulate(
       only: [],
       () => tasks.map_index(2, i => agent.steer(if i == 0 { action } else { "pause" })),
@@ -1924,7 +1693,7 @@ test "whatever else holds a tenant, it gets no order from a pause until that pau
     for trouble in troubles {
       before = agent.holds()
       match trouble {
-        :mismatch => _ = agent.confirm("mismatch", 5, 9, agent.status().int_at("round"))
+        :mismatch => _ = agent.confirm("mismatch", 5, 9, agent.round())
         :lose_old => _ = agent.heartbeat(if stage == :dropping { "" } else { "cents" })
         :lose_new => _ = agent.heartbeat("total")
         :recopy => _ = agent.steer("recopy")
@@ -1972,9 +1741,7 @@ fn count_paused() -> Int {
 }
 
 fn steer_all_once(action: Str, key: Str) -> Reply {
-  engineer()
-    .with_header("idempotency-key", key)
-    .post("/migrations/to-cents/{action}", `{"all":true}`)
+  with_key(engineer(), key).post("/migrations/to-cents/{action}", `{"all":true}`)
 }
 
 // One change has a limit on its time and its size, so it mustn't grow with the fleet.
@@ -2008,8 +1775,7 @@ test "whatever fails, everyone is paused or resumed by a 200, and a repeat compl
     last = begin_crowd(101)
     if action == "resume" { _ = steer("pause") }
     reply = simulate(() => steer_all_once(action, "k"))
-    power_loss()
-    start([])
+    restart_after_power_loss()
     if reply.end is not :status(200) { expect steer_all_once(action, "k").status() == 200 }
     expect count_paused() == if action == "pause" { 101 } else { 0 }
     expect last.next_action() == if action == "pause" { "wait" } else { "drop_column" }
@@ -2044,15 +1810,19 @@ test "a resume of everyone that's under way doesn't undo a pause that's sent aft
 }
 
 // This is a plain model of a policy. It works everything out afresh from each tenant's stage and
-// holds, and a tenant that was never started has no stage.
-data Standing is Json { stage: Stage? = none, hold: Hold? = none, later_holds: List<Hold> = [] }
-
+// holds.
 data PlayedFleet {
   agents: List<TestAgent>,
   policy: Policy = Policy {},
   standings: Map<Text, Standing> = Map(),
   approved: Set<Text> = Set(),
   mismatched_in: Map<Text, Stage> = Map(),
+}
+
+fn begin_played_fleet() -> PlayedFleet {
+  agents = ["acme", "bolt", "cora", "dyne"].map(name => add_tenant(name))
+  _ = define("to-cents", "total", "cents")
+  PlayedFleet { agents }
 }
 
 fn PlayedFleet.standing(self, tenant: Str) -> Standing { @standings.get(tenant) else Standing {} }
@@ -2137,7 +1907,7 @@ fn PlayedFleet.work(self, agent: TestAgent) {
   })
 
   expect not @agents.any(other => other.tenant != agent.tenant and reply.contains(other.tenant))
-  action = if reply.int_at("orders.size") == 0 { "wait" } else { reply.text_at("orders.0.action") }
+  action = action_in(reply)
   has_moved = action != "wait" or stage_of(agent.tenant) != stage.name
   expect has_moved == (@waiting_for(agent.tenant) == "agent")
 
@@ -2174,7 +1944,7 @@ fn PlayedFleet.play(edit self, event: FleetEvent) {
       @look()
     }
     :mismatch(who) => if @standing(@agents[who].tenant).stage is some(stage) {
-      reply = @agents[who].confirm("mismatch", 5, 9, @agents[who].status().int_at("round"))
+      reply = @agents[who].confirm("mismatch", 5, 9, @agents[who].round())
       if stage == :awaiting_writers {
         expect (reply.status() == 204) == @has_mismatch(@agents[who].tenant)
       } else if reply.status() == 204 {
@@ -2222,11 +1992,7 @@ test "whatever a fleet does, a policy delays just what a plain model says" (
 ) {
   set_time_limit(5m)
   with_server(() => {
-    var fleet = PlayedFleet {
-      agents: ["acme", "bolt", "cora", "dyne"].map(name => add_tenant(name)),
-    }
-
-    _ = define("to-cents", "total", "cents")
+    var fleet = begin_played_fleet()
     for who, turns in head_starts {
       fleet.play(:steer(who, :start))
       fleet.play(:work(who, turns else continue))
@@ -2244,11 +2010,7 @@ test "whatever a fleet does after two mismatches, just those that a plain model 
 ) {
   set_time_limit(5m)
   with_server(() => {
-    var fleet = PlayedFleet {
-      agents: ["acme", "bolt", "cora", "dyne"].map(name => add_tenant(name)),
-    }
-
-    _ = define("to-cents", "total", "cents")
+    var fleet = begin_played_fleet()
     for who in 0..2 {
       // The fifth turn is in `verifying`.
       for event in [FleetEvent.steer(who, :start), :work(who, 5), :mismatch(who)] {
@@ -2265,19 +2027,23 @@ test "whatever a fleet does after two mismatches, just those that a plain model 
   })
 }
 
+fn by_name_and_not_all(tenants: List<Text>) -> Text {
+  json.object().put("tenants", tenants).put("all", false).finish()
+}
+
 // Takes a migration of other columns to its end, so that freeing a name is among the requests.
 fn TestAgent.finish_earlier_migration(self) {
   _ = (define("earlier", "x", "y"), steer("start", migration: "earlier"))
-  TestAgent { ..self, migration: "earlier" }.work_until("done", "x", "y")
+  @on("earlier").work_until("done", "x", "y")
 }
 
 fn TestAgent.send_other_forms_of_request(self) {
   _ = engineer().put("/tenants/{@tenant}-spare", `{}`)
-  not_all = json.object().put("tenants", [@tenant, "{@tenant}-spare"]).put("all", false).finish()
+  not_all = by_name_and_not_all([@tenant, "{@tenant}-spare"])
   _ = (define("spare", "c", "d"), define("empty", "e", "f"))
   for action in ["start", "pause", "resume", "cancel"] { _ = steer(action, not_all, "spare") }
 
-  on_empty_table = TestAgent { ..self, migration: "empty" }
+  on_empty_table = @on("empty")
   _ = steer("start", not_all, "empty")
   policy =
     json.object().put("max_copying", 2).put("halt_at_mismatches", 2).put("approve_drops", true)
@@ -2298,13 +2064,13 @@ fn set_up_customer(name: Str) -> Customer {
   agent.finish_earlier_migration()
   agent.send_other_forms_of_request()
   _ = (define("to-cents", "total", "cents"), define("unwanted", "a", "b"))
-  only_this = json.object().put("tenants", [name]).put("all", false).finish()
+  only_this = by_name_and_not_all([name])
   _ = (agent.heartbeat("x y"), steer("free-name", only_this, "earlier"))
   for action in ["start", "pause", "resume"] { _ = steer(action, only_this) }
   for action in ["start", "pause", "resume", "cancel"] { _ = steer(action, migration: "unwanted") }
   _ = report("web-{name}", 1, "id total", "total cents", tenant: name)
   agent.work_until("verifying")
-  with_spare = json.object().put("tenants", [name, "{name}-spare"]).put("all", false).finish()
+  with_spare = by_name_and_not_all([name, "{name}-spare"])
   _ = (agent.confirm("mismatch", 5, 9), steer("recopy", with_spare))
   agent.work_until("verifying")
   _ = agent.confirm("verified", 1, 50, round: 2)
@@ -2366,7 +2132,7 @@ fn set_up_search(name: Str) -> Customer {
   _ = put_policy(`{}`)  // The last customer's would hold this one up.
   _ = report("web-{name}", 1, "total", "total", tenant: name)
   _ = report("web-{name}", 2, "", "total cents", tenant: name)
-  agent.find_mismatch(1, 100)
+  agent.find_mismatches([(1, 100)])
   expect agent.steer("recopy") == "changed"
   agent.work_until(if name == access_test.names[0] { "copying" } else { "releasing_writers" })
   _ = agent.heartbeat("total cents x y")
@@ -2489,10 +2255,6 @@ fn World.work(edit self, chosen: Key?) {
   }
 }
 
-fn World.steer(self, action: Str) -> Bool {
-  steer(action, `{"tenants":["acme"]}`, @agent.migration).int_at("changed.size") == 1
-}
-
 // Tries a canceled migration again, or reverses one that's done.
 fn World.start_next(edit self) {
   if @stage is not "canceled" | "done" { return }
@@ -2500,8 +2262,7 @@ fn World.start_next(edit self) {
   @ticks += 1
   @agent.migration = "next-{@ticks}"
   (@has_switched, @last_batch) = (false, none)
-  _ = define(@agent.migration, @from.name, @from.other().name)
-  expect @steer("start")
+  expect @agent.define_and_start(@from.name, @from.other().name) == "changed"
 }
 
 // The heartbeat leaves out a column. If the data can be copied again, the new one is really gone.
@@ -2516,7 +2277,7 @@ fn World.lose(edit self, column: PlayedColumn) {
 fn World.miscopy(edit self, key: Key) {
   if @stage is not "verifying" | "awaiting_writers" or @has_switched { return }
   @rows[key].values[Int(@from.other())] = -1
-  reply = @agent.confirm("mismatch", key, key, @agent.status().int_at("round"))
+  reply = @agent.confirm("mismatch", key, key, @agent.round())
   if @stage == "verifying" { expect reply.status() == 204 }
 }
 
@@ -2555,21 +2316,19 @@ type Mishap =
 
 fn World.suffer(edit self, mishap: Mishap) {
   match mishap {
-    :mismatch => _ = @agent.confirm("mismatch", 0, 0, @agent.status().int_at("round"))
+    :mismatch => _ = @agent.confirm("mismatch", 0, 0, @agent.round())
     :miscopy(key) => @miscopy(key)
     :lose(column) => @lose(column)
     :delayed_heartbeat => _ = @agent.heartbeat(@present_before.words())
     :repeated_batch => if @last_batch is some(batch) {
       _ = @agent.confirm(batch.outcome, batch.key, batch.key, batch.round)
     }
-    :resume => expect @steer("resume") == @is_held
-    :recopy => _ = @steer("recopy")
-    :cancel => expect @steer("cancel") == (not @has_switched and @stage != "canceled")
+    :resume => expect (@agent.steer("resume") == "changed") == @is_held
+    :recopy => _ = @agent.steer("recopy")
+    :cancel =>
+      expect (@agent.steer("cancel") == "changed") == (not @has_switched and @stage != "canceled")
     :start_next => @start_next()
-    :crash => {
-      power_loss()
-      start([])
-    }
+    :crash => restart_after_power_loss()
   }
 }
 

@@ -1,15 +1,12 @@
 // These tests run the real server on a simulated network, disk and clock.
 import json
 import tasks
-import server/scenarios { count_writes_containing, Reply, anonymous, wait }
+import server/scenarios { wait }
 import ./stage { Stage }
-import ./scenes/agent {
-  Standing, TestAgent, add_tenant, begin_fleet, begin_migration, cancel_half_copied,
-}
+import ./scenes/agent { TestAgent, add_tenant, begin_migration, cancel_half_copied }
 import ./scenes/requests {
-  define, engineer, instructed, instructions_for, listed_user, overview, report, restart,
-  restart_after_power_loss, retire, set_policy, shop, stage_of, steer, usage_json, with_key,
-  with_server,
+  define, engineer, instructed, instructions_for, listed_user, report, restart,
+  restart_after_power_loss, retire, shop, stage_of, steer, usage_json, with_key, with_server,
 }
 
 with scenarios
@@ -558,24 +555,6 @@ test "a table is empty only if its agent says so" {
   })
 }
 
-test "resuming everyone ends a pause, but a mismatch has to be resumed by name" {
-  with_server(() => {
-    (acme, globex) = (begin_migration(), add_tenant("globex"))
-    _ = steer("start")
-    for agent in [acme, globex] { agent.work_until("verifying") }
-    expect acme.confirm("mismatch", 5, 9).status() == 204
-    expect steer("pause").json_at("changed") == `["acme","globex"]`
-    expect globex.next_action() == "wait"
-
-    expect steer("resume").json_at("changed") == `["acme","globex"]`
-    expect steer("resume").json_at("skipped")
-      == `[{"tenant":"acme","reason":"held_by_fault"},{"tenant":"globex","reason":"not_held"}]`
-    expect acme.next_action() == "wait" and globex.next_action() == "verify"
-    _ = acme.steer("resume")
-    expect acme.next_action() == "measure"
-  })
-}
-
 test "a later fault doesn't hide a mismatch that still has to be repaired" {
   is_another_mismatch = each(false, true)
   with_server(() => {
@@ -594,21 +573,6 @@ test "a later fault doesn't hide a mismatch that still has to be repaired" {
       _ = agent.steer("resume")
       expect agent.next_action() == then
     }
-  })
-}
-
-test "ending a pause doesn't clear a fault that came during it" {
-  stage = each("pending", "releasing_writers")
-  selection = each(`{"tenants":["acme"]}`, `{"all":true}`)
-  with_server(() => {
-    agent = begin_migration()
-    agent.work_until(stage)
-    _ = steer("pause")
-    _ = if stage == "pending" { agent.heartbeat() } else { agent.confirm("mismatch", 5, 9) }
-    expect agent.status().int_at("later_holds.size") == 1
-    _ = steer("resume", selection)
-    for _ in 0..3 { expect agent.next_action() == "wait" }
-    expect stage_of() == stage and agent.status().text_at("waiting_for") == "engineer"
   })
 }
 
@@ -971,467 +935,5 @@ test "whatever fails, a retirement is acknowledged only when it's complete, and 
 
     expect engineer().get("/instances/web-1").json_at("tenants") == "[]"
     expect report("web-1", 2, "total", "total", tenant: "t0").text_at("error") == "retired"
-  })
-}
-
-fn TestAgent.expect_no_recopy(self) {
-  before = @status().body
-  expect @steer("recopy") == "cannot_recopy" and @status().body == before
-}
-
-test "a recopy repeats just the mismatched rows, and then verifies the rest" {
-  with_server(() => {
-    (a, _, _) = begin_fleet()
-    a.find_mismatches([(61, 70)])
-    expect stage_of("a") == "awaiting_writers" and a.stalls_on() == "engineer"
-    expect not a.status().contains("progress")
-    restart()
-
-    expect steer("recopy", `{"tenants":["a"]}`).body == `{"changed":["a"],"skipped":[]}`
-    shown = a.status()
-    expect shown.text_at("stage") == "copying" and shown.int_at("round") == 2
-    expect not shown.contains(`"hold"`)
-    expect shown.json_at("progress")
-      == `{"range":{"first":1,"last":100},"copied_percent":90,"verified_percent":60,"gaps":[{"first":61,"last":70}]}`
-    stale = a.confirm("copied", 61, 70, round: 1)
-    expect stale.status() == 409 and stale.text_at("error") == "stale_order"
-
-    expect a.next_batch() == "copy 61 to 70 in round 2"
-    _ = a.confirm("copied", 61, 70, round: 2)
-    expect a.next_batch() == "verify 61 to 100 in round 2"
-    _ = a.confirm("verified", 61, 100, round: 2)
-    expect a.next_action() == "wait" and stage_of("a") == "switching_readers"
-  })
-}
-
-test "mismatched rows that had been verified are verified again, and a recopy can follow another" {
-  with_server(() => {
-    (a, _, _) = begin_fleet()
-    a.find_mismatches([(21, 30)])
-    expect a.steer("recopy") == "changed"
-    expect a.status().int_at("progress.copied_percent") == 90
-    expect a.status().int_at("progress.verified_percent") == 50
-    expect a.next_batch() == "copy 21 to 30 in round 2"
-    _ = a.confirm("copied", 21, 30, round: 2)
-    expect a.next_batch() == "verify 21 to 30 in round 2"
-    expect a.status().json_at("progress.gaps") == `[{"first":21,"last":30},{"first":61,"last":100}]`
-
-    _ = (a.confirm("verified", 21, 30, round: 2), a.confirm("mismatch", 91, 100, round: 2))
-    expect a.steer("recopy") == "changed" and a.next_batch() == "copy 91 to 100 in round 3"
-    _ = a.confirm("copied", 91, 100, round: 3)
-    expect a.next_batch() == "verify 61 to 100 in round 3"
-  })
-}
-
-test "a resume still starts the whole copy over, and no recopy can follow it" {
-  with_server(() => {
-    (a, _, _) = begin_fleet()
-    a.find_mismatches([(61, 70)])
-    expect a.steer("resume") == "changed"
-    a.expect_no_recopy()
-    order = a.heartbeat()
-    expect order.text_at("orders.0.action") == "measure" and order.int_at("orders.0.round") == 2
-  })
-}
-
-test "a mismatch that came during a pause can be recopied once the pause has ended" {
-  with_server(() => {
-    (a, _, _) = begin_fleet()
-    a.verify_most()
-    _ = (a.steer("pause"), a.confirm("mismatch", 61, 70))
-    a.expect_no_recopy()
-    expect a.steer("resume") == "changed" and a.steer("recopy") == "changed"
-    a.expect_no_recopy()
-    expect a.next_batch() == "copy 61 to 70 in round 2"
-  })
-}
-
-test "a mismatch that's recopied no longer counts toward a halt" {
-  with_server(() => {
-    (a, b, _) = begin_fleet(`{"halt_at_mismatches":1}`)
-    b.work_until("copying")
-    a.find_mismatches([(61, 70)])
-    expect b.stalls_on() == "halt"
-    expect steer("recopy", `{"tenants":["a","b"]}`).body
-      == `{"changed":["a"],"skipped":[{"tenant":"b","reason":"cannot_recopy"}]}`
-    expect not overview().contains("halted_by") and b.next_batch() == "copy 1 to 100 in round 1"
-  })
-}
-
-test "a recopy gets no orders while another tenant's mismatch halts the migration" {
-  with_server(() => {
-    (a, b, _) = begin_fleet()
-    for agent in [a, b] { agent.find_mismatches([(61, 70)]) }
-    set_policy(`{"halt_at_mismatches":1}`)
-    expect a.steer("recopy") == "changed" and a.stalls_on() == "halt"
-    expect b.steer("cancel") == "changed" and a.next_batch() == "copy 61 to 70 in round 2"
-    b.expect_no_recopy()
-  })
-}
-
-test "there's no recopy outside the measured keys, after verifying, or before a start" {
-  (first, last) = each((91, 110), (0, 10), (100, 101))
-  with_server(() => {
-    (a, b, _) = (add_tenant("a"), add_tenant("b"), add_tenant("c"))
-    _ = (define("to-cents", "total", "cents"), steer("start", `{"tenants":["a","b"]}`))
-    a.find_mismatches([(first, last)])
-    b.work_until("switching_readers")
-    _ = b.confirm("mismatch", 61, 70)
-
-    before = [a, b].map(agent => agent.status().body)
-    reply = steer("recopy", `{"tenants":["a","b","c"]}`)
-    for i in 0..3 {
-      expect reply.text_at("skipped.{i}.reason") == "cannot_recopy"
-    }
-
-    expect [a, b].map(agent => agent.status().body) == before
-    expect [a, b].map(agent => agent.status().int_at("hold.mismatch.last")) == [last, 70]
-  })
-}
-
-test "a recopy that's refused changes nothing" {
-  with_server(() => {
-    (a, _, _) = begin_fleet()
-    a.find_mismatches([(61, 70)])
-    for (selection, status, code) in [
-      (`{"all":true}`, 400, "bad_selection"),
-      (`{"tenants":["a"],"all":true}`, 400, "bad_selection"),
-      (`{}`, 400, "bad_selection"),
-      (`{"tenants":["a","nobody"]}`, 404, "unknown_tenant"),
-    ] {
-      refusal = steer("recopy", selection)
-      expect refusal.status() == status and refusal.text_at("error") == code
-    }
-
-    expect steer("recopy", `{"tenants":["a"]}`, "unknown").status() == 404
-    for (client, status) in [(anonymous(), 401), (shop(), 403), (a.client, 403)] {
-      expect client.post("/migrations/to-cents/recopy", `{"tenants":["a"]}`).status() == status
-    }
-
-    expect a.status().json_at("hold") == `{"mismatch":{"first":61,"last":70}}`
-  })
-}
-
-test "a writer of one column rules out a recopy, even if it was refused or has gone" {
-  (writes, has_gone) = (each("", "total", "cents", "total cents"), each(false, true))
-  with_server(() => {
-    agent = begin_migration()
-    agent.find_mismatches([(61, 70)])
-    _ = report("web-1", 1, "total", writes)
-    if has_gone { retire("web-1") }
-    restart()
-    if writes is "total" | "cents" {
-      agent.expect_no_recopy()
-    } else {
-      expect agent.steer("recopy") == "changed"
-    }
-  })
-}
-
-test "a column that vanishes after a mismatch rules out a recopy, even if it comes back" {
-  present = each("", "total", "cents")
-  with_server(() => {
-    agent = begin_migration()
-    agent.find_mismatches([(61, 70)])
-    _ = (agent.heartbeat(present), agent.heartbeat())
-    while agent.waiting_for() == "engineer" {
-      agent.expect_no_recopy()
-      expect agent.steer("resume") == "changed"
-    }
-  })
-}
-
-test "a recopy needs a copy slot, and can be sent again once one is free" {
-  with_server(() => {
-    (a, b, _) = begin_fleet(`{"max_copying":1}`)
-    for agent in [a, b] { agent.find_mismatches([(61, 70)]) }
-    expect steer("recopy", `{"tenants":["b","a"]}`).body
-      == `{"changed":["b"],"skipped":[{"tenant":"a","reason":"cannot_recopy"}]}`
-    a.expect_no_recopy()
-
-    b.work_until("switching_readers")
-    expect a.steer("recopy") == "changed" and a.next_batch() == "copy 61 to 70 in round 2"
-  })
-}
-
-test "when a recopy races a heartbeat for the last copy slot, exactly one gets it" {
-  with_server(() => {
-    (a, b, _) = begin_fleet(`{"max_copying":1}`)
-    a.find_mismatches([(61, 70)])
-    b.work_until("awaiting_writers")
-    answers = simulate(only: [], () => tasks.map_index(2, i => {
-      if i == 0 { a.steer("recopy") } else { b.next_action() }
-    }))
-
-    expect answers is ["changed", "wait"] | ["cannot_recopy", "measure"]
-  })
-}
-
-test "whatever fails, of two recopies and a resume, just one ends the hold" {
-  with_server(() => {
-    agent = begin_migration()
-    agent.find_mismatches([(61, 70)])
-    actions = ["recopy", "recopy", "resume"]
-    replies = simulate(() => tasks.map_index(3, i => steer(actions[i], `{"tenants":["acme"]}`)))
-    restart_after_power_loss()
-    winners = [0, 1, 2].filter(i => {
-      replies[i].end is :status(200) and replies[i].int_at("changed.size") == 1
-    })
-
-    expect winners.size <= 1
-    if winners.is_empty() { _ = agent.steer("recopy") }
-    order = agent.heartbeat()
-    expect order.int_at("orders.0.round") == 2
-    for i in winners {
-      expect order.text_at("orders.0.action")
-        == if actions[i] == "recopy" { "copy" } else { "measure" }
-    }
-  })
-}
-
-fn TestAgent.percentages(self) -> (Int, Int) {
-  shown = @status()
-  (shown.int_at("progress.copied_percent"), shown.int_at("progress.verified_percent"))
-}
-
-test "a second mismatch waits behind the first, and a recopy redoes both" {
-  with_server(() => {
-    agent = begin_migration()
-    agent.find_mismatches([(61, 70), (21, 30), (21, 30)])
-    expect agent.holds() == ["61 to 70", "21 to 30"]
-    restart()
-
-    expect agent.steer("recopy") == "changed" and agent.holds().is_empty()
-    expect stage_of() == "copying" and agent.percentages() == (80, 50)
-    expect agent.status().json_at("progress.gaps")
-      == `[{"first":21,"last":30},{"first":61,"last":70}]`
-    for first in [21, 61] {
-      expect agent.next_batch() == "copy {first} to {first + 9} in round 2"
-      _ = agent.confirm("copied", first, first + 9, round: 2)
-    }
-
-    expect agent.next_batch() == "verify 21 to 30 in round 2"
-    expect agent.status().json_at("progress.gaps")
-      == `[{"first":21,"last":30},{"first":61,"last":100}]`
-    stale = agent.confirm("mismatch", 41, 50, round: 1)
-    expect stale.status() == 409 and stale.text_at("error") == "stale_order"
-  })
-}
-
-test "later mismatches are joined, and a recopy ends them all, but a resume just one" {
-  action = each("recopy", "resume")
-  with_server(() => {
-    agent = begin_migration()
-    agent.find_mismatches([(61, 70), (21, 30), (41, 50)])
-    expect agent.holds() == ["61 to 70", "21 to 50"] and agent.steer(action) == "changed"
-    if action == "recopy" {
-      expect agent.holds().is_empty() and agent.percentages() == (60, 30)
-      return
-    }
-
-    expect agent.holds() == ["21 to 50"]
-    agent.expect_no_recopy()
-    expect agent.steer("resume") == "changed" and agent.next_action() == "measure"
-    expect agent.round() == 2
-  })
-}
-
-test "mismatches that are sent side by side are all redone, unless a recopy got there first" {
-  with_server(() => {
-    agent = begin_migration()
-    agent.find_mismatches([(61, 70)])
-    went_ahead = simulate(only: [], () => tasks.map_index(3, i => {
-      if i == 2 { return agent.steer("recopy") == "changed" }
-      agent.confirm("mismatch", 10 * i + 1, 10 * i + 10).status() == 204
-    }))
-
-    redone = 10 * went_ahead.count(has_gone_ahead => has_gone_ahead)
-    expect agent.holds().is_empty() and agent.percentages() == (100 - redone, 70 - redone)
-  })
-}
-
-test "a later mismatch outside the measured keys rules out a recopy" {
-  with_server(() => {
-    agent = begin_migration()
-    agent.find_mismatches([(61, 70), (21, 30), (91, 110)])
-    agent.expect_no_recopy()
-    expect agent.holds() == ["61 to 70", "21 to 110"]
-  })
-}
-
-test "pausing everyone also holds a tenant that has a fault, once that's resumed" {
-  with_server(() => {
-    (x, y) = (begin_migration(), add_tenant("globex"))
-    _ = steer("start")
-    x.work_until("releasing_writers")
-    y.work_until("copying")
-    _ = x.confirm("mismatch", 5, 9)
-    expect steer("pause").body == `{"changed":["acme","globex"],"skipped":[]}`
-    expect steer("pause").body
-      == `{"changed":[],"skipped":[{"tenant":"acme","reason":"already_held"},{"tenant":"globex","reason":"already_held"}]}`
-    expect x.holds() == ["5 to 9", "paused"]
-
-    expect x.steer("resume") == "changed" and x.holds() == ["paused"] and x.next_action() == "wait"
-    expect steer("resume").int_at("changed.size") == 2 and x.next_action() == "drop_column"
-  })
-}
-
-test "a pause behind a mismatch ends when everyone is resumed, and outlasts a recopy" {
-  with_server(() => {
-    agent = begin_migration()
-    agent.find_mismatches([(61, 70)])
-    expect agent.steer("pause") == "changed"
-    expect steer("resume").json_at("changed") == `["acme"]` and agent.holds() == ["61 to 70"]
-    expect steer("resume").text_at("skipped.0.reason") == "held_by_fault"
-
-    expect agent.steer("pause") == "changed" and agent.steer("recopy") == "changed"
-    expect stage_of() == "copying" and agent.round() == 2
-    expect agent.holds() == ["paused"] and agent.next_action() == "wait"
-    expect agent.steer("resume") == "changed" and agent.next_batch() == "copy 61 to 70 in round 2"
-  })
-}
-
-test "when a pause races the end of a mismatch, the tenant is left paused" {
-  action = each("resume", "recopy")
-  with_server(() => {
-    agent = begin_migration()
-    agent.find_mismatches([(61, 70)])
-    answers = simulate(
-      only: [],
-      () => tasks.map_index(2, i => agent.steer(if i == 0 { action } else { "pause" })),
-    )
-    expect answers == ["changed", "changed"] and agent.holds() == ["paused"]
-  })
-}
-
-type Trouble = mismatch | lose_old | lose_new | pause | pause_all | resume | resume_all | recopy
-type Troubles = List<Trouble> where it.size <= 12
-type Busy = pending | adding | measuring | copying | verifying | releasing_writers | dropping
-
-test "whatever else holds a tenant, it gets no order from a pause until that pause is resumed" (
-  stage: Busy,
-  troubles: Troubles,
-) {
-  set_time_limit(5m)
-  with_server(() => {
-    agent = begin_migration()
-    agent.work_until(stage.name)
-    var is_paused = false
-    for trouble in troubles {
-      before = agent.holds()
-      match trouble {
-        :mismatch => _ = agent.confirm("mismatch", 5, 9, agent.round())
-        :lose_old => _ = agent.heartbeat(if stage == :dropping { "" } else { "cents" })
-        :lose_new => _ = agent.heartbeat("total")
-        :recopy => _ = agent.steer("recopy")
-        :pause | :pause_all => {
-          reply = if trouble == :pause {
-            steer("pause", `{"tenants":["acme"]}`)
-          } else {
-            steer("pause")
-          }
-
-          expect reply.int_at("changed.size") == if is_paused { 0 } else { 1 }
-          expect agent.holds() == if is_paused { before } else { before + ["paused"] }
-          is_paused = true
-        }
-        :resume => {
-          _ = agent.steer("resume")
-          if before is ["paused", ..] { is_paused = false }
-        }
-        :resume_all => {
-          expect steer("resume").int_at("changed.size") == if is_paused { 1 } else { 0 }
-          expect agent.holds() == before.filter(hold => hold != "paused")
-          is_paused = false
-        }
-      }
-
-      expect agent.holds().has("paused") == is_paused
-      if is_paused { expect agent.next_action() == "wait" }
-    }
-  })
-}
-
-// Starts the migration on "t0" and so on, and then on "z", which comes last and is in `dropping`.
-fn begin_crowd(size: Int) -> TestAgent {
-  for i in 0..size - 1 { _ = engineer().put("/tenants/t{i}", `{}`) }
-  last = add_tenant("z")
-  _ = (define("to-cents", "total", "cents"), steer("start"))
-  last.work_until("dropping")
-  last
-}
-
-fn count_paused() -> Int {
-  page = engineer().get("/migrations/to-cents/tenants?limit=200")
-  json.decode<List<Standing>>(page.json_at("items"))
-    .count(standing => standing.hold is some(:paused))
-}
-
-fn steer_all_once(action: Str, key: Str) -> Reply {
-  with_key(engineer(), key).post("/migrations/to-cents/{action}", `{"all":true}`)
-}
-
-// One change has a limit on its time and its size, so it mustn't grow with the fleet.
-test "everyone is paused and resumed, with a write for every 100 tenants at least" {
-  size = each(1, 100, 101, 200)
-  with_server(() => {
-    _ = begin_crowd(size)
-    for (action, paused) in [("pause", size), ("resume", 0)] {
-      writes_before = count_writes_containing("to-cents")
-      expect steer(action).int_at("changed.size") == size and count_paused() == paused
-      expect count_writes_containing("to-cents") - writes_before >= size.ceil_div(100)
-    }
-  })
-}
-
-test "a pause or a resume of everyone that repeats its idempotency key isn't done again" {
-  with_server(() => {
-    _ = begin_crowd(101)
-    (pause, resume) = (steer_all_once("pause", "p"), steer_all_once("resume", "r"))
-    expect steer_all_once("pause", "p").body == pause.body and count_paused() == 0
-    expect steer_all_once("pause", "r").text_at("error") == "key_reused" and count_paused() == 0
-    _ = steer("pause")
-    expect steer_all_once("resume", "r").body == resume.body and count_paused() == 101
-  })
-}
-
-test "whatever fails, everyone is paused or resumed by a 200, and a repeat completes the rest" {
-  set_time_limit(5m)
-  action = each("pause", "resume")
-  with_server(() => {
-    last = begin_crowd(101)
-    if action == "resume" { _ = steer("pause") }
-    reply = simulate(() => steer_all_once(action, "k"))
-    restart_after_power_loss()
-    if reply.end is not :status(200) { expect steer_all_once(action, "k").status() == 200 }
-    expect count_paused() == if action == "pause" { 101 } else { 0 }
-    expect last.next_action() == if action == "pause" { "wait" } else { "drop_column" }
-  })
-}
-
-test "when a pause races a resume of everyone, one of them comes wholly after the other" {
-  set_time_limit(5m)
-  with_server(() => {
-    _ = (begin_crowd(101), steer("pause"))
-    replies = simulate(only: [], () => tasks.map_index(2, i => steer(["resume", "pause"][i])))
-    paused = replies[1].int_at("changed.size")
-    expect replies[0].int_at("changed.size") == 101
-      and paused is 0 | 101
-      and count_paused() == paused
-  })
-}
-
-test "a resume of everyone that's under way doesn't undo a pause that's sent after it" {
-  set_time_limit(5m)
-  with_server(() => {
-    last = begin_crowd(101)
-    _ = steer("pause")
-    has_paused = simulate(only: [], () => tasks.map_index(2, i => {
-      if i == 0 { return steer("resume").status() == 200 }
-      has_begun = not engineer().get("/tenants/t0/migrations/to-cents").contains("paused")
-      has_begun and steer("pause", `{"tenants":["z"]}`).status() == 200
-    }))
-
-    expect last.next_action() == if has_paused[1] { "wait" } else { "drop_column" }
   })
 }

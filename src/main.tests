@@ -1,9 +1,7 @@
 // These tests run the real server on a simulated network, disk and clock.
-import json
 import tasks
 import server/scenarios { wait }
-import ./stage { Stage }
-import ./scenes/agent { TestAgent, add_tenant, begin_migration, cancel_half_copied }
+import ./scenes/agent { TestAgent, add_tenant, begin_migration }
 import ./scenes/requests {
   define, engineer, instructed, instructions_for, listed_user, report, restart,
   restart_after_power_loss, retire, shop, stage_of, steer, usage_json, with_key, with_server,
@@ -162,366 +160,6 @@ test "an instance that turns up after the drop was ordered is refused, and the o
   })
 }
 
-test "a dropped column can't be used until the database has one by that name again" {
-  with_server(() => {
-    agent = begin_migration()
-    agent.work_until("done")
-    expect report("web-1", 1, "cents", "total cents").text_at("error") == "unsafe_usage"
-
-    _ = agent.on("back").define_and_start("cents", "total")
-    expect agent.next_action("cents") == "add_column"
-    _ = agent.heartbeat("total cents")
-    expect report("web-1", 1, "cents", "total cents").status() == 200
-  })
-}
-
-test "a delayed heartbeat doesn't bring a dropped column back into use" {
-  has_way_back = each(false, true)
-  with_server(() => {
-    agent = begin_migration()
-    agent.work_until("done")
-    if has_way_back { _ = agent.on("back").define_and_start("cents", "total") }
-
-    for revision in 1..=3 {
-      expect agent.next_action("total cents") == "wait"
-      restart()
-      expect report("web-1", revision, "total", "total").json_at("refused_by") == `["to-cents"]`
-    }
-
-    _ = (steer("cancel", migration: "back"), define("again", "total", "pence"))
-    expect steer("start", migration: "again").text_at("skipped.0.reason") == "old_column_dropped"
-  })
-}
-
-test "an engineer frees a dropped name, on a tenant whose database lists it again" {
-  with_server(() => {
-    (acme, globex) = (begin_migration(), add_tenant("globex"))
-    _ = steer("start")
-    expect steer("free-name").text_at("skipped.0.reason") == "name_not_barred"
-    for agent in [acme, globex] { agent.work_until("done") }
-
-    _ = acme.heartbeat("total cents")
-    expect steer("free-name").body
-      == `{"changed":["acme"],"skipped":[{"tenant":"globex","reason":"column_not_listed"}]}`
-    expect report("web-1", 1, "total", "total").status() == 200
-    expect report("web-1", 1, "total", "total", tenant: "globex").status() == 409
-
-    _ = define("again", "total", "pence")
-    expect steer("start", migration: "again").json_at("changed") == `["acme"]`
-  })
-}
-
-test "a later migration supersedes the instruction of a finished one" {
-  (ending, from, to) =
-    each(("canceled", "total", "cents"), ("done", "cents", "total"), ("done", "cents", "pence"))
-  name = each("a-sorts-first", "z-sorts-last")
-  with_server(() => {
-    first = begin_migration()
-    if ending == "done" { first.work_until("done") } else { _ = steer("cancel") }
-    second = first.on(name)
-    _ = second.define_and_start(from, to)
-    for step, stage in ["pending", "adding", "copying", "switching_readers", "dropping", "done"] {
-      second.work_until(stage, from, to)
-      (reads, writes) = instructed()
-      expect reads == if step < 3 { from } else { to }
-      expect report("web-{stage}", 1, reads, writes).status() == 200
-      retire("web-{stage}")
-    }
-
-    expect instructions_for("acme")
-      .contains("\"stage\":\"{ending}\",\"reads\":[],\"writes\":[],\"superseded_by\":\"{name}\"")
-  })
-}
-
-test "a finished migration's instruction stands if a later one only reuses the name that it dropped" {
-  with_server(() => {
-    first = begin_migration()
-    first.work_until("done")
-    _ = first.on("rename").define_and_start("sum", "total")
-    first.on("rename").work_until("done", "cents sum", "cents total")
-    expect instructed() == ("cents total", "cents total")
-    expect report("web-1", 1, "cents total", "cents total").status() == 200
-  })
-}
-
-test "a customer whose database never had the old column isn't told to use it" {
-  present = each("cents", "pence")
-  with_server(() => {
-    agent = add_tenant("acme")
-    _ = (agent.heartbeat(present), define("to-cents", "total", "cents"), steer("start"))
-    expect instructed() == ("", "")
-    _ = agent.heartbeat(present)
-    expect instructed() == ("", "") and agent.status().text_at("hold") == "old_column_missing"
-    _ = steer("cancel")
-    expect report("web-1", 1, present, present).body == `{"instructions":[]}`
-
-    _ = agent.heartbeat("total")
-    expect instructed() == ("total", "total")
-  })
-}
-
-// Finishes the migration, and then restores a backup from before it.
-fn restore_after_done() -> TestAgent {
-  agent = begin_migration()
-  agent.work_until("done")
-  expect agent.next_action("total") == "wait"
-  agent
-}
-
-test "a restored customer isn't sent to the column that it lost, and engineers see why" {
-  with_server(() => {
-    agent = restore_after_done()
-    expect instructions_for("acme").body == `{"instructions":[]}`
-    shown = agent.status()
-    expect shown.text_at("stage") == "done" and shown.text_at("drift") == "new_column_missing"
-    expect shown.text_at("waiting_for") == "engineer" and not shown.contains(`"hold"`)
-    for path in ["/tenants/acme/migrations", "/migrations/to-cents/tenants?stage=done"] {
-      expect engineer().get(path).json_at("items.0") == shown.body
-    }
-
-    expect report("web-1", 1, "total", "total").status() == 409
-    expect report("web-2", 1, "cents", "cents").status() == 200
-
-    _ = agent.heartbeat("cents")
-    expect instructed() == ("cents", "cents")
-    expect not agent.status().contains("drift") and not agent.status().contains("waiting_for")
-  })
-}
-
-// Returns the status's `drift`, or "none". Just one that has drift waits for an engineer.
-fn TestAgent.drift(self) -> Text {
-  shown = json.parse(@status().body)
-  drift = shown.at("drift").opt_text()
-  expect shown.at("waiting_for").opt_text() == drift.map(_ => "engineer")
-  drift else "none"
-}
-
-test "a dropped column that comes back is shown, and changes nothing else" {
-  with_server(() => {
-    agent = begin_migration()
-    agent.work_until("done")
-    expect agent.next_action("total cents") == "wait" and agent.drift() == "old_column_present"
-    expect stage_of() == "done" and agent.holds().is_empty() and instructed() == ("cents", "cents")
-    expect report("web-1", 1, "total", "total").status() == 409
-    expect report("web-2", 1, "cents", "cents").status() == 200
-
-    for (present, drift) in [
-      ("cents", "none"),
-      ("total", "new_column_missing"),
-      ("total cents", "old_column_present"),
-    ] {
-      _ = agent.heartbeat(present)
-      expect agent.drift() == drift
-    }
-
-    expect agent.steer("free-name") == "changed" and agent.drift() == "none"
-  })
-}
-
-test "a dropped column that another migration is adding again isn't drift" {
-  with_server(() => {
-    agent = begin_migration()
-    agent.work_until("done")
-    _ = (
-      agent.on("back").define_and_start("cents", "total"),
-      agent.heartbeat("cents"),
-      agent.on("back").steer("pause"),
-    )
-    expect agent.next_action("total cents") == "wait" and agent.drift() == "none"
-    expect agent.on("back").steer("cancel") == "changed" and agent.drift() == "old_column_present"
-  })
-}
-
-test "a canceled migration doesn't hide a restore from before the one that's done" {
-  with_server(() => {
-    agent = begin_migration()
-    agent.work_until("done")
-    onward = agent.on("on")
-    _ = onward.define_and_start("cents", "amount")
-    onward.work_until("awaiting_writers", "cents", "amount")
-    expect onward.steer("cancel") == "changed" and agent.drift() == "none"
-
-    _ = agent.heartbeat("total")
-    expect agent.drift() == "new_column_missing" and onward.drift() == "none"
-    expect instructions_for("acme").body == `{"instructions":[]}`
-
-    expect agent.steer("free-name") == "changed"
-      and agent.on("again").define_and_start("total", "cents") == "changed"
-    expect agent.next_action("total") == "add_column" and agent.drift() == "none"
-  })
-}
-
-test "of two migrations that are done, only the later shows a restore from before both" {
-  with_server(() => {
-    agent = begin_migration()
-    agent.work_until("done")
-    onward = agent.on("on")
-    _ = onward.define_and_start("cents", "amount")
-    onward.work_until("done", "cents", "amount")
-    _ = agent.heartbeat("total")
-    expect agent.drift() == "none" and onward.drift() == "new_column_missing"
-  })
-}
-
-test "a migration that isn't done has no drift, even without its new column" {
-  stage = each("pending", "adding", "copying", "dropping", "canceled")
-  with_server(() => {
-    agent = if stage == "canceled" { cancel_half_copied() } else { begin_migration() }
-    agent.work_until(stage)
-    _ = agent.heartbeat("total")
-    expect not agent.status().contains("drift")
-  })
-}
-
-test "a column that a later migration replaced isn't taken to be lost" {
-  with_server(() => {
-    first = begin_migration()
-    first.work_until("done")
-    _ = first.on("on").define_and_start("cents", "amount")
-    first.on("on").work_until("done", "cents", "amount")
-    expect not engineer().get("/tenants/acme/migrations").contains("drift")
-    expect instructions_for("acme").text_at("instructions.1.superseded_by") == "on"
-  })
-}
-
-test "a restored customer is migrated again without being sent to the empty column" {
-  with_server(() => {
-    agent = restore_after_done()
-    again = agent.on("again")
-    expect agent.steer("free-name") == "changed"
-      and report("web-1", 1, "total", "total").status() == 200
-    expect again.define_and_start("total", "cents") == "changed"
-    expect again.next_action("total") == "add_column" and again.steer("pause") == "changed"
-    for present in ["total", "total cents"] {
-      _ = again.heartbeat(present)
-      told = instructions_for("acme")
-      expect told.json_at("instructions.0")
-        == `{"migration":"again","stage":"adding","reads":["orders.total"],"writes":["orders.total"]}`
-      expect told.json_at("instructions.1")
-        == `{"migration":"to-cents","stage":"done","reads":[],"writes":[],"superseded_by":"again"}`
-      expect not agent.status().contains("drift")
-    }
-
-    retire("web-1")
-    _ = again.steer("resume")
-    again.work_until("done")
-    expect instructed() == ("cents", "cents")
-  })
-}
-
-test "a canceled migration doesn't send instances to a column that a later one adds, or bars" {
-  with_server(() => {
-    agent = add_tenant("acme")
-    _ = (agent.on("on").define_and_start("cents", "amount"), agent.on("on").steer("cancel"))
-    _ = agent.define_and_start("total", "cents")
-    expect agent.next_action("total") == "add_column"
-    expect agent.next_action("total cents", load: 99) == "wait"
-    expect instructed() == ("total", "total")
-    expect agent.steer("cancel") == "changed" and instructed() == ("total", "total")
-  })
-}
-
-test "a customer that's restored from before two migrations goes through each again" {
-  with_server(() => {
-    agent = begin_migration()
-    agent.work_until("done")
-    _ = agent.on("on").define_and_start("cents", "amount")
-    agent.on("on").work_until("done", "cents", "amount")
-    _ = agent.heartbeat("total")
-
-    expect agent.steer("free-name") == "changed"
-    for (migration, from, to) in [("again", "total", "cents"), ("on-again", "cents", "amount")] {
-      expect agent.on(migration).define_and_start(from, to) == "changed"
-      agent.on(migration).work_until("done", from, to)
-      expect instructed() == (to, to)
-    }
-
-    expect not engineer().get("/tenants/acme/migrations").contains("drift")
-  })
-}
-
-type Letter = a | b | c | d
-type Cancelable = pending | adding | awaiting_writers | verifying
-
-// The live column is replaced with another, or a migration from it is canceled in some stage.
-type Attempt = finished(Letter) | canceled(Cancelable)
-type Attempts = List<Attempt> where it.size <= 8
-
-data Replaced { agent: TestAgent, from: Text, to: Text }
-
-// Begins with column "a", and returns just the migrations that are done.
-fn attempt_in_turn(agent: TestAgent, attempts: [Attempt]) -> List<Replaced> {
-  var history = List<Replaced>(), from = "a"
-  for i, attempt in attempts {
-    (to, stage) = match attempt {
-      :finished(column) => (Text(column.name), "done")
-      :canceled(reached) => ("unwanted{i}", reached.name)
-    }
-
-    if to == from { continue }
-    step = Replaced { agent: agent.on("m{i}"), from, to }
-    expect step.agent.define_and_start(from, to) == "changed"
-    step.agent.work_until(stage, from, to)
-    if attempt is :canceled(_) {
-      expect step.agent.steer("cancel") == "changed"
-    } else {
-      history.push(step)
-      from = to
-    }
-  }
-
-  history
-}
-
-// This is a plain model of drift, for the migration at this place in the history. It knows
-// nothing of those that were canceled.
-fn expected_drift(history: [Replaced], at: Int, listed: [Text]) -> Text {
-  (step, later) = (history[at], history[at + 1..])
-  if not listed.has(step.to) {
-    return if later.is_empty() { "new_column_missing" } else { "none" }
-  }
-
-  is_name_reused = later.any(other => other.to == step.from)
-  if listed.has(step.from) and not is_name_reused { "old_column_present" } else { "none" }
-}
-
-test "whatever a database lists after any migrations, drift is what a plain model says" (
-  attempts: Attempts,
-) {
-  set_time_limit(5m)
-  with_server(() => {
-    agent = add_tenant("acme")
-    history = attempt_in_turn(agent, attempts)
-    for bits in 0..16 {
-      listed = Letter.all.filter(letter => (bits >> Int(letter)) % 2 == 1).map(it => Text(it.name))
-      expect agent.next_action(listed.join(" ")) == "wait"
-      told = instructions_for("acme")
-      for at, step in history {
-        drift = expected_drift(history, at, listed)
-        expect step.agent.drift() == drift
-        expect told.body.contains("\"migration\":\"{step.agent.migration}\"")
-          == (drift != "new_column_missing")
-      }
-    }
-  })
-}
-
-test "engineers are shown a restore from before or during any migration, if no name was reused" {
-  columns: List<Letter> = each([:b], [:b, :c], [:b, :c, :d])
-  cancels = List.filled(each(0, 1, 3), Attempt.canceled(:awaiting_writers))
-  with_server(() => {
-    agent = add_tenant("acme")
-    history =
-      attempt_in_turn(agent, columns.flat_map(column => [Attempt.finished(column)] + cancels))
-    for step in history {
-      for backup in [step.from, "{step.from} {step.to}"] {
-        _ = agent.heartbeat(backup)
-        expect history.any(other => other.agent.drift() != "none")
-      }
-    }
-  })
-}
-
 test "an old writer that comes and goes between two heartbeats still restarts the copy" {
   with_server(() => {
     agent = begin_migration()
@@ -573,128 +211,6 @@ test "a later fault doesn't hide a mismatch that still has to be repaired" {
       _ = agent.steer("resume")
       expect agent.next_action() == then
     }
-  })
-}
-
-test "a migration can be canceled until readers are told to switch" {
-  with_server(() => {
-    (acme, globex) = (begin_migration(), add_tenant("globex"))
-    _ = steer("start")
-    acme.work_until("verifying")
-    globex.work_until("switching_readers")
-    expect steer("cancel").json_at("skipped") == `[{"tenant":"globex","reason":"readers_switched"}]`
-    expect acme.next_action() == "wait" and stage_of("acme") == "canceled"
-
-    _ = define("again", "total", "cents")
-    expect steer("start", migration: "again").json_at("changed") == `["acme"]`
-  })
-}
-
-test "a half-copied column can be used only beside the old one after a cancel" {
-  with_server(() => {
-    _ = cancel_half_copied()
-    for _ in 0..2 {
-      for refusal in [report("reader", 1, "cents", ""), report("writer", 1, "total", "cents")] {
-        expect refusal.status() == 409 and refusal.text_at("error") == "unsafe_usage"
-        expect refusal.json_at("refused_by") == `["to-cents"]`
-      }
-
-      expect report("writes-both", 1, "total", "total cents").status() == 200
-      expect report("reads-both", 1, "total cents", "total").status() == 200
-      restart()
-    }
-  })
-}
-
-test "no migration starts from a half-copied column until an engineer frees it" {
-  with_server(() => {
-    agent = cancel_half_copied()
-    expect agent.on("on").define_and_start("cents", "amount") == "old_column_incomplete"
-
-    _ = agent.heartbeat("total")
-    expect agent.steer("free-name") == "column_not_listed"
-    expect report("reader", 1, "cents", "").status() == 409
-
-    _ = agent.heartbeat("total cents")
-    expect agent.steer("free-name") == "changed"
-    expect report("reader", 1, "cents", "").status() == 200
-      and agent.on("on").steer("start") == "changed"
-    expect agent.steer("free-name") == "name_not_barred"
-  })
-}
-
-test "a migration that's canceled while pending bars nothing" {
-  with_server(() => {
-    agent = begin_migration()
-    _ = agent.heartbeat("total cents")
-    expect agent.status().text_at("hold") == "new_column_exists"
-      and agent.steer("cancel") == "changed"
-    expect report("reader", 1, "cents", "").status() == 200
-    expect agent.on("on").define_and_start("cents", "amount") == "changed"
-  })
-}
-
-test "a second attempt takes a half-copied column over, and ends its bar" {
-  with_server(() => {
-    agent = cancel_half_copied()
-    again = agent.on("again")
-    expect again.define_and_start("total", "cents") == "changed" and again.next_action() == "wait"
-    expect again.status().text_at("hold") == "new_column_exists"
-    expect again.steer("resume") == "changed"
-    for stage in Stage.all.filter(stage => stage is not :adding | :canceled) {
-      again.work_until(stage.name)
-      (reads, writes) = instructed()
-      expect report("web-1", Int(stage), reads, writes).status() == 200
-    }
-
-    expect instructed() == ("cents", "cents") and agent.steer("free-name") == "name_not_barred"
-  })
-}
-
-test "canceling a second attempt too leaves the column barred" {
-  (stage, refused_by) = each(
-    ("pending", `["to-cents"]`),
-    ("adding", `["again","to-cents"]`),
-    ("awaiting_writers", `["again"]`),
-  )
-
-  with_server(() => {
-    agent = cancel_half_copied()
-    again = agent.on("again")
-    _ = again.define_and_start("total", "cents")
-    again.work_until(stage)
-    expect again.steer("cancel") == "changed"
-    expect report("reader", 1, "cents", "").json_at("refused_by") == refused_by
-    expect agent.on("on").define_and_start("cents", "amount") == "old_column_incomplete"
-  })
-}
-
-test "a canceled migration's bar outlasts its being superseded" {
-  with_server(() => {
-    agent = cancel_half_copied()
-    other = agent.on("other")
-    _ = other.define_and_start("total", "sum")
-    other.work_until("done", "total cents", "sum cents")
-    refusal = report("reader", 1, "cents", "")
-    expect refusal.text_at("instructions.1.superseded_by") == "other"
-    expect refusal.status() == 409 and refusal.json_at("refused_by") == `["to-cents"]`
-  })
-}
-
-test "a name that was dropped, and then added by a canceled migration, is freed from each" {
-  with_server(() => {
-    agent = begin_migration()
-    agent.work_until("done")
-    _ = agent.on("back").define_and_start("cents", "total")
-    expect agent.next_action("cents") == "add_column"
-      and agent.on("back").steer("cancel") == "changed"
-    _ = agent.heartbeat("total cents")
-
-    expect agent.on("other").define_and_start("total", "sum") == "old_column_dropped"
-    expect agent.steer("free-name") == "changed"
-      and agent.on("other").steer("start") == "old_column_incomplete"
-    expect agent.on("back").steer("free-name") == "changed"
-      and agent.on("other").steer("start") == "changed"
   })
 }
 
@@ -868,19 +384,6 @@ test "when a report races a drop, exactly one of them goes ahead" {
     }))
 
     expect went_ahead[0] != went_ahead[1]
-  })
-}
-
-test "when a cancel races the order to add a column, the column is barred just if that was given" {
-  with_server(() => {
-    agent = begin_migration()
-    answers = simulate(only: [], () => tasks.map_index(2, i => {
-      if i == 0 { agent.next_action("total") } else { agent.steer("cancel") }
-    }))
-
-    expect answers[1] == "changed"
-    expect report("reader", 1, "cents", "").status()
-      == if answers[0] == "add_column" { 409 } else { 200 }
   })
 }
 

@@ -1,4 +1,4 @@
-fn keys(first: Int, last: Int) -> KeyRange { KeyRange { first, last } }
+import ./fixtures { keys }
 
 type SmallKey = Int where -3 <= it <= 12
 

@@ -1,28 +1,6 @@
-const legacy = Use { reads: :old_only, writes: :old_only }
-const dual_writer = Use { reads: :old_only, writes: :both }
-const calm = Sighting { present: :both, is_overloaded: false }
+import ./fixtures { dual_writer, keys, legacy, rollout_at, seeing }
 
-fn keys(first: Int, last: Int) -> KeyRange { KeyRange { first, last } }
-fn seeing(present: Sides) -> Sighting { Sighting { ..calm, present } }
-
-// Returns a rollout that has just reached `stage`, on a table whose keys run from 1 to 100.
-fn rollout_at(stage: Stage) -> Rollout {
-  var rollout = Rollout(ColumnPair { old_key: columns.key("t.a"), new_key: columns.key("t.b") })
-  var present = Sides.old_only
-  while rollout.stage != stage {
-    order = rollout.heartbeat(seeing(present), []) else continue
-    if rollout.stage == stage { break }
-    match order {
-      :add_column => present = :both
-      :measure => expect rollout.record(1, :measured(keys(1, 100)))
-      :copy_rows(rows) => expect rollout.record(1, :copied(rows))
-      :verify_rows(rows) => expect rollout.record(1, :verified(rows))
-      :drop_column => present = :new_only
-    }
-  }
-
-  rollout
-}
+const calm = seeing(:both)
 
 test "a finished rollout has no more orders" {
   var rollout = rollout_at(:done)

@@ -1,5 +1,5 @@
-const legacy = Use { reads: :old_only, writes: :old_only }
-const dual_writer = Use { reads: :old_only, writes: :both }
+import ./fixtures { dual_writer, legacy }
+
 const switched = Use { reads: :new_only, writes: :both }
 const finished = Use { reads: :new_only, writes: :new_only }
 

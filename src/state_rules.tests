@@ -1,7 +1,6 @@
 // Each test breaks a rule on purpose, so that it's noticed if the rule is weakened or removed.
 import ./columns
-import ./coverage { KeyRange }
-import ./fixtures { rollout_at }
+import ./fixtures { keys, rollout_at }
 import ./policy { Policy }
 import ./rollout { Rollout }
 import ./stage { Stage }
@@ -105,11 +104,9 @@ test "a drop can't begin without an approval that's asked for" {
 
 test "batches can leave 1,000 gaps, and no more" {
   var rollout = rollout_at(:measuring)
-  _ = rollout.record(1, :measured(KeyRange { first: 0, last: 9_999 }))
+  _ = rollout.record(1, :measured(keys(0, 9_999)))
   gaps = each(1_000, 1_001)
-  for i in 1..gaps {
-    _ = rollout.record(1, :copied(KeyRange { first: 2 * i, last: 2 * i }))
-  }
+  for i in 1..gaps { _ = rollout.record(1, :copied(keys(2 * i, 2 * i))) }
 
   expect is_allowed(State {}, with_rollout(State {}, rollout)) == (gaps == 1_000)
 }

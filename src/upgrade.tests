@@ -1,8 +1,7 @@
 import ./columns
-import ./fixtures { rollout_at }
+import ./fixtures { legacy, rollout_at }
 import ./rollout { Rollout }
 import ./stage { Stage }
-import ./usage { Use }
 
 // Saves the rollouts as an earlier release did, with none giving way to another, and upgrades
 // them.
@@ -27,7 +26,7 @@ fn saved(state: State, migration: Str) -> Rollout {
 test "a column that was replaced and brought back is still usable, and has one instruction" {
   (stage, listed) = each((Stage.copying, "a b"), (Stage.done, "a"))
   state = upgraded(listed, rollout_at(:done), rollout_at(stage, "b", "a"))
-  expect saved(state, "first").admits(Use { reads: :old_only, writes: :old_only })
+  expect saved(state, "first").admits(legacy)
   expect saved(state, "first").superseded_by == "second"
   expect saved(state, "second") == rollout_at(stage, "b", "a")
 }

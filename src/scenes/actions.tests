@@ -48,3 +48,57 @@ test "two unfinished migrations never share a column" {
       == "column_in_another_migration"
   })
 }
+
+test "every action reads its selection in the same way, and a bad or empty one changes nothing" {
+  with_server(() => {
+    agent = begin_migration()
+    agent.work_until("copying")
+    before = agent.status().body
+    for action in ["start", "pause", "resume", "cancel", "recopy", "free-name", "approve-drop"] {
+      for (migration, selection, status, code) in [
+        ("unknown", `{}`, 404, "not_found"),
+        ("to-cents", `{}`, 400, "bad_selection"),
+        ("to-cents", `{"all":false}`, 400, "bad_selection"),
+        ("to-cents", `{"tenants":["acme","nobody"]}`, 404, "unknown_tenant"),
+      ] {
+        refusal = steer(action, selection, migration)
+        expect refusal.status() == status and refusal.text_at("error") == code
+      }
+
+      reply = steer(action, `{"tenants":[]}`)
+      expect reply.status() == 200 and reply.body == `{"changed":[],"skipped":[]}`
+    }
+
+    expect agent.status().body == before
+  })
+}
+
+test "each action says why it skips a tenant that's unstarted, done or canceled" {
+  with_server(() => {
+    (x, y, z) = (add_tenant("x"), add_tenant("y"), add_tenant("z"))
+    _ = (define("to-cents", "total", "cents"), y.steer("start"), z.steer("start"))
+    y.work_until("done")
+    expect z.steer("cancel") == "changed"
+    for (action, reasons) in [
+      ("pause", "not_started finished finished"),
+      ("resume", "not_started finished finished"),
+      ("cancel", "not_started finished finished"),
+      ("free-name", "not_started column_not_listed name_not_barred"),
+      ("recopy", "cannot_recopy cannot_recopy cannot_recopy"),
+      ("approve-drop", "not_awaiting_approval not_awaiting_approval not_awaiting_approval"),
+    ] {
+      expect [x, y, z].map(agent => agent.steer(action)).join(" ") == reasons
+    }
+  })
+}
+
+test "named tenants are taken once each in the order given, and everyone in the order of names" {
+  with_server(() => {
+    for tenant in ["z", "x", "y"] { _ = add_tenant(tenant) }
+    _ = (define("to-cents", "total", "cents"), steer("start"))
+    expect steer("pause", `{"tenants":["z","x","z"]}`).body == `{"changed":["z","x"],"skipped":[]}`
+    expect steer("pause").body
+      == `{"changed":["y"],"skipped":[{"tenant":"x","reason":"already_held"},{"tenant":"z","reason":"already_held"}]}`
+    expect steer("resume", `{"all":false,"tenants":["y","x"]}`).json_at("changed") == `["y","x"]`
+  })
+}

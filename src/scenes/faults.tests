@@ -1,7 +1,7 @@
 // Mismatches and columns that come or go unasked, and the holds that they cause.
 import server/scenarios
 import ./agent { begin_migration }
-import ./requests { instructed, report, restart, stage_of, steer, with_server }
+import ./requests { engineer, instructed, report, restart, stage_of, steer, with_key, with_server }
 
 with scenarios
 
@@ -87,5 +87,37 @@ test "resuming after a clashing column was moved away doesn't approve the next o
 
     for _ in 0..3 { expect agent.next_action() == "wait" }
     expect agent.status().text_at("hold") == "new_column_exists"
+  })
+}
+
+test "holds wait in the order that they came, and mismatches are joined only behind the first" {
+  with_server(() => {
+    agent = begin_migration()
+    agent.work_until("releasing_writers")
+    _ = (agent.confirm("mismatch", 5, 9), agent.confirm("mismatch", 50, 59))
+    _ = (agent.steer("pause"), agent.heartbeat("cents"))
+    _ = (agent.confirm("mismatch", 70, 79), agent.confirm("mismatch", 6, 7))
+    expect agent.holds() == ["5 to 9", "50 to 79", "paused", "old_column_missing"]
+
+    _ = steer("resume")
+    expect agent.holds() == ["5 to 9", "50 to 79", "old_column_missing"]
+
+    _ = (agent.steer("resume"), agent.confirm("mismatch", 1, 2))
+    expect agent.holds() == ["50 to 79", "old_column_missing", "1 to 2"]
+  })
+}
+
+test "a resume by name that repeats its idempotency key doesn't end the next hold" {
+  with_server(() => {
+    agent = begin_migration()
+    agent.work_until("releasing_writers")
+    _ = (agent.steer("pause"), agent.confirm("mismatch", 21, 30))
+    for _ in 0..2 {
+      reply = with_key(engineer(), "k").post("/migrations/to-cents/resume", `{"tenants":["acme"]}`)
+      expect reply.status() == 200 and reply.body == `{"changed":["acme"],"skipped":[]}`
+      restart()
+    }
+
+    expect agent.holds() == ["21 to 30"] and agent.next_action() == "wait"
   })
 }

@@ -293,3 +293,19 @@ test "a later mismatch outside the measured keys rules out a recopy" {
     expect agent.holds() == ["61 to 70", "21 to 110"]
   })
 }
+
+test "a mismatch is refused while a recopy is copying, and taken once it's verifying" {
+  with_server(() => {
+    agent = begin_migration()
+    agent.find_mismatches([(61, 70)])
+    expect agent.steer("recopy") == "changed"
+    early = agent.confirm("mismatch", 21, 30, round: 2)
+    expect early.status() == 409 and early.text_at("error") == "stale_order"
+    expect agent.holds().is_empty()
+
+    _ = agent.confirm("copied", 61, 70, round: 2)
+    expect agent.next_batch() == "verify 61 to 100 in round 2"
+    expect agent.confirm("mismatch", 21, 30, round: 2).status() == 204
+    expect agent.steer("recopy") == "changed" and agent.next_batch() == "copy 21 to 30 in round 3"
+  })
+}

@@ -97,6 +97,24 @@ test "a canceled migration doesn't hide a restore from before the one that's don
   })
 }
 
+test "after a restore, the earlier of two canceled migrations keeps its empty entry" {
+  with_server(() => {
+    agent = begin_migration()
+    agent.work_until("done")
+    for (migration, to) in [("m2", "amount"), ("m3", "sum")] {
+      _ = agent.on(migration).define_and_start("cents", to)
+      agent.on(migration).work_until("awaiting_writers", "cents", to)
+      expect agent.on(migration).steer("cancel") == "changed"
+    }
+
+    _ = agent.heartbeat("total")
+    expect agent.drift() == "new_column_missing"
+    expect agent.on("m2").drift() == "none" and agent.on("m3").drift() == "none"
+    expect instructions_for("acme").json_at("instructions")
+      == `[{"migration":"m2","stage":"canceled","reads":[],"writes":[],"superseded_by":"m3"}]`
+  })
+}
+
 test "of two migrations that are done, only the later shows a restore from before both" {
   with_server(() => {
     agent = begin_migration()

@@ -9,15 +9,16 @@ import sys
 import tempfile
 
 sys.path.insert(0, str(pathlib.Path(__file__).resolve().parent.parent / "test"))
-from support.service import APP, ENGINEER, call, running
+from support.routes import register, report, retire, show
+from support.service import running
 
-largest = {"revision": 1, "reads": [f"t.c{i}" for i in range(87_000)], "writes": []}
+most_columns = [f"t.c{i}" for i in range(87_000)]
 
 with tempfile.TemporaryDirectory() as folder:
     os.chdir(folder)
     with running():
         for i in range(400):
-            call(ENGINEER, "PUT", f"/tenants/t{i}", {}, 201)
-            call(APP, "PUT", f"/tenants/t{i}/instances/web-1", largest)
-        call(APP, "POST", "/instances/web-1/retire", status=204)
-        assert call(ENGINEER, "GET", "/instances/web-1")["tenants"] == []
+            register(f"t{i}")
+            report(f"t{i}", "web-1", 1, reads=most_columns)
+        retire("web-1")
+        assert show("/instances/web-1")["tenants"] == []

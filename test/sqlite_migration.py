@@ -2,7 +2,8 @@
 """Replaces a column of a real SQLite table that's in use, killing the server after every order."""
 import sqlite3
 
-from support.service import APP, ENGINEER, call, running
+from support.routes import confirm, define, heartbeat, register_with_agent, report, show, steer
+from support.service import APP, call, running
 
 db = sqlite3.connect(":memory:")
 db.execute("create table orders (id integer primary key, total integer)")
@@ -17,8 +18,7 @@ def columns():
 def run_application(turn):
     """Does as it's told, adds one row and edits another, and checks every value that it reads."""
     [told] = call(APP, "GET", "/tenants/acme/instructions")["instructions"]
-    usage = {"revision": turn, "reads": told["reads"], "writes": told["writes"]}
-    call(APP, "PUT", "/tenants/acme/instances/web-1", usage)
+    report("acme", "web-1", turn, told["reads"], told["writes"])
     db.execute("insert into orders (id) values (?)", [10_000 + turn])
     for key in [7 * turn, 10_000 + turn]:
         expected[key] = 100 + turn
@@ -51,28 +51,23 @@ def carry_out(order):
     return "mismatch" if db.execute(differing, batch).fetchone() else "verified", batch
 
 
-def run_agent(key):
-    seen = {"columns": columns(), "load": 20}
-    for order in call(key, "POST", "/tenants/acme/heartbeat", seen)["orders"]:
+def run_agent():
+    for order in heartbeat("acme", columns(), load=20):
         if done := carry_out(order):
             outcome, (first, last) = done
-            body = {"round": order["round"], "outcome": outcome}
-            body["range"] = {"first": first, "last": last}
-            call(key, "POST", f"/tenants/acme/migrations/{order['migration']}/outcomes", body, 204)
+            confirm("acme", outcome, first, last, order["round"], order["migration"])
 
 
 with running():
-    to_cents = dict(table="orders", old_column="total", new_column="cents", column_type="bigint")
-    call(ENGINEER, "PUT", "/tenants/acme", {"batch_rows": 300}, 201)
-    agent_key = call(ENGINEER, "POST", "/tenants/acme/agent-key", status=201)["key"]
-    call(ENGINEER, "PUT", "/migrations/to-cents", to_cents, 201)
-    call(ENGINEER, "POST", "/migrations/to-cents/start", {"all": True})
+    register_with_agent("acme", batch_rows=300)
+    define("to-cents", "total", "cents", table="orders", column_type="bigint")
+    steer("start", migration="to-cents")
 
 for turn in range(16):
     with running():
         run_application(turn)
-        run_agent(agent_key)
+        run_agent()
 
 with running():
-    assert call(ENGINEER, "GET", "/migrations/to-cents")["stages"] == {"done": 1}
+    assert show("/migrations/to-cents")["stages"] == {"done": 1}
 assert columns() == ["orders.id", "orders.cents"]

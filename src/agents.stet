@@ -123,9 +123,9 @@ fn next_order(
   // Whatever the heartbeat lists, it frees a dropped name only for a migration that has that name.
   claim every id: (Text, Text) {
     if (old state).rollouts.row(id) is some(was)
-        and was.bars_old_name()
+        and was.bars_dropped_name()
         and state.rollouts.row(id) is some(now)
-        and not now.bars_old_name() {
+        and not now.bars_dropped_name() {
       id.0 == key.0
         and state.rollouts.row(key) is some(later)
         and later.stage.has_both_columns()
@@ -135,8 +135,8 @@ fn next_order(
 
   // It ends a cancel's bar just when it takes a migration to that column into `awaiting_writers`.
   claim every id: (Text, Text) {
-    if (old state).rollouts.row(id) is some(was) and was.bars_new_column {
-      (state.rollouts.row(id)?.bars_new_column == false)
+    if (old state).rollouts.row(id) is some(was) and was.bars_incomplete_column {
+      (state.rollouts.row(id)?.bars_incomplete_column == false)
         == (id.0 == key.0
           and (old state).rollouts.row(key) is some(later)
           and later.pair.new_key == was.pair.new_key

@@ -46,7 +46,7 @@ pub fn for_tenant(state: State, tenant: Str) -> List<Instruction> {
     entry = row.read(rollout => instruction(name, plan, rollout))
     is_left_out = match entry.stage {
       :pending | :canceled =>
-        entry.superseded_by is none and state.lacks(tenant, plan.pair().old_key)
+        entry.superseded_by is none and state.heartbeat_lacks(tenant, plan.pair().old_key)
       :done => succession.is_lost(state, tenant, plan.pair().new_key, entry.superseded_by)
       else => false
     }
@@ -77,7 +77,9 @@ spec fn is_entry_of(state: State, tenant: Str, entry: Instruction) -> Bool {
 spec fn names_nothing_missing(state: State, tenant: Str, entry: Instruction) -> Bool {
   if state.structures.row(tenant) is some(present) {
     every column: ColumnKey {
-      if lists(entry.reads, column) or lists(entry.writes, column) { present.has(column) }
+      if names_column(entry.reads, column) or names_column(entry.writes, column) {
+        present.has(column)
+      }
     }
   }
 }
@@ -88,13 +90,14 @@ spec fn describes(entry: Instruction, plan: Plan, rollout: Rollout) -> Bool {
       or entry.reads == [plan.old_name()]
       or (entry.reads == [plan.new_name()] and rollout.is_fully_verified()))
     and every column: ColumnKey {
-      lists(entry.reads, column) == plan.pair().includes(rollout.instructed_use().reads, column)
-        and lists(entry.writes, column)
+      names_column(entry.reads, column)
+          == plan.pair().includes(rollout.instructed_use().reads, column)
+        and names_column(entry.writes, column)
           == plan.pair().includes(rollout.instructed_use().writes, column)
     }
 }
 
-spec fn lists(names: [Text], column: ColumnKey) -> Bool {
+spec fn names_column(names: [Text], column: ColumnKey) -> Bool {
   any name in names { columns.key(name) == column }
 }
 
@@ -116,12 +119,13 @@ fn instruction(migration: Str, plan: Plan, rollout: Rollout) -> Instruction {
 pub proof fn following_them_works(state: State, tenant: Text, usage: Usage, migration: Text) {
   require safety.rollouts_agree(state)
   require every column: ColumnKey {
-    usage.reads.has(column) == any entry in for_tenant(state, tenant) { lists(entry.reads, column) }
+    usage.reads.has(column)
+      == any entry in for_tenant(state, tenant) { names_column(entry.reads, column) }
   }
 
   require every column: ColumnKey {
     usage.writes.has(column)
-      == any entry in for_tenant(state, tenant) { lists(entry.writes, column) }
+      == any entry in for_tenant(state, tenant) { names_column(entry.writes, column) }
   }
 
   claim if state.rollouts.row((tenant, migration)) is some(rollout) {
@@ -143,6 +147,6 @@ pub proof fn none_names_an_unfilled_column(
   require state.rollouts.row((tenant, migration)) is some(rollout)
     and safety.is_unfilled(rollout, column)
   claim every entry in for_tenant(state, tenant) {
-    not lists(entry.reads, column) and not lists(entry.writes, column)
+    not names_column(entry.reads, column) and not names_column(entry.writes, column)
   }
 }

@@ -149,8 +149,8 @@ fn start_on(edit state: State, tenant: Str, migration: Str, pair: ColumnPair) ->
     return :column_in_another_migration
   }
 
-  if state.bars(tenant, pair.old_key) { return :old_column_dropped }
-  if state.is_incomplete(tenant, pair.old_key) { return :old_column_incomplete }
+  if state.bars_dropped_name(tenant, pair.old_key) { return :old_column_dropped }
+  if state.bars_incomplete_column(tenant, pair.old_key) { return :old_column_incomplete }
 
   if state.rollouts.count_by(it => it.unfinished_on, tenant) >= max_unfinished_per_tenant {
     return :too_many_migrations
@@ -303,15 +303,15 @@ fn free_name(
 
 fn free_name_on(edit state: State, tenant: Str, migration: Str) -> SkipReason? {
   var rollout = state.rollouts.get((tenant, migration)) else return :not_started
-  freed = if rollout.free_old_name() {
+  freed = if rollout.free_dropped_name() {
     rollout.pair.old_key
-  } else if rollout.free_new_column() {
+  } else if rollout.free_incomplete_column() {
     rollout.pair.new_key
   } else {
     return :name_not_barred
   }
 
-  if not state.lists(tenant, freed) { return :column_not_listed }
+  if not state.heartbeat_has(tenant, freed) { return :column_not_listed }
 
   state.rollouts.put((tenant, migration), rollout)
   none

@@ -18,7 +18,7 @@ pub fn positions_in(waves: [Wave]) -> Map<Text, Int>? {
       invariant every name: Text {
         positions.get(name)
           == (position_in(waves[..position], name)
-            else if lists(wave[..done], name) { some(position) } else { none })
+            else if is_in_wave(wave[..done], name) { some(position) } else { none })
       }
 
       if positions.has(tenant) { return none }
@@ -30,10 +30,10 @@ pub fn positions_in(waves: [Wave]) -> Map<Text, Int>? {
 }
 
 pub spec fn position_in(waves: [Wave], tenant: Str) -> Int? {
-  waves.find_where(wave => lists(wave, tenant))
+  waves.find_where(wave => is_in_wave(wave, tenant))
 }
 
-spec fn lists(wave: [Name], tenant: Str) -> Bool {
+spec fn is_in_wave(wave: [Name], tenant: Str) -> Bool {
   any listed in wave { listed == tenant }
 }
 

@@ -25,7 +25,8 @@ fn Progress.reopen(edit self, batch: KeyRange) -> Bool {
   true
 }
 
-// Why a rollout is stopped until an engineer resumes it.
+// Why a rollout is stopped. An engineer ends a hold by a resume or a cancel, or if it's a mismatch,
+// by a recopy.
 pub type Hold =
   | paused
   | new_column_exists
@@ -51,7 +52,8 @@ pub type Recall = under_way | complete
 // attempt can't count toward the next. `progress` is none until this round's rows are measured.
 // Reasons to stop that come while it has a `hold` wait in `later_holds`, oldest first.
 // A mismatch in `verifying` sets its progress aside as `kept_progress`, for a recopy.
-// A cancel `bars_new_column` if that may be partly filled.
+// A finished rollout may bar one column. One that's done `bars_dropped_name`, and one that's
+// canceled `bars_incomplete_column`, which is its new column, if that may be partly filled.
 pub type Rollout {
   pub readonly pair: ColumnPair,
   pub readonly stage: Stage = :pending,
@@ -62,10 +64,10 @@ pub type Rollout {
   pub readonly later_holds: List<Hold> = [],
   pub readonly recall: Recall? = none,
   pub readonly superseded_by: Text? = none,
-  pub readonly bars_new_column: Bool = false,
+  pub readonly bars_incomplete_column: Bool = false,
   pub readonly is_drop_approved: Bool = false,
   adopts_new_column: Bool = false,
-  is_old_name_free: Bool = false,
+  is_dropped_name_free: Bool = false,
 }
   // Readers are told to switch only when every row has been both copied and verified.
   claim if @stage.reads.has_new() {
@@ -105,7 +107,7 @@ pub type Rollout {
   }
 
   // Only a heartbeat, which looks at the instances, can rule out a use.
-  claim every method except [heartbeat, hold_if_drifted, go_back] {
+  claim every method except [heartbeat, hold_if_columns_changed, go_back] {
     every use: Use {
       if (old self).tolerates(use) { @tolerates(use) }
     }
@@ -156,14 +158,21 @@ pub type Rollout {
 
   // Only a finished rollout gives up its columns, and nothing frees a name as a side effect.
   claim if @superseded_by is not none { @stage.is_finished() }
-  claim if @is_old_name_free { @stage == :done }
-  claim every method except [free_old_name] { @is_old_name_free == old @is_old_name_free }
+  claim if @is_dropped_name_free { @stage == :done }
+  claim every method except [free_dropped_name] {
+    @is_dropped_name_free == old @is_dropped_name_free
+  }
 
   // Only a cancel bars the new column, and nothing ends that as a side effect.
-  claim if @bars_new_column { @stage == :canceled }
-  claim every method except [cancel, free_new_column] { @bars_new_column == old @bars_new_column }
+  claim if @bars_incomplete_column { @stage == :canceled }
+  claim every method except [cancel, free_incomplete_column] {
+    @bars_incomplete_column == old @bars_incomplete_column
+  }
 
-pub Rollout is store.Row
+pub Rollout is store.Row {
+  bars_incomplete_column as "bars_new_column"
+  is_dropped_name_free as "is_old_name_free"
+}
 
 pub fn Rollout.new(take pair: ColumnPair) -> Rollout { Rollout { pair } }
 
@@ -204,13 +213,13 @@ pub fn Rollout.has_switched(self) -> Bool { @stage.reads.has_new() or @recall is
 
 // A dropped column's name stays barred until it's known to mean a new column. A heartbeat that
 // lists it doesn't show that, since it may have been sent before the drop.
-pub fn Rollout.bars_old_name(self) -> Bool { @stage == :done and not @is_old_name_free }
+pub fn Rollout.bars_dropped_name(self) -> Bool { @stage == :done and not @is_dropped_name_free }
 
 // Whether this rollout's rules for a column leave no room for another's instruction about it.
 pub fn Rollout.governs(self, column: ColumnKey) -> Bool {
   (@stage.has_both_columns() and @pair.has(column))
-    or ((@stage == :adding or @bars_new_column) and column == @pair.new_key)
-    or (@bars_old_name() and column == @pair.old_key)
+    or ((@stage == :adding or @bars_incomplete_column) and column == @pair.new_key)
+    or (@bars_dropped_name() and column == @pair.old_key)
 }
 
 pub fn Rollout.instructed_use(self) -> Use {
@@ -220,8 +229,8 @@ pub fn Rollout.instructed_use(self) -> Use {
 
 // Whether an instance may go ahead with this use.
 pub fn Rollout.admits(self, use: Use) -> Bool {
-  if @is_old_name_free { return true }
-  if @bars_new_column { return use.reads != :new_only and use.writes != :new_only }
+  if @is_dropped_name_free { return true }
+  if @bars_incomplete_column { return use.reads != :new_only and use.writes != :new_only }
   @stage.admits(use) and not (@recall is some(:under_way) and use.writes == :old_only)
 }
 
@@ -292,7 +301,7 @@ pub fn Rollout.heartbeat(
   claim if @stage == :measuring { old @stage is :awaiting_writers | :measuring }
   claim if @stage == :dropping { old @stage is :releasing_writers | :dropping }
 
-  @hold_if_drifted(seen.present, uses)
+  @hold_if_columns_changed(seen.present, uses)
   if @hold is not none or seen.is_overloaded or is_delayed { return none }
 
   // No instance can block a drop that has already happened.
@@ -308,7 +317,7 @@ pub fn Rollout.heartbeat(
 }
 
 // Stops if somebody else has added or removed one of the two columns.
-fn Rollout.hold_if_drifted(edit self, present: Sides, uses: [Use]) {
+fn Rollout.hold_if_columns_changed(edit self, present: Sides, uses: [Use]) {
   if @stage.is_finished() { return }
   if present != :both { @kept_progress = none }
   if @stage == :pending and not present.has_new() { @adopts_new_column = false }
@@ -594,7 +603,7 @@ pub fn Rollout.cancel(edit self) -> Bool {
     kept_progress: none,
     hold: none,
     later_holds: [],
-    bars_new_column: @stage != :pending,
+    bars_incomplete_column: @stage != :pending,
   }
 
   true
@@ -610,15 +619,15 @@ pub fn Rollout.approve_drop(edit self) -> Bool {
   true
 }
 
-pub fn Rollout.free_old_name(edit self) -> Bool {
-  if not @bars_old_name() { return false }
-  @is_old_name_free = true
+pub fn Rollout.free_dropped_name(edit self) -> Bool {
+  if not @bars_dropped_name() { return false }
+  @is_dropped_name_free = true
   true
 }
 
-pub fn Rollout.free_new_column(edit self) -> Bool {
-  if not @bars_new_column { return false }
-  @bars_new_column = false
+pub fn Rollout.free_incomplete_column(edit self) -> Bool {
+  if not @bars_incomplete_column { return false }
+  @bars_incomplete_column = false
   true
 }
 
@@ -627,8 +636,8 @@ pub fn Rollout.giving_way_to(self, migration: Str, later: Rollout) -> Rollout {
   var earlier = copy self
   if not @stage.is_finished() { return earlier }
   if later.stage.has_both_columns() {
-    if later.pair.has(@pair.old_key) { _ = earlier.free_old_name() }
-    if later.pair.new_key == @pair.new_key { _ = earlier.free_new_column() }
+    if later.pair.has(@pair.old_key) { _ = earlier.free_dropped_name() }
+    if later.pair.new_key == @pair.new_key { _ = earlier.free_incomplete_column() }
   }
 
   kept = if @stage == :done { @pair.new_key } else { @pair.old_key }

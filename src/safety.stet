@@ -75,7 +75,7 @@ spec fn leaves_alone(first: Rollout, second: Rollout, column: ColumnKey) -> Bool
 
 // The rollout is adding this column, or its cancel has barred it.
 pub spec fn is_unfilled(rollout: Rollout, column: ColumnKey) -> Bool {
-  column == rollout.pair.new_key and (rollout.stage == :adding or rollout.bars_new_column)
+  column == rollout.pair.new_key and (rollout.stage == :adding or rollout.bars_incomplete_column)
 }
 
 pub proof fn a_new_store_is_safe() {
@@ -94,7 +94,7 @@ pub proof fn running_instances_are_unharmed(
   claim if state.rollouts.row((tenant, migration)) is some(rollout)
       and state.reports.row((tenant, a)) is some(first)
       and state.reports.row((tenant, b)) is some(second) {
-    if rollout.stage is not :pending | :canceled | :done or rollout.bars_old_name() {
+    if rollout.stage is not :pending | :canceled | :done or rollout.bars_dropped_name() {
       sees_every_write(rollout, first.accepted, second.accepted)
         and relies_on_whole_column(rollout, first.accepted)
     }
@@ -127,7 +127,7 @@ pub proof fn nobody_relies_on_a_barred_column(
 ) {
   require reports_are_safe(state)
   claim if state.rollouts.row((tenant, migration)) is some(rollout)
-      and rollout.bars_new_column
+      and rollout.bars_incomplete_column
       and state.reports.row((tenant, instance)) is some(report) {
     every used in [report.accepted.reads, report.accepted.writes] {
       if used.has(rollout.pair.new_key) { used.has(rollout.pair.old_key) }

@@ -36,13 +36,13 @@ TenantIndexes is store.Indexes<Text, Tenant> {
 
 pub data RolloutIndexes {
   migration: store.Index<Text>,
-  stage: store.Index<(Text, Text)>,       // migration and stage
-  unfinished_on: store.Index<Text>,       // tenant
-  column: store.Index<(Text, Text)>,      // tenant and column
-  barred: store.Index<(Text, Text)>,      // tenant and dropped column
-  incomplete: store.Index<(Text, Text)>,  // tenant and column that a cancel has barred
-  mismatched: store.Index<Text>,          // migration
-  mid_copy: store.Index<Text>,            // migration
+  stage: store.Index<(Text, Text)>,              // migration and stage
+  unfinished_on: store.Index<Text>,              // tenant
+  column: store.Index<(Text, Text)>,             // tenant and column
+  dropped_name: store.Index<(Text, Text)>,       // tenant and column, while it's barred
+  incomplete_column: store.Index<(Text, Text)>,  // tenant and column, while it's barred
+  mismatched: store.Index<Text>,                 // migration
+  mid_copy: store.Index<Text>,                   // migration
 }
 
 RolloutIndexes is store.Indexes<(Text, Text), Rollout> {
@@ -63,8 +63,12 @@ RolloutIndexes is store.Indexes<(Text, Text), Rollout> {
     (tenant, migration) = key
     @migration.add(migration)
     @stage.add((migration, rollout.stage.name))
-    if rollout.bars_old_name() { @barred.add((tenant, Text(rollout.pair.old_key))) }
-    if rollout.bars_new_column { @incomplete.add((tenant, Text(rollout.pair.new_key))) }
+    if rollout.bars_dropped_name() { @dropped_name.add((tenant, Text(rollout.pair.old_key))) }
+
+    if rollout.bars_incomplete_column {
+      @incomplete_column.add((tenant, Text(rollout.pair.new_key)))
+    }
+
     if rollout.stage.is_finished() { return }
     @unfinished_on.add(tenant)
     if rollout.stage.is_mid_copy() { @mid_copy.add(migration) }
@@ -153,35 +157,35 @@ pub fn State.has_passed(self, tenant: Str, migration: Str) -> Bool {
 }
 
 // Whether the tenant's latest heartbeat had this column.
-pub fn State.lists(self, tenant: Str, column: ColumnKey) -> Bool {
+pub fn State.heartbeat_has(self, tenant: Str, column: ColumnKey) -> Bool {
   @structures.read(tenant, present => present.has(column)) == true
 }
 
 // Whether the tenant has sent a heartbeat, and its latest didn't have this column.
-pub fn State.lacks(self, tenant: Str, column: ColumnKey) -> Bool {
+pub fn State.heartbeat_lacks(self, tenant: Str, column: ColumnKey) -> Bool {
   @structures.read(tenant, present => present.has(column)) == false
 }
 
 // Whether a migration has dropped this column, and its name hasn't been freed.
-pub fn State.bars(self, tenant: Str, column: ColumnKey) -> Bool {
+pub fn State.bars_dropped_name(self, tenant: Str, column: ColumnKey) -> Bool {
   claim result == any migration: Text {
     @rollouts.row((tenant, migration)) is some(rollout)
-      and rollout.bars_old_name()
+      and rollout.bars_dropped_name()
       and rollout.pair.old_key == column
   }
 
-  @rollouts.count_by(it => it.barred, (tenant, Text(column))) > 0
+  @rollouts.count_by(it => it.dropped_name, (tenant, Text(column))) > 0
 }
 
 // Whether a canceled migration still bars this column.
-pub fn State.is_incomplete(self, tenant: Str, column: ColumnKey) -> Bool {
+pub fn State.bars_incomplete_column(self, tenant: Str, column: ColumnKey) -> Bool {
   claim result == any migration: Text {
     @rollouts.row((tenant, migration)) is some(rollout)
-      and rollout.bars_new_column
+      and rollout.bars_incomplete_column
       and rollout.pair.new_key == column
   }
 
-  @rollouts.count_by(it => it.incomplete, (tenant, Text(column))) > 0
+  @rollouts.count_by(it => it.incomplete_column, (tenant, Text(column))) > 0
 }
 
 // Whether this is either column of an unfinished migration.

@@ -131,9 +131,9 @@ fn drift_of(state: State, tenant: Str, rollout: Rollout) -> Drift? {
     return :new_column_missing
   }
 
-  is_back = rollout.bars_old_name()
-    and state.lists(tenant, pair.old_key)
-    and state.lists(tenant, pair.new_key)
+  is_back = rollout.bars_dropped_name()
+    and state.heartbeat_has(tenant, pair.old_key)
+    and state.heartbeat_has(tenant, pair.new_key)
     and not state.is_adding(tenant, pair.old_key)
   if is_back { :old_column_present } else { none }
 }

@@ -58,10 +58,10 @@ spec fn gave_way_if(
 // Whether the latest heartbeat lacks the column that a `done` migration made, and no migration that
 // superseded it accounts for that.
 pub fn is_lost(state: State, tenant: Str, column: ColumnKey, superseded_by: Text?) -> Bool {
-  claim if result { state.lacks(tenant, column) }
-  claim if superseded_by is none { result == state.lacks(tenant, column) }
+  claim if result { state.heartbeat_lacks(tenant, column) }
+  claim if superseded_by is none { result == state.heartbeat_lacks(tenant, column) }
 
-  if not state.lacks(tenant, column) { return false }
+  if not state.heartbeat_lacks(tenant, column) { return false }
 
   // A canceled migration from the column left it in use, so what counts is who superseded that one.
   // Each of those finished after the one before it, so they can't form a ring.

@@ -38,7 +38,7 @@ fn record_succession(edit state: State, tenant: Str) {
   // A name that the latest heartbeat lists was free under the earlier rule, and may be in use.
   for key in keys {
     var rollout = state.rollouts.get(key) else panic("the key was just listed")
-    if state.lists(tenant, rollout.pair.old_key) and rollout.free_old_name() {
+    if state.heartbeat_has(tenant, rollout.pair.old_key) and rollout.free_dropped_name() {
       state.rollouts.put(key, rollout)
     }
   }
@@ -46,7 +46,7 @@ fn record_succession(edit state: State, tenant: Str) {
   // A migration from a dropped column would no longer be started.
   for key in keys {
     var rollout = state.rollouts.get(key) else panic("the key was just listed")
-    if state.bars(tenant, rollout.pair.old_key) and rollout.cancel() {
+    if state.bars_dropped_name(tenant, rollout.pair.old_key) and rollout.cancel() {
       state.rollouts.put(key, rollout)
     }
   }
@@ -62,5 +62,5 @@ fn record_succession(edit state: State, tenant: Str) {
 
 fn leads_to_live_column(state: State, key: (Text, Text)) -> Bool {
   rollout = state.rollouts.get(key) else panic("the key was just listed")
-  rollout.superseded_by is not none or not state.bars(key.0, rollout.pair.new_key)
+  rollout.superseded_by is not none or not state.bars_dropped_name(key.0, rollout.pair.new_key)
 }

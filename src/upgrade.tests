@@ -41,7 +41,7 @@ test "a migration from a column that another has dropped no longer instructs it"
 test "a migration that was already adding a finished one's column supersedes it" {
   stage = each(Stage.pending, Stage.adding)
   var restored = rollout_at(:done)
-  expect restored.free_old_name()
+  expect restored.free_dropped_name()
   state = upgraded("a b", restored, rollout_at(stage), records_succession: each(false, true))
   expect (saved(state, "first").superseded_by == "second") == (stage == :adding)
   expect saved(state, "second") == rollout_at(stage)
@@ -53,7 +53,7 @@ test "a migration that the upgrade cancels bars its new column, and nothing goes
   state.rollouts.put(("acme", "names-c"), rollout_at(:canceled, "c", "d"))
   state.rollouts.put(("acme", "fills-c"), rollout_at(:adding, "a", "c"))
   upgrade_tenant(edit state, "acme")
-  expect saved(state, "fills-c").bars_new_column
+  expect saved(state, "fills-c").bars_incomplete_column
   expect saved(state, "names-c").superseded_by == "fills-c"
 }
 

@@ -192,7 +192,7 @@ fn next_order(
 }
 
 spec fn awaits_only_instances(rollout: Rollout, structure: Set<ColumnKey>) -> Bool {
-  rollout.hold is none
+  rollout.holds.is_empty()
     and structure.has(rollout.pair.old_key)
     and if structure.has(rollout.pair.new_key) {
       rollout.stage is :awaiting_writers | :switching_readers | :releasing_writers

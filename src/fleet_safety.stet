@@ -11,7 +11,7 @@ pub spec fn wave_of(saved: Policy?, tenant: Str) -> Int? {
 
 pub spec fn has_passed(saved: Rollout?) -> Bool {
   saved is some(rollout)
-    and rollout.hold is none
+    and rollout.holds.is_empty()
     and rollout.stage is :releasing_writers | :dropping | :done
 }
 

@@ -255,7 +255,7 @@ fn Command.apply(self, edit rollout: Rollout) -> SkipReason? {
   match self {
     :pause => if not rollout.pause() { return :already_held }
     :resume => if not rollout.resume() { return :not_held }
-    :unpause if rollout.hold is none => return :not_held
+    :unpause if rollout.holds.is_empty() => return :not_held
     :unpause => if not rollout.unpause() { return :held_by_fault }
     :cancel => if not rollout.cancel() { return :readers_switched }
   }

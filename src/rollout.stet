@@ -6,6 +6,8 @@ import ./coverage { Coverage, KeyRange }
 import ./stage { Objection, Stage }
 import ./usage { ColumnPair, Sides, Use }
 
+part rollout_saved
+
 // What an agent is told to do.
 pub type Order = add_column | measure | copy_rows(KeyRange) | verify_rows(KeyRange) | drop_column
 
@@ -50,7 +52,7 @@ pub type Recall = under_way | complete
 
 // Each attempt at the copy is a `round`. Outcomes name theirs, so that a late one from an abandoned
 // attempt can't count toward the next. `progress` is none until this round's rows are measured.
-// Reasons to stop that come while it has a `hold` wait in `later_holds`, oldest first.
+// `holds` is a queue, oldest first, and the rollout is stopped until it's empty.
 // A mismatch in `verifying` sets its progress aside as `kept_progress`, for a recopy.
 // A finished rollout may bar one column. One that's done `bars_dropped_name`, and one that's
 // canceled `bars_incomplete_column`, which is its new column, if that may be partly filled.
@@ -60,8 +62,7 @@ pub type Rollout {
   pub readonly round: Int = 0,
   pub readonly progress: Progress? = none,
   pub readonly kept_progress: Progress? = none,
-  pub readonly hold: Hold? = none,
-  pub readonly later_holds: List<Hold> = [],
+  pub readonly holds: List<Hold> = [],
   pub readonly recall: Recall? = none,
   pub readonly superseded_by: Text? = none,
   pub readonly bars_incomplete_column: Bool = false,
@@ -82,7 +83,7 @@ pub type Rollout {
   claim if @kept_progress is some(rows) {
     @stage == :awaiting_writers
       and rows.copied.gaps.is_empty()
-      and (@hold is some(:mismatch(_)) or any later in @later_holds { later is :mismatch(_) })
+      and any hold in @holds { hold is :mismatch(_) }
   }
   claim every method except [record] {
     @kept_progress is none or @kept_progress == old @kept_progress
@@ -115,7 +116,7 @@ pub type Rollout {
 
   // The hold that an engineer was shown stays until an engineer ends it, and so do the later ones.
   claim every method except [resume, unpause, recopy, cancel] {
-    if old @hold is not none { @hold == old @hold }
+    if (old @holds).first() is some(shown) { @holds.first() == shown }
   }
   claim every method except [resume, unpause, recopy, cancel] {
     every reason: Hold {
@@ -125,7 +126,6 @@ pub type Rollout {
   claim every method except [resume, unpause, cancel] {
     if (old self).is_held_for(:paused) { @is_held_for(:paused) }
   }
-  claim if @hold is none { @later_holds.is_empty() }
 
   // Only an engineer accepts a column that was already there.
   claim every method except [resume] {
@@ -137,7 +137,7 @@ pub type Rollout {
     if @is_drop_approved { old @is_drop_approved }
   }
   claim if @is_drop_approved {
-    @hold is none and @stage is :releasing_writers | :dropping | :done
+    @holds.is_empty() and @stage is :releasing_writers | :dropping | :done
   }
 
   // Its columns never change, and nor does its stage once it's finished.
@@ -169,11 +169,6 @@ pub type Rollout {
     @bars_incomplete_column == old @bars_incomplete_column
   }
 
-pub Rollout is store.Row {
-  bars_incomplete_column as "bars_new_column"
-  is_dropped_name_free as "is_old_name_free"
-}
-
 pub fn Rollout.new(take pair: ColumnPair) -> Rollout { Rollout { pair } }
 
 // The rows that this stage still has to copy or verify.
@@ -188,24 +183,21 @@ pub spec fn Rollout.is_fully_verified(self) -> Bool {
   }
 }
 
-pub fn Rollout.is_held_for(self, reason: Hold) -> Bool {
-  (@hold is some(first) and first.covers(reason)) or @later_holds.any(later => later.covers(reason))
-}
+pub fn Rollout.is_held_for(self, reason: Hold) -> Bool { @holds.any(hold => hold.covers(reason)) }
 
 pub fn Rollout.has_mismatch(self) -> Bool {
   claim result == any rows: KeyRange { @is_held_for(:mismatch(rows)) }
 
-  prove if @hold is some(:mismatch(rows)) { @is_held_for(:mismatch(rows)) }
-  prove every later in @later_holds {
-    if later is :mismatch(rows) { @is_held_for(:mismatch(rows)) }
+  prove every hold in @holds {
+    if hold is :mismatch(rows) { @is_held_for(:mismatch(rows)) }
   }
 
-  @hold is some(:mismatch(_)) or @later_holds.any(later => later is :mismatch(_))
+  @holds.any(hold => hold is :mismatch(_))
 }
 
 // Whether later waves may start, as far as this tenant goes.
 pub fn Rollout.has_passed(self) -> Bool {
-  @stage is :releasing_writers | :dropping | :done and @hold is none
+  @stage is :releasing_writers | :dropping | :done and @holds.is_empty()
 }
 
 // Whether readers have ever been told to switch.
@@ -294,7 +286,7 @@ pub fn Rollout.heartbeat(
 
   claim if @stage == :pending and seen.present is :neither | :old_only { not @adopts_new_column }
 
-  claim if seen.is_overloaded or is_delayed or old @hold is not none { result is none }
+  claim if seen.is_overloaded or is_delayed or not (old @holds).is_empty() { result is none }
   claim if is_delayed { Int(@stage) <= Int(old @stage) }
 
   // The steps that a policy can delay are the only ways into those stages.
@@ -302,7 +294,7 @@ pub fn Rollout.heartbeat(
   claim if @stage == :dropping { old @stage is :releasing_writers | :dropping }
 
   @hold_if_columns_changed(seen.present, uses)
-  if @hold is not none or seen.is_overloaded or is_delayed { return none }
+  if not @holds.is_empty() or seen.is_overloaded or is_delayed { return none }
 
   // No instance can block a drop that has already happened.
   if @stage == :dropping and not seen.present.has_old() { @stage = :done }
@@ -338,20 +330,20 @@ fn Rollout.hold_if_columns_changed(edit self, present: Sides, uses: [Use]) {
   }
 }
 
-// Later mismatches are joined in one range, so that an agent can't make the list grow.
+// Adds a hold at the end of the queue. The first is left as an engineer was shown it, and
+// mismatches behind it are joined in one range, so that an agent can't make the queue grow.
 fn Rollout.hold_for(edit self, reason: Hold) {
   claim @is_held_for(reason)
 
   if @is_held_for(reason) { return }
   @is_drop_approved = false
-  if @hold is none {
-    @hold = reason
-  } else if reason is :mismatch(batch)
-      and @later_holds.find_where(later => later is :mismatch(_)) is some(at)
-      and @later_holds[at] is :mismatch(rows) {
-    @later_holds[at] = :mismatch(rows.joined_with(batch))
+  if reason is :mismatch(batch)
+      and @holds.find_last_where(hold => hold is :mismatch(_)) is some(at)
+      and at > 0
+      and @holds[at] is :mismatch(rows) {
+    @holds[at] = :mismatch(rows.joined_with(batch))
   } else {
-    @later_holds.push(reason)
+    @holds.push(reason)
   }
 }
 
@@ -501,22 +493,23 @@ pub fn Rollout.unpause(edit self) -> Bool {
   }
 
   if not @is_held_for(:paused) { return false }
-  @later_holds.retain(later => later != :paused)
-  if @hold is some(:paused) { _ = @resume() }
+  @holds.retain(hold => hold != :paused)
   true
 }
 
 pub fn Rollout.resume(edit self) -> Bool {
   // It ends just the hold that was shown.
-  claim every reason in old @later_holds { @is_held_for(reason) }
-  claim @adopts_new_column == (old @adopts_new_column or old @hold is some(:new_column_exists))
+  claim result == not (old @holds).is_empty()
+  claim if result { @holds == (old @holds)[1..] }
+  claim @adopts_new_column
+    == (old @adopts_new_column or (old @holds).first() is some(:new_column_exists))
 
   // A recopy of a later mismatch would otherwise count this one's rows as verified.
-  claim if old @hold is some(:mismatch(_)) { @kept_progress is none }
+  claim if (old @holds).first() is some(:mismatch(_)) { @kept_progress is none }
 
-  hold = @hold.take() else return false
+  if @holds.is_empty() { return false }
+  hold = @holds.remove(0)
   if hold is :mismatch(_) { @kept_progress = none }
-  if not @later_holds.is_empty() { @hold = @later_holds.remove(0) }
 
   // The engineer has accepted the column that was already there. Moving on is left to a heartbeat,
   // which looks at the instances.
@@ -535,7 +528,7 @@ pub fn Rollout.recopy(edit self) -> Bool {
 
   // The mismatches are left to copy, and they and the unverified rest are left to verify.
   claim if result {
-    old @hold is some(:mismatch(_))
+    (old @holds).first() is some(:mismatch(_))
       and old @kept_progress is some(was)
       and @progress is some(rows)
       and rows.copied.whole == was.copied.whole
@@ -558,11 +551,10 @@ pub fn Rollout.recopy(edit self) -> Bool {
     }
   }
 
-  some(:mismatch(first)) = @hold else return false
+  if @holds.first() is not some(:mismatch(_)) { return false }
   var rows = @kept_progress else return false
-  if not rows.reopen(first) { return false }
-  for later in @later_holds {
-    match later {
+  for hold in @holds {
+    match hold {
       :mismatch(batch) => if not rows.reopen(batch) { return false }
       :paused => {}
       else => return false
@@ -578,8 +570,7 @@ pub fn Rollout.recopy(edit self) -> Bool {
     round: @round + 1,
     progress: rows,
     kept_progress: none,
-    hold: if @is_held_for(:paused) { some(:paused) } else { none },
-    later_holds: [],
+    holds: @holds.filter(hold => hold == :paused),
   }
 
   true
@@ -601,8 +592,7 @@ pub fn Rollout.cancel(edit self) -> Bool {
     stage: :canceled,
     progress: none,
     kept_progress: none,
-    hold: none,
-    later_holds: [],
+    holds: [],
     bars_incomplete_column: @stage != :pending,
   }
 
@@ -611,10 +601,10 @@ pub fn Rollout.cancel(edit self) -> Bool {
 
 pub fn Rollout.approve_drop(edit self) -> Bool {
   claim result
-    == (old @stage == :releasing_writers and old @hold is none and not old @is_drop_approved)
+    == (old @stage == :releasing_writers and (old @holds).is_empty() and not old @is_drop_approved)
   claim self == Rollout { ..old self, is_drop_approved: result or old @is_drop_approved }
 
-  if @stage != :releasing_writers or @hold is not none or @is_drop_approved { return false }
+  if @stage != :releasing_writers or not @holds.is_empty() or @is_drop_approved { return false }
   @is_drop_approved = true
   true
 }

@@ -60,7 +60,7 @@ test "a late writer of the old column restarts the copy, and earlier batches no 
 test "a column that was already there is copied into only once an engineer resumes" {
   var rollout = rollout_at(:pending)
   for _ in 0..3 { expect rollout.heartbeat(calm, []) is none }
-  expect rollout.hold == Hold.new_column_exists and rollout.resume()
+  expect rollout.holds == [Hold.new_column_exists] and rollout.resume()
   _ = rollout.heartbeat(calm, [])
   expect rollout.heartbeat(calm, []) == Order.measure
 }
@@ -68,7 +68,9 @@ test "a column that was already there is copied into only once an engineer resum
 test "a new column that vanishes is added and copied again, while the old one is still written" {
   var rollout = rollout_at(each(Stage.awaiting_writers, Stage.verifying, Stage.switching_readers))
   expect rollout.heartbeat(seeing(:old_only), []) is none
-  expect rollout.hold == Hold.new_column_missing and rollout.progress is none and rollout.resume()
+  expect rollout.holds == [Hold.new_column_missing]
+    and rollout.progress is none
+    and rollout.resume()
   expect rollout.heartbeat(seeing(:old_only), []) == Order.add_column
 }
 
@@ -76,13 +78,13 @@ test "a new column that vanishes later stops the drop, even if it comes back" {
   stage = each(Stage.releasing_writers, Stage.dropping)
   var rollout = rollout_at(stage)
   for present in [Sides.old_only, :both] { expect rollout.heartbeat(seeing(present), []) is none }
-  expect rollout.stage == stage and rollout.hold == Hold.new_column_missing
+  expect rollout.stage == stage and rollout.holds == [Hold.new_column_missing]
 }
 
 test "an old column that vanishes early doesn't count as dropped" {
   var rollout = rollout_at(each(Stage.pending, Stage.copying, Stage.releasing_writers))
   for _ in 0..3 { expect rollout.heartbeat(seeing(:new_only), []) is none }
-  expect rollout.hold == Hold.old_column_missing
+  expect rollout.holds == [Hold.old_column_missing]
   expect rollout.stage is :pending | :awaiting_writers | :releasing_writers
 }
 
@@ -95,7 +97,7 @@ test "a mismatch discards the copy, unless the new column may have the only curr
 
   var rollout = rollout_at(stage)
   expect rollout.record(1, :mismatch(keys(5, 9))) and rollout.heartbeat(calm, []) is none
-  expect rollout.stage == then and rollout.hold == Hold.mismatch(keys(5, 9))
+  expect rollout.stage == then and rollout.holds == [Hold.mismatch(keys(5, 9))]
 }
 
 test "repeated faults don't pile up, and later mismatches are joined" {
@@ -105,8 +107,7 @@ test "repeated faults don't pile up, and later mismatches are joined" {
     _ = rollout.heartbeat(seeing(:new_only), [])
   }
 
-  expect rollout.hold == Hold.mismatch(keys(5, 9))
-  expect rollout.later_holds == [Hold.old_column_missing, Hold.mismatch(keys(50, 79))]
+  expect rollout.holds == [Hold.mismatch(keys(5, 9)), :old_column_missing, :mismatch(keys(50, 79))]
 }
 
 // Returns a rollout that had verified keys 1 to 60 when it found this mismatch.

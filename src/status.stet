@@ -147,7 +147,7 @@ fn waiting_for(
 ) -> Party? {
   if drift is not none { return :engineer }
   if rollout.stage.is_finished() { return none }
-  if rollout.hold is not none { return :engineer }
+  if not rollout.holds.is_empty() { return :engineer }
   match delay {
     some(:halt) => :halt
     _ if not blocking.is_empty() => :instances
@@ -191,8 +191,8 @@ fn view_rollout(state: State, key: (Text, Text), rollout: Rollout) -> RolloutVie
     drift,
     waiting_for: waiting_for(rollout, drift, fleet.delay_of(state, key, rollout), tenant, blocking),
     blockers: blocking.map(blocker => view_blocker(state, blocker)),
-    hold: rollout.hold,
-    later_holds: rollout.later_holds,
+    hold: rollout.holds.first(),
+    later_holds: if rollout.holds.is_empty() { [] } else { rollout.holds[1..] },
     round: rollout.round,
     progress: view_progress(rollout),
     last_heartbeat: tenant.last_heartbeat,

@@ -1,18 +1,17 @@
-// The routes by which engineers define migrations and steer them.
+// The routes by which engineers define migrations and act on their tenants.
 import error
 import json { Json }
 import server/http { Request, Response }
 import server/slots
 import server/verbs { Verbs }
 import ./access { Engineer }
+import ./actions { Action, SkipReason }
 import ./fleet
-import ./fleet_safety
+import ./idempotency
 import ./names { Name }
 import ./plan { Plan }
 import ./policy { Policy }
-import ./rollout { Rollout }
 import ./state { database, State }
-import ./usage { ColumnPair }
 
 pub fn add_routes(edit router: http.Router<Text>) {
   // allow(mass-assignment): A plan is all chosen by the engineer.
@@ -87,83 +86,46 @@ fn Selection.names(self, state: State) -> List<Text> {
   }
 }
 
-type SkipReason =
-  | already_started
-  | column_in_another_migration
-  | old_column_dropped
-  | old_column_incomplete
-  | too_many_migrations
-  | not_started
-  | finished
-  | already_held
-  | not_held
-  | held_by_fault
-  | readers_switched
-  | name_not_barred
-  | column_not_listed
-  | not_awaiting_approval
-  | cannot_recopy
-
 data Skipped { tenant: Text, reason: SkipReason }
-data Steered is Json { changed: List<Text> = [], skipped: List<Skipped> = [] }
-
-// Acts on each selected tenant. One that has to be skipped doesn't hold up the rest.
-fn steer_each(
-  edit state: State,
-  tenants: [Text],
-  act: fn(edit State, Str) -> SkipReason?,
-) -> Steered {
-  var steered = Steered {}
-  for tenant in tenants {
-    match act(edit state, tenant) {
-      some(reason) => steered.skipped.push(Skipped { tenant, reason })
-      none => steered.changed.push(tenant)
-    }
-  }
-
-  steered
-}
-
-fn steer(
-  edit state: State,
-  selection: Selection,
-  act: fn(edit State, Str) -> SkipReason?,
-) -> Response {
-  tenants = selection.names(state)
-  http.json_of(200, steer_each(edit state, tenants, act))
-}
+data Results is Json { changed: List<Text> = [], skipped: List<Skipped> = [] }
 
 fn start(engineer: Engineer, request: Request, migration: Name, selection: Selection) -> Response {
-  database.write(request, engineer, (state, _) => {
-    pair = error.found(state.plans.get(migration)).pair()
-    steer(edit state, selection, (draft, tenant) => start_on(edit draft, tenant, migration, pair))
-  })
+  act_in_one_change(engineer, request, migration, selection, :start)
 }
 
-// A heartbeat looks at every instance for each of these, while all other changes wait.
-const max_unfinished_per_tenant = 20
+fn cancel(engineer: Engineer, request: Request, migration: Name, selection: Selection) -> Response {
+  act_in_one_change(engineer, request, migration, selection, :cancel)
+}
 
-fn start_on(edit state: State, tenant: Str, migration: Str, pair: ColumnPair) -> SkipReason? {
-  if state.rollouts.has((tenant, migration)) { return :already_started }
-  if state.is_migrating(tenant, pair.old_key) or state.is_migrating(tenant, pair.new_key) {
-    return :column_in_another_migration
-  }
+fn recopy(engineer: Engineer, request: Request, migration: Name, selection: Selection) -> Response {
+  act_in_one_change(engineer, request, migration, selection, :recopy)
+}
 
-  if state.bars_dropped_name(tenant, pair.old_key) { return :old_column_dropped }
-  if state.bars_incomplete_column(tenant, pair.old_key) { return :old_column_incomplete }
+fn free_name(
+  engineer: Engineer,
+  request: Request,
+  migration: Name,
+  selection: Selection,
+) -> Response {
+  act_in_one_change(engineer, request, migration, selection, :free_name)
+}
 
-  if state.rollouts.count_by(it => it.unfinished_on, tenant) >= max_unfinished_per_tenant {
-    return :too_many_migrations
-  }
-
-  state.rollouts.insert((tenant, migration), Rollout(pair))
-  none
+fn approve_drop(
+  engineer: Engineer,
+  request: Request,
+  migration: Name,
+  selection: Selection,
+) -> Response {
+  act_in_one_change(engineer, request, migration, selection, :approve_drop)
 }
 
 fn pause(engineer: Engineer, request: Request, migration: Name, selection: Selection) -> Response {
   in_turn(migration, () => {
-    if selection == everyone { return steer_everyone(engineer, request, migration, :pause) }
-    steer_started(engineer, request, migration, selection, :pause)
+    if selection == everyone {
+      return act_on_all_in_batches(engineer, request, migration, :pause)
+    }
+
+    act_in_one_change(engineer, request, migration, selection, :pause)
   })
 }
 
@@ -171,10 +133,10 @@ fn resume(engineer: Engineer, request: Request, migration: Name, selection: Sele
   in_turn(migration, () => {
     // A fault needs someone to look at it, so it's only cleared for a tenant that's named.
     if selection == everyone {
-      return steer_everyone(engineer, request, migration, :unpause)
+      return act_on_all_in_batches(engineer, request, migration, :unpause)
     }
 
-    steer_started(engineer, request, migration, selection, :resume)
+    act_in_one_change(engineer, request, migration, selection, :resume)
   })
 }
 
@@ -185,156 +147,59 @@ fn in_turn(migration: Str, work: fn() -> Response fails error.Error) -> Response
     else fail error.new(503, code: "busy")
 }
 
-fn cancel(engineer: Engineer, request: Request, migration: Name, selection: Selection) -> Response {
-  steer_started(engineer, request, migration, selection, :cancel)
-}
-
-type Command = pause | resume | unpause | cancel
-
-fn steer_started(
+fn act_in_one_change(
   engineer: Engineer,
   request: Request,
   migration: Str,
   selection: Selection,
-  command: Command,
+  action: Action,
 ) -> Response {
   database.write(request, engineer, (state, _) => {
     if not state.plans.has(migration) { fail error.not_found() }
-    steer(edit state, selection, (draft, tenant) => command.apply_on(edit draft, tenant, migration))
+    if action == :recopy and (selection.all or selection.tenants is none) {
+      fail error.bad_request("A recopy's tenants have to be named.", code: "bad_selection")
+    }
+
+    tenants = selection.names(state)
+    http.json_of(200, apply_to_each(edit state, tenants, migration, action))
   })
 }
 
 // This many of the largest rollouts take under 5 MB, and a change may write 64.
 const tenants_per_change = 100
 
-// A failure may leave some tenants done, so the command has to be one that's safe to repeat.
-fn steer_everyone(
+// A failure may leave some tenants done, so the action has to be one that's safe to repeat.
+fn act_on_all_in_batches(
   engineer: Engineer,
   request: Request,
   migration: Str,
-  command: Command,
+  action: Action,
 ) -> Response {
-  // Only a write can tell whether the idempotency key is used, and this one leaves it unused. It's
-  // saved last, so that a request that failed partway is carried out when it's sent again.
-  unused_key_status: u16 = 412
-  earlier = database.write(request, engineer, (state, tx) => {
-    if not state.plans.has(migration) { fail error.not_found() }
-    tx.rollback()
-    http.empty(unused_key_status)
-  })
+  idempotency.once_per_key(engineer, request, () => {
+    if not database.state().plans.has(migration) { fail error.not_found() }
 
-  if earlier.status != unused_key_status { return earlier }
-
-  var steered = Steered {}
-  tenants = database.state().tenants.all().keys()
-  for batch in tenants.chunks(tenants_per_change) {
-    part = database.change(engineer, (state, _) => {
-      steer_each(
-        edit state,
-        batch,
-        (draft, tenant) => command.apply_on(edit draft, tenant, migration),
-      )
-    })
-
-    steered.changed.append(part.changed)
-    steered.skipped.append(part.skipped)
-  }
-
-  database.write(request, engineer, (_, _) => http.json_of(200, steered))
-}
-
-fn Command.apply_on(self, edit state: State, tenant: Str, migration: Str) -> SkipReason? {
-  var rollout = state.rollouts.get((tenant, migration)) else return :not_started
-  skipped = @apply(edit rollout)
-  if skipped is none { state.save_rollout(tenant, migration, rollout) }
-  skipped
-}
-
-fn Command.apply(self, edit rollout: Rollout) -> SkipReason? {
-  if rollout.stage.is_finished() { return :finished }
-  match self {
-    :pause => if not rollout.pause() { return :already_held }
-    :resume => if not rollout.resume() { return :not_held }
-    :unpause if rollout.holds.is_empty() => return :not_held
-    :unpause => if not rollout.unpause() { return :held_by_fault }
-    :cancel => if not rollout.cancel() { return :readers_switched }
-  }
-
-  none
-}
-
-fn recopy(engineer: Engineer, request: Request, migration: Name, selection: Selection) -> Response {
-  database.write(request, engineer, (state, _) => {
-    if not state.plans.has(migration) { fail error.not_found() }
-    if selection.all or selection.tenants is none {
-      fail error.bad_request("A recopy's tenants have to be named.", code: "bad_selection")
+    var results = Results {}
+    tenants = database.state().tenants.all().keys()
+    for batch in tenants.chunks(tenants_per_change) {
+      part =
+        database.change(engineer, (state, _) => apply_to_each(edit state, batch, migration, action))
+      results.changed.append(part.changed)
+      results.skipped.append(part.skipped)
     }
 
-    steer(edit state, selection, (draft, tenant) => recopy_on(edit draft, tenant, migration))
+    results
   })
 }
 
-fn recopy_on(edit state: State, tenant: Str, migration: Str) -> SkipReason? {
-  // Skipping a tenant changes nothing, and recopying one changes no other's rollout.
-  claim if result is not none { identical(state, old state) }
-  claim state.rollouts.differs_only_at((old state).rollouts, (tenant, migration))
-  claim if result is none { fleet_safety.has_free_slot(old state, migration) }
-
-  var rollout = state.rollouts.get((tenant, migration)) else return :cannot_recopy
-  if not fleet.has_free_slot(state, migration) or not rollout.recopy() { return :cannot_recopy }
-
-  state.save_rollout(tenant, migration, rollout)
-  none
-}
-
-// The engineer vouches that the database has a new column with the dropped one's name, or that the
-// column which a cancel left behind is fit to use.
-fn free_name(
-  engineer: Engineer,
-  request: Request,
-  migration: Name,
-  selection: Selection,
-) -> Response {
-  database.write(request, engineer, (state, _) => {
-    if not state.plans.has(migration) { fail error.not_found() }
-    steer(edit state, selection, (draft, tenant) => free_name_on(edit draft, tenant, migration))
-  })
-}
-
-fn free_name_on(edit state: State, tenant: Str, migration: Str) -> SkipReason? {
-  var rollout = state.rollouts.get((tenant, migration)) else return :not_started
-  freed = if rollout.free_dropped_name() {
-    rollout.pair.old_key
-  } else if rollout.free_incomplete_column() {
-    rollout.pair.new_key
-  } else {
-    return :name_not_barred
+// A tenant that has to be skipped doesn't hold up the rest.
+fn apply_to_each(edit state: State, tenants: [Text], migration: Str, action: Action) -> Results {
+  var results = Results {}
+  for tenant in tenants {
+    match action.apply(edit state, tenant, migration) {
+      some(reason) => results.skipped.push(Skipped { tenant, reason })
+      none => results.changed.push(tenant)
+    }
   }
 
-  if not state.heartbeat_has(tenant, freed) { return :column_not_listed }
-
-  state.rollouts.put((tenant, migration), rollout)
-  none
-}
-
-fn approve_drop(
-  engineer: Engineer,
-  request: Request,
-  migration: Name,
-  selection: Selection,
-) -> Response {
-  database.write(request, engineer, (state, _) => {
-    if not state.plans.has(migration) { fail error.not_found() }
-    steer(edit state, selection, (draft, tenant) => approve_drop_on(edit draft, tenant, migration))
-  })
-}
-
-fn approve_drop_on(edit state: State, tenant: Str, migration: Str) -> SkipReason? {
-  var rollout = state.rollouts.get((tenant, migration)) else return :not_awaiting_approval
-  if not fleet.asks_for_approval(state, migration) or not rollout.approve_drop() {
-    return :not_awaiting_approval
-  }
-
-  state.rollouts.put((tenant, migration), rollout)
-  none
+  results
 }

@@ -137,7 +137,8 @@ pub fn State.plan_of(self, migration: Str) -> Plan {
   @plans.get(migration) else panic("a rollout's plan is never removed")
 }
 
-// Saves a rollout whose stage or hold may have changed.
+// Saves a rollout, and keeps its listing current. A plain `rollouts.put` is enough only where
+// `has_passed` can't have changed, and the proof of State.rules checks that of each route.
 pub fn State.save_rollout(edit self, tenant: Str, migration: Str, take rollout: Rollout) {
   claim identical(self, State { ..old self, rollouts: @rollouts, listings: @listings })
   claim @rollouts.row((tenant, migration)) == rollout

@@ -124,7 +124,10 @@ pub type State {
   // By tenant and instance. Only unretired instances have reports.
   pub reports: store.Table<(Text, Text), Report, store.InMemory, ReportIndexes> = store.Table(),
 
-  // What upgrade.stet has brought the rollouts up to.
+  // How many of upgrade.stet's steps the data has been through.
+  pub upgrade_steps_done: Size = 0,
+
+  // Earlier releases counted the first two steps with these, which are now only read.
   pub records_succession: Bool = false,
   pub supersedes_at_adding: Bool = false,
 }

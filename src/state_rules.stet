@@ -19,6 +19,7 @@ pub fn guard_migrations(before: State, after: State, edit tx: Tx) {
     listings: _,
     instances,
     reports,
+    upgrade_steps_done: _,
     records_succession: _,
     supersedes_at_adding: _,
   } = after
@@ -126,6 +127,7 @@ pub fn guard_tenancy(before: State, after: State, edit tx: Tx) {
     listings,
     instances,
     reports,
+    upgrade_steps_done: _,
     records_succession: _,
     supersedes_at_adding: _,
   } = after
@@ -160,6 +162,7 @@ pub fn guard_quotas(before: State, after: State, edit tx: Tx) {
     listings: _,
     instances: _,
     reports,
+    upgrade_steps_done: _,
     records_succession: _,
     supersedes_at_adding: _,
   } = after

@@ -3,56 +3,65 @@ import server/rules
 import ./state { database, State }
 import ./succession
 
-// This runs before any request is served, so it's safe to start again after a crash.
+// The data counts the steps that it has been through, so add a new one at the end, and never remove
+// or reorder one. A crash makes a step run again on some tenants, so it has to be safe to repeat.
+type Step = record_succession | take_over_added_columns
+
+fn Step.run(self, edit state: State, tenant: Str) {
+  match self {
+    // The first release recorded no freed names or successors at all.
+    :record_succession => {
+      free_names_in_use(edit state, tenant)
+      cancel_migrations_from_dropped_names(edit state, tenant)
+      record_successors(edit state, tenant)
+    }
+    :take_over_added_columns => take_over_added_columns(edit state, tenant)
+  }
+}
+
+fn steps_done(state: State) -> Size {
+  by_flags = if state.supersedes_at_adding { 2 } else if state.records_succession { 1 } else { 0 }
+  max(state.upgrade_steps_done, by_flags)
+}
+
+// This runs before any request is served.
 pub fn run_once() {
-  if database.state().supersedes_at_adding { return }
+  if steps_done(database.state()) >= Step.all.size { return }
   for tenant in database.state().tenants.all().keys() {
     database.change(rules.no_caller(), (state, _) => upgrade_tenant(edit state, tenant))
   }
 
-  database.change(rules.no_caller(), (state, _) => {
-    state.records_succession = true
-    state.supersedes_at_adding = true
-  })
+  database.change(rules.no_caller(), (state, _) => { state.upgrade_steps_done = Step.all.size })
 }
 
 fn upgrade_tenant(edit state: State, tenant: Str) {
-  if state.records_succession {
-    take_over_added_columns(edit state, tenant)
-  } else {
-    record_succession(edit state, tenant)
-  }
+  for step in Step.all[steps_done(state)..] { step.run(edit state, tenant) }
 }
 
-// Earlier releases left this until `awaiting_writers`.
-fn take_over_added_columns(edit state: State, tenant: Str) {
-  for key in state.rollouts.all_with_key(it => it.unfinished_on, tenant).keys() {
-    if state.rollouts.get(key)?.stage == :adding { succession.take_over(edit state, key) }
-  }
-}
-
-// The first release recorded no freed names or successors at all.
-fn record_succession(edit state: State, tenant: Str) {
-  keys = state.rollouts.all().under(tenant).keys()
-
-  // A name that the latest heartbeat lists was free under the earlier rule, and may be in use.
-  for key in keys {
+// A name that the latest heartbeat lists was free under the first release's rule, and may be in
+// use.
+fn free_names_in_use(edit state: State, tenant: Str) {
+  for key in state.rollouts.all().under(tenant).keys() {
     var rollout = state.rollouts.get(key) else panic("the key was just listed")
     if state.heartbeat_has(tenant, rollout.pair.old_key) and rollout.free_dropped_name() {
       state.rollouts.put(key, rollout)
     }
   }
+}
 
-  // A migration from a dropped column would no longer be started.
-  for key in keys {
+// Such a migration would no longer be started.
+fn cancel_migrations_from_dropped_names(edit state: State, tenant: Str) {
+  for key in state.rollouts.all().under(tenant).keys() {
     var rollout = state.rollouts.get(key) else panic("the key was just listed")
     if state.bars_dropped_name(tenant, rollout.pair.old_key) and rollout.cancel() {
       state.rollouts.put(key, rollout)
     }
   }
+}
 
-  // Their order wasn't saved. Working back from the live columns keeps two from naming each other.
-  var waiting = keys
+// Their order wasn't saved. Working back from the live columns keeps two from naming each other.
+fn record_successors(edit state: State, tenant: Str) {
+  var waiting = state.rollouts.all().under(tenant).keys()
   while not waiting.is_empty() {
     // None is found if those left lead only to a name that a migration has yet to bring back.
     next = waiting.find_where(key => leads_to_live_column(state, key)) else 0
@@ -63,4 +72,11 @@ fn record_succession(edit state: State, tenant: Str) {
 fn leads_to_live_column(state: State, key: (Text, Text)) -> Bool {
   rollout = state.rollouts.get(key) else panic("the key was just listed")
   rollout.superseded_by is not none or not state.bars_dropped_name(key.0, rollout.pair.new_key)
+}
+
+// Earlier releases left this until `awaiting_writers`.
+fn take_over_added_columns(edit state: State, tenant: Str) {
+  for key in state.rollouts.all_with_key(it => it.unfinished_on, tenant).keys() {
+    if state.rollouts.get(key)?.stage == :adding { succession.take_over(edit state, key) }
+  }
 }

@@ -23,6 +23,24 @@ fn saved(state: State, migration: Str) -> Rollout {
   state.rollouts.get(("acme", migration)) else panic("it was just saved")
 }
 
+test "data goes through just the steps that it hasn't been through, however it counted them" {
+  (before, steps_left) = each(
+    (State {}, 2),
+    (State { records_succession: true }, 1),
+    (State { records_succession: true, supersedes_at_adding: true }, 0),
+    (State { upgrade_steps_done: 1 }, 1),
+    (State { upgrade_steps_done: 2 }, 0),
+  )
+
+  var state = copy before
+  state.structures.put("acme", columns.keys(["t.a"]))
+  state.rollouts.put(("acme", "first"), rollout_at(:done))
+  state.rollouts.put(("acme", "second"), rollout_at(:adding, "c", "b"))
+  upgrade_tenant(edit state, "acme")
+  expect saved(state, "first").bars_dropped_name() == (steps_left < 2)
+  expect (saved(state, "first").superseded_by == "second") == (steps_left > 0)
+}
+
 test "a column that was replaced and brought back is still usable, and has one instruction" {
   (stage, listed) = each((Stage.copying, "a b"), (Stage.done, "a"))
   state = upgraded(listed, rollout_at(:done), rollout_at(stage, "b", "a"))

@@ -17,7 +17,7 @@ pub fn rollout_at(stage: Stage, from: Str = "a", to: Str = "b") -> Rollout {
   var rollout = Rollout(pair), present = Sides.old_only
   if stage == :canceled { expect rollout.cancel() }
   while rollout.stage != stage {
-    order = rollout.heartbeat(seeing(present), []) else continue
+    order = rollout.heartbeat(seeing(present), [], is_delayed: false) else continue
     if rollout.stage == stage { break }
     match order {
       :add_column => present = :both

@@ -243,12 +243,7 @@ pub fn Rollout.objection(self, use: Use) -> Objection? {
 // Moves on by at most one step, and returns the agent's next order. The check of `uses` and the
 // order are one step, so an order is never based on an earlier look at the instances. One that
 // `is_delayed` by its migration's policy only notices faults.
-pub fn Rollout.heartbeat(
-  edit self,
-  seen: Sighting,
-  uses: [Use],
-  is_delayed: Bool = false,
-) -> Order? {
+pub fn Rollout.heartbeat(edit self, seen: Sighting, uses: [Use], is_delayed: Bool) -> Order? {
   // A column is dropped only if nobody uses it, its replacement is there, and readers have
   // switched.
   claim if result is some(:drop_column) {

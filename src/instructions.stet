@@ -57,13 +57,17 @@ pub fn for_tenant(state: State, tenant: Str) -> List<Instruction> {
   entries
 }
 
+// A `done` migration keeps its entry while its new column is there, or if its successor is anything
+// but a canceled migration from that column. If it is such a one, the same is asked of the next.
 spec fn applies(state: State, tenant: Str, migration: Str) -> Bool {
   rollout = state.rollouts.row((tenant, migration)) else return false
   present = state.structures.row(tenant) else return true
   plan = state.plans.row(migration) else return true
   match rollout.stage {
     :pending | :canceled => rollout.superseded_by is not none or present.has(plan.pair().old_key)
-    :done => not succession.is_lost(state, tenant, plan.pair().new_key, rollout.superseded_by)
+    :done => present.has(plan.pair().new_key) or any cancels: Int {
+      succession.has_heir(state, tenant, plan.pair().new_key, rollout.superseded_by, cancels)
+    }
     else => true
   }
 }

@@ -60,17 +60,45 @@ spec fn gave_way_if(
 pub fn is_lost(state: State, tenant: Str, column: ColumnKey, superseded_by: Text?) -> Bool {
   claim if result { state.heartbeat_lacks(tenant, column) }
   claim if superseded_by is none { result == state.heartbeat_lacks(tenant, column) }
+  claim every cancels: Int {
+    if has_heir(state, tenant, column, superseded_by, cancels) { not result }
+  }
 
   if not state.heartbeat_lacks(tenant, column) { return false }
 
   // A canceled migration from the column left it in use, so what counts is who superseded that one.
   // Each of those finished after the one before it, so they can't form a ring.
   var successor = superseded_by
+  spec var passed = 0
   while successor is some(migration) {
+    invariant every cancels: Int {
+      if has_heir(state, tenant, column, superseded_by, cancels) {
+        has_heir(state, tenant, column, successor, cancels - passed)
+      }
+    }
+
+    spec passed += 1
     later = state.rollouts.get((tenant, migration)) else panic("a rollout is never removed")
     if later.stage != :canceled or later.pair.old_key != column { return false }
     successor = later.superseded_by
   }
 
   true
+}
+
+// Whether this successor is anything but a canceled migration from the column, or leads to one
+// that is, past no more than this many that are.
+pub spec fn has_heir(
+  state: State,
+  tenant: Str,
+  column: ColumnKey,
+  successor: Text?,
+  cancels: Int,
+) -> Bool {
+  migration = successor else return false
+  if state.rollouts.row((tenant, migration)) is some(later)
+      and later.stage == :canceled
+      and later.pair.old_key == column {
+    cancels > 0 and has_heir(state, tenant, column, later.superseded_by, cancels - 1)
+  }
 }

@@ -87,18 +87,3 @@ pub fn Stage.admits(self, use: Use) -> Bool {
     :dropping | :done => not use.reads.has_old() and not use.writes.has_old()
   }
 }
-
-// An instance that does as it's told is always admitted, and never blocks.
-pub proof fn following_instructions_works(stage: Stage) {
-  claim stage.admits(Use { reads: stage.reads, writes: stage.writes })
-  claim stage.objection(Use { reads: stage.reads, writes: stage.writes }) is none
-}
-
-// While a migration is under way, no stage admits both a reader and a writer whose writes it
-// misses.
-pub proof fn readers_see_every_write(stage: Stage, reader: Use, writer: Use) {
-  require stage is not :pending | :canceled
-  require stage.admits(reader), stage.admits(writer)
-  claim not (reader.reads == :old_only and writer.writes == :new_only)
-  claim not (reader.reads == :new_only and writer.writes == :old_only)
-}

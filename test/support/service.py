@@ -1,4 +1,4 @@
-"""Starts the built server and calls it, for the scripts in the folder above."""
+"""Starts the built server and calls it, for the scripts in test/ and slow/."""
 import contextlib
 import http.client
 import json
@@ -22,13 +22,12 @@ def call(token, method, path, body=None, status=200):
 
 
 @contextlib.contextmanager
-def running():
+def running(program=None):
     """Runs the server on ./data, and kills it without warning at the end."""
     settings = {"ENGINEER_TOKENS": f"eve:{ENGINEER}", "APP_TOKENS": f"shop:{APP}", "DATA": "data"}
     with open("server.log", "a") as log:
-        server = subprocess.Popen(
-            [os.environ["PROGRAM"]], env={**os.environ, **settings}, stdout=log, stderr=log
-        )
+        command = [program or os.environ["PROGRAM"]]
+        server = subprocess.Popen(command, env={**os.environ, **settings}, stdout=log, stderr=log)
     try:
         deadline = time.monotonic() + 60
         while True:
